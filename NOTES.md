@@ -1,0 +1,12 @@
+# Notes
+## Open questions
+- **Is the link between the two ends reliable?** SPEC.md doesn't say. Each block depends on all those before it, so a lost one would turn the rest into plausible but wrong text. Frames therefore carry a four-byte checksum unless it's turned off, and nothing recovers from a loss but starting both ends again.
+- **What does the memory allowance cover?** It's taken to cover everything that one end keeps (guess tables, history, prefix code and frame buffer), and not just the guess tables. A machine that runs both ends needs it twice.
+
+## Rules that must always hold
+1. I get back exactly the bytes that I put in. A hash collision may cost space, but never changes them.
+2. A block that would grow is stored plain, so it costs no more than its own bytes and its framing.
+3. Both ends agree on their tables after every block, including one that was stored plain.
+4. The trial never picks tables larger than my memory allowance.
+5. Once the two ends are set up, compressing and restoring allocate nothing.
+6. Damaged input never crashes or hangs the receiver.
