@@ -1,0 +1,181 @@
+// The state from which both ends make the same guesses: the latest bytes of the stream, and two
+// tables that say where each context last occurred.
+//
+// A table is only a hint. The sender compares the bytes at a guess with the real ones, and reports
+// how many matched, so a hash collision or a stale slot can only shorten a match.
+import ./settings { BlockSize, ContextSize, Settings, TableBits, max_context }
+
+// A match of one byte would cost about as much as the literal, and is slower to restore.
+pub const min_match = 2
+pub const max_match = 1088
+
+// Bytes are compared and copied this many at a time, so the history has as many spare at its end.
+pub const stride = 32
+
+pub type MatchSize = Int where min_match <= it <= max_match
+
+// A match says which context's guess was right, and for how many bytes. It has no address.
+pub type Token = literal(u8) | long_match(MatchSize) | short_match(MatchSize) | end
+
+// The tokens stand for more bytes than a block can hold.
+pub data Overlong {}
+
+type Shift = Int where 0 <= it < 64
+
+type GuessTable { multiplier: u64, shift: Shift, positions: List<u32> }
+
+fn GuessTable.new(context_size: ContextSize, bits: TableBits) -> GuessTable {
+  // This is Fibonacci hashing. The multiplier's low zeros push the older bytes out of the product.
+  unused_bits = 64 - 8 * context_size
+  multiplier = ((u64(0x9e37_79b9_7f4a_7c15) >> unused_bits) | 1) <<% unused_bits
+  GuessTable { multiplier, shift: 64 - bits, positions: List.filled(1 << bits, u32(0)) }
+}
+
+// Records that a context occurs at `at`, and returns where it last did. The context has the latest
+// eight bytes, with the newest lowest.
+inline fn GuessTable.exchange(edit self, context: u64, at: u32) -> u32 {
+  replace(edit @positions[Int((context *% @multiplier) >> @shift)], at)
+}
+
+// A position that has left the history becomes 0, which is as valid a guess as any.
+simd fn GuessTable.slide(edit self, distance: u32) {
+  for edit position in @positions { position = max(position, distance) - distance }
+}
+
+// Only history[..size] is the same at both ends. What lies beyond it never affects a token.
+pub type Guesser {
+  history: List<u8>,
+  size: u32,
+  block_size: BlockSize,
+  long: GuessTable,
+  short: GuessTable,
+}
+
+// The history starts with zeros, so that the first byte has a context too.
+pub fn Guesser.new(settings: Settings) -> Guesser {
+  Guesser {
+    history: List.filled(settings.history_size() + stride, u8(0)),
+    size: max_context,
+    block_size: settings.block_size(),
+    long: GuessTable(settings.long_context, settings.long_table_bits),
+    short: GuessTable(settings.short_context, settings.short_table_bits),
+  }
+}
+
+// Adds a block to the history, and calls `emit` with each of the tokens that stand for it.
+pub inline fn Guesser.scan(edit self, block: [u8], emit: fn(Token)) {
+  require block.size <= @block_size
+
+  @make_room()
+  var at = Int(@size)
+  end = at + block.size
+  @history[at..end].copy_from(block)
+  while at < end {
+    context = @history.load_be64(at - max_context)
+    long_guess = @long.exchange(context, u32(at))
+    short_guess = @short.exchange(context, u32(at))
+    limit = min(end - at, max_match)
+    if confirm(@history, long_guess, at, limit) is some(size) {
+      emit(:long_match(size))
+      at += size
+    } else if confirm(@history, short_guess, at, limit) is some(size) {
+      emit(:short_match(size))
+      at += size
+    } else {
+      emit(:literal(@history[at]))
+      at += 1
+    }
+  }
+
+  emit(:end)
+  @size = u32(end)
+}
+
+// Undoes `scan`. It takes tokens from `next` until the block ends, and returns the block's size.
+pub inline fn Guesser.restore(edit self, next: fn() -> Token) -> BlockSize fails Overlong {
+  @make_room()
+  start = Int(@size)
+  limit = start + @block_size
+  var at = start
+  loop {
+    token = next()
+    if token is :end { break }
+    context = @history.load_be64(at - max_context)
+    long_guess = @long.exchange(context, u32(at))
+    short_guess = @short.exchange(context, u32(at))
+    match token {
+      :literal(byte) => {
+        if at >= limit { fail Overlong {} }
+        @history[at] = byte
+        at += 1
+      }
+      :long_match(size) | :short_match(size) => {
+        if size > limit - at { fail Overlong {} }
+        guess = if token is :long_match(_) { long_guess } else { short_guess }
+        copy_match(edit @history, guess, at, size)
+        at += size
+      }
+      :end => never
+    }
+  }
+
+  @size = u32(at)
+  at - start
+}
+
+// The last `count` bytes that were scanned or restored.
+pub fn Guesser.latest(self, count: BlockSize) -> [u8] { @history[Int(@size) - count..@size] }
+
+// If a full block might not fit, this forgets all but the latest half of a history's worth. It
+// can't go by the next block's real size, which the receiver doesn't know yet.
+fn Guesser.make_room(edit self) {
+  capacity = @history.size - stride
+  if Int(@size) + @block_size <= capacity { return }
+
+  kept = u32(capacity / 2)
+  distance = @size - kept
+  @history.copy_items(distance, 0, kept)
+  @size = kept
+  @long.slide(distance)
+  @short.slide(distance)
+}
+
+// Returns how many bytes a guess gets right, up to `limit`, or none if that's too few for a match.
+inline fn confirm(history: [u8], guess: Int, at: Int, limit: Int) -> MatchSize? {
+  if history.load_le16(guess) != history.load_le16(at) or limit < min_match { return none }
+
+  var size = 0
+  while size < limit {
+    differences = difference_mask(history[guess + size..][..stride], history[at + size..][..stride])
+    if differences != 0 {
+      size += differences.trailing_zeros()
+      break
+    }
+
+    size += stride
+  }
+
+  min(size, limit)
+}
+
+// Returns a bit for each byte that differs, with the first byte's lowest.
+inline fn difference_mask(a: [u8], b: [u8]) -> u32 {
+  require a.size == stride, b.size == stride
+
+  var mask: u32 = 0
+  for k in 0..stride {
+    mask |= if a[k] != b[k] { u32(1) << k } else { 0 }
+  }
+
+  mask
+}
+
+// It may write up to a stride past the match's end.
+inline fn copy_match(edit history: [u8], guess: Int, at: Int, size: MatchSize) {
+  if at - guess >= min(size, stride) {
+    for offset in 0..size by stride { history.copy32(guess + offset, at + offset) }
+  } else {
+    // The match repeats bytes that it has only just produced.
+    for offset in 0..size { history[at + offset] = history[guess + offset] }
+  }
+}

@@ -1,0 +1,70 @@
+import ./samples { Piece, bytes_of, status_text, tiny }
+
+fn Guesser.tokens_for(edit self, block: [u8]) -> List<Token> {
+  var tokens = List<Token>()
+  @scan(block, token => tokens.push(token))
+  tokens
+}
+
+fn Guesser.bytes_for(edit self, tokens: [Token]) -> List<u8> {
+  var taken = 0
+  size = @restore(() => {
+    taken += 1
+    tokens[taken - 1]
+  })
+
+  copy @latest(size)
+}
+
+fn expect_round_trip(text: [u8]) {
+  var sender = Guesser(tiny), receiver = Guesser(tiny)
+  for block in text.chunks(tiny.block_size()) {
+    expect receiver.bytes_for(sender.tokens_for(block)) == block
+    expect receiver.long == sender.long and receiver.short == sender.short
+    expect receiver.history[..receiver.size] == sender.history[..sender.size]
+  }
+}
+
+test "a guess falls back from the long context to the short one, and then to a literal" {
+  var guesser = Guesser(Settings { long_context: 3, short_context: 1 })
+  _ = guesser.tokens_for("ab=one;cd=two;")
+  _ = guesser.tokens_for("ab=")
+  expect guesser.tokens_for("one") == [:long_match(3), :end]
+
+  // "cd=" last led to "two", but "=" last led to "one".
+  _ = guesser.tokens_for("cd=")
+  expect guesser.tokens_for("one!") == [:short_match(3), :literal('!'), :end]
+}
+
+test "contexts that collide cost a match, and nothing else" {
+  // Neither of the guesses for "ab" survives if other contexts have taken every slot.
+  crowd = List.filled_by(128, i => u8(128 + i))
+  for (bits, has_match) in [(6, false), (16, true)] {
+    settings = Settings { ..tiny, long_table_bits: bits, short_table_bits: bits }
+    text = concat(["abcdefgh", crowd, crowd.reversed()[..100], "abcdefgh"])
+    var sender = Guesser(settings), receiver = Guesser(settings)
+    tokens = sender.tokens_for(text)
+    expect tokens.has(:short_match(7)) == has_match
+    expect receiver.bytes_for(tokens) == text
+  }
+}
+
+test "restoring undoes scanning" (pieces: List<Piece>) { expect_round_trip(bytes_of(pieces)) }
+
+test "both ends agree while the history slides" { expect_round_trip(status_text(200)) }
+
+test "a match may overlap itself, at every distance around a stride" {
+  expect_round_trip(List.filled_by(each(1..=stride + 2), i => u8(i + 1)).repeat(40))
+}
+
+test "a long run is split into the longest matches" {
+  var guesser = Guesser(Settings {})
+  expect guesser.tokens_for(List.filled(2 * max_match + 1, u8(0)))
+    == [:long_match(max_match), :long_match(max_match), :literal(0), :end]
+}
+
+test "tokens that overfill a block are refused" {
+  var guesser = Guesser(tiny)
+  extra = each(Token.literal(1), Token.short_match(2))
+  expect guesser.bytes_for([:long_match(tiny.block_size()), extra, :end]) fails Overlong {}
+}
