@@ -126,6 +126,11 @@ pub inline fn Guesser.restore(edit self, next: fn() -> Token) -> BlockSize fails
 // The last `count` bytes that were scanned or restored.
 pub fn Guesser.latest(self, count: BlockSize) -> [u8] { @history[Int(@size) - count..@size] }
 
+// Whether two ends will make the same guesses from here on.
+pub fn Guesser.agrees_with(self, other: Guesser) -> Bool {
+  @long == other.long and @short == other.short and @history[..@size] == other.history[..other.size]
+}
+
 // If a full block might not fit, this forgets all but the latest half of a history's worth. It
 // can't go by the next block's real size, which the receiver doesn't know yet.
 fn Guesser.make_room(edit self) {

@@ -20,8 +20,7 @@ fn expect_round_trip(text: [u8]) {
   var sender = Guesser(tiny), receiver = Guesser(tiny)
   for block in text.chunks(tiny.block_size()) {
     expect receiver.bytes_for(sender.tokens_for(block)) == block
-    expect receiver.long == sender.long and receiver.short == sender.short
-    expect receiver.history[..receiver.size] == sender.history[..sender.size]
+    expect receiver.agrees_with(sender)
   }
 }
 

@@ -1,0 +1,102 @@
+// Turns a block into prefix-coded tokens, and back. Each end of a stream has one BlockCoder, and
+// every block has to pass through both, in order: `pack` at the sender, and at the receiver
+// `unpack`, or `learn` if the block was sent plain.
+//
+// The symbols are:
+//   0 to 255    a literal byte
+//   256 to 318  the long context's guess is right for 2 to 64 bytes
+//   319         the same for 65 to 1088 bytes. Ten more bits follow, with the size less 65
+//   320 to 383  the same again, for the short context's guess
+//   384         the end of the block
+import ./bits { BitReader, BitWriter }
+import ./guesser { Guesser, MatchSize, Token, max_match, min_match }
+import ./prefix_code { PrefixCode, Symbol, symbol_count }
+import ./settings { BlockSize, Settings }
+
+const size_classes = 64
+const first_long_symbol = 256
+const first_short_symbol = first_long_symbol + size_classes
+const end_symbol = first_short_symbol + size_classes
+const min_extended_match = min_match + size_classes - 1
+const extension_bits = 10
+
+expect end_symbol == symbol_count - 1
+expect max_match == min_extended_match + (1 << extension_bits) - 1
+
+pub type BlockCoder { guesser: Guesser, code: PrefixCode }
+
+pub fn BlockCoder.new(settings: Settings) -> BlockCoder {
+  BlockCoder { guesser: Guesser(settings), code: PrefixCode() }
+}
+
+// Writes the packed block at the start of `buffer` and returns its size, or none if that wouldn't
+// be smaller than the block. Either way, the tables and the code learn the whole block.
+pub simd fn BlockCoder.pack(edit self, block: [u8], edit buffer: [u8]) -> BlockSize? {
+  require buffer.size >= block.size + bits.padding
+  claim if result is some(size) { size < block.size }
+
+  var writer = BitWriter()
+  @guesser.scan(block, token => {
+    symbol = symbol_of(token)
+    @code.count(symbol)
+    codeword = @code.codeword(symbol)
+    writer.put(edit buffer, codeword.bits, codeword.size)
+    if token is :long_match(size) | :short_match(size) and size >= min_extended_match {
+      writer.put(edit buffer, u16(size - min_extended_match), extension_bits)
+    }
+  })
+
+  @code.end_block(block.size)
+  if writer.size() < block.size { writer.size() } else { none }
+}
+
+// Changes the tables and the code just as the sender's `pack` did.
+pub simd fn BlockCoder.learn(edit self, block: [u8]) {
+  @guesser.scan(block, token => @code.count(symbol_of(token)))
+  @code.end_block(block.size)
+}
+
+// Restores the block that's packed in buffer[..packed_size]. Returns none if those bytes aren't
+// exactly one block, and the coder is then of no more use.
+pub simd fn BlockCoder.unpack(edit self, buffer: [u8], packed_size: BlockSize) -> BlockSize? {
+  require buffer.size >= packed_size + bits.padding
+
+  var reader = BitReader()
+  size = @guesser.restore(() => {
+    // This stops a block that has no end. It has read too much, so it's refused below.
+    if not reader.refill(buffer) { return :end }
+    (symbol, code_size) = @code.decode(reader.window)
+    reader.skip(code_size)
+    @code.count(symbol)
+    token_of(symbol, edit reader)
+  }) catch guesser.Overlong(_) {
+    return none
+  }
+
+  if reader.size() != packed_size { return none }
+  @code.end_block(size)
+  size
+}
+
+// The bytes of the latest block, given its size.
+pub fn BlockCoder.latest(self, size: BlockSize) -> [u8] { @guesser.latest(size) }
+
+inline fn symbol_of(token: Token) -> Symbol {
+  match token {
+    :literal(byte) => byte
+    :long_match(size) => first_long_symbol + size_class(size)
+    :short_match(size) => first_short_symbol + size_class(size)
+    :end => end_symbol
+  }
+}
+
+inline fn size_class(size: MatchSize) -> Int { min(size, min_extended_match) - min_match }
+
+inline fn token_of(symbol: Symbol, edit reader: BitReader) -> Token {
+  if symbol < first_long_symbol { return :literal(u8(symbol)) }
+  if symbol == end_symbol { return :end }
+
+  var size = min_match + symbol % size_classes
+  if size == min_extended_match { size += reader.next(extension_bits) }
+  if symbol < first_short_symbol { :long_match(size) } else { :short_match(size) }
+}
