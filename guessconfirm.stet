@@ -3,14 +3,19 @@
 
 pub module
 
+import ./codec/compressor
+import ./codec/decompressor
+import ./codec/frame
 import ./codec/settings
 
-pub type BlockSize = settings.BlockSize
-
-pub type HistoryBits = settings.HistoryBits
-
-pub type TableBits = settings.TableBits
-
-pub type ContextSize = settings.ContextSize
+pub type Compressor = compressor.Compressor
+pub type Decompressor = decompressor.Decompressor
 
 pub type Settings = settings.Settings
+pub type ContextSize = settings.ContextSize
+pub type TableBits = settings.TableBits
+pub type HistoryBits = settings.HistoryBits
+pub type BlockSize = settings.BlockSize
+
+pub type Damaged = frame.Damaged
+pub type OutOfStep = frame.OutOfStep

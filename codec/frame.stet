@@ -1,0 +1,67 @@
+// A stream is a series of frames, one for each block:
+//
+//   header  1 to 3 bytes. A LEB128 number: twice the body's size, plus 1 if the body is packed
+//   body    the block, either plain or packed (block_coder.stet). It's never empty
+import ./bits
+import ./settings { BlockSize, Settings }
+
+pub const max_header_size = 3
+
+pub type Damaged = bad_header | bad_block | truncated
+
+Damaged is Shown {
+  fn text(self) -> Text {
+    match self {
+      :bad_header => "a frame has an impossible size"
+      :bad_block => "a frame's bits don't make a block"
+      :truncated => "the stream ends in the middle of a frame"
+    }
+  }
+}
+
+// An earlier call failed partway, so this end's tables may no longer match the other's.
+pub data OutOfStep {}
+
+OutOfStep is Shown {
+  fn text(self) -> Text {
+    "the stream failed earlier, so both ends have to start again"
+  }
+}
+
+pub data Header { body_size: BlockSize, is_packed: Bool }
+
+// Each end has one buffer of this size, for the frame that it's working on.
+pub fn buffer_size(settings: Settings) -> Size {
+  max_header_size + settings.block_size() + bits.padding
+}
+
+// Writes the header so that it ends at buffer[max_header_size], where the body is. Returns where it
+// starts.
+pub fn Header.write(self, edit buffer: [u8]) -> Int {
+  claim 0 <= result < max_header_size
+
+  number = 2 * @body_size + Int(@is_packed)
+  size = if number < 1 << 7 { 1 } else if number < 1 << 14 { 2 } else { 3 }
+  start = max_header_size - size
+  for i in 0..size {
+    buffer[start + i] = u8((number >> (7 * i)) & 0x7f) | if i < size - 1 { 0x80 } else { 0 }
+  }
+
+  start
+}
+
+// Returns the header that `bytes` starts with and where the body starts, or none if more bytes are
+// needed.
+pub fn read_header(bytes: [u8], block_size: BlockSize) -> (Header, Size)? fails Damaged {
+  var number = 0
+  for i in 0..max_header_size {
+    byte = try bytes.get(i)
+    number += Int(byte & 0x7f) << (7 * i)
+    if byte < 0x80 {
+      if not (1 <= number / 2 <= block_size) { fail :bad_header }
+      return (Header { body_size: number / 2, is_packed: number % 2 == 1 }, i + 1)
+    }
+  }
+
+  fail :bad_header
+}

@@ -1,0 +1,94 @@
+import sim
+import ./codec/samples { Piece, bytes_of, noise, status_text, tiny }
+
+fn compressed(edit sender: Compressor, plain: [u8]) -> List<u8> {
+  var wire = List<u8>()
+  sender.compress(plain, bytes => wire.extend(bytes))
+  wire
+}
+
+fn restored(edit receiver: Decompressor, wire: [u8]) -> List<u8> {
+  var plain = List<u8>()
+  receiver.decompress(wire, block => plain.extend(block))
+  plain
+}
+
+test "each message is restored as soon as it's sent" (messages: List<List<Piece>>) {
+  var sender = Compressor(tiny), receiver = Decompressor(tiny)
+  for pieces in messages {
+    message = bytes_of(pieces)
+    expect restored(edit receiver, compressed(edit sender, message)) == message
+  }
+
+  receiver.finish()
+}
+
+test "the stream may arrive in pieces of any size" {
+  text = status_text(30) + noise(600) + status_text(30)
+  var sender = Compressor(tiny), receiver = Decompressor(tiny)
+  wire = compressed(edit sender, text)
+  var plain = List<u8>()
+  for piece in wire.chunks(each(1, 2, 7, 300)) { plain.append(restored(edit receiver, piece)) }
+  expect plain == text
+}
+
+test "an empty message sends nothing" {
+  var sender = Compressor(tiny)
+  expect compressed(edit sender, "").is_empty()
+}
+
+test "status text shrinks to under an eighth" {
+  text = status_text(3000)
+  var sender = Compressor(Settings {}), receiver = Decompressor(Settings {})
+  wire = compressed(edit sender, text)
+  expect wire.size < text.size / 8
+  expect restored(edit receiver, wire) == text
+}
+
+test "a block that would grow is stored plain, and both ends can match it afterward" {
+  block = noise(1000)
+  var sender = Compressor(Settings {}), receiver = Decompressor(Settings {})
+  first = compressed(edit sender, block)
+  second = compressed(edit sender, block)
+  expect first.size == 1002 and first[2..1002] == block
+  expect second.size < 50
+  expect restored(edit receiver, first + second) == block + block
+}
+
+test "a stream that stops inside a frame is reported" {
+  var sender = Compressor(tiny)
+  wire = compressed(edit sender, status_text(3))
+  for size in 1..wire.size {
+    var receiver = Decompressor(tiny)
+    expect restored(edit receiver, wire[..size]).is_empty()
+    expect receiver.finish() fails Damaged.truncated
+  }
+}
+
+data LinkDown {}
+
+test "neither end carries on after it has dropped a block" {
+  var sender = Compressor(tiny), receiver = Decompressor(tiny)
+  wire = compressed(edit sender, "one")
+  expect sender.compress("two", _ => fail LinkDown {}) fails LinkDown {}
+  expect compressed(edit sender, "two") fails OutOfStep {}
+  expect receiver.decompress(wire, _ => fail LinkDown {}) fails LinkDown {}
+  expect restored(edit receiver, wire) fails OutOfStep {}
+  expect receiver.finish() fails OutOfStep {}
+}
+
+test "the receiver doesn't carry on after damage" {
+  var receiver = Decompressor(tiny)
+  expect restored(edit receiver, [3, 0]) fails Damaged.bad_block
+  expect restored(edit receiver, [2, 'a']) fails OutOfStep {}
+}
+
+test "a running stream allocates nothing" {
+  text = status_text(50) + noise(600)
+  var sender = Compressor(tiny), receiver = Decompressor(tiny), total = 0
+  allocated = sim.bytes_allocated(() => {
+    sender.compress(text, bytes => receiver.decompress(bytes, block => { total += block.size }))
+  })
+
+  expect allocated == 0 and total == text.size
+}
