@@ -13,8 +13,12 @@ fn restored(edit receiver: Decompressor, wire: [u8]) -> List<u8> {
   plain
 }
 
-test "each message is restored as soon as it's sent" (messages: List<List<Piece>>) {
-  var sender = Compressor(tiny), receiver = Decompressor(tiny)
+test "each message is restored as soon as it's sent" (
+  messages: List<List<Piece>>,
+  has_checksums: Bool,
+) {
+  chosen = Settings { ..tiny, has_checksums }
+  var sender = Compressor(chosen), receiver = Decompressor(chosen)
   for pieces in messages {
     message = bytes_of(pieces)
     expect restored(edit receiver, compressed(edit sender, message)) == message
@@ -50,7 +54,7 @@ test "a block that would grow is stored plain, and both ends can match it afterw
   var sender = Compressor(Settings {}), receiver = Decompressor(Settings {})
   first = compressed(edit sender, block)
   second = compressed(edit sender, block)
-  expect first.size == 1002 and first[2..1002] == block
+  expect first.size == 1006 and first[2..1002] == block
   expect second.size < 50
   expect restored(edit receiver, first + second) == block + block
 }
@@ -79,7 +83,7 @@ test "neither end carries on after it has dropped a block" {
 
 test "the receiver doesn't carry on after damage" {
   var receiver = Decompressor(tiny)
-  expect restored(edit receiver, [3, 0]) fails Damaged.bad_block
+  expect restored(edit receiver, [3, 0, 0, 0, 0, 0]) fails Damaged.bad_block
   expect restored(edit receiver, [2, 'a']) fails OutOfStep {}
 }
 
@@ -91,4 +95,51 @@ test "a running stream allocates nothing" {
   })
 
   expect allocated == 0 and total == text.size
+}
+
+test "a frame that's lost or repeated is noticed" {
+  var sender = Compressor(tiny), receiver = Decompressor(tiny)
+  frames = ["one", "two", "three"].map(word => compressed(edit sender, word))
+  expect restored(edit receiver, frames[0]) == "one"
+  expect restored(edit receiver, frames[each(0, 2)]) fails Damaged.wrong_checksum
+}
+
+test "ends with different settings are noticed at the first frame" {
+  var sender = Compressor(tiny), receiver = Decompressor(Settings { ..tiny, long_context: 4 })
+  expect restored(edit receiver, compressed(edit sender, "one")) fails Damaged.wrong_checksum
+}
+
+test "no flipped bit gets wrong bytes delivered" {
+  text = status_text(6) + noise(20)
+  var sender = Compressor(tiny)
+  wire = compressed(edit sender, status_text(6)) + compressed(edit sender, noise(20))
+  fresh = Decompressor(tiny)
+  for bit in 0..8 * wire.size {
+    var damaged = copy wire, receiver = copy fresh, plain = List<u8>()
+    damaged[bit / 8] ^= u8(1) << (bit % 8)
+    is_accepted = {
+      receiver.decompress(damaged, block => plain.extend(block))
+      receiver.finish()
+      true
+    } catch _ {
+      false
+    }
+
+    // A flip can be harmless, as in the bits that fill out a body's last byte.
+    expect if is_accepted { plain == text } else { text.starts_with(plain) }
+  }
+}
+
+type Body = List<u8> where 1 <= it.size < 64
+
+test "any body restores to at most a block, or is refused" (body: Body) {
+  unchecked = Settings { ..tiny, has_checksums: false }
+  var sender = Compressor(unchecked), receiver = Decompressor(unchecked)
+  _ = restored(edit receiver, compressed(edit sender, status_text(20)))
+  plain = restored(edit receiver, [u8(2 * body.size + 1)] + body) catch Damaged(problem) {
+    expect problem == :bad_block
+    return
+  }
+
+  expect plain.size <= tiny.block_size()
 }

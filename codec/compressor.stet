@@ -1,3 +1,4 @@
+import crc
 import ./block_coder { BlockCoder }
 import ./frame { Header, OutOfStep, max_header_size }
 import ./settings { Settings }
@@ -7,12 +8,14 @@ pub type Compressor {
   settings: Settings,
   coder: BlockCoder,
   buffer: List<u8>,
+  checksum: u32?,
   is_in_step: Bool = true,
 }
 
 pub fn Compressor.new(settings: Settings) -> Compressor {
   buffer = List.filled(frame.buffer_size(settings), u8(0))
-  Compressor { settings, coder: BlockCoder(settings), buffer }
+  checksum = frame.first_checksum(settings)
+  Compressor { settings, coder: BlockCoder(settings), buffer, checksum }
 }
 
 // Compresses the stream's next bytes, of any size, and calls `send` with each frame. Nothing is
@@ -33,12 +36,18 @@ pub fn Compressor.compress<E>(edit self, plain: [u8], send: fn([u8]) fails E) fa
 
 // Writes a block's frame in the buffer, and returns where it starts and ends.
 fn Compressor.write_frame(edit self, block: [u8]) -> (Int, Int) {
-  claim result.1 - result.0 <= block.size + 3
+  claim result.1 - result.0 <= block.size + if old @checksum is none { 3 } else { 7 }
   claim never allocates
 
   packed_size = @coder.pack(block, edit @buffer[max_header_size..])
   header = Header { body_size: packed_size else block.size, is_packed: packed_size is not none }
-  end = max_header_size + header.body_size
+  var end = max_header_size + header.body_size
   if not header.is_packed { @buffer[max_header_size..end].copy_from(block) }
+  if edit @checksum is some(checksum) {
+    checksum = crc.crc32c(checksum, block)
+    @buffer.store_le32(end, checksum)
+    end += frame.checksum_size
+  }
+
   (header.write(edit @buffer), end)
 }

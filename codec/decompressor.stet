@@ -1,3 +1,4 @@
+import crc
 import ./block_coder { BlockCoder }
 import ./frame { Damaged, Header, OutOfStep }
 import ./settings { BlockSize, Settings }
@@ -8,13 +9,15 @@ pub type Decompressor {
   coder: BlockCoder,
   buffer: List<u8>,
   filled: Size = 0,
+  checksum: u32?,
   is_in_step: Bool = true,
 }
 
 // The settings have to be the sender's.
 pub fn Decompressor.new(settings: Settings) -> Decompressor {
   buffer = List.filled(frame.buffer_size(settings), u8(0))
-  Decompressor { settings, coder: BlockCoder(settings), buffer }
+  checksum = frame.first_checksum(settings)
+  Decompressor { settings, coder: BlockCoder(settings), buffer, checksum }
 }
 
 // Takes the stream's next bytes, which may be cut anywhere, and calls `receive` with each block
@@ -49,9 +52,19 @@ fn Decompressor.advance(edit self, input: [u8]) -> (Size, BlockSize?) fails Dama
 
   (header, body_start) = frame.read_header(@buffer[..@filled], @settings.block_size())
     else return (@keep(input[..1]), none)
-  frame_size = body_start + header.body_size
+  body_end = body_start + header.body_size
+  frame_size = body_end + if @checksum is none { 0 } else { frame.checksum_size }
   taken = @keep(input.first_items(frame_size - @filled))
-  (taken, if @filled == frame_size { @restore(header, body_start) } else { none })
+  if @filled < frame_size { return (taken, none) }
+
+  size = @restore(header, body_start)
+  if edit @checksum is some(checksum) {
+    checksum = crc.crc32c(checksum, @coder.latest(size))
+    if checksum != @buffer.load_le32(body_end) { fail :wrong_checksum }
+  }
+
+  @filled = 0
+  (taken, size)
 }
 
 fn Decompressor.keep(edit self, bytes: [u8]) -> Size {
@@ -60,9 +73,8 @@ fn Decompressor.keep(edit self, bytes: [u8]) -> Size {
   bytes.size
 }
 
-// Restores the frame that's in the buffer, and empties the buffer.
+// Restores the frame that's in the buffer.
 fn Decompressor.restore(edit self, header: Header, body_start: Size) -> BlockSize fails Damaged {
-  @filled = 0
   body = @buffer[body_start..]
   if header.is_packed {
     return @coder.unpack(body, header.body_size) else fail :bad_block

@@ -1,19 +1,25 @@
 // A stream is a series of frames, one for each block:
 //
-//   header  1 to 3 bytes. A LEB128 number: twice the body's size, plus 1 if the body is packed
-//   body    the block, either plain or packed (block_coder.stet). It's never empty
+//   header    1 to 3 bytes. A LEB128 number: twice the body's size, plus 1 if the body is packed
+//   body      the block, either plain or packed (block_coder.stet). It's never empty
+//   checksum  4 bytes, lowest first, unless the settings turn it off. It's the CRC-32C of the
+//             settings' bytes and all of the plain stream so far, so it also shows a frame that's
+//             lost, repeated or out of order, and ends whose settings differ
+import crc
 import ./bits
 import ./settings { BlockSize, Settings }
 
 pub const max_header_size = 3
+pub const checksum_size = 4
 
-pub type Damaged = bad_header | bad_block | truncated
+pub type Damaged = bad_header | bad_block | wrong_checksum | truncated
 
 Damaged is Shown {
   fn text(self) -> Text {
     match self {
       :bad_header => "a frame has an impossible size"
       :bad_block => "a frame's bits don't make a block"
+      :wrong_checksum => "a frame is damaged or out of place, or the two ends' settings differ"
       :truncated => "the stream ends in the middle of a frame"
     }
   }
@@ -30,9 +36,15 @@ OutOfStep is Shown {
 
 pub data Header { body_size: BlockSize, is_packed: Bool }
 
-// Each end has one buffer of this size, for the frame that it's working on.
+// Each end has one buffer of this size, for the frame that it's working on. The checksum goes in
+// the padding.
 pub fn buffer_size(settings: Settings) -> Size {
   max_header_size + settings.block_size() + bits.padding
+}
+
+// The checksum of a stream that has no blocks yet, or none if it's to have no checksums.
+pub fn first_checksum(settings: Settings) -> u32? {
+  if settings.has_checksums { crc.crc32c(0, settings.to_bytes()) } else { none }
 }
 
 // Writes the header so that it ends at buffer[max_header_size], where the body is. Returns where it

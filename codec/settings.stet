@@ -1,5 +1,7 @@
 // What the two ends of a stream have to agree on before it starts.
 
+const format_version = 1
+
 // A context is kept in one 64-bit word.
 pub const max_context = 8
 
@@ -22,9 +24,45 @@ pub data Settings {
   long_table_bits: TableBits = 12,  // A table has 2^bits slots, of four bytes each.
   short_table_bits: TableBits = 10,
   history_bits: HistoryBits = 16,  // Each end keeps up to 2^bits of the latest bytes.
+
+  // This costs four bytes a frame. Without it, a lost or damaged frame can give wrong bytes.
+  has_checksums: Bool = true,
 } where short_context < long_context
 
 pub fn Settings.history_size(self) -> Size { 1 << @history_bits }
 
 // The most bytes that go in one block. Longer input is split.
 pub fn Settings.block_size(self) -> BlockSize { min(@history_size() / 4, max_block_size) }
+
+// The settings as bytes, to save or to send to the other end.
+pub fn Settings.to_bytes(self) -> [u8; 9] {
+  [
+    'G',
+    'C',
+    format_version,
+    u8(@long_context),
+    u8(@short_context),
+    u8(@long_table_bits),
+    u8(@short_table_bits),
+    u8(@history_bits),
+    u8(Int(@has_checksums)),
+  ]
+}
+
+// Undoes `to_bytes`. Returns none for any other bytes, including another version's.
+pub fn Settings.from_bytes(bytes: [u8]) -> Settings? {
+  ['G', 'C', version, long, short, long_bits, short_bits, history_bits, checksums] =
+    bytes else return none
+  if version != format_version or short >= long or checksums > 1 { return none }
+
+  Settings {
+    long_context: try ContextSize.of(long),
+    short_context: try ContextSize.of(short),
+    long_table_bits: try TableBits.of(long_bits),
+    short_table_bits: try TableBits.of(short_bits),
+    history_bits: try HistoryBits.of(history_bits),
+    has_checksums: checksums == 1,
+  }
+}
+
+claim every settings: Settings { Settings.from_bytes(settings.to_bytes()) == settings }
