@@ -143,3 +143,13 @@ test "any body restores to at most a block, or is refused" (body: Body) {
 
   expect plain.size <= tiny.block_size()
 }
+
+test "each end really allocates no more than its settings say, and not much less" {
+  chosen = each(tiny, Settings {}, Settings { long_table_bits: 16, history_bits: 20 })
+  for allocated in [
+    sim.bytes_allocated(() => { _ = Compressor(chosen) }),
+    sim.bytes_allocated(() => { _ = Decompressor(chosen) }),
+  ] {
+    expect chosen.memory_needed() - 1024 < allocated <= chosen.memory_needed()
+  }
+}

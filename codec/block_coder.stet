@@ -29,6 +29,8 @@ pub fn BlockCoder.new(settings: Settings) -> BlockCoder {
   BlockCoder { guesser: Guesser(settings), code: PrefixCode() }
 }
 
+pub spec fn BlockCoder.heap_size(self) -> Int { @guesser.heap_size() + @code.heap_size() }
+
 // Writes the packed block at the start of `buffer` and returns its size, or none if that wouldn't
 // be smaller than the block. Either way, the tables and the code learn the whole block.
 pub simd fn BlockCoder.pack(edit self, block: [u8], edit buffer: [u8]) -> BlockSize? {

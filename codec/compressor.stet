@@ -13,6 +13,8 @@ pub type Compressor {
 }
 
 pub fn Compressor.new(settings: Settings) -> Compressor {
+  claim result.coder.heap_size() + result.buffer.size <= settings.memory_needed()
+
   buffer = List.filled(frame.buffer_size(settings), u8(0))
   checksum = frame.first_checksum(settings)
   Compressor { settings, coder: BlockCoder(settings), buffer, checksum }

@@ -15,6 +15,8 @@ pub type Decompressor {
 
 // The settings have to be the sender's.
 pub fn Decompressor.new(settings: Settings) -> Decompressor {
+  claim result.coder.heap_size() + result.buffer.size <= settings.memory_needed()
+
   buffer = List.filled(frame.buffer_size(settings), u8(0))
   checksum = frame.first_checksum(settings)
   Decompressor { settings, coder: BlockCoder(settings), buffer, checksum }

@@ -53,6 +53,12 @@ pub type Guesser {
 
 // The history starts with zeros, so that the first byte has a context too.
 pub fn Guesser.new(settings: Settings) -> Guesser {
+  claim result.heap_size()
+    == settings.history_size()
+      + stride
+      + 4 * (1 << settings.long_table_bits)
+      + 4 * (1 << settings.short_table_bits)
+
   Guesser {
     history: List.filled(settings.history_size() + stride, u8(0)),
     size: max_context,
@@ -60,6 +66,10 @@ pub fn Guesser.new(settings: Settings) -> Guesser {
     long: GuessTable(settings.long_context, settings.long_table_bits),
     short: GuessTable(settings.short_context, settings.short_table_bits),
   }
+}
+
+pub spec fn Guesser.heap_size(self) -> Int {
+  @history.size + 4 * @long.positions.size + 4 * @short.positions.size
 }
 
 // Adds a block to the history, and calls `emit` with each of the tokens that stand for it.

@@ -26,6 +26,8 @@ pub type PrefixCode {
 }
 
 pub fn PrefixCode.new() -> PrefixCode {
+  claim result.heap_size() == 8 * symbol_count + 2 * lookup_size
+
   var code = PrefixCode {
     counts: List.filled(symbol_count, u32(0)),
     codewords: List.filled(symbol_count, Codeword { bits: 0, size: 0 }),
@@ -34,6 +36,10 @@ pub fn PrefixCode.new() -> PrefixCode {
 
   code.rebuild()
   code
+}
+
+pub spec fn PrefixCode.heap_size(self) -> Int {
+  4 * @counts.size + 4 * @codewords.size + 2 * @lookup.size
 }
 
 pub inline fn PrefixCode.count(edit self, symbol: Symbol) { @counts[symbol] += 1 }

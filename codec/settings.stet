@@ -13,6 +13,9 @@ pub const max_history_bits = 24
 // The prefix code only adapts between blocks, so they're kept fairly short.
 pub const max_block_size = 16_384
 
+// This covers an end's prefix code, its buffers' padding and the record that holds them.
+const fixed_memory = 12 * 1024
+
 pub type ContextSize = Int where 1 <= it <= max_context
 pub type TableBits = Int where min_table_bits <= it <= max_table_bits
 pub type HistoryBits = Int where min_history_bits <= it <= max_history_bits
@@ -33,6 +36,12 @@ pub fn Settings.history_size(self) -> Size { 1 << @history_bits }
 
 // The most bytes that go in one block. Longer input is split.
 pub fn Settings.block_size(self) -> BlockSize { min(@history_size() / 4, max_block_size) }
+
+// The bytes of memory that one end of a stream keeps, from its start to its finish.
+pub fn Settings.memory_needed(self) -> Size {
+  slots = (1 << @long_table_bits) + (1 << @short_table_bits)
+  4 * slots + @history_size() + @block_size() + fixed_memory
+}
 
 // The settings as bytes, to save or to send to the other end.
 pub fn Settings.to_bytes(self) -> [u8; 9] {
