@@ -7,6 +7,7 @@ import ./codec/compressor
 import ./codec/decompressor
 import ./codec/frame
 import ./codec/settings
+import ./codec/trial
 
 pub type Compressor = compressor.Compressor
 pub type Decompressor = decompressor.Decompressor
@@ -19,3 +20,18 @@ pub type BlockSize = settings.BlockSize
 
 pub type Damaged = frame.Damaged
 pub type OutOfStep = frame.OutOfStep
+pub type AllowanceTooSmall = trial.AllowanceTooSmall
+
+// Tries context lengths and table sizes on a sample of the flow, and returns settings that compress
+// it well. `allowance` is how many bytes of memory each end may keep.
+pub fn choose_settings(sample: [u8], allowance: Int) -> Settings fails AllowanceTooSmall {
+  claim if succeeds { result.memory_needed() <= allowance }
+
+  // It gives up only if no settings at all would fit.
+  claim fails == (allowance < 14_080)
+  claim if fails {
+    every other: Settings { other.memory_needed() > allowance }
+  }
+
+  trial.choose_settings(sample, allowance)
+}

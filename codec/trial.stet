@@ -1,0 +1,129 @@
+// Chooses settings by compressing a sample with many of them. There are too many to try all, so it
+// varies the contexts and the sizes in turn, each time starting from the best so far.
+import ./compressor { Compressor }
+import ./settings {
+  HistoryBits, Settings, TableBits, max_context, max_history_bits, max_table_bits, min_history_bits,
+  min_table_bits,
+}
+
+const smallest = Settings {
+  long_table_bits: min_table_bits,
+  short_table_bits: min_table_bits,
+  history_bits: min_history_bits,
+}
+
+// Even the smallest tables need `needed` bytes.
+pub data AllowanceTooSmall { allowance: Int, needed: Size }
+
+AllowanceTooSmall is Shown {
+  fn text(self) -> Text {
+    "the memory allowance is {@allowance} bytes, but the smallest tables need {@needed}"
+  }
+}
+
+data Attempt { settings: Settings, compressed_size: Size }
+
+type Trial { sample: [u8], allowance: Int, attempts: List<Attempt> }
+  claim @attempts.size > 0
+  claim every attempt in @attempts { attempt.settings.memory_needed() <= @allowance }
+
+pub fn choose_settings(sample: [u8], allowance: Int) -> Settings fails AllowanceTooSmall {
+  claim if succeeds { result.memory_needed() <= allowance }
+  claim fails == (allowance < smallest.memory_needed())
+
+  needed = smallest.memory_needed()
+  if allowance < needed { fail AllowanceTooSmall { allowance, needed } }
+
+  var trial = Trial { sample, allowance, attempts: [measure(smallest, sample)] }
+  trial.vary_scale()
+  trial.vary_contexts()
+  trial.vary_tables()
+  trial.vary_history()
+  trial.vary_contexts()
+  trial.most_frugal()
+}
+
+// Grows the tables and the history together, to find a fair place to start.
+fn Trial.vary_scale(edit self) {
+  for history_bits in min_history_bits..=@most_history_bits() {
+    bits = history_bits - (min_history_bits - min_table_bits)
+    @attempt(Settings { long_table_bits: bits, short_table_bits: bits, history_bits })
+  }
+}
+
+fn Trial.vary_contexts(edit self) {
+  base = @best().settings
+  for long_context in 2..=max_context {
+    for short_context in 1..long_context {
+      @attempt(Settings { ..base, long_context, short_context })
+    }
+  }
+}
+
+// Tries each pair of table sizes, with the longest history that the rest of the allowance buys.
+fn Trial.vary_tables(edit self) {
+  base = @best().settings
+  for long_table_bits in min_table_bits..=@most_table_bits(base.long_context) {
+    for short_table_bits in min_table_bits..=@most_table_bits(base.short_context) {
+      for history_bits in reverse min_history_bits..=@most_history_bits() {
+        candidate = Settings { ..base, long_table_bits, short_table_bits, history_bits }
+        if candidate.memory_needed() <= @allowance {
+          @attempt(candidate)
+          break
+        }
+      }
+    }
+  }
+}
+
+fn Trial.vary_history(edit self) {
+  base = @best().settings
+  for history_bits in min_history_bits..=@most_history_bits() {
+    @attempt(Settings { ..base, history_bits })
+  }
+}
+
+// The sample can't show the worth of a history that's much longer than itself.
+fn Trial.most_history_bits(self) -> HistoryBits {
+  u64(@sample.size).bit_width().clamp(min_history_bits, max_history_bits)
+}
+
+// A table has no use for more slots than there are contexts, or positions to put in them.
+fn Trial.most_table_bits(self, context_size: settings.ContextSize) -> TableBits {
+  min(min(8 * context_size, @most_history_bits()), max_table_bits)
+}
+
+fn Trial.attempt(edit self, candidate: Settings) {
+  if candidate.memory_needed() > @allowance { return }
+  if @attempts.any(attempt => attempt.settings == candidate) { return }
+  @attempts.push(measure(candidate, @sample))
+}
+
+fn Trial.best(self) -> Attempt {
+  @attempts.min_by(attempt => (attempt.compressed_size, attempt.settings.memory_needed()))
+    else panic("a trial starts with one attempt")
+}
+
+// Of the attempts within 1% of the best, returns the one that needs the least memory. Smaller
+// tables leave more of a busy machine's cache to its other work.
+fn Trial.most_frugal(self) -> Settings {
+  claim result.memory_needed() <= @allowance
+
+  var chosen = @best()
+  size_limit = chosen.compressed_size + chosen.compressed_size / 100
+  for attempt in @attempts {
+    is_leaner = attempt.settings.memory_needed() < chosen.settings.memory_needed()
+    if is_leaner and attempt.compressed_size <= size_limit { chosen = attempt }
+  }
+
+  chosen.settings
+}
+
+fn measure(candidate: Settings, sample: [u8]) -> Attempt {
+  var sender = Compressor(candidate), compressed_size = 0
+  sender.compress(sample, frame => { compressed_size += frame.size }) catch _ {
+    panic("a new compressor is in step")
+  }
+
+  Attempt { settings: candidate, compressed_size }
+}
