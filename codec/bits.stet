@@ -15,8 +15,8 @@ pub inline fn BitWriter.put(edit self, edit buffer: [u8], bits: u16, size: Field
   @pending = (@pending <<% size) | bits
   count = @count + size
   buffer.store_be64(@at, (@pending <<% 1) <<% (63 - count))
-  @at = min(@at + count / 8, buffer.size - 8)
-  @count = count % 8
+  @at = min(@at + (count >> 3), buffer.size - 8)
+  @count = count & 7
 }
 
 // How many bytes have been written. The last is filled out with zeros.
@@ -32,7 +32,7 @@ pub fn BitReader.new() -> BitReader { BitReader {} }
 pub inline fn BitReader.refill(edit self, buffer: [u8]) -> Bool {
   word = buffer.be64(@at) else return false
   @window |= word >> @count
-  @at += (63 - @count) / 8
+  @at += (63 - @count) >> 3
   @count |= 56
   true
 }

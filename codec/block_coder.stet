@@ -23,13 +23,13 @@ const extension_bits = 10
 expect end_symbol == symbol_count - 1
 expect max_match == min_extended_match + (1 << extension_bits) - 1
 
-pub type BlockCoder { guesser: Guesser, code: PrefixCode }
+pub type BlockCoder { guesser: Guesser, code: Box<PrefixCode> }
 
 pub fn BlockCoder.new(settings: Settings) -> BlockCoder {
-  BlockCoder { guesser: Guesser(settings), code: PrefixCode() }
+  BlockCoder { guesser: Guesser(settings), code: Box.of(PrefixCode()) }
 }
 
-pub spec fn BlockCoder.heap_size(self) -> Int { @guesser.heap_size() + @code.heap_size() }
+pub spec fn BlockCoder.heap_size(self) -> Int { @guesser.heap_size() + @code.table_size() }
 
 // Writes the packed block at the start of `buffer` and returns its size, or none if that wouldn't
 // be smaller than the block. Either way, the tables and the code learn the whole block.

@@ -1,7 +1,6 @@
 // The state from which both ends make the same guesses: the latest bytes of the stream, and two
 // tables that say where each context last occurred.
 //
-// A table is only a hint. The sender compares the bytes at a guess with the real ones, and reports
 // how many matched, so a hash collision or a stale slot can only shorten a match.
 import ./settings { BlockSize, ContextSize, Settings, TableBits, max_context }
 
@@ -20,7 +19,7 @@ pub type Token = literal(u8) | long_match(MatchSize) | short_match(MatchSize) | 
 // The tokens stand for more bytes than a block can hold.
 pub data Overlong {}
 
-type Shift = Int where 0 <= it < 64
+type Shift = Int where 64 - settings.max_table_bits <= it < 64
 
 type GuessTable { multiplier: u64, shift: Shift, positions: List<u32> }
 
@@ -106,23 +105,26 @@ pub inline fn Guesser.restore(edit self, next: fn() -> Token) -> BlockSize fails
   @make_room()
   start = Int(@size)
   limit = start + @block_size
-  var at = start
+
+  // The context stays in a register, since reading back bytes that were just written would stall.
+  var at = start, context = @history.load_be64(start - max_context)
   loop {
     token = next()
     if token is :end { break }
-    context = @history.load_be64(at - max_context)
     long_guess = @long.exchange(context, u32(at))
     short_guess = @short.exchange(context, u32(at))
     match token {
       :literal(byte) => {
         if at >= limit { fail Overlong {} }
         @history[at] = byte
+        context = (context <<% 8) | byte
         at += 1
       }
       :long_match(size) | :short_match(size) => {
         if size > limit - at { fail Overlong {} }
         guess = if token is :long_match(_) { long_guess } else { short_guess }
         copy_match(edit @history, guess, at, size)
+        context = context_after_match(context, @history, guess, size)
         at += size
       }
       :end => never
@@ -159,38 +161,64 @@ fn Guesser.make_room(edit self) {
 inline fn confirm(history: [u8], guess: Int, at: Int, limit: Int) -> MatchSize? {
   if history.load_le16(guess) != history.load_le16(at) or limit < min_match { return none }
 
-  var size = 0
-  while size < limit {
-    differences = difference_mask(history[guess + size..][..stride], history[at + size..][..stride])
-    if differences != 0 {
-      size += differences.trailing_zeros()
-      break
-    }
-
-    size += stride
-  }
-
+  var size = equal_in_stride(history, guess, at)
+  if size == stride { size = extend_match(history, guess, at, limit) }
   min(size, limit)
 }
 
-// Returns a bit for each byte that differs, with the first byte's lowest.
-inline fn difference_mask(a: [u8], b: [u8]) -> u32 {
-  require a.size == stride, b.size == stride
-
-  var mask: u32 = 0
-  for k in 0..stride {
-    mask |= if a[k] != b[k] { u32(1) << k } else { 0 }
+// Goes on with a match whose first stride is equal. The result may pass `limit`.
+inline fn extend_match(history: [u8], guess: Int, at: Int, limit: Int) -> Int {
+  var size = stride
+  while size < limit {
+    more = equal_in_stride(history, guess + size, at + size)
+    if more < stride { return size + more }
+    size += stride
   }
 
-  mask
+  size
+}
+
+// Compares a stride of bytes at once, and returns how many are equal before the first that isn't.
+inline fn equal_in_stride(history: [u8], guess: Int, at: Int) -> Int {
+  guessed = history[guess..guess + stride]
+  actual = history[at..at + stride]
+  var differences: u32 = 0
+  for k in 0..stride {
+    differences |= if guessed[k] != actual[k] { u32(1) << k } else { 0 }
+  }
+
+  differences.trailing_zeros()  // With no differences this is 32, a whole stride.
 }
 
 // It may write up to a stride past the match's end.
 inline fn copy_match(edit history: [u8], guess: Int, at: Int, size: MatchSize) {
-  if at - guess >= min(size, stride) {
+  if size <= min(at - guess, stride) {
+    history.copy32(guess, at)
+  } else {
+    copy_in_steps(edit history, guess, at, size)
+  }
+}
+
+// Copies a match that's long or overlaps itself.
+inline fn copy_in_steps(edit history: [u8], guess: Int, at: Int, size: MatchSize) {
+  require 0 <= guess < at
+
+  if at - guess >= stride {
     for offset in 0..size by stride { history.copy32(guess + offset, at + offset) }
   } else {
-    // The match repeats bytes that it has only just produced.
-    for offset in 0..size { history[at + offset] = history[guess + offset] }
+    // The match repeats bytes that it has only just produced, so each pass can copy twice as many.
+    var done = 0
+    while done < size {
+      count = min(at - guess + done, size - done)
+      history.copy_items(guess, at + done, count)
+      done += count
+    }
   }
+}
+
+// Shifts the last bytes of a match, which has been copied already, into the context.
+inline fn context_after_match(context: u64, history: [u8], guess: Int, size: MatchSize) -> u64 {
+  count = min(size, max_context)
+  newest = history.load_be64(guess + size - count) >> (64 - 8 * count)
+  ((context <<% 8) <<% (8 * count - 8)) | newest
 }

@@ -9,36 +9,34 @@ const lookup_size = 1 << max_code_bits
 
 // These count plain bytes. A new stream's code is rebuilt often, and then less and less.
 const first_interval = 256
-const longest_interval = 131_072
+const longest_interval = 262_144
 
 pub type Symbol = Int where 0 <= it < symbol_count
-pub type CodeSize = u8 where it <= max_code_bits
+pub type CodeSize = u16 where it <= max_code_bits
 pub data Codeword { bits: u16, size: CodeSize }
 
 pub type PrefixCode {
-  counts: List<u32>,
-  codewords: List<Codeword>,
+  counts: [u32; symbol_count],
+  codewords: [Codeword; symbol_count],
 
   // For each value of the next 12 bits, this has the symbol times 16, plus its codeword's size.
-  lookup: List<u16>,
+  lookup: [u16; lookup_size],
   interval: Size = first_interval,
   bytes_since_rebuild: Size = 0,
 }
 
 pub fn PrefixCode.new() -> PrefixCode {
-  claim result.heap_size() == 8 * symbol_count + 2 * lookup_size
-
   var code = PrefixCode {
-    counts: List.filled(symbol_count, u32(0)),
-    codewords: List.filled(symbol_count, Codeword { bits: 0, size: 0 }),
-    lookup: List.filled(lookup_size, u16(0)),
+    counts: [0; symbol_count],
+    codewords: [Codeword { bits: 0, size: 0 }; symbol_count],
+    lookup: [0; lookup_size],
   }
 
   code.rebuild()
   code
 }
 
-pub spec fn PrefixCode.heap_size(self) -> Int {
+pub spec fn PrefixCode.table_size(self) -> Int {
   4 * @counts.size + 4 * @codewords.size + 2 * @lookup.size
 }
 
@@ -49,7 +47,7 @@ pub inline fn PrefixCode.codeword(self, symbol: Symbol) -> Codeword { @codewords
 // Returns the symbol whose codeword is in the highest bits, and that codeword's size.
 pub inline fn PrefixCode.decode(self, bits: u64) -> (Symbol, CodeSize) {
   entry = @lookup[Int(bits >> (64 - max_code_bits))]
-  (entry >> 4, u8(entry & 15))
+  (entry >> 4, entry & 15)
 }
 
 // Rebuilds the code if that's due. The counts are then halved, so that old text fades.
