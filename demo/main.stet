@@ -1,0 +1,50 @@
+// A program that uses the package to shrink a pipe. Each end passes on what it has as it arrives.
+import cli
+import error
+import guessconfirm { Compressor, Decompressor, Settings }
+import io
+
+// Shrinks a flow of text. Each command reads standard input and writes standard output.
+type Command =
+  | trial(allowance: Size)        // choose settings for a sample, within this many bytes of memory
+  | compress(settings: cli.File)  // compress, with the settings that a trial wrote
+  | restore(settings: cli.File)   // restore, with the same settings
+
+Command is cli.Cli
+
+fn main() -> u8 {
+  command = cli.read<Command>("demo") catch e { return cli.report(e) }
+  match command {
+    :trial(allowance) => run_trial(allowance)
+    :compress(file) => compress(read_settings(file))
+    :restore(file) => restore(read_settings(file))
+  }
+
+  0
+}
+
+fn run_trial(allowance: Size) {
+  settings = guessconfirm.choose_settings(io.read_stdin(), allowance)
+  io.print_error("each end will need {settings.memory_needed()} bytes")
+  io.write_stdout(settings.to_bytes())
+}
+
+fn read_settings(file: cli.File) -> Settings {
+  Settings.from_bytes(io.read(file.path())) else fail error.other("that isn't a settings file")
+}
+
+fn compress(settings: Settings) {
+  var sender = Compressor(settings)
+  while io.read_stdin_chunk() is some(chunk) {
+    sender.compress(chunk, frame => io.write_stdout(frame))
+  }
+}
+
+fn restore(settings: Settings) {
+  var receiver = Decompressor(settings)
+  while io.read_stdin_chunk() is some(chunk) {
+    receiver.decompress(chunk, block => io.write_stdout(block))
+  }
+
+  receiver.finish()
+}
