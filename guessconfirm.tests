@@ -1,3 +1,4 @@
+import crc
 import sim
 import ./codec/samples { Piece, bytes_of, noise, status_text, tiny }
 
@@ -152,4 +153,11 @@ test "each end really allocates no more than its settings say, and not much less
   ] {
     expect chosen.memory_needed() - 1024 < allocated <= chosen.memory_needed()
   }
+}
+
+// The two ends may be different releases. If this has to change, so does the format's version.
+test "the format hasn't changed" {
+  var sender = Compressor(Settings {})
+  wire = compressed(edit sender, status_text(15_000))
+  expect (wire.size, crc.crc32(0, wire)) == (96_959, 0x5df6e45d)
 }

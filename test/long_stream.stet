@@ -1,0 +1,81 @@
+// Runs the built package over far more data than the other tests can: enough to slide the largest
+// history several times, and many damaged streams with no checksums to catch them.
+import guessconfirm { Compressor, Decompressor, Settings }
+import random
+
+const stream_size = 48 << 20
+const damaged_streams = 20_000
+
+const smallest = Settings {
+  long_context: 2,
+  short_context: 1,
+  long_table_bits: 6,
+  short_table_bits: 6,
+  history_bits: 10,
+}
+
+const largest = Settings {
+  long_context: 8,
+  short_context: 7,
+  long_table_bits: 20,
+  short_table_bits: 20,
+  history_bits: 24,
+}
+
+fn main() {
+  var rng = random.new(1)
+  for settings in [smallest, Settings {}, largest] { check_round_trip(settings, edit rng) }
+  check_damage(Settings { ..smallest, has_checksums: false }, edit rng)
+}
+
+// Mostly status lines, with some noise and some long runs.
+fn message(edit rng: random.Rng, max_size: Size) -> List<u8> {
+  size = rng.below(max_size)
+  match rng.below(8) {
+    0 => rng.bytes(size)
+    1 => rng.bytes(1 + rng.below(40)).repeat(size / 40)
+    else => {
+      var text = ""
+      while text.size < size {
+        text.add("node-{rng.below(9)} status=ok cpu={rng.below(100)}%\n")
+      }
+
+      text.into_bytes()
+    }
+  }
+}
+
+fn check_round_trip(settings: Settings, edit rng: random.Rng) {
+  var sender = Compressor(settings), receiver = Decompressor(settings), sent = 0
+  while sent < stream_size {
+    max_size = 1 << rng.below(20)
+    plain = message(edit rng, max_size)
+    var restored = List<u8>()
+    sender.compress(plain, frame => receiver.decompress(frame, block => restored.extend(block)))
+    if restored != plain { panic("a message wasn't restored") }
+    sent += plain.size
+  }
+
+  receiver.finish()
+}
+
+// The receiver may fail or give wrong bytes here, but it mustn't panic or hang.
+fn check_damage(settings: Settings, edit rng: random.Rng) {
+  var sender = Compressor(settings), wire = List<u8>()
+  for _ in 0..20 {
+    sender.compress(message(edit rng, 400), frame => wire.extend(frame))
+  }
+
+  var refused = 0
+  for _ in 0..damaged_streams {
+    var damaged = copy wire, receiver = Decompressor(settings)
+    damaged[rng.below(damaged.size)] ^= u8(1 + rng.below(255))
+    receiver.decompress(damaged, block => {
+      if block.size > settings.block_size() { panic("a block is too large") }
+    }) catch _ {
+      refused += 1
+    }
+  }
+
+  Console.print("{refused} of {damaged_streams} damaged streams were refused")
+}
