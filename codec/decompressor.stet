@@ -50,6 +50,7 @@ pub fn Decompressor.finish(self) fails Damaged | OutOfStep {
 // Takes one byte of a header, or as much of the rest of a frame as there is. Returns how many bytes
 // it took, and the size of the block if they complete one.
 fn Decompressor.advance(edit self, input: [u8]) -> (Size, BlockSize?) fails Damaged {
+  claim if succeeds { result.0 > 0 }
   claim never allocates
 
   (header, body_start) = frame.read_header(@buffer[..@filled], @settings.block_size())
@@ -70,6 +71,9 @@ fn Decompressor.advance(edit self, input: [u8]) -> (Size, BlockSize?) fails Dama
 }
 
 fn Decompressor.keep(edit self, bytes: [u8]) -> Size {
+  // A whole frame never stays in the buffer, so there's always more to take.
+  require bytes.size > 0
+
   @buffer[@filled..@filled + bytes.size].copy_from(bytes)
   @filled += bytes.size
   bytes.size

@@ -1,0 +1,17 @@
+// This file is only here for its claims, which are about whole calls of the two ends. Those take a
+// function of the caller's, so the claims need a caller whose own function is known.
+import ./guessconfirm { Compressor, Decompressor }
+
+pub fn compress_and_drop(edit sender: Compressor, plain: [u8]) {
+  claim never allocates
+  claim terminates
+
+  sender.compress(plain, _ => {})
+}
+
+pub fn restore_and_drop(edit receiver: Decompressor, input: [u8]) {
+  claim never allocates
+  claim terminates
+
+  receiver.decompress(input, _ => {})
+}
