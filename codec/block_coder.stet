@@ -76,6 +76,11 @@ pub simd fn BlockCoder.unpack(edit self, buffer: [u8], packed_size: BlockSize) -
   }
 
   if reader.size() != packed_size { return none }
+
+  // A sender would have stored this plain. Empty blocks would add to the code's counts without
+  // bringing their halving any nearer, until one overflowed.
+  if size <= packed_size { return none }
+
   @code.end_block(size)
   size
 }

@@ -51,3 +51,10 @@ test "a packed block with no end is refused" {
   for _ in 0..100 { writer.put(edit buffer, literal.bits, literal.size) }
   expect receiver.unpack(buffer[..50], 50 - bits.padding) is none
 }
+
+test "a packed block that restores to nothing is refused" {
+  var receiver = BlockCoder(tiny), writer = BitWriter(), buffer = [u8(0); 100]
+  end = receiver.code.codeword(end_symbol)
+  writer.put(edit buffer, end.bits, end.size)
+  expect receiver.unpack(buffer, writer.size()) is none
+}
