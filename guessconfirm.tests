@@ -133,10 +133,15 @@ test "no flipped bit gets wrong bytes delivered" {
 
 type Body = List<u8> where 1 <= it.size < 64
 
-test "any body restores to at most a block, or is refused" (body: Body) {
+test "any body restores to at most a block, or is refused" (arbitrary: Body) {
   unchecked = Settings { ..tiny, has_checksums: false }
   var sender = Compressor(unchecked), receiver = Decompressor(unchecked)
   _ = restored(edit receiver, compressed(edit sender, status_text(20)))
+
+  // An arbitrary body is nearly always refused, so this also tries a real one with a byte changed.
+  var altered = copy compressed(edit sender, status_text(2))[1..]
+  altered[arbitrary.size % altered.size] ^= arbitrary[0]
+  body = each(arbitrary[..], altered[..])
   plain = restored(edit receiver, [u8(2 * body.size + 1)] + body) catch Damaged(problem) {
     expect problem == :bad_block
     return
