@@ -9,15 +9,18 @@ import ./codec/frame
 import ./codec/settings
 import ./codec/trial
 
+// The two ends of one stream. Both are made from the same Settings.
 pub type Compressor = compressor.Compressor
 pub type Decompressor = decompressor.Decompressor
 
+// Context lengths and table sizes, from `choose_settings` or written by hand.
 pub type Settings = settings.Settings
 pub type ContextSize = settings.ContextSize
 pub type TableBits = settings.TableBits
 pub type HistoryBits = settings.HistoryBits
 pub type BlockSize = settings.BlockSize
 
+// What the calls can fail with.
 pub type Damaged = frame.Damaged
 pub type OutOfStep = frame.OutOfStep
 pub type AllowanceTooSmall = trial.AllowanceTooSmall
