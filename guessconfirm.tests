@@ -150,13 +150,15 @@ test "any body restores to at most a block, or is refused" (arbitrary: Body) {
   expect plain.size <= tiny.block_size()
 }
 
-test "each end really allocates no more than its settings say, and not much less" {
-  chosen = each(tiny, Settings {}, Settings { long_table_bits: 16, history_bits: 20 })
+test "each end really allocates no more than its settings say, less what narrow positions save" {
+  chosen = each(tiny, Settings {}, Settings { long_table_bits: 16, history_bits: each(17, 20) })
+  slots = (1 << chosen.long_table_bits) + (1 << chosen.short_table_bits)
+  limit = chosen.memory_needed() - if chosen.history_bits <= 16 { 2 * slots } else { 0 }
   for allocated in [
     sim.bytes_allocated(() => { _ = Compressor(chosen) }),
     sim.bytes_allocated(() => { _ = Decompressor(chosen) }),
   ] {
-    expect chosen.memory_needed() - 1024 < allocated <= chosen.memory_needed()
+    expect limit - 1024 < allocated <= limit
   }
 }
 

@@ -1,8 +1,10 @@
 // The state from which both ends make the same guesses: the latest bytes of the stream, and two
 // tables that say where each context last occurred.
 //
-// how many matched, so a hash collision or a stale slot can only shorten a match.
-import ./settings { BlockSize, ContextSize, Settings, TableBits, max_context }
+// The sender compares each guess with the real bytes and sends only how many matched, so a hash
+// collision or a stale slot can only shorten a match.
+import ./guess_table { GuessTable, Position }
+import ./settings { BlockSize, Settings, max_context }
 
 // A match of one byte would cost about as much as the literal, and is slower to restore.
 pub const min_match = 2
@@ -19,70 +21,96 @@ pub type Token = literal(u8) | long_match(MatchSize) | short_match(MatchSize) | 
 // The tokens stand for more bytes than a block can hold.
 pub data Overlong {}
 
-type Shift = Int where 64 - settings.max_table_bits <= it < 64
+// Most histories are short enough for 16-bit positions, which halve the tables.
+pub type Guesser = narrow(Window<u16>) | wide(Window<u32>)
 
-type GuessTable { multiplier: u64, shift: Shift, positions: List<u32> }
-
-fn GuessTable.new(context_size: ContextSize, bits: TableBits) -> GuessTable {
-  // This is Fibonacci hashing. The multiplier's low zeros push the older bytes out of the product.
-  unused_bits = 64 - 8 * context_size
-  multiplier = ((u64(0x9e37_79b9_7f4a_7c15) >> unused_bits) | 1) <<% unused_bits
-  GuessTable { multiplier, shift: 64 - bits, positions: List.filled(1 << bits, u32(0)) }
-}
-
-// Records that a context occurs at `at`, and returns where it last did. The context has the latest
-// eight bytes, with the newest lowest.
-inline fn GuessTable.exchange(edit self, context: u64, at: u32) -> u32 {
-  replace(edit @positions[Int((context *% @multiplier) >> @shift)], at)
-}
-
-// A position that has left the history becomes 0, which is as valid a guess as any.
-simd fn GuessTable.slide(edit self, distance: u32) {
-  for edit position in @positions { position = max(position, distance) - distance }
-}
-
-// Only history[..size] is the same at both ends. What lies beyond it never affects a token.
-pub type Guesser {
-  history: List<u8>,
-  size: u32,
-  block_size: BlockSize,
-  long: GuessTable,
-  short: GuessTable,
-}
-
-// The history starts with zeros, so that the first byte has a context too.
 pub fn Guesser.new(settings: Settings) -> Guesser {
-  claim result.heap_size()
-    == settings.history_size()
+  tested claim result.heap_size()
+    <= settings.history_size()
       + stride
       + 4 * (1 << settings.long_table_bits)
       + 4 * (1 << settings.short_table_bits)
 
-  Guesser {
-    history: List.filled(settings.history_size() + stride, u8(0)),
-    size: max_context,
-    block_size: settings.block_size(),
-    long: GuessTable(settings.long_context, settings.long_table_bits),
-    short: GuessTable(settings.short_context, settings.short_table_bits),
+  if settings.history_bits <= 16 {
+    :narrow(Window.new(settings))
+  } else {
+    :wide(Window.new(settings))
   }
 }
 
 pub spec fn Guesser.heap_size(self) -> Int {
-  @history.size + 4 * @long.positions.size + 4 * @short.positions.size
+  match self {
+    :narrow(window) => window.history.size + 2 * window.slot_count()
+    :wide(window) => window.history.size + 4 * window.slot_count()
+  }
 }
 
 // Adds a block to the history, and calls `emit` with each of the tokens that stand for it.
 pub inline fn Guesser.scan(edit self, block: [u8], emit: fn(Token)) {
+  match edit self {
+    :narrow(window) => window.scan(block, emit)
+    :wide(window) => window.scan(block, emit)
+  }
+}
+
+// Undoes `scan`. It takes tokens from `next` until the block ends, and returns the block's size.
+pub inline fn Guesser.restore(edit self, next: fn() -> Token) -> BlockSize fails Overlong {
+  match edit self {
+    :narrow(window) => window.restore(next)
+    :wide(window) => window.restore(next)
+  }
+}
+
+// The last `count` bytes that were scanned or restored.
+pub fn Guesser.latest(self, count: BlockSize) -> [u8] {
+  match self {
+    :narrow(window) => window.history[window.size - count..window.size]
+    :wide(window) => window.history[window.size - count..window.size]
+  }
+}
+
+// Whether two ends will make the same guesses from here on.
+pub fn Guesser.agrees_with(self, other: Guesser) -> Bool {
+  match (self, other) {
+    (:narrow(ours), :narrow(theirs)) => ours.agrees_with(theirs)
+    (:wide(ours), :wide(theirs)) => ours.agrees_with(theirs)
+    else => false
+  }
+}
+
+// Only history[..size] is the same at both ends. What lies beyond it never affects a token.
+type Window<P: Position + Plain + Equal> {
+  history: List<u8>,
+  size: Size,
+  block_size: BlockSize,
+  long: GuessTable<P>,
+  short: GuessTable<P>,
+}
+
+// The history starts with zeros, so that the first byte has a context too.
+fn Window.new(settings: Settings) -> Window<P> {
+  Window {
+    history: List.filled(settings.history_size() + stride, u8(0)),
+    size: max_context,
+    block_size: settings.block_size(),
+    long: GuessTable.new(settings.long_context, settings.long_table_bits),
+    short: GuessTable.new(settings.short_context, settings.short_table_bits),
+  }
+}
+
+spec fn Window.slot_count(self) -> Int { @long.positions.size + @short.positions.size }
+
+inline fn Window.scan(edit self, block: [u8], emit: fn(Token)) {
   require block.size <= @block_size
 
   @make_room()
-  var at = Int(@size)
+  var at = @size
   end = at + block.size
   @history[at..end].copy_from(block)
   while at < end {
     context = @history.load_be64(at - max_context)
-    long_guess = @long.exchange(context, u32(at))
-    short_guess = @short.exchange(context, u32(at))
+    long_guess = @long.exchange(context, at)
+    short_guess = @short.exchange(context, at)
     limit = min(end - at, max_match)
     if confirm(@history, long_guess, at, limit) is some(size) {
       emit(:long_match(size))
@@ -97,13 +125,12 @@ pub inline fn Guesser.scan(edit self, block: [u8], emit: fn(Token)) {
   }
 
   emit(:end)
-  @size = u32(end)
+  @size = end
 }
 
-// Undoes `scan`. It takes tokens from `next` until the block ends, and returns the block's size.
-pub inline fn Guesser.restore(edit self, next: fn() -> Token) -> BlockSize fails Overlong {
+inline fn Window.restore(edit self, next: fn() -> Token) -> BlockSize fails Overlong {
   @make_room()
-  start = Int(@size)
+  start = @size
   limit = start + @block_size
 
   // The context stays in a register, since reading back bytes that were just written would stall.
@@ -111,11 +138,11 @@ pub inline fn Guesser.restore(edit self, next: fn() -> Token) -> BlockSize fails
   loop {
     token = next()
     if token is :end { break }
-    long_guess = @long.exchange(context, u32(at))
-    short_guess = @short.exchange(context, u32(at))
+    if at >= limit { fail Overlong {} }
+    long_guess = @long.exchange(context, at)
+    short_guess = @short.exchange(context, at)
     match token {
       :literal(byte) => {
-        if at >= limit { fail Overlong {} }
         @history[at] = byte
         context = (context <<% 8) | byte
         at += 1
@@ -131,25 +158,21 @@ pub inline fn Guesser.restore(edit self, next: fn() -> Token) -> BlockSize fails
     }
   }
 
-  @size = u32(at)
+  @size = at
   at - start
 }
 
-// The last `count` bytes that were scanned or restored.
-pub fn Guesser.latest(self, count: BlockSize) -> [u8] { @history[Int(@size) - count..@size] }
-
-// Whether two ends will make the same guesses from here on.
-pub fn Guesser.agrees_with(self, other: Guesser) -> Bool {
+fn Window.agrees_with(self, other: Window<P>) -> Bool {
   @long == other.long and @short == other.short and @history[..@size] == other.history[..other.size]
 }
 
 // If a full block might not fit, this forgets all but the latest half of a history's worth. It
 // can't go by the next block's real size, which the receiver doesn't know yet.
-fn Guesser.make_room(edit self) {
+fn Window.make_room(edit self) {
   capacity = @history.size - stride
-  if Int(@size) + @block_size <= capacity { return }
+  if @size + @block_size <= capacity { return }
 
-  kept = u32(capacity / 2)
+  kept = capacity / 2
   distance = @size - kept
   @history.copy_items(distance, 0, kept)
   @size = kept
