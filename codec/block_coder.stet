@@ -38,11 +38,19 @@ pub simd fn BlockCoder.pack(edit self, block: [u8], edit buffer: [u8]) -> BlockS
   claim if result is some(size) { size < block.size }
 
   var writer = BitWriter()
+  edit code = @code.value
   @guesser.scan(block, token => {
     symbol = symbol_of(token)
-    @code.count(symbol)
-    codeword = @code.codeword(symbol)
-    writer.put(edit buffer, codeword.bits, codeword.size)
+    code.count(symbol)
+    codeword = code.codeword(symbol)
+
+    // Matches come often enough to keep the writer from filling up.
+    if token is :literal(_) {
+      writer.hold(edit buffer, codeword.bits, codeword.size)
+    } else {
+      writer.put(edit buffer, codeword.bits, codeword.size)
+    }
+
     if token is :long_match(size) | :short_match(size) and size >= min_extended_match {
       writer.put(edit buffer, u16(size - min_extended_match), extension_bits)
     }

@@ -1,37 +1,39 @@
 // A hash table that says where in the history each context last occurred.
-import ./settings { ContextSize, TableBits, max_table_bits }
+part of guesser
 
 // How a table stores a position in the history.
-pub trait Position {
+trait Position {
+  // The longest history whose positions all fit.
+  const max_history: Size
   of_index(index: Int) -> Self
-  index(self) -> Int
+  index(self) -> Int uses nothing
 
   // Where this position is once `distance` bytes have left the history. One that has left becomes
   // 0, which is as valid a guess as any.
   slid(self, distance: Self) -> Self
 }
 
-pub u16 is Position {
-  fn of_index(index: Int) -> u16 { u16(index) }
-  fn index(self) -> Int { self }
-  fn slid(self, distance: u16) -> u16 { max(self, distance) - distance }
+u16 is Position {
+  max_history = 1 << 16
+  inline fn of_index(index: Int) -> u16 { u16(index) }
+  inline fn index(self) -> Int { self }
+  inline fn slid(self, distance: u16) -> u16 { max(self, distance) - distance }
 }
 
-pub u32 is Position {
-  fn of_index(index: Int) -> u32 { u32(index) }
-  fn index(self) -> Int { self }
-  fn slid(self, distance: u32) -> u32 { max(self, distance) - distance }
+u32 is Position {
+  max_history = 1 << 32
+  inline fn of_index(index: Int) -> u32 { u32(index) }
+  inline fn index(self) -> Int { self }
+  inline fn slid(self, distance: u32) -> u32 { max(self, distance) - distance }
 }
 
 type Shift = Int where 64 - max_table_bits <= it < 64
 
-pub type GuessTable<P: Position + Plain + Equal> {
-  multiplier: u64,
-  shift: Shift,
-  pub readonly positions: List<P>,
-} where positions.size == 1 << (64 - shift)
+// The `where` shows that every hash is a slot.
+type GuessTable<P: Position + Plain + Equal> { multiplier: u64, shift: Shift, positions: List<P> }
+  where positions.size == 1 << (64 - shift)
 
-pub fn GuessTable.new(context_size: ContextSize, bits: TableBits) -> GuessTable<P> {
+inline fn GuessTable.new(context_size: ContextSize, bits: TableBits) -> GuessTable<P> {
   // This is Fibonacci hashing. The multiplier's low zeros push the older bytes out of the product.
   unused_bits = 64 - 8 * context_size
   multiplier = ((u64(0x9e37_79b9_7f4a_7c15) >> unused_bits) | 1) <<% unused_bits
@@ -40,11 +42,11 @@ pub fn GuessTable.new(context_size: ContextSize, bits: TableBits) -> GuessTable<
 
 // Records that a context occurs at `at`, and returns where it last did. The context has the latest
 // eight bytes, with the newest lowest.
-pub inline fn GuessTable.exchange(edit self, context: u64, at: Int) -> Int {
+inline fn GuessTable.exchange(edit self, context: u64, at: Int) -> Int {
   replace(edit @positions[Int((context *% @multiplier) >> @shift)], P.of_index(at)).index()
 }
 
-pub simd fn GuessTable.slide(edit self, distance: Int) {
+inline fn GuessTable.slide(edit self, distance: Size) {
   step = P.of_index(distance)
   for edit position in @positions { position = position.slid(step) }
 }

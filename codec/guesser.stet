@@ -3,8 +3,10 @@
 //
 // The sender compares each guess with the real bytes and sends only how many matched, so a hash
 // collision or a stale slot can only shorten a match.
-import ./guess_table { GuessTable, Position }
-import ./settings { BlockSize, Settings, max_context }
+part guess_table
+
+import hint
+import ./settings { BlockSize, ContextSize, Settings, TableBits, max_context, max_table_bits }
 
 // A match of one byte would cost about as much as the literal, and is slower to restore.
 pub const min_match = 2
@@ -47,6 +49,7 @@ pub spec fn Guesser.heap_size(self) -> Int {
 
 // Adds a block to the history, and calls `emit` with each of the tokens that stand for it.
 pub inline fn Guesser.scan(edit self, block: [u8], emit: fn(Token)) {
+  @make_room()
   match edit self {
     :narrow(window) => window.scan(block, emit)
     :wide(window) => window.scan(block, emit)
@@ -55,6 +58,7 @@ pub inline fn Guesser.scan(edit self, block: [u8], emit: fn(Token)) {
 
 // Undoes `scan`. It takes tokens from `next` until the block ends, and returns the block's size.
 pub inline fn Guesser.restore(edit self, next: fn() -> Token) -> BlockSize fails Overlong {
+  @make_room()
   match edit self {
     :narrow(window) => window.restore(next)
     :wide(window) => window.restore(next)
@@ -78,6 +82,23 @@ pub fn Guesser.agrees_with(self, other: Guesser) -> Bool {
   }
 }
 
+inline fn Guesser.make_room(edit self) {
+  has_room = match self {
+    :narrow(window) => window.has_room()
+    :wide(window) => window.has_room()
+  }
+
+  if not has_room { @slide() }
+}
+
+simd fn Guesser.slide(edit self) {
+  hint.no_inline()
+  match edit self {
+    :narrow(window) => window.slide()
+    :wide(window) => window.slide()
+  }
+}
+
 // Only history[..size] is the same at both ends. What lies beyond it never affects a token.
 type Window<P: Position + Plain + Equal> {
   history: List<u8>,
@@ -86,9 +107,12 @@ type Window<P: Position + Plain + Equal> {
   long: GuessTable<P>,
   short: GuessTable<P>,
 }
+  // This lets the inner loops check nothing but that a guess is an earlier position.
+  where max_context <= size <= history.size - stride <= P.max_history,
+    2 * max(block_size, max_context) <= history.size - stride
 
 // The history starts with zeros, so that the first byte has a context too.
-fn Window.new(settings: Settings) -> Window<P> {
+inline fn Window.new(settings: Settings) -> Window<P> {
   Window {
     history: List.filled(settings.history_size() + stride, u8(0)),
     size: max_context,
@@ -101,27 +125,33 @@ fn Window.new(settings: Settings) -> Window<P> {
 spec fn Window.slot_count(self) -> Int { @long.positions.size + @short.positions.size }
 
 inline fn Window.scan(edit self, block: [u8], emit: fn(Token)) {
-  require block.size <= @block_size
+  require block.size <= @block_size, @has_room()
 
-  @make_room()
   var at = @size
   end = at + block.size
   @history[at..end].copy_from(block)
-  while at < end {
-    context = @history.load_be64(at - max_context)
+  history = @history[..]
+
+  // A match is at least two bytes, so none starts at the block's last one.
+  while at < end - 1 {
+    context = history.load_be64(at - max_context)
     long_guess = @long.exchange(context, at)
     short_guess = @short.exchange(context, at)
-    limit = min(end - at, max_match)
-    if confirm(@history, long_guess, at, limit) is some(size) {
-      emit(:long_match(size))
-      at += size
-    } else if confirm(@history, short_guess, at, limit) is some(size) {
-      emit(:short_match(size))
-      at += size
+    if starts_right(history, long_guess, at) {
+      at = follow_match(history, long_guess, at, end, size => emit(:long_match(size)))
+    } else if starts_right(history, short_guess, at) {
+      at = follow_match(history, short_guess, at, end, size => emit(:short_match(size)))
     } else {
-      emit(:literal(@history[at]))
+      emit(:literal(history[at]))
       at += 1
     }
+  }
+
+  if at < end {
+    context = history.load_be64(at - max_context)
+    _ = @long.exchange(context, at)
+    _ = @short.exchange(context, at)
+    emit(:literal(history[at]))
   }
 
   emit(:end)
@@ -129,7 +159,8 @@ inline fn Window.scan(edit self, block: [u8], emit: fn(Token)) {
 }
 
 inline fn Window.restore(edit self, next: fn() -> Token) -> BlockSize fails Overlong {
-  @make_room()
+  require @has_room()
+
   start = @size
   limit = start + @block_size
 
@@ -166,13 +197,13 @@ fn Window.agrees_with(self, other: Window<P>) -> Bool {
   @long == other.long and @short == other.short and @history[..@size] == other.history[..other.size]
 }
 
-// If a full block might not fit, this forgets all but the latest half of a history's worth. It
-// can't go by the next block's real size, which the receiver doesn't know yet.
-fn Window.make_room(edit self) {
-  capacity = @history.size - stride
-  if @size + @block_size <= capacity { return }
+// Whether a full block would fit. It can't go by the next block's real size, which the receiver
+// doesn't know yet.
+inline fn Window.has_room(self) -> Bool { @size + @block_size <= @history.size - stride }
 
-  kept = capacity / 2
+// Forgets all but the latest half of a history's worth.
+inline fn Window.slide(edit self) {
+  kept = (@history.size - stride) / 2
   distance = @size - kept
   @history.copy_items(distance, 0, kept)
   @size = kept
@@ -180,13 +211,30 @@ fn Window.make_room(edit self) {
   @short.slide(distance)
 }
 
-// Returns how many bytes a guess gets right, up to `limit`, or none if that's too few for a match.
-inline fn confirm(history: [u8], guess: Int, at: Int, limit: Int) -> MatchSize? {
-  if history.load_le16(guess) != history.load_le16(at) or limit < min_match { return none }
+// Whether a guess gets enough bytes right to be a match.
+inline fn starts_right(history: [u8], guess: Int, at: Int) -> Bool {
+  require guess < at
 
-  var size = equal_in_stride(history, guess, at)
-  if size == stride { size = extend_match(history, guess, at, limit) }
-  min(size, limit)
+  history.load_le16(guess) == history.load_le16(at)
+}
+
+// Tells `emit` how many bytes a guess gets right, given that its first two are. Returns where the
+// match stops, which is by `end`.
+inline fn follow_match(history: [u8], guess: Int, at: Int, end: Int, emit: fn(MatchSize)) -> Int {
+  equal = equal_in_stride(history, guess, at)
+
+  // The usual match is short and has more tokens after it. It has its own `emit`, so that the code
+  // there is compiled for a small size.
+  if equal < stride and at + equal < end - 1 {
+    emit(equal)
+    return at + equal
+  }
+
+  hint.cold_path()
+  limit = min(end - at, max_match)
+  size = min(if equal < stride { equal } else { extend_match(history, guess, at, limit) }, limit)
+  emit(size)
+  at + size
 }
 
 // Goes on with a match whose first stride is equal. The result may pass `limit`.

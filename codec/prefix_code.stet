@@ -12,7 +12,7 @@ const first_interval = 256
 const longest_interval = 262_144
 
 pub type Symbol = Int where 0 <= it < symbol_count
-pub type CodeSize = u16 where it <= max_code_bits
+pub type CodeSize = u16 where 1 <= it <= max_code_bits
 pub data Codeword { bits: u16, size: CodeSize }
 
 pub type PrefixCode {
@@ -28,7 +28,7 @@ pub type PrefixCode {
 pub fn PrefixCode.new() -> PrefixCode {
   var code = PrefixCode {
     counts: [0; symbol_count],
-    codewords: [Codeword { bits: 0, size: 0 }; symbol_count],
+    codewords: [Codeword { bits: 0, size: 1 }; symbol_count],
     lookup: [0; lookup_size],
   }
 
