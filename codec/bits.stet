@@ -1,5 +1,5 @@
-// Writes and reads fields of bits, highest bit first. Both sides move a whole word at a time with
-// no branch on how full it is, so their buffers need some padding after the last real byte.
+// Writes and reads fields of bits, highest bit first. Both sides move a whole word at a time, so
+// their buffers need some padding after the last real byte.
 import hint
 
 pub const padding = 16
@@ -38,31 +38,39 @@ pub inline fn BitWriter.hold(edit self, edit buffer: [u8], bits: u16, size: Fiel
 // How many bytes have been written. The last is filled out with zeros.
 pub fn BitWriter.size(self) -> Int { @at + Int(@count > 0) }
 
+// A reader always has at least this many bits in its window, and can read a field of that size.
+const min_ready = 12
+
+pub type ReadSize = Int where 1 <= it <= min_ready
+
 // The highest `count` bits of `window` come next, and then the byte at `at`.
-pub type BitReader { pub readonly window: u64 = 0, count: Int = 0, at: Size = 0 }
-  where 0 <= count < 64
+pub type BitReader { window: u64, count: Int, at: Size } where min_ready <= count < 64
 
-pub fn BitReader.new() -> BitReader { BitReader {} }
+pub inline fn BitReader.new(buffer: [u8]) -> BitReader {
+  BitReader { window: buffer.load_be64(0), count: 56, at: 7 }
+}
 
-// Tops the window up to at least 56 bits. Returns false if even the padding has run out.
-pub inline fn BitReader.refill(edit self, buffer: [u8]) -> Bool {
-  word = buffer.be64(@at) else return false
-  @window |= word >> @count
-  @at += (63 - @count) >> 3
-  @count |= 56
+// Drops a field and tops up the window. Returns false if even the padding has run out.
+pub inline fn BitReader.skip(edit self, buffer: [u8], size: ReadSize) -> Bool {
+  if @at > buffer.size - 8 { return false }
+
+  left = @count - size
+  @window = (@window <<% size) | (buffer.load_be64(@at) >> left)
+  @at += (63 - left) >> 3
+  @count = left | 56
   true
 }
 
-pub inline fn BitReader.skip(edit self, size: FieldSize) {
+// Drops `size` bits if the window wouldn't need topping up, and returns whether it did.
+pub inline fn BitReader.try_skip(edit self, size: u8) -> Bool {
+  if @count - size < min_ready { return false }
+
   @window = @window <<% size
   @count -= size
+  true
 }
 
-pub inline fn BitReader.next(edit self, size: FieldSize) -> u16 {
-  bits = u16(@window >> (64 - size))
-  @skip(size)
-  bits
-}
+pub inline fn BitReader.peek(self, size: ReadSize) -> Int { Int(@window >> (64 - size)) }
 
 // How many bytes have had any of their bits taken.
 pub fn BitReader.size(self) -> Int { @at - @count / 8 }

@@ -8,9 +8,10 @@
 //   319         the same for 65 to 1088 bytes. Ten more bits follow, with the size less 65
 //   320 to 383  the same again, for the short context's guess
 //   384         the end of the block
+import hint
 import ./bits { BitReader, BitWriter }
-import ./guesser { Guesser, MatchSize, Token, max_match, min_match }
-import ./prefix_code { PrefixCode, Symbol, symbol_count }
+import ./guesser { Guesser, MatchSize, Overlong, Token, max_match, min_match }
+import ./prefix_code { PrefixCode, Symbol, max_code_bits, symbol_count }
 import ./settings { BlockSize, Settings }
 
 const size_classes = 64
@@ -51,7 +52,7 @@ pub simd fn BlockCoder.pack(edit self, block: [u8], edit buffer: [u8]) -> BlockS
       writer.put(edit buffer, codeword.bits, codeword.size)
     }
 
-    if token is :long_match(size) | :short_match(size) and size >= min_extended_match {
+    if token is :guessed(_, size) and size >= min_extended_match {
       writer.put(edit buffer, u16(size - min_extended_match), extension_bits)
     }
   })
@@ -71,15 +72,9 @@ pub simd fn BlockCoder.learn(edit self, block: [u8]) {
 pub simd fn BlockCoder.unpack(edit self, buffer: [u8], packed_size: BlockSize) -> BlockSize? {
   require buffer.size >= packed_size + bits.padding
 
-  var reader = BitReader()
-  size = @guesser.restore(() => {
-    // This stops a block that has no end. It has read too much, so it's refused below.
-    if not reader.refill(buffer) { return :end }
-    (symbol, code_size) = @code.decode(reader.window)
-    reader.skip(code_size)
-    @code.count(symbol)
-    token_of(symbol, edit reader)
-  }) catch guesser.Overlong(_) {
+  var reader = BitReader(buffer)
+  edit code = @code.value
+  size = @guesser.restore(() => read_token(edit code, edit reader, buffer)) catch Overlong(_) {
     return none
   }
 
@@ -99,19 +94,42 @@ pub fn BlockCoder.latest(self, size: BlockSize) -> [u8] { @guesser.latest(size) 
 inline fn symbol_of(token: Token) -> Symbol {
   match token {
     :literal(byte) => byte
-    :long_match(size) => first_long_symbol + size_class(size)
-    :short_match(size) => first_short_symbol + size_class(size)
+    :guessed(:long, size) => first_long_symbol + size_class(size)
+    :guessed(:short, size) => first_short_symbol + size_class(size)
     :end => end_symbol
   }
 }
 
 inline fn size_class(size: MatchSize) -> Int { min(size, min_extended_match) - min_match }
 
-inline fn token_of(symbol: Symbol, edit reader: BitReader) -> Token {
-  if symbol < first_long_symbol { return :literal(u8(symbol)) }
+// A block that has no end fails when the buffer runs out.
+inline fn read_token(edit code: PrefixCode, edit reader: BitReader, buffer: [u8]) -> Token
+    fails Overlong {
+  entry = code.decode(reader.peek(max_code_bits))
+
+  // Any other symbol's marked size is more than a window holds, so one test finds a literal whose
+  // bits are ready. Matches come often enough to keep the window topped up.
+  if reader.try_skip(entry.marked_size) {
+    code.count(entry.low_byte)
+    return :literal(entry.low_byte)
+  }
+
+  symbol = entry.symbol()
+  if not reader.skip(buffer, entry.size()) { fail Overlong {} }
+  code.count(symbol)
+  if symbol < first_long_symbol {
+    hint.cold_path()
+    return :literal(u8(symbol))
+  }
+
   if symbol == end_symbol { return :end }
 
   var size = min_match + symbol % size_classes
-  if size == min_extended_match { size += reader.next(extension_bits) }
-  if symbol < first_short_symbol { :long_match(size) } else { :short_match(size) }
+  if size == min_extended_match {
+    hint.cold_path()
+    size += reader.peek(extension_bits)
+    if not reader.skip(buffer, extension_bits) { fail Overlong {} }
+  }
+
+  :guessed(if symbol < first_short_symbol { :long } else { :short }, size)
 }

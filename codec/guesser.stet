@@ -12,15 +12,20 @@ import ./settings { BlockSize, ContextSize, Settings, TableBits, max_context, ma
 pub const min_match = 2
 pub const max_match = 1088
 
-// Bytes are compared and copied this many at a time, so the history has as many spare at its end.
-pub const stride = 32
+// Bytes are compared and copied this many at a time.
+const stride = 32
+
+// A match of up to two strides is copied whole, so the history has as many spare bytes at its end.
+const padding = 2 * stride
 
 pub type MatchSize = Int where min_match <= it <= max_match
 
-// A match says which context's guess was right, and for how many bytes. It has no address.
-pub type Token = literal(u8) | long_match(MatchSize) | short_match(MatchSize) | end
+pub type Context = long | short
 
-// The tokens stand for more bytes than a block can hold.
+// A match says which context's guess was right, and for how many bytes. It has no address.
+pub type Token = literal(u8) | guessed(Context, MatchSize) | end
+
+// The tokens stand for more bytes than a block can hold, or they have no end.
 pub data Overlong {}
 
 // Most histories are short enough for 16-bit positions, which halve the tables.
@@ -29,7 +34,7 @@ pub type Guesser = narrow(Window<u16>) | wide(Window<u32>)
 pub fn Guesser.new(settings: Settings) -> Guesser {
   tested claim result.heap_size()
     <= settings.history_size()
-      + stride
+      + padding
       + 4 * (1 << settings.long_table_bits)
       + 4 * (1 << settings.short_table_bits)
 
@@ -57,7 +62,8 @@ pub inline fn Guesser.scan(edit self, block: [u8], emit: fn(Token)) {
 }
 
 // Undoes `scan`. It takes tokens from `next` until the block ends, and returns the block's size.
-pub inline fn Guesser.restore(edit self, next: fn() -> Token) -> BlockSize fails Overlong {
+pub inline fn Guesser.restore(edit self, next: fn() -> Token fails Overlong) -> BlockSize
+    fails Overlong {
   @make_room()
   match edit self {
     :narrow(window) => window.restore(next)
@@ -108,13 +114,13 @@ type Window<P: Position + Plain + Equal> {
   short: GuessTable<P>,
 }
   // This lets the inner loops check nothing but that a guess is an earlier position.
-  where max_context <= size <= history.size - stride <= P.max_history,
-    2 * max(block_size, max_context) <= history.size - stride
+  where max_context <= size <= history.size - padding <= P.max_history,
+    2 * max(block_size, max_context) <= history.size - padding
 
 // The history starts with zeros, so that the first byte has a context too.
 inline fn Window.new(settings: Settings) -> Window<P> {
   Window {
-    history: List.filled(settings.history_size() + stride, u8(0)),
+    history: List.filled(settings.history_size() + padding, u8(0)),
     size: max_context,
     block_size: settings.block_size(),
     long: GuessTable.new(settings.long_context, settings.long_table_bits),
@@ -138,9 +144,9 @@ inline fn Window.scan(edit self, block: [u8], emit: fn(Token)) {
     long_guess = @long.exchange(context, at)
     short_guess = @short.exchange(context, at)
     if starts_right(history, long_guess, at) {
-      at = follow_match(history, long_guess, at, end, size => emit(:long_match(size)))
+      at = follow_match(history, long_guess, at, end, size => emit(:guessed(:long, size)))
     } else if starts_right(history, short_guess, at) {
-      at = follow_match(history, short_guess, at, end, size => emit(:short_match(size)))
+      at = follow_match(history, short_guess, at, end, size => emit(:guessed(:short, size)))
     } else {
       emit(:literal(history[at]))
       at += 1
@@ -158,7 +164,8 @@ inline fn Window.scan(edit self, block: [u8], emit: fn(Token)) {
   @size = end
 }
 
-inline fn Window.restore(edit self, next: fn() -> Token) -> BlockSize fails Overlong {
+inline fn Window.restore(edit self, next: fn() -> Token fails Overlong) -> BlockSize
+    fails Overlong {
   require @has_room()
 
   start = @size
@@ -166,26 +173,26 @@ inline fn Window.restore(edit self, next: fn() -> Token) -> BlockSize fails Over
 
   // The context stays in a register, since reading back bytes that were just written would stall.
   var at = start, context = @history.load_be64(start - max_context)
+  edit history = @history[..]
   loop {
-    token = next()
-    if token is :end { break }
-    if at >= limit { fail Overlong {} }
-    long_guess = @long.exchange(context, at)
-    short_guess = @short.exchange(context, at)
-    match token {
+    match next() {
       :literal(byte) => {
-        @history[at] = byte
+        if at >= limit { fail Overlong {} }
+        _ = @long.exchange(context, at)
+        _ = @short.exchange(context, at)
+        history[at] = byte
         context = (context <<% 8) | byte
         at += 1
       }
-      :long_match(size) | :short_match(size) => {
-        if size > limit - at { fail Overlong {} }
-        guess = if token is :long_match(_) { long_guess } else { short_guess }
-        copy_match(edit @history, guess, at, size)
-        context = context_after_match(context, @history, guess, size)
+      :guessed(by, size) => {
+        if at + size > limit { fail Overlong {} }
+        long_guess = @long.exchange(context, at)
+        short_guess = @short.exchange(context, at)
+        guess = if by is :long { long_guess } else { short_guess }
+        context = copy_match(edit history, guess, at, size, context)
         at += size
       }
-      :end => never
+      :end => break
     }
   }
 
@@ -199,11 +206,11 @@ fn Window.agrees_with(self, other: Window<P>) -> Bool {
 
 // Whether a full block would fit. It can't go by the next block's real size, which the receiver
 // doesn't know yet.
-inline fn Window.has_room(self) -> Bool { @size + @block_size <= @history.size - stride }
+inline fn Window.has_room(self) -> Bool { @size + @block_size <= @history.size - padding }
 
 // Forgets all but the latest half of a history's worth.
 inline fn Window.slide(edit self) {
-  kept = (@history.size - stride) / 2
+  kept = (@history.size - padding) / 2
   distance = @size - kept
   @history.copy_items(distance, 0, kept)
   @size = kept
@@ -261,14 +268,35 @@ inline fn equal_in_stride(history: [u8], guess: Int, at: Int) -> Int {
   differences.trailing_zeros()  // With no differences this is 32, a whole stride.
 }
 
-// It may write up to a stride past the match's end.
-inline fn copy_match(edit history: [u8], guess: Int, at: Int, size: MatchSize) {
-  if size <= min(at - guess, stride) {
-    history.copy32(guess, at)
-  } else {
+// Copies a match, and returns the context that follows it. It may write past the match's end.
+inline fn copy_match(
+  edit history: [u8],
+  guess: Int,
+  at: Int,
+  size: MatchSize,
+  context: u64,
+) -> u64 {
+  if size > 2 * stride or guess + size > at or guess < max_context {
+    hint.cold_path()
     copy_in_steps(edit history, guess, at, size)
+    return history.load_be64(at + size - max_context)
   }
+
+  step = context_steps[size]
+  newest = history.load_be64(guess + size - max_context) & step.new_bytes
+  history.copy32(guess, at)
+  history.copy32(guess + stride, at + stride)
+  (context *% step.factor) | newest
 }
+
+// How a match of each size changes the context. The factor shifts the old bytes up, or right out,
+// and the mask covers the gap that it leaves.
+data ContextStep { factor: u64, new_bytes: u64 }
+
+const context_steps = List.filled_by(2 * stride + 1, size => {
+  factor = if size < max_context { u64(1) << (8 * size) } else { 0 }
+  ContextStep { factor, new_bytes: factor -% 1 }
+})
 
 // Copies a match that's long or overlaps itself.
 inline fn copy_in_steps(edit history: [u8], guess: Int, at: Int, size: MatchSize) {
@@ -285,11 +313,4 @@ inline fn copy_in_steps(edit history: [u8], guess: Int, at: Int, size: MatchSize
       done += count
     }
   }
-}
-
-// Shifts the last bytes of a match, which has been copied already, into the context.
-inline fn context_after_match(context: u64, history: [u8], guess: Int, size: MatchSize) -> u64 {
-  count = min(size, max_context)
-  newest = history.load_be64(guess + size - count) >> (64 - 8 * count)
-  ((context <<% 8) <<% (8 * count - 8)) | newest
 }

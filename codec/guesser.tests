@@ -28,11 +28,11 @@ test "a guess falls back from the long context to the short one, and then to a l
   var guesser = Guesser(Settings { long_context: 3, short_context: 1 })
   _ = guesser.tokens_for("ab=one;cd=two;")
   _ = guesser.tokens_for("ab=")
-  expect guesser.tokens_for("one") == [:long_match(3), :end]
+  expect guesser.tokens_for("one") == [:guessed(:long, 3), :end]
 
   // "cd=" last led to "two", but "=" last led to "one".
   _ = guesser.tokens_for("cd=")
-  expect guesser.tokens_for("one!") == [:short_match(3), :literal('!'), :end]
+  expect guesser.tokens_for("one!") == [:guessed(:short, 3), :literal('!'), :end]
 }
 
 test "contexts that collide cost a match, and nothing else" {
@@ -43,7 +43,7 @@ test "contexts that collide cost a match, and nothing else" {
     text = concat(["abcdefgh", crowd, crowd.reversed()[..100], "abcdefgh"])
     var sender = Guesser(settings), receiver = Guesser(settings)
     tokens = sender.tokens_for(text)
-    expect tokens.has(:short_match(7)) == has_match
+    expect tokens.has(:guessed(:short, 7)) == has_match
     expect receiver.bytes_for(tokens) == text
   }
 }
@@ -59,11 +59,11 @@ test "a match may overlap itself, at every distance around a stride" {
 test "a long run is split into the longest matches" {
   var guesser = Guesser(Settings {})
   expect guesser.tokens_for(List.filled(2 * max_match + 1, u8(0)))
-    == [:long_match(max_match), :long_match(max_match), :literal(0), :end]
+    == [:guessed(:long, max_match), :guessed(:long, max_match), :literal(0), :end]
 }
 
 test "tokens that overfill a block are refused" {
   var guesser = Guesser(tiny)
-  extra = each(Token.literal(1), Token.short_match(2))
-  expect guesser.bytes_for([:long_match(tiny.block_size()), extra, :end]) fails Overlong {}
+  extra = each(Token.literal(1), Token.guessed(:short, 2))
+  expect guesser.bytes_for([:guessed(:long, tiny.block_size()), extra, :end]) fails Overlong {}
 }

@@ -15,12 +15,19 @@ pub type Symbol = Int where 0 <= it < symbol_count
 pub type CodeSize = u16 where 1 <= it <= max_code_bits
 pub data Codeword { bits: u16, size: CodeSize }
 
+// What a codeword stands for, laid out so that a symbol under 256 needs no unpacking. For any other
+// symbol, `marked_size` is the codeword's size plus 64.
+pub data Entry { low_byte: u8, marked_size: u8 }
+  where 1 <= marked_size & 63 <= max_code_bits, 256 * (marked_size >> 6) + low_byte < symbol_count
+
+pub inline fn Entry.symbol(self) -> Symbol { 256 * Int(@marked_size >> 6) + @low_byte }
+pub inline fn Entry.size(self) -> CodeSize { @marked_size & 63 }
+
 pub type PrefixCode {
   counts: [u32; symbol_count],
   codewords: [Codeword; symbol_count],
 
-  // For each value of the next 12 bits, this has the symbol times 16, plus its codeword's size.
-  lookup: [u16; lookup_size],
+  lookup: [Entry; lookup_size],
   interval: Size = first_interval,
   bytes_since_rebuild: Size = 0,
 }
@@ -29,7 +36,7 @@ pub fn PrefixCode.new() -> PrefixCode {
   var code = PrefixCode {
     counts: [0; symbol_count],
     codewords: [Codeword { bits: 0, size: 1 }; symbol_count],
-    lookup: [0; lookup_size],
+    lookup: [Entry { low_byte: 0, marked_size: 1 }; lookup_size],
   }
 
   code.rebuild()
@@ -44,10 +51,11 @@ pub inline fn PrefixCode.count(edit self, symbol: Symbol) { @counts[symbol] += 1
 
 pub inline fn PrefixCode.codeword(self, symbol: Symbol) -> Codeword { @codewords[symbol] }
 
-// Returns the symbol whose codeword is in the highest bits, and that codeword's size.
-pub inline fn PrefixCode.decode(self, bits: u64) -> (Symbol, CodeSize) {
-  entry = @lookup[Int(bits >> (64 - max_code_bits))]
-  (entry >> 4, entry & 15)
+// Returns the entry for the codeword that the next 12 bits start with.
+pub inline fn PrefixCode.decode(self, bits: Int) -> read Entry {
+  require 0 <= bits < lookup_size
+
+  @lookup[bits]
 }
 
 // Rebuilds the code if that's due. The counts are then halved, so that old text fades.
@@ -72,7 +80,10 @@ fn PrefixCode.rebuild(edit self) {
     start = starts[size]
     starts[size] += span_of(size)
     @codewords[symbol] = Codeword { bits: u16(start >> (max_code_bits - size)), size }
-    @lookup[start..starts[size]].fill(u16(symbol * 16 + size))
+    @lookup[start..starts[size]].fill(Entry {
+      low_byte: u8(symbol % 256),
+      marked_size: u8(symbol / 256 * 64 + size),
+    })
   }
 }
 

@@ -9,9 +9,10 @@ fn code_for(counts: [(Symbol, u32)]) -> PrefixCode {
 fn expect_complete(code: PrefixCode) {
   expect code.codewords.sum(word => 4096 >> word.size) == 4096
   for symbol, word in code.codewords {
-    bits = u64(word.bits) << (64 - word.size)
-    expect code.decode(bits) == (symbol, word.size)
-    expect code.decode(bits | (u64.max_value() >> word.size)) == (symbol, word.size)
+    bits = Int(word.bits) << (12 - word.size)
+    for entry in [code.decode(bits), code.decode(bits | (4095 >> word.size))] {
+      expect entry.symbol() == symbol and entry.size() == word.size
+    }
   }
 }
 

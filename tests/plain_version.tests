@@ -1,15 +1,15 @@
-// A slow and obvious compressor, which the real one has to match byte for byte. A round trip alone
-// would pass if both ends shared a mistake. It borrows only the prefix code and the settings'
-// bytes.
+// A slow and obvious version of both ends, which the real ones have to match byte for byte. A round
+// trip alone would pass if both ends shared a mistake. It borrows only the prefix code and the
+// settings' bytes.
 import crc
 import leb128
 import ../codec/prefix_code { PrefixCode }
 import ../codec/samples { Piece, bytes_of, noise, status_text, tiny }
-import ../guessconfirm { Compressor, ContextSize, Decompressor, Settings }
+import ../guessconfirm { Compressor, ContextSize, Damaged, Decompressor, Settings }
 
 // It keeps the whole stream, and its positions count from the start. Nothing slides, but a guess
 // can't be before `oldest`.
-type PlainCompressor {
+type PlainEnd {
   settings: Settings,
   stream: List<u8> = List.filled(8, u8(0)),
   oldest: Int = 0,
@@ -17,15 +17,10 @@ type PlainCompressor {
   code: PrefixCode = PrefixCode(),
 }
 
-fn PlainCompressor.compress(edit self, plain: [u8]) -> List<u8> {
-  history_size = 2.pow(@settings.history_bits)
-  block_size = min(history_size / 4, 16_384)
+fn PlainEnd.compress(edit self, plain: [u8]) -> List<u8> {
   var wire = List<u8>()
-  for block in plain.chunks(block_size) {
-    if @stream.size - @oldest + block_size > history_size {
-      @oldest = @stream.size - history_size / 2
-    }
-
+  for block in plain.chunks(@block_size()) {
+    @forget_if_full()
     packed = bytes_from(@bits_for(block))
     @code.end_block(block.size)
     is_packed = packed.size < block.size
@@ -40,8 +35,54 @@ fn PlainCompressor.compress(edit self, plain: [u8]) -> List<u8> {
   wire
 }
 
+fn PlainEnd.block_size(self) -> Int { min(2.pow(@settings.history_bits) / 4, 16_384) }
+
+fn PlainEnd.forget_if_full(edit self) {
+  history_size = 2.pow(@settings.history_bits)
+  if @stream.size - @oldest + @block_size() > history_size {
+    @oldest = @stream.size - history_size / 2
+  }
+}
+
+// Returns the block that a packed body stands for, or none if it should be refused.
+fn PlainEnd.unpack(edit self, body: [u8]) -> List<u8>? {
+  @forget_if_full()
+  start = @stream.size
+  bits = body.map(byte => Int(byte).to_radix(2, 8)).join("")
+  symbols = Map.of_pairs(List.filled_by(385, symbol => (@codeword_bits(symbol), symbol)))
+  var used = 0
+  loop {
+    var codeword = ""
+    while not symbols.has(codeword) { codeword = try bits.slice(used, used + codeword.size + 1) }
+    used += codeword.size
+    symbol = try symbols.get(codeword)
+    @code.count(symbol)
+    if symbol == 384 { break }
+
+    long = @guess(@stream.size, @settings.long_context, @settings.long_table_bits)
+    short = @guess(@stream.size, @settings.short_context, @settings.short_table_bits)
+    if symbol < 256 {
+      @stream.push(u8(symbol))
+    } else {
+      var size = symbol % 64 + 2
+      if size == 65 {
+        size += try (try bits.slice(used, used + 10)).parse_digits(2)
+        used += 10
+      }
+
+      from = if symbol < 320 { long } else { short }
+      for at in from..from + size { @stream.push(@stream[at]) }
+    }
+  }
+
+  block = copy @stream[start..]
+  if used.ceil_div(8) != body.size or not (body.size < block.size <= @block_size()) { return none }
+  @code.end_block(block.size)
+  block
+}
+
 // Returns a block's tokens as a text of zeros and ones.
-fn PlainCompressor.bits_for(edit self, block: [u8]) -> Text {
+fn PlainEnd.bits_for(edit self, block: [u8]) -> Text {
   var bits = "", at = @stream.size
   @stream.extend(block)
   while at < @stream.size {
@@ -61,15 +102,24 @@ fn PlainCompressor.bits_for(edit self, block: [u8]) -> Text {
   bits + @bits_for_symbol(384)
 }
 
-fn PlainCompressor.bytes_guessed(edit self, at: Int, context_size: Int, table_bits: Int) -> Int {
-  key = (context_size, hash(@stream[at - context_size..at], table_bits))
-  guess = max(@last_seen.get(key) else 0, @oldest)
-  @last_seen[key] = at
+fn PlainEnd.bytes_guessed(edit self, at: Int, context_size: Int, table_bits: Int) -> Int {
+  guess = @guess(at, context_size, table_bits)
   @stream[at..].first_items(1088).common_prefix(@stream[guess..]).size
 }
 
-fn PlainCompressor.bits_for_symbol(edit self, symbol: Int) -> Text {
+fn PlainEnd.guess(edit self, at: Int, context_size: Int, table_bits: Int) -> Int {
+  key = (context_size, hash(@stream[at - context_size..at], table_bits))
+  guess = max(@last_seen.get(key) else 0, @oldest)
+  @last_seen[key] = at
+  guess
+}
+
+fn PlainEnd.bits_for_symbol(edit self, symbol: Int) -> Text {
   @code.count(symbol)
+  @codeword_bits(symbol)
+}
+
+fn PlainEnd.codeword_bits(self, symbol: Int) -> Text {
   codeword = @code.codeword(symbol)
   Int(codeword.bits).to_radix(2, codeword.size)
 }
@@ -93,7 +143,7 @@ fn bytes_from(bits: Str) -> List<u8> {
 }
 
 fn expect_same_frames(settings: Settings, messages: [List<u8>]) {
-  var plain = PlainCompressor { settings }
+  var plain = PlainEnd { settings }
   var sender = Compressor(settings), receiver = Decompressor(settings)
   for message in messages {
     var wire = List<u8>(), restored = List<u8>()
@@ -134,4 +184,31 @@ test "the frames match through plain blocks, long runs and slides, at each size 
 test "the frames match when each line is a message" {
   lines = status_text(300).split_inclusive('\n').map(line => copy line)
   expect_same_frames(each(tiny, Settings { long_table_bits: 20, short_table_bits: 20 }), lines)
+}
+
+// With no checksum, an altered body may stand for tokens that no sender would choose.
+test "a body with any one bit flipped is restored or refused as the plain version does it" {
+  settings = Settings { ..tiny, long_context: each(2, 8), has_checksums: false }
+  var plain = PlainEnd { settings }, receiver = Decompressor(settings)
+  receiver.decompress(plain.compress(status_text(each(0, 20))), _ => {})
+
+  var sender = copy plain
+  body =
+    copy sender.compress(concat([List.filled(70, u8('-')), status_text(1)]).first_items(100))[1..]
+  var accepted = 0
+  for bit in 0..8 * body.size {
+    var altered = copy body, plain_receiver = copy plain, real_receiver = copy receiver
+    altered[bit / 8] ^= u8(1) << (bit % 8)
+    var restored: List<u8>? = none
+    real_receiver.decompress([u8(2 * body.size + 1)] + altered, block => {
+      restored = copy block
+    }) catch Damaged(problem) {
+      expect problem == :bad_block
+    }
+
+    expect restored == plain_receiver.unpack(altered)
+    accepted += Int(restored is not none)
+  }
+
+  expect 0 < accepted < 8 * body.size
 }
