@@ -150,14 +150,17 @@ test "any body restores to at most a block, or is refused" (arbitrary: Body) {
   expect plain.size <= tiny.block_size()
 }
 
-test "each end really allocates no more than its settings say, less what narrow positions save" {
+test "each end really allocates what its settings say, less the tables that it does without" {
   chosen = each(tiny, Settings {}, Settings { long_table_bits: 16, history_bits: each(17, 20) })
   slots = (1 << chosen.long_table_bits) + (1 << chosen.short_table_bits)
-  limit = chosen.memory_needed() - if chosen.history_bits <= 16 { 2 * slots } else { 0 }
-  for allocated in [
-    sim.bytes_allocated(() => { _ = Compressor(chosen) }),
-    sim.bytes_allocated(() => { _ = Decompressor(chosen) }),
+  narrow_saving = if chosen.history_bits <= 16 { 2 * slots } else { 0 }
+
+  // The sender has no table for decoding, and the receiver none for encoding.
+  for (allocated, code_saving) in [
+    (sim.bytes_allocated(() => { _ = Compressor(chosen) }), 2 * 4096),
+    (sim.bytes_allocated(() => { _ = Decompressor(chosen) }), 4 * 385),
   ] {
+    limit = chosen.memory_needed() - narrow_saving - code_saving
     expect limit - 1024 < allocated <= limit
   }
 }

@@ -1,6 +1,6 @@
-// Turns a block into prefix-coded tokens, and back. Each end of a stream has one BlockCoder, and
-// every block has to pass through both, in order: `pack` at the sender, and at the receiver
-// `unpack`, or `learn` if the block was sent plain.
+// Turns a block into prefix-coded tokens, and back. The sender has a Packer and the receiver an
+// Unpacker, and every block has to pass through both, in order: `pack` at the sender, and at the
+// receiver `unpack`, or `learn` if the block was sent plain.
 //
 // The symbols are:
 //   0 to 255    a literal byte
@@ -11,7 +11,7 @@
 import hint
 import ./bits { BitReader, BitWriter }
 import ./guesser { Guesser, MatchSize, Overlong, Token, max_match, min_match }
-import ./prefix_code { PrefixCode, Symbol, max_code_bits, symbol_count }
+import ./prefix_code { Decoder, Encoder, Symbol, max_code_bits, symbol_count }
 import ./settings { BlockSize, Settings }
 
 const size_classes = 64
@@ -24,17 +24,17 @@ const extension_bits = 10
 expect end_symbol == symbol_count - 1
 expect max_match == min_extended_match + (1 << extension_bits) - 1
 
-pub type BlockCoder { guesser: Guesser, code: Box<PrefixCode> }
+pub type Packer { guesser: Guesser, code: Box<Encoder> }
 
-pub fn BlockCoder.new(settings: Settings) -> BlockCoder {
-  BlockCoder { guesser: Guesser(settings), code: Box.of(PrefixCode()) }
+pub fn Packer.new(settings: Settings) -> Packer {
+  Packer { guesser: Guesser(settings), code: Box.of(Encoder()) }
 }
 
-pub spec fn BlockCoder.heap_size(self) -> Int { @guesser.heap_size() + @code.table_size() }
+pub spec fn Packer.heap_size(self) -> Int { @guesser.heap_size() + @code.table_size() }
 
 // Writes the packed block at the start of `buffer` and returns its size, or none if that wouldn't
 // be smaller than the block. Either way, the tables and the code learn the whole block.
-pub simd fn BlockCoder.pack(edit self, block: [u8], edit buffer: [u8]) -> BlockSize? {
+pub simd fn Packer.pack(edit self, block: [u8], edit buffer: [u8]) -> BlockSize? {
   require buffer.size >= block.size + bits.padding
   claim if result is some(size) { size < block.size }
 
@@ -61,15 +61,23 @@ pub simd fn BlockCoder.pack(edit self, block: [u8], edit buffer: [u8]) -> BlockS
   if writer.size() < block.size { writer.size() } else { none }
 }
 
+pub type Unpacker { guesser: Guesser, code: Box<Decoder> }
+
+pub fn Unpacker.new(settings: Settings) -> Unpacker {
+  Unpacker { guesser: Guesser(settings), code: Box.of(Decoder()) }
+}
+
+pub spec fn Unpacker.heap_size(self) -> Int { @guesser.heap_size() + @code.table_size() }
+
 // Changes the tables and the code just as the sender's `pack` did.
-pub simd fn BlockCoder.learn(edit self, block: [u8]) {
+pub simd fn Unpacker.learn(edit self, block: [u8]) {
   @guesser.scan(block, token => @code.count(symbol_of(token)))
   @code.end_block(block.size)
 }
 
 // Restores the block that's packed in buffer[..packed_size]. Returns none if those bytes aren't
 // exactly one block, and the coder is then of no more use.
-pub simd fn BlockCoder.unpack(edit self, buffer: [u8], packed_size: BlockSize) -> BlockSize? {
+pub simd fn Unpacker.unpack(edit self, buffer: [u8], packed_size: BlockSize) -> BlockSize? {
   require buffer.size >= packed_size + bits.padding
 
   var reader = BitReader(buffer)
@@ -89,7 +97,7 @@ pub simd fn BlockCoder.unpack(edit self, buffer: [u8], packed_size: BlockSize) -
 }
 
 // The bytes of the latest block, given its size.
-pub fn BlockCoder.latest(self, size: BlockSize) -> [u8] { @guesser.latest(size) }
+pub fn Unpacker.latest(self, size: BlockSize) -> [u8] { @guesser.latest(size) }
 
 inline fn symbol_of(token: Token) -> Symbol {
   match token {
@@ -103,7 +111,7 @@ inline fn symbol_of(token: Token) -> Symbol {
 inline fn size_class(size: MatchSize) -> Int { min(size, min_extended_match) - min_match }
 
 // A block that has no end fails when the buffer runs out.
-inline fn read_token(edit code: PrefixCode, edit reader: BitReader, buffer: [u8]) -> Token
+inline fn read_token(edit code: Decoder, edit reader: BitReader, buffer: [u8]) -> Token
     fails Overlong {
   entry = code.decode(reader.peek(max_code_bits))
 

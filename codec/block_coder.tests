@@ -1,7 +1,7 @@
 import ./samples { Piece, bytes_of, noise, status_text, tiny }
 
 // Takes a block through both ends, and returns whether it was packed.
-fn transfer(edit sender: BlockCoder, edit receiver: BlockCoder, block: [u8]) -> Bool {
+fn transfer(edit sender: Packer, edit receiver: Unpacker, block: [u8]) -> Bool {
   var buffer = List.filled(block.size + bits.padding, u8(0xff))
   packed_size = sender.pack(block, edit buffer)
   if packed_size is some(size) {
@@ -12,19 +12,19 @@ fn transfer(edit sender: BlockCoder, edit receiver: BlockCoder, block: [u8]) -> 
   }
 
   expect receiver.latest(block.size) == block
-  expect receiver.code == sender.code and receiver.guesser.agrees_with(sender.guesser)
+  expect receiver.code.agrees_with(sender.code) and receiver.guesser.agrees_with(sender.guesser)
   packed_size is not none
 }
 
 test "both ends agree after every block" (blocks: List<List<Piece>>) {
-  var sender = BlockCoder(tiny), receiver = BlockCoder(tiny)
+  var sender = Packer(tiny), receiver = Unpacker(tiny)
   for pieces in blocks {
     _ = transfer(edit sender, edit receiver, bytes_of(pieces).first_items(tiny.block_size()))
   }
 }
 
 test "a block that would grow isn't packed, but later blocks can match it" {
-  var sender = BlockCoder(Settings {}), receiver = BlockCoder(Settings {})
+  var sender = Packer(Settings {}), receiver = Unpacker(Settings {})
   expect transfer(edit sender, edit receiver, status_text(20))
   expect not transfer(edit sender, edit receiver, noise(500))
   expect transfer(edit sender, edit receiver, noise(500))
@@ -32,29 +32,30 @@ test "a block that would grow isn't packed, but later blocks can match it" {
 }
 
 test "every size of match survives packing" {
-  var sender = BlockCoder(Settings { history_bits: 13 }), receiver = copy sender
+  settings = Settings { history_bits: 13 }
+  var sender = Packer(settings), receiver = Unpacker(settings)
   for size in 1..=max_match + 2 {
     _ = transfer(edit sender, edit receiver, List.filled(size, u8(0)))
   }
 }
 
 test "a packed block with a byte too few or too many is refused" {
-  var sender = BlockCoder(tiny), receiver = BlockCoder(tiny), buffer = [u8(0); 300]
+  var sender = Packer(tiny), receiver = Unpacker(tiny), buffer = [u8(0); 300]
   size = try sender.pack(status_text(3), edit buffer)
   expect receiver.unpack(buffer, size + each(-1, 1)) is none
 }
 
 test "a packed block with no end is refused" {
-  var receiver = BlockCoder(Settings {})
-  literal = receiver.code.codeword('a')
+  var receiver = Unpacker(Settings {})
+  literal = Encoder().codeword('a')
   var writer = BitWriter(), buffer = [u8(0); 100]
   for _ in 0..100 { writer.put(edit buffer, literal.bits, literal.size) }
   expect receiver.unpack(buffer[..50], 50 - bits.padding) is none
 }
 
 test "a packed block that restores to nothing is refused" {
-  var receiver = BlockCoder(tiny), writer = BitWriter(), buffer = [u8(0); 100]
-  end = receiver.code.codeword(end_symbol)
+  var receiver = Unpacker(tiny), writer = BitWriter(), buffer = [u8(0); 100]
+  end = Encoder().codeword(end_symbol)
   writer.put(edit buffer, end.bits, end.size)
   expect receiver.unpack(buffer, writer.size()) is none
 }

@@ -1,12 +1,12 @@
 import crc
-import ./block_coder { BlockCoder }
+import ./block_coder { Packer }
 import ./frame { Header, OutOfStep, max_header_size }
 import ./settings { Settings }
 
 // The sending end of one stream.
 pub type Compressor {
   settings: Settings,
-  coder: BlockCoder,
+  coder: Packer,
   buffer: List<u8>,
   checksum: u32?,
   is_in_step: Bool = true,
@@ -17,7 +17,7 @@ pub fn Compressor.new(settings: Settings) -> Compressor {
 
   buffer = List.filled(frame.buffer_size(settings), u8(0))
   checksum = frame.first_checksum(settings)
-  Compressor { settings, coder: BlockCoder(settings), buffer, checksum }
+  Compressor { settings, coder: Packer(settings), buffer, checksum }
 }
 
 // Compresses the stream's next bytes, of any size, and calls `send` with each frame. Nothing is

@@ -1,12 +1,12 @@
 import crc
-import ./block_coder { BlockCoder }
+import ./block_coder { Unpacker }
 import ./frame { Damaged, Header, OutOfStep }
 import ./settings { BlockSize, Settings }
 
 // The receiving end of one stream. The part of a frame that has arrived is in buffer[..filled].
 pub type Decompressor {
   settings: Settings,
-  coder: BlockCoder,
+  coder: Unpacker,
   buffer: List<u8>,
   filled: Size = 0,
   checksum: u32?,
@@ -19,7 +19,7 @@ pub fn Decompressor.new(settings: Settings) -> Decompressor {
 
   buffer = List.filled(frame.buffer_size(settings), u8(0))
   checksum = frame.first_checksum(settings)
-  Decompressor { settings, coder: BlockCoder(settings), buffer, checksum }
+  Decompressor { settings, coder: Unpacker(settings), buffer, checksum }
 }
 
 // Takes the stream's next bytes, which may be cut anywhere, and calls `receive` with each block

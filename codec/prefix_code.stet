@@ -20,70 +20,115 @@ pub data Codeword { bits: u16, size: CodeSize }
 pub data Entry { low_byte: u8, marked_size: u8 }
   where 1 <= marked_size & 63 <= max_code_bits, 256 * (marked_size >> 6) + low_byte < symbol_count
 
+fn Entry.new(symbol: Symbol, size: CodeSize) -> Entry {
+  Entry { low_byte: u8(symbol % 256), marked_size: u8(symbol / 256 * 64 + size) }
+}
+
 pub inline fn Entry.symbol(self) -> Symbol { 256 * Int(@marked_size >> 6) + @low_byte }
 pub inline fn Entry.size(self) -> CodeSize { @marked_size & 63 }
 
-pub type PrefixCode {
-  counts: [u32; symbol_count],
-  codewords: [Codeword; symbol_count],
+// The sender's half of the code.
+pub type Encoder { tally: Tally, codewords: [Codeword; symbol_count] }
 
-  lookup: [Entry; lookup_size],
-  interval: Size = first_interval,
-  bytes_since_rebuild: Size = 0,
-}
-
-pub fn PrefixCode.new() -> PrefixCode {
-  var code = PrefixCode {
-    counts: [0; symbol_count],
-    codewords: [Codeword { bits: 0, size: 1 }; symbol_count],
-    lookup: [Entry { low_byte: 0, marked_size: 1 }; lookup_size],
-  }
-
+pub fn Encoder.new() -> Encoder {
+  var code = Encoder { tally: Tally {}, codewords: [Codeword { bits: 0, size: 1 }; symbol_count] }
   code.rebuild()
   code
 }
 
-pub spec fn PrefixCode.table_size(self) -> Int {
-  4 * @counts.size + 4 * @codewords.size + 2 * @lookup.size
+pub spec fn Encoder.table_size(self) -> Int { 4 * @tally.counts.size + 4 * @codewords.size }
+
+pub inline fn Encoder.count(edit self, symbol: Symbol) { @tally.counts[symbol] += 1 }
+
+pub inline fn Encoder.codeword(self, symbol: Symbol) -> Codeword { @codewords[symbol] }
+
+pub inline fn Encoder.end_block(edit self, block_size: Size) {
+  if @tally.is_due_after(block_size) {
+    @rebuild()
+    @tally.start_interval()
+  }
 }
 
-pub inline fn PrefixCode.count(edit self, symbol: Symbol) { @counts[symbol] += 1 }
+fn Encoder.rebuild(edit self) {
+  assign_codewords(@tally.counts, (symbol, size, start) => {
+    @codewords[symbol] = Codeword { bits: u16(start >> (max_code_bits - size)), size }
+  })
+}
 
-pub inline fn PrefixCode.codeword(self, symbol: Symbol) -> Codeword { @codewords[symbol] }
+// The receiver's half of the code.
+pub type Decoder { tally: Tally, lookup: [Entry; lookup_size] }
+
+pub fn Decoder.new() -> Decoder {
+  var code = Decoder { tally: Tally {}, lookup: [Entry(0, 1); lookup_size] }
+  code.rebuild()
+  code
+}
+
+pub spec fn Decoder.table_size(self) -> Int { 4 * @tally.counts.size + 2 * @lookup.size }
+
+pub inline fn Decoder.count(edit self, symbol: Symbol) { @tally.counts[symbol] += 1 }
 
 // Returns the entry for the codeword that the next 12 bits start with.
-pub inline fn PrefixCode.decode(self, bits: Int) -> read Entry {
+pub inline fn Decoder.decode(self, bits: Int) -> read Entry {
   require 0 <= bits < lookup_size
 
   @lookup[bits]
 }
 
-// Rebuilds the code if that's due. The counts are then halved, so that old text fades.
-pub fn PrefixCode.end_block(edit self, block_size: Size) {
-  @bytes_since_rebuild += block_size
-  if @bytes_since_rebuild < @interval { return }
+pub inline fn Decoder.end_block(edit self, block_size: Size) {
+  if @tally.is_due_after(block_size) {
+    @rebuild()
+    @tally.start_interval()
+  }
+}
 
-  @rebuild()
+simd fn Decoder.rebuild(edit self) {
+  assign_codewords(@tally.counts, (symbol, size, start) => {
+    @lookup[start..start + span_of(size)].fill(Entry(symbol, size))
+  })
+}
+
+// Whether this reads what the sender writes, and will go on doing so.
+pub fn Decoder.agrees_with(self, sender: Encoder) -> Bool {
+  for symbol, word in sender.codewords {
+    start = Int(word.bits) * span_of(word.size)
+    entries = @lookup[start..start + span_of(word.size)]
+    if entries.any(entry => entry != Entry(symbol, word.size)) { return false }
+  }
+
+  @tally == sender.tally
+}
+
+// How often each symbol has come lately, and when the code is next rebuilt from that.
+type Tally {
+  counts: [u32; symbol_count] = [0; symbol_count],
+  interval: Size = first_interval,
+  bytes_since_rebuild: Size = 0,
+}
+
+inline fn Tally.is_due_after(edit self, block_size: Size) -> Bool {
+  @bytes_since_rebuild += block_size
+  @bytes_since_rebuild >= @interval
+}
+
+// The counts are halved, so that old text fades.
+fn Tally.start_interval(edit self) {
   for edit count in @counts { count /= 2 }
   @bytes_since_rebuild = 0
   @interval = min(2 * @interval, longest_interval)
 }
 
+// Calls `assign` with each symbol, its codeword's size, and its first entry in the lookup table.
 // Shorter codewords come first, and those of one size are in the order of their symbols.
-fn PrefixCode.rebuild(edit self) {
-  sizes = code_sizes(@counts)
+inline fn assign_codewords(counts: [u32; symbol_count], assign: fn(Symbol, CodeSize, Int)) {
+  sizes = code_sizes(counts)
   var starts = [0; max_code_bits + 2]
   for size in sizes { starts[size + 1] += span_of(size) }
   for size in 1..=max_code_bits { starts[size] += starts[size - 1] }
 
   for symbol, size in sizes {
-    start = starts[size]
+    assign(symbol, size, starts[size])
     starts[size] += span_of(size)
-    @codewords[symbol] = Codeword { bits: u16(start >> (max_code_bits - size)), size }
-    @lookup[start..starts[size]].fill(Entry {
-      low_byte: u8(symbol % 256),
-      marked_size: u8(symbol / 256 * 64 + size),
-    })
   }
 }
 

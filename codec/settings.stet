@@ -37,7 +37,7 @@ pub fn Settings.history_size(self) -> Size { 1 << @history_bits }
 // The most bytes that go in one block. Longer input is split.
 pub fn Settings.block_size(self) -> BlockSize { min(@history_size() / 4, max_block_size) }
 
-// The bytes of memory that one end of a stream keeps, from its start to its finish.
+// The most bytes of memory that one end of a stream keeps, from its start to its finish.
 pub fn Settings.memory_needed(self) -> Size {
   slots = (1 << @long_table_bits) + (1 << @short_table_bits)
   4 * slots + @history_size() + @block_size() + fixed_memory

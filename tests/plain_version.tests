@@ -3,7 +3,7 @@
 // settings' bytes.
 import crc
 import leb128
-import ../codec/prefix_code { PrefixCode }
+import ../codec/prefix_code { Encoder }
 import ../codec/samples { Piece, bytes_of, noise, status_text, tiny }
 import ../guessconfirm { Compressor, ContextSize, Damaged, Decompressor, Settings }
 
@@ -14,7 +14,7 @@ type PlainEnd {
   stream: List<u8> = List.filled(8, u8(0)),
   oldest: Int = 0,
   last_seen: Map<(Int, u64), Int> = Map(),
-  code: PrefixCode = PrefixCode(),
+  code: Encoder = Encoder(),
 }
 
 fn PlainEnd.compress(edit self, plain: [u8]) -> List<u8> {
