@@ -21,6 +21,8 @@ AllowanceTooSmall is Shown {
   }
 }
 
+// An attempt that's given up has the size that it had reached, which is already too large to
+// choose.
 data Attempt { settings: Settings, compressed_size: Size }
 
 type Trial { sample: [u8], allowance: Int, attempts: List<Attempt> }
@@ -96,12 +98,18 @@ fn Trial.most_table_bits(self, context_size: settings.ContextSize) -> TableBits 
 fn Trial.attempt(edit self, candidate: Settings) {
   if candidate.memory_needed() > @allowance { return }
   if @attempts.any(attempt => attempt.settings == candidate) { return }
-  @attempts.push(measure(candidate, @sample))
+  @attempts.push(measure(candidate, @sample, @size_limit()))
 }
 
 fn Trial.best(self) -> Attempt {
   @attempts.min_by(attempt => (attempt.compressed_size, attempt.settings.memory_needed()))
     else panic("a trial starts with one attempt")
+}
+
+// The largest size that's within 1% of the best so far. It can only fall as the trial goes on.
+fn Trial.size_limit(self) -> Int {
+  best_size = @best().compressed_size
+  best_size + best_size / 100
 }
 
 // Of the attempts within 1% of the best, returns the one that needs the least memory. Smaller
@@ -110,7 +118,7 @@ fn Trial.most_frugal(self) -> Settings {
   claim result.memory_needed() <= @allowance
 
   var chosen = @best()
-  size_limit = chosen.compressed_size + chosen.compressed_size / 100
+  size_limit = @size_limit()
   for attempt in @attempts {
     is_leaner = attempt.settings.memory_needed() < chosen.settings.memory_needed()
     if is_leaner and attempt.compressed_size <= size_limit { chosen = attempt }
@@ -119,10 +127,15 @@ fn Trial.most_frugal(self) -> Settings {
   chosen.settings
 }
 
-fn measure(candidate: Settings, sample: [u8]) -> Attempt {
+// Gives up once the frames come to more than `size_limit`.
+fn measure(candidate: Settings, sample: [u8], size_limit: Int = Int.max_value()) -> Attempt {
   var sender = Compressor(candidate), compressed_size = 0
-  sender.compress(sample, frame => { compressed_size += frame.size }) catch _ {
-    panic("a new compressor is in step")
+  for block in sample.chunks(candidate.block_size()) {
+    sender.compress(block, frame => { compressed_size += frame.size }) catch _ {
+      panic("a new compressor is in step")
+    }
+
+    if compressed_size > size_limit { break }
   }
 
   Attempt { settings: candidate, compressed_size }

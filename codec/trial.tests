@@ -55,3 +55,23 @@ test "no other pair of contexts does much better than the chosen one" {
     }
   }
 }
+
+test "an attempt is given up only once it's over the limit" {
+  sample = status_text(200)
+  whole = measure(smallest, sample).compressed_size
+  expect measure(smallest, sample, whole).compressed_size == whole
+  expect whole / 2 < measure(smallest, sample, whole / 2).compressed_size < whole
+}
+
+// The sizes of the contexts, and then the bits of the tables and the history.
+fn choice(sample: [u8], allowance: Int) -> List<u8> {
+  copy choose_settings(sample, allowance).to_bytes()[3..8]
+}
+
+// These are what the trial chose when it compressed the whole sample with every candidate.
+test "giving up early doesn't change the choice" {
+  expect choice(status_text(200), 1 << 16) == [4, 1, 13, 8, 13]
+  expect choice(status_text(300), 16_000) == [3, 1, 7, 7, 11]
+  expect choice(keyed_lines(6), 1 << 16) == [6, 3, 13, 10, 13]
+  expect choice(noise(2000).repeat(4), 1 << 20) == [7, 4, 9, 9, 13]
+}
