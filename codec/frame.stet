@@ -53,7 +53,12 @@ pub fn Header.write(self, edit buffer: [u8]) -> Int {
   claim 0 <= result < max_header_size
 
   number = 2 * @body_size + Int(@is_packed)
-  size = if number < 1 << 7 { 1 } else if number < 1 << 14 { 2 } else { 3 }
+  if number < 1 << 7 {
+    buffer[max_header_size - 1] = u8(number)
+    return max_header_size - 1
+  }
+
+  size = if number < 1 << 14 { 2 } else { 3 }
   start = max_header_size - size
   for i in 0..size {
     buffer[start + i] = u8((number >> (7 * i)) & 0x7f) | if i < size - 1 { 0x80 } else { 0 }
