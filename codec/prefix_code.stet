@@ -5,6 +5,7 @@ import sorted
 pub const symbol_count = 385
 pub const max_code_bits = 12
 
+const symbol_bits = 9
 const lookup_size = 1 << max_code_bits
 
 // These count plain bytes. A new stream's code is rebuilt often, and then less and less.
@@ -137,20 +138,29 @@ fn span_of(size: Int) -> Int { lookup_size >> size }
 
 // Gives every symbol a size, even one that hasn't been seen, such that together they exactly fill
 // the lookup table.
-fn code_sizes(counts: [u32]) -> [u8; symbol_count] {
-  // A key is a count and then its symbol, so there are no ties for the sort to settle.
-  var keys = [0; symbol_count], total = 0
+fn code_sizes(counts: [u32; symbol_count]) -> [u8; symbol_count] {
+  // A key is a count and then its symbol, so there are no ties for the sort to settle. Text leaves
+  // most symbols unseen. Those come first, and are in order already.
+  var keys = [0; symbol_count], unseen = 0, first_seen = symbol_count, total = 0
   for symbol, count in counts {
-    keys[symbol] = Int(count) * symbol_count + symbol
-    total += count
+    if count == 0 {
+      keys[unseen] = symbol
+      unseen += 1
+    } else {
+      first_seen -= 1
+      keys[first_seen] = (Int(count) << symbol_bits) + symbol
+      total += count
+    }
   }
 
-  sorted.sort_unstable(edit keys, (a, b) => a < b)
+  sorted.sort_unstable(edit keys[first_seen..], (a, b) => a < b)
 
   // Each symbol takes at least one entry of the lookup table. Weighting it accordingly keeps the
   // tree close to the limit on its depth.
   var weights = [0; symbol_count]
-  for rank, key in keys { weights[rank] = key / symbol_count * lookup_size + total + 1 }
+  for rank, key in keys {
+    weights[rank] = (key >> symbol_bits) * lookup_size + total + 1
+  }
 
   var per_size = leaves_per_depth(weights)
   fit_to_lookup(edit per_size)
@@ -159,7 +169,7 @@ fn code_sizes(counts: [u32]) -> [u8; symbol_count] {
   for key in keys {
     while per_size[size] == 0 { size -= 1 }
     per_size[size] -= 1
-    sizes[key % symbol_count] = u8(size)
+    sizes[key & ((1 << symbol_bits) - 1)] = u8(size)
   }
 
   sizes
@@ -168,23 +178,35 @@ fn code_sizes(counts: [u32]) -> [u8; symbol_count] {
 // Builds a Huffman tree from rising weights, and counts its leaves at each depth. Those that are
 // too deep are counted at the limit.
 fn leaves_per_depth(leaf_weights: [Int; symbol_count]) -> [Int; max_code_bits + 1] {
-  // The leaves come first, and then each branch as it's made. Both parts are in rising order.
-  var weights = [0; 2 * symbol_count - 1], parents = [u16(0); 2 * symbol_count - 1]
-  weights[..symbol_count].copy_from(leaf_weights)
-  var leaf = 0, branch = symbol_count
-  for parent in symbol_count..weights.size {
+  // Branches are made in rising order too. One that isn't made yet is too heavy to be picked.
+  var weights = [Int.max_value(); symbol_count - 1], branches_before = [u16(0); symbol_count - 1]
+  var leaf = 0, branch = 0
+  for parent in 0..weights.size {
+    branches_before[parent] = u16(branch)
+    var weight = 0
     for _ in 0..2 {
-      is_leaf = leaf < symbol_count and (branch == parent or weights[leaf] <= weights[branch])
-      edit lightest = if is_leaf { leaf } else { branch }
-      weights[parent] += weights[lightest]
-      parents[lightest] = u16(parent)
-      lightest += 1
+      if leaf < symbol_count and leaf_weights[leaf] <= weights[branch] {
+        weight += leaf_weights[leaf]
+        leaf += 1
+      } else {
+        weight += weights[branch]
+        branch += 1
+      }
     }
+
+    weights[parent] = weight
   }
 
-  var depths = [u16(0); 2 * symbol_count - 1], leaves = [0; max_code_bits + 1]
-  for node in reverse 0..depths.size - 1 { depths[node] = depths[parents[node]] + 1 }
-  for depth in depths[..symbol_count] { leaves[min(depth, max_code_bits)] += 1 }
+  // The branches at one depth are first..end, starting with the root. Their children are the
+  // branches just before those, and leaves.
+  var leaves = [0; max_code_bits + 1], first = weights.size - 1, end = weights.size
+  for depth in 1..symbol_count {
+    first_child = Int(branches_before[first])
+    leaves[min(depth, max_code_bits)] += 2 * (end - first) - (first - first_child)
+    if first == 0 { break }
+    (first, end) = (first_child, first)
+  }
+
   leaves
 }
 
