@@ -143,12 +143,13 @@ inline fn Window.scan(edit self, block: [u8], emit: fn(Token)) {
     context = history.load_be64(at - max_context)
     long_guess = @long.exchange(context, at)
     short_guess = @short.exchange(context, at)
-    if starts_right(history, long_guess, at) {
+    pair = history.load_le16(at)
+    if guessed_pair(history, long_guess, at) == pair {
       at = follow_match(history, long_guess, at, end, size => emit(:guessed(:long, size)))
-    } else if starts_right(history, short_guess, at) {
+    } else if guessed_pair(history, short_guess, at) == pair {
       at = follow_match(history, short_guess, at, end, size => emit(:guessed(:short, size)))
     } else {
-      emit(:literal(history[at]))
+      emit(:literal(u8(pair & 0xff)))
       at += 1
     }
   }
@@ -218,11 +219,11 @@ inline fn Window.slide(edit self) {
   @short.slide(distance)
 }
 
-// Whether a guess gets enough bytes right to be a match.
-inline fn starts_right(history: [u8], guess: Int, at: Int) -> Bool {
+// The first two bytes of a guess for `at`. It's a match if they're right.
+inline fn guessed_pair(history: [u8], guess: Int, at: Int) -> u16 {
   require guess < at
 
-  history.load_le16(guess) == history.load_le16(at)
+  history.load_le16(guess)
 }
 
 // Tells `emit` how many bytes a guess gets right, given that its first two are. Returns where the
