@@ -32,7 +32,7 @@ pub data Overlong {}
 pub type Guesser = narrow(Window<u16>) | wide(Window<u32>)
 
 pub fn Guesser.new(settings: Settings) -> Guesser {
-  tested claim result.heap_size()
+  claim result.heap_size()
     <= settings.history_size()
       + padding
       + 4 * (1 << settings.long_table_bits)
