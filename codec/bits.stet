@@ -1,6 +1,5 @@
 // Writes and reads fields of bits, highest bit first. Both sides move a whole word at a time, so
 // their buffers need some padding after the last real byte.
-import hint
 
 pub const padding = 16
 
@@ -30,7 +29,6 @@ pub inline fn BitWriter.hold(edit self, edit buffer: [u8], bits: u16, size: Fiel
     @pending = (@pending <<% size) | bits
     @count += size
   } else {
-    hint.cold_path()
     @put(edit buffer, bits, size)
   }
 }

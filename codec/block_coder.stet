@@ -8,7 +8,6 @@
 //   319         the same for 65 to 1088 bytes. Ten more bits follow, with the size less 65
 //   320 to 383  the same again, for the short context's guess
 //   384         the end of the block
-import hint
 import ./bits { BitReader, BitWriter }
 import ./guesser { Guesser, MatchSize, Overlong, Token, max_match, min_match }
 import ./prefix_code { Decoder, Encoder, Symbol, max_code_bits, symbol_count }
@@ -125,16 +124,12 @@ inline fn read_token(edit code: Decoder, edit reader: BitReader, buffer: [u8]) -
   symbol = entry.symbol()
   if not reader.skip(buffer, entry.size()) { fail Overlong {} }
   code.count(symbol)
-  if symbol < first_long_symbol {
-    hint.cold_path()
-    return :literal(u8(symbol))
-  }
+  if symbol < first_long_symbol { return :literal(u8(symbol)) }
 
   if symbol == end_symbol { return :end }
 
   var size = min_match + symbol % size_classes
   if size == min_extended_match {
-    hint.cold_path()
     size += reader.peek(extension_bits)
     if not reader.skip(buffer, extension_bits) { fail Overlong {} }
   }

@@ -5,7 +5,6 @@
 // collision or a stale slot can only shorten a match.
 part guess_table
 
-import hint
 import ./settings { BlockSize, ContextSize, Settings, TableBits, max_context, max_table_bits }
 
 // A match of one byte would cost about as much as the literal, and is slower to restore.
@@ -98,7 +97,6 @@ inline fn Guesser.make_room(edit self) {
 }
 
 simd fn Guesser.slide(edit self) {
-  hint.no_inline()
   match edit self {
     :narrow(window) => window.slide()
     :wide(window) => window.slide()
@@ -238,7 +236,6 @@ inline fn follow_match(history: [u8], guess: Int, at: Int, end: Int, emit: fn(Ma
     return at + equal
   }
 
-  hint.cold_path()
   limit = min(end - at, max_match)
   size = min(if equal < stride { equal } else { extend_match(history, guess, at, limit) }, limit)
   emit(size)
@@ -278,7 +275,6 @@ inline fn copy_match(
   context: u64,
 ) -> u64 {
   if size > 2 * stride or guess + size > at or guess < max_context {
-    hint.cold_path()
     copy_in_steps(edit history, guess, at, size)
     return history.load_be64(at + size - max_context)
   }
