@@ -2,6 +2,7 @@
 ## Open questions
 - **Is the link between the two ends reliable?** SPEC.md doesn't say. Each block depends on all those before it, so a lost one would turn the rest into plausible but wrong text. Frames therefore carry a four-byte checksum unless it's turned off, and nothing recovers from a loss but starting both ends again.
 - **What does the memory allowance cover?** It's taken to cover everything that one end keeps (guess tables, history, prefix code and frame buffer), and not just the guess tables. A machine that runs both ends needs it twice.
+- **Should the trial spend the memory that the ends don't use?** `memory_needed()` counts four bytes a slot and both halves of the prefix code. An end keeps one half, and two bytes a slot if its history is at most 64 KiB. Counting that would fit larger tables in an allowance, but would change the settings that a sample gets, so it isn't done.
 
 ## Rules that must always hold
 1. I get back exactly the bytes that I put in. A hash collision may cost space, but never changes them.

@@ -27,16 +27,16 @@ fn main() {
 | Call | What it does |
 |-|-|
 | `choose_settings(sample, allowance)` | Tries context lengths and table sizes on a sample. The allowance is in bytes for each end, and has to be at least 14,080. |
-| `Settings {}` | Settings that need no trial. They take 112 KiB, and you can set any field by hand. |
+| `Settings {}` | Settings that need no trial. They take at most 112 KiB, and you can set any field by hand. |
 | `settings.to_bytes()`, `Settings.from_bytes(bytes)` | Nine bytes to give to the other end. The stream itself doesn't carry them. |
-| `settings.memory_needed()` | The bytes that one end keeps. Check it if someone else sent the settings. |
+| `settings.memory_needed()` | The most bytes that one end keeps. Check it if someone else sent the settings. |
 | `sender.compress(bytes, send)` | Compresses a message of any size, and passes `send` its frames. Nothing is held back. |
 | `receiver.decompress(bytes, receive)` | Takes the stream in pieces of any size, and passes `receive` each restored block. |
 | `receiver.finish()` | Fails if the stream stopped inside a frame. |
 
 - **Frames have to arrive once each, in order.** A running checksum catches loss, damage and mismatched settings before a block is delivered. After any failure, including one in your `send` or `receive`, that end fails with `OutOfStep`, and both have to be made anew.
 - **A message becomes blocks of up to 16 KiB,** or less with a short history. A block that would grow is stored plain, so it costs at most seven bytes more than itself. Four of those are the checksum, which `Settings { ..settings, has_checksums: false }` saves on a link that you trust. Damage can then give wrong bytes.
-- **Give the trial a sample several times the allowance,** since it only takes memory that helps on the sample. Of the settings that it tried, it picks the leanest within 1% of the best. It holds one compressor at a time, and takes from 0.1 s to about 1 s for each megabyte of sample.
+- **Give the trial a sample several times the allowance,** since it only takes memory that helps on the sample. Of the settings that it tried, it picks the leanest within 1% of the best. It holds one compressor at a time, and takes from 0.1 s to about 2 s for each megabyte of sample.
 
 demo/main.stet shrinks a pipe. Given a file status.log:
 
@@ -48,20 +48,24 @@ demo/main.stet shrinks a pipe. Given a file status.log:
 The format is described at the top of codec/frame.stet and codec/block_coder.stet.
 
 ## Speed
-bench/main.stet times a file of yours:
+bench/load.stet times 1 GB of generated status lines from 40 machines, and bench/main.stet times a file of yours:
 
+    stet build bench/load.stet -o tmp/load
+    tmp/load
     stet build bench/main.stet -o tmp/bench
     tmp/bench status.log --allowance 131072
 
-These are from one core of a Xeon server, with that allowance and with checksums.
+These are from one core of a shared Xeon server, with that allowance and with checksums. They vary by a fifth or more with its other work.
 
 | Input | Sent | Ratio | Compress, MB/s | Restore, MB/s |
 |-|-|-:|-:|-:|
-| 104 MB of generated status lines | in bulk | 7.8 | 570 | 650 |
-| | a line at a time | 4.9 | 470 | 520 |
-| A package manager's log, 0.35 MB | in bulk | 12 | 740 | 860 |
-| Snapshots of kernel counters, 0.84 MB | in bulk | 34 | 2,100 | 2,100 |
-| 20 MB of random bytes | in bulk | 0.994 | 280 | 400 |
+| 1 GB of generated status lines | in pieces of 64 KiB | 5.2 | 270 | 340 |
+| | a line at a time | 3.9 | 240 | 270 |
+| A package manager's log, 0.35 MB | in bulk | 12 | 530 | 710 |
+| Snapshots of kernel counters, 1.1 MB | in bulk | 30 | 1,100 | 1,100 |
+| 20 MB of random bytes | in bulk | 0.994 | 190 | 280 |
+
+For the status lines, the trial takes 0.5 s. The sender then keeps 63 KiB and the receiver 70 KiB, where `memory_needed()` is 92 KiB.
 
 ## What's proved
 - The trial never picks settings that need more than the allowance, and it fails only if no settings would fit.
@@ -72,6 +76,6 @@ These are from one core of a Xeon server, with that allowance and with checksums
 
 ## What's only tested
 - The restored bytes equal the original, and both ends agree on their tables after packed and plain blocks. The tests use tables of 64 slots to force collisions, generated messages, and streams of 48 MiB.
-- The frames match those of a slow, plain compressor. The prefix code, which the two share, has its own tests.
-- Damaged input doesn't make the receiver panic, and with checksums it delivers no wrong bytes. Indexes and sums in the inner loops are checked at run time.
-- The trial's choice compresses well. Its search isn't exhaustive.
+- The frames match those of a slow, plain compressor, and altered ones are restored or refused as a plain receiver does it. The prefix code, which they all share, has its own tests and plain version.
+- Damaged input doesn't make the receiver panic, and with checksums it delivers no wrong bytes. The indexes and sums that the compiler can't prove safe, such as a guessed position, are checked at run time.
+- The trial's choice compresses well. Its search isn't exhaustive, and it gives up on settings once they can't be chosen.

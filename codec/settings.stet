@@ -24,7 +24,7 @@ pub type BlockSize = Int where 0 <= it <= max_block_size
 pub data Settings {
   long_context: ContextSize = 4,    // The first guess goes by this many of the latest bytes.
   short_context: ContextSize = 2,   // If that guess fails, the second goes by this many.
-  long_table_bits: TableBits = 12,  // A table has 2^bits slots, of four bytes each.
+  long_table_bits: TableBits = 12,  // A table has 2^bits slots, of up to four bytes each.
   short_table_bits: TableBits = 10,
   history_bits: HistoryBits = 16,  // Each end keeps up to 2^bits of the latest bytes.
 
