@@ -53,6 +53,8 @@ pub spec fn Guesser.heap_size(self) -> Int {
 
 // Adds a block to the history, and calls `emit` with each of the tokens that stand for it.
 pub inline fn Guesser.scan(edit self, block: [u8], emit: fn(Token)) {
+  require block.size <= @block_size()
+
   @make_room()
   match edit self {
     :narrow(window) => window.scan(block, emit)
@@ -84,6 +86,13 @@ pub fn Guesser.agrees_with(self, other: Guesser) -> Bool {
     (:narrow(ours), :narrow(theirs)) => ours.agrees_with(theirs)
     (:wide(ours), :wide(theirs)) => ours.agrees_with(theirs)
     else => false
+  }
+}
+
+fn Guesser.block_size(self) -> BlockSize {
+  match self {
+    :narrow(window) => window.block_size
+    :wide(window) => window.block_size
   }
 }
 
