@@ -1,3 +1,5 @@
+import ./plain_code { PlainCode, plain_codewords }
+
 fn code_for(counts: [(Symbol, u32)]) -> Encoder {
   var code = Encoder()
   for (symbol, count) in counts { code.tally.counts[symbol] = count }
@@ -49,43 +51,43 @@ test "the code follows a change in the text" {
   expect code.codeword(1).size > 8
 }
 
-// Sorts every symbol, builds the whole tree, and finds each leaf's depth from its parent's.
-fn plain_code_sizes(counts: [u32]) -> List<u8> {
-  total = counts.sum(count => Int(count))
-  symbols = List.filled_by(symbol_count, symbol => symbol).sorted_by(symbol => counts[symbol])
-  var weights = symbols.map(symbol => Int(counts[symbol]) * 4096 + total + 1)
-  var parents = List.filled(2 * symbol_count - 1, 0), leaf = 0, branch = symbol_count
-  for parent in symbol_count..parents.size {
-    weights.push(0)
-    for _ in 0..2 {
-      is_leaf = leaf < symbol_count and (branch == parent or weights[leaf] <= weights[branch])
-      edit lightest = if is_leaf { leaf } else { branch }
-      weights[parent] += weights[lightest]
-      parents[lightest] = parent
-      lightest += 1
-    }
-  }
-
-  var depths = List.filled(parents.size, 0), per_size = [0; 13]
-  for node in reverse 0..depths.size - 1 { depths[node] = depths[parents[node]] + 1 }
-  for depth in depths[..symbol_count] { per_size[min(depth, 12)] += 1 }
-  fit_to_lookup(edit per_size)
-
-  var sizes = List.filled(symbol_count, u8(0)), size = 12
-  for symbol in symbols {
-    while per_size[size] == 0 { size -= 1 }
-    per_size[size] -= 1
-    sizes[symbol] = u8(size)
-  }
-
-  sizes
+fn Encoder.codewords_as_text(self) -> List<Text> {
+  @codewords.map(word => Int(word.bits).to_radix(2, word.size))
 }
 
-test "the sizes match the plain version's" (changes: List<(Symbol, u32)>, period: u8) {
+fn expect_plain_codewords(counts: [u32; symbol_count]) {
+  var code = Encoder()
+  code.tally.counts = counts
+  code.rebuild()
+  expect code.codewords_as_text() == plain_codewords(counts.map(count => Int(count)))
+}
+
+test "the codewords match the plain version's" (changes: List<(Symbol, u32)>, period: u8) {
   // The background has many ties, and anything from no unseen symbols to all of them.
   var counts = [u32(0); symbol_count]
   least = each(0, 1)
   for symbol, edit count in counts { count = u32(least + symbol % (1 + Int(period))) }
   for (symbol, count) in changes { counts[symbol] = count }
-  expect code_sizes(counts)[..] == plain_code_sizes(counts)
+  expect_plain_codewords(counts)
+}
+
+test "they match when the tree is too deep" {
+  var counts = [u32(0); symbol_count]
+  for symbol in 0..each(1..32) { counts[symbol] = u32(1) << symbol }
+  expect_plain_codewords(counts)
+}
+
+test "the code is rebuilt just when the plain version's is, even after the intervals stop growing" {
+  var code = Encoder(), plain = PlainCode()
+  for block in 0..200 {
+    for _ in 0..100 {
+      code.count(block)
+      plain.count(block)
+    }
+
+    size = if block < 20 { 128 } else { 16_384 - block % 2 }
+    code.end_block(size)
+    plain.end_block(size)
+    expect code.codewords_as_text() == plain.codewords
+  }
 }

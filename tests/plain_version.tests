@@ -1,9 +1,8 @@
 // A slow and obvious version of both ends, which the real ones have to match byte for byte. A round
-// trip alone would pass if both ends shared a mistake. It borrows only the prefix code and the
-// settings' bytes.
+// trip alone would pass if both ends shared a mistake. It borrows none of their code.
 import crc
 import leb128
-import ../codec/prefix_code { Encoder }
+import ../codec/plain_code { PlainCode }
 import ../codec/samples { Piece, bytes_of, noise, status_text, tiny }
 import ../guessconfirm { Compressor, ContextSize, Damaged, Decompressor, Settings }
 
@@ -14,7 +13,7 @@ type PlainEnd {
   stream: List<u8> = List.filled(8, u8(0)),
   oldest: Int = 0,
   last_seen: Map<(Int, u64), Int> = Map(),
-  code: Encoder = Encoder(),
+  code: PlainCode = PlainCode(),
 }
 
 fn PlainEnd.compress(edit self, plain: [u8]) -> List<u8> {
@@ -28,7 +27,7 @@ fn PlainEnd.compress(edit self, plain: [u8]) -> List<u8> {
     leb128.put(edit wire, u64(2 * body.size + Int(is_packed)))
     wire.extend(body)
     if @settings.has_checksums {
-      wire.put_le32(crc.crc32c(0, concat([@settings.to_bytes(), @stream[8..]])))
+      wire.put_le32(crc.crc32c(0, concat([settings_bytes(@settings), @stream[8..]])))
     }
   }
 
@@ -49,7 +48,7 @@ fn PlainEnd.unpack(edit self, body: [u8]) -> List<u8>? {
   @forget_if_full()
   start = @stream.size
   bits = body.map(byte => Int(byte).to_radix(2, 8)).join("")
-  symbols = Map.of_pairs(List.filled_by(385, symbol => (@codeword_bits(symbol), symbol)))
+  symbols = Map.of_pairs(List.filled_by(385, symbol => (@code.codewords[symbol], symbol)))
   var used = 0
   loop {
     var codeword = ""
@@ -116,12 +115,13 @@ fn PlainEnd.guess(edit self, at: Int, context_size: Int, table_bits: Int) -> Int
 
 fn PlainEnd.bits_for_symbol(edit self, symbol: Int) -> Text {
   @code.count(symbol)
-  @codeword_bits(symbol)
+  @code.codewords[symbol]
 }
 
-fn PlainEnd.codeword_bits(self, symbol: Int) -> Text {
-  codeword = @code.codeword(symbol)
-  Int(codeword.bits).to_radix(2, codeword.size)
+fn settings_bytes(settings: Settings) -> List<u8> {
+  contexts = [u8(settings.long_context), u8(settings.short_context)]
+  bits = [u8(settings.long_table_bits), u8(settings.short_table_bits), u8(settings.history_bits)]
+  concat(["GC", [1], contexts, bits, [u8(Int(settings.has_checksums))]])
 }
 
 // Multiplies by the golden ratio in a word as wide as the context, and takes the highest bits.
