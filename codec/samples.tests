@@ -48,3 +48,14 @@ pub fn status_text(line_count: Size) -> List<u8> {
 
   text.into_bytes()
 }
+
+// Status lines with many rare names, so that a slot often goes unused for longer than the history.
+pub fn varied_text(size: Size) -> List<u8> {
+  var rng = random.new(11), text = ""
+  while text.size < size {
+    host = rng.below(1 << rng.between(4, 14))
+    text.add("host={(host * 40_503).hex(8)} job={host % 97} status=ok cpu={rng.below(100)}%\n")
+  }
+
+  text.into_bytes()
+}

@@ -1,5 +1,6 @@
 // Runs the built package over far more data than the other tests can: enough to slide the largest
 // history several times, and many damaged streams with no checksums to catch them.
+import crc
 import guessconfirm { Compressor, Decompressor, Settings }
 import random
 
@@ -22,9 +23,17 @@ const largest = Settings {
   history_bits: 24,
 }
 
+// The CRC-32 of each stream's frames. If one has to change, so does the format's version.
+const recorded_streams: List<(Settings, u32)> = [
+  (smallest, 0x72811c5c),
+  (Settings {}, 0x8a83c6aa),
+  (largest, 0xb3bf261a),
+  (Settings { history_bits: 17 }, 0xbc60c68c),
+]
+
 fn main() {
   var rng = random.new(1)
-  for settings in [smallest, Settings {}, largest] { check_round_trip(settings, edit rng) }
+  for (settings, checksum) in recorded_streams { check_round_trip(settings, checksum, edit rng) }
   check_damage(Settings { ..smallest, has_checksums: false }, edit rng)
 }
 
@@ -45,18 +54,23 @@ fn message(edit rng: random.Rng, max_size: Size) -> List<u8> {
   }
 }
 
-fn check_round_trip(settings: Settings, edit rng: random.Rng) {
-  var sender = Compressor(settings), receiver = Decompressor(settings), sent = 0
+fn check_round_trip(settings: Settings, recorded_checksum: u32, edit rng: random.Rng) {
+  var sender = Compressor(settings), receiver = Decompressor(settings), sent = 0, checksum = u32(0)
   while sent < stream_size {
     max_size = 1 << rng.below(20)
     plain = message(edit rng, max_size)
     var restored = List<u8>()
-    sender.compress(plain, frame => receiver.decompress(frame, block => restored.extend(block)))
+    sender.compress(plain, frame => {
+      checksum = crc.crc32(checksum, frame)
+      receiver.decompress(frame, block => restored.extend(block))
+    })
+
     if restored != plain { panic("a message wasn't restored") }
     sent += plain.size
   }
 
   receiver.finish()
+  if checksum != recorded_checksum { panic("the frames have changed") }
 }
 
 // The receiver may fail or give wrong bytes here, but it mustn't panic or hang.

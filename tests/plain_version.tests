@@ -3,7 +3,7 @@
 import crc
 import leb128
 import ../codec/plain_code { PlainCode }
-import ../codec/samples { Piece, bytes_of, noise, status_text, tiny }
+import ../codec/samples { Piece, bytes_of, noise, status_text, tiny, varied_text }
 import ../guessconfirm { Compressor, ContextSize, Damaged, Decompressor, Settings }
 
 // It keeps the whole stream, and its positions count from the start. Nothing slides, but a guess
@@ -179,6 +179,11 @@ test "the frames match through plain blocks, long runs and slides, at each size 
     noise(40).repeat(200),
     status_text(300),
   ])
+}
+
+test "the frames match after slots have slid out of the history, at each width of position" {
+  settings = Settings { long_table_bits: 16, history_bits: each(16, 17) }
+  expect_same_frames(settings, [varied_text(400_000)])
 }
 
 test "the frames match when each line is a message" {
