@@ -60,6 +60,20 @@ test "a block that would grow is stored plain, and both ends can match it afterw
   expect restored(edit receiver, first + second) == block + block
 }
 
+test "a block that packs to its own size is stored plain, and refused if it comes packed" {
+  unchecked = Settings { has_checksums: false }
+  var sender = Compressor(unchecked), receiver = Decompressor(unchecked)
+  expect compressed(edit sender, [0, 0, 0]) == [6, 0, 0, 0]
+  expect restored(edit receiver, [0x07, 0xff, 0xbf, 0x00]) fails Damaged.bad_block
+}
+
+test "a block that packs to one byte less is packed" {
+  unchecked = Settings { has_checksums: false }
+  var sender = Compressor(unchecked), receiver = Decompressor(unchecked)
+  wire = compressed(edit sender, "\u{0}\u{0}\u{0}\u{0}a")
+  expect wire[0] == 2 * 4 + 1 and restored(edit receiver, wire) == "\u{0}\u{0}\u{0}\u{0}a"
+}
+
 test "a stream that stops inside a frame is reported" {
   var sender = Compressor(tiny)
   wire = compressed(edit sender, status_text(3))

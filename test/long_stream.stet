@@ -34,7 +34,9 @@ const recorded_streams: List<(Settings, u32)> = [
 fn main() {
   var rng = random.new(1)
   for (settings, checksum) in recorded_streams { check_round_trip(settings, checksum, edit rng) }
-  check_damage(Settings { ..smallest, has_checksums: false }, edit rng)
+  for history_bits in [10, 16, 17] {
+    check_damage(Settings { ..smallest, history_bits, has_checksums: false }, edit rng)
+  }
 }
 
 // Mostly status lines, with some noise and some long runs.
@@ -75,14 +77,21 @@ fn check_round_trip(settings: Settings, recorded_checksum: u32, edit rng: random
 
 // The receiver may fail or give wrong bytes here, but it mustn't panic or hang.
 fn check_damage(settings: Settings, edit rng: random.Rng) {
-  var sender = Compressor(settings), wire = List<u8>()
+  var sender = Compressor(settings), undamaged = Decompressor(settings), wire = List<u8>()
+
+  // The damaged frames come around the history's first slide.
+  lead = max(settings.history_size() - settings.block_size() - 1000, 0)
+  sender.compress(rng.bytes(100).repeat(lead / 100), frame => {
+    undamaged.decompress(frame, _ => {})
+  })
+
   for _ in 0..20 {
     sender.compress(message(edit rng, 400), frame => wire.extend(frame))
   }
 
   var refused = 0
   for _ in 0..damaged_streams {
-    var damaged = copy wire, receiver = Decompressor(settings)
+    var damaged = copy wire, receiver = copy undamaged
     damaged[rng.below(damaged.size)] ^= u8(1 + rng.below(255))
     receiver.decompress(damaged, block => {
       if block.size > settings.block_size() { panic("a block is too large") }

@@ -2,6 +2,7 @@
 // trip alone would pass if both ends shared a mistake. It borrows none of their code.
 import crc
 import leb128
+import random
 import ../codec/plain_code { PlainCode }
 import ../codec/samples { Piece, bytes_of, noise, status_text, tiny, varied_text }
 import ../guessconfirm { Compressor, ContextSize, Damaged, Decompressor, Settings }
@@ -191,6 +192,18 @@ test "the frames match when each line is a message" {
   expect_same_frames(each(tiny, Settings { long_table_bits: 20, short_table_bits: 20 }), lines)
 }
 
+// Gives the real receiver a packed body, and returns its block, or none if it's refused.
+fn unpacked(edit receiver: Decompressor, body: [u8]) -> List<u8>? {
+  var frame = List<u8>(), restored: List<u8>? = none
+  leb128.put(edit frame, u64(2 * body.size + 1))
+  frame.extend(body)
+  receiver.decompress(frame, block => { restored = copy block }) catch Damaged(problem) {
+    expect problem == :bad_block
+  }
+
+  restored
+}
+
 // With no checksum, an altered body may stand for tokens that no sender would choose.
 test "a body with any one bit flipped is restored or refused as the plain version does it" {
   settings = Settings { ..tiny, long_context: each(2, 8), has_checksums: false }
@@ -204,16 +217,47 @@ test "a body with any one bit flipped is restored or refused as the plain versio
   for bit in 0..8 * body.size {
     var altered = copy body, plain_receiver = copy plain, real_receiver = copy receiver
     altered[bit / 8] ^= u8(1) << (bit % 8)
-    var restored: List<u8>? = none
-    real_receiver.decompress([u8(2 * body.size + 1)] + altered, block => {
-      restored = copy block
-    }) catch Damaged(problem) {
-      expect problem == :bad_block
-    }
-
+    restored = unpacked(edit real_receiver, altered)
     expect restored == plain_receiver.unpack(altered)
     accepted += Int(restored is not none)
   }
 
   expect 0 < accepted < 8 * body.size
+}
+
+// A well-formed body for `size` bytes, whose tokens are chosen at random and not from any text. Its
+// matches follow wrong guesses, unused slots and themselves.
+fn forged_body(code: PlainCode, size: Int, edit rng: random.Rng) -> List<u8> {
+  var bits = "", left = size
+  while left > 0 {
+    match_size = min(left, rng.between(1, [2, 9, 70, 1088][rng.below(4)]))
+    if match_size == 1 {
+      bits.add(code.codewords[rng.below(256)])
+    } else {
+      bits.add(code.codewords[256 + 64 * rng.below(2) + min(match_size, 65) - 2])
+      if match_size >= 65 { bits.add((match_size - 65).to_radix(2, 10)) }
+    }
+
+    left -= match_size
+  }
+
+  bytes_from(bits + code.codewords[384])
+}
+
+test "forged tokens are restored as the plain version does it, up to the history's last byte" {
+  settings = Settings { ..tiny, history_bits: each(10, 16, 17), has_checksums: false }
+  var plain = PlainEnd { settings }, receiver = Decompressor(settings), rng = random.new(each(0..4))
+  block_size = plain.block_size()
+
+  // After the history's eight zeros and this first block, full blocks fill it exactly.
+  var size = block_size - 8
+  while plain.stream.size < 2 * settings.history_size() {
+    var overfilled = copy receiver
+    expect unpacked(edit overfilled, forged_body(plain.code, block_size + 1, edit rng)) is none
+
+    body = forged_body(plain.code, size, edit rng)
+    restored = try unpacked(edit receiver, body)
+    expect restored.size == size and restored == plain.unpack(body)
+    size = block_size
+  }
 }
