@@ -1,5 +1,7 @@
 // A canonical Huffman code that follows the stream. Both ends count the same symbols and rebuild
 // the code at the same moments, so it's never sent.
+part proofs/code_sizes
+
 import sorted
 
 pub const symbol_count = 385
@@ -139,10 +141,25 @@ fn span_of(size: Int) -> Int { lookup_size >> size }
 // Gives every symbol a size, even one that hasn't been seen, such that together they exactly fill
 // the lookup table.
 fn code_sizes(counts: [u32; symbol_count]) -> [u8; symbol_count] {
+  claim is_prefix_code(result)
+  claim never panics
+  claim terminates
+
   // A key is a count and then its symbol, so there are no ties for the sort to settle. Text leaves
   // most symbols unseen. Those come first, and are in order already.
   var keys = [0; symbol_count], unseen = 0, first_seen = symbol_count, total = 0
   for symbol, count in counts {
+    invariant 0 <= unseen
+      and first_seen <= symbol_count
+      and first_seen - unseen == symbol_count - symbol
+    invariant 0 <= total <= symbol * (1 << 32)
+    invariant every key in keys { is_key(key) }
+    invariant every done in 0..symbol {
+      any at in 0..symbol_count {
+        (at < unseen or at >= first_seen) and keys[at] == key_of(counts, done)
+      }
+    }
+
     if count == 0 {
       keys[unseen] = symbol
       unseen += 1
@@ -153,12 +170,18 @@ fn code_sizes(counts: [u32; symbol_count]) -> [u8; symbol_count] {
     }
   }
 
+  spec unsorted = keys
   sorted.sort_unstable(edit keys[first_seen..], (a, b) => a < b)
+  prove is_permutation(keys, unsorted)
+  prove every key in keys { is_key(key) }
+  prove every symbol in 0..symbol_count { keys.has(key_of(counts, symbol)) }
 
   // Each symbol takes at least one entry of the lookup table. Weighting it accordingly keeps the
   // tree close to the limit on its depth.
   var weights = [0; symbol_count]
   for rank, key in keys {
+    invariant every weight in weights { 0 <= weight <= max_weight }
+
     weights[rank] = (key >> symbol_bits) * lookup_size + total + 1
   }
 
@@ -166,10 +189,28 @@ fn code_sizes(counts: [u32; symbol_count]) -> [u8; symbol_count] {
   fit_to_lookup(edit per_size)
 
   var sizes = [u8(0); symbol_count], size = max_code_bits
-  for key in keys {
-    while per_size[size] == 0 { size -= 1 }
+  for rank, key in keys {
+    invariant 1 <= size <= max_code_bits and is_histogram(per_size, symbol_count - rank)
+    invariant every longer in size + 1..max_code_bits + 1 { per_size[longer] == 0 }
+    invariant sizes.sum(each => span(each)) + short_entries(per_size) + per_size[max_code_bits]
+      <= lookup_size
+    invariant every each in sizes { each <= max_code_bits }
+    invariant every done in 0..rank { sizes[keys[done] % (1 << symbol_bits)] > 0 }
+
+    while per_size[size] == 0 {
+      invariant 1 <= size <= max_code_bits
+      invariant every longer in size + 1..max_code_bits + 1 { per_size[longer] == 0 }
+
+      size -= 1
+    }
+
     per_size[size] -= 1
     sizes[key & ((1 << symbol_bits) - 1)] = u8(size)
+  }
+
+  prove every symbol in 0..symbol_count { sizes[key_of(counts, symbol) % (1 << symbol_bits)] > 0 }
+  prove every symbol in 0..symbol_count { sizes[symbol] > 0 } by {
+    prove key_of(counts, symbol) % (1 << symbol_bits) == symbol
   }
 
   sizes
@@ -178,13 +219,38 @@ fn code_sizes(counts: [u32; symbol_count]) -> [u8; symbol_count] {
 // Builds a Huffman tree from rising weights, and counts its leaves at each depth. Those that are
 // too deep are counted at the limit.
 fn leaves_per_depth(leaf_weights: [Int; symbol_count]) -> [Int; max_code_bits + 1] {
+  proved require every weight in leaf_weights { 0 <= weight <= max_weight }
+  claim is_histogram(result, symbol_count) and short_entries(result) <= lookup_size
+  claim never panics
+  claim terminates
+
   // Branches are made in rising order too. One that isn't made yet is too heavy to be picked.
   var weights = [Int.max_value(); symbol_count - 1], branches_before = [u16(0); symbol_count - 1]
   var leaf = 0, branch = 0
   for parent in 0..weights.size {
+    invariant 0 <= leaf <= symbol_count
+      and 0 <= branch <= max(parent - 1, 0)
+      and leaf + branch == 2 * parent
+    invariant every later in parent..weights.size { weights[later] == Int.max_value() }
+    invariant every made in 0..parent { weights[made] >= 0 }
+    invariant weights[branch..parent].sum() <= leaf * max_weight
+    invariant every made in 0..parent { branches_before[made] <= max(made - 1, 0) }
+    invariant every made in 0..parent { 0 <= branch - branches_before[made] <= 2 * (parent - made) }
+    invariant every high in 0..parent {
+      every low in 0..high {
+        0 <= branches_before[high] - branches_before[low] <= 2 * (high - low)
+      }
+    }
+
     branches_before[parent] = u16(branch)
     var weight = 0
-    for _ in 0..2 {
+    for child in 0..2 {
+      invariant 0 <= leaf <= symbol_count
+        and branch <= parent
+        and leaf + branch == 2 * parent + child
+      invariant branches_before[parent] <= branch <= branches_before[parent] + child
+      invariant 0 <= weight and weight + weights[branch..parent].sum() <= leaf * max_weight
+
       if leaf < symbol_count and leaf_weights[leaf] <= weights[branch] {
         weight += leaf_weights[leaf]
         leaf += 1
@@ -201,6 +267,11 @@ fn leaves_per_depth(leaf_weights: [Int; symbol_count]) -> [Int; max_code_bits + 
   // branches just before those, and leaves.
   var leaves = [0; max_code_bits + 1], first = weights.size - 1, end = weights.size
   for depth in 1..symbol_count {
+    invariant 0 <= first < end <= weights.size and first + depth < symbol_count
+    invariant first == if end == weights.size { end - 1 } else { branches_before[end] }
+    invariant is_histogram(leaves, 2 * (weights.size - end) - (weights.size - 1 - first))
+    invariant short_entries(leaves) + 2 * (end - first) * span(depth) <= lookup_size
+
     first_child = Int(branches_before[first])
     leaves[min(depth, max_code_bits)] += 2 * (end - first) - (first - first_child)
     if first == 0 { break }
@@ -213,12 +284,28 @@ fn leaves_per_depth(leaf_weights: [Int; symbol_count]) -> [Int; max_code_bits + 
 // Raising the deepest leaves to the limit overfills the lookup table. Each pass frees one entry, by
 // pairing a longest codeword with the longest of the shorter ones.
 fn fit_to_lookup(edit per_size: [Int; max_code_bits + 1]) {
+  proved require is_histogram(per_size, symbol_count) and short_entries(per_size) <= lookup_size
+  claim is_histogram(per_size, symbol_count)
+  claim short_entries(per_size) + per_size[max_code_bits] <= lookup_size
+  claim never panics
+  claim terminates
+
   var entries = 0
   for size, count in per_size { entries += count * span_of(size) }
 
-  for _ in lookup_size..entries {
+  prove entries == short_entries(per_size) + per_size[max_code_bits]
+  for pass in lookup_size..entries {
+    invariant is_histogram(per_size, symbol_count) and short_entries(per_size) <= lookup_size
+    invariant short_entries(per_size) + per_size[max_code_bits] == entries - (pass - lookup_size)
+
     var size = max_code_bits - 1
-    while per_size[size] == 0 { size -= 1 }
+    while per_size[size] == 0 {
+      invariant 1 <= size < max_code_bits
+      invariant every longer in size + 1..max_code_bits { per_size[longer] == 0 }
+
+      size -= 1
+    }
+
     per_size[max_code_bits] -= 1
     per_size[size] -= 1
     per_size[size + 1] += 2
