@@ -1,8 +1,9 @@
 // A canonical Huffman code that follows the stream. Both ends count the same symbols and rebuild
 // the code at the same moments, so it's never sent.
-part proofs/code_sizes
+part proofs/code_model, proofs/code_sizes
 
 import sorted
+import ./settings { max_block_size }
 
 pub const symbol_count = 385
 pub const max_code_bits = 12
@@ -31,9 +32,19 @@ pub inline fn Entry.symbol(self) -> Symbol { 256 * Int(@marked_size >> 6) + @low
 pub inline fn Entry.size(self) -> CodeSize { @marked_size & 63 }
 
 // The sender's half of the code.
-pub type Encoder { tally: Tally, codewords: [Codeword; symbol_count] }
+pub type Encoder {
+  tally: Tally,
+  codewords: [Codeword; symbol_count],
+  sizes: ProofOnly<List<u8>> = proof_only([]),
+}
+
+pub spec fn Encoder.model(self) -> CodeModel { @tally.model(@sizes) }
+
+pub spec fn Encoder.is_built(self) -> Bool { has_codewords(@codewords, @sizes, symbol_count) }
 
 pub fn Encoder.new() -> Encoder {
+  claim result.model() == first_code() and result.model().is_sound(0) and result.is_built()
+
   var code = Encoder { tally: Tally {}, codewords: [Codeword { bits: 0, size: 1 }; symbol_count] }
   code.rebuild()
   code
@@ -46,6 +57,12 @@ pub inline fn Encoder.count(edit self, symbol: Symbol) { @tally.counts[symbol] +
 pub inline fn Encoder.codeword(self, symbol: Symbol) -> Codeword { @codewords[symbol] }
 
 pub inline fn Encoder.end_block(edit self, block_size: Size) {
+  claim @model() == (old self).model().after_block(block_size)
+  claim if (old self).is_built() { @is_built() }
+  claim if block_size <= max_block_size and (old self).model().is_sound(2 * block_size) {
+    @model().is_sound(0)
+  }
+
   if @tally.is_due_after(block_size) {
     @rebuild()
     @tally.start_interval()
@@ -53,15 +70,33 @@ pub inline fn Encoder.end_block(edit self, block_size: Size) {
 }
 
 fn Encoder.rebuild(edit self) {
-  assign_codewords(@tally.counts, (symbol, size, start) => {
+  claim @model() == CodeModel { ..(old self).model(), sizes: code_sizes(old @tally.counts) }
+  claim is_prefix_code(@sizes) and @is_built()
+  claim never panics
+
+  sizes = code_sizes(@tally.counts)
+  @sizes = proof_only(sizes)
+  assign_codewords(sizes, (symbol, size, start) => {
+    invariant has_codewords(@codewords, sizes, symbol)
+
     @codewords[symbol] = Codeword { bits: u16(start >> (max_code_bits - size)), size }
   })
 }
 
 // The receiver's half of the code.
-pub type Decoder { tally: Tally, lookup: [Entry; lookup_size] }
+pub type Decoder {
+  tally: Tally,
+  lookup: [Entry; lookup_size],
+  sizes: ProofOnly<List<u8>> = proof_only([]),
+}
+
+pub spec fn Decoder.model(self) -> CodeModel { @tally.model(@sizes) }
+
+pub spec fn Decoder.is_built(self) -> Bool { has_entries(@lookup, @sizes, symbol_count) }
 
 pub fn Decoder.new() -> Decoder {
+  claim result.model() == first_code() and result.model().is_sound(0) and result.is_built()
+
   var code = Decoder { tally: Tally {}, lookup: [Entry(0, 1); lookup_size] }
   code.rebuild()
   code
@@ -74,11 +109,24 @@ pub inline fn Decoder.count(edit self, symbol: Symbol) { @tally.counts[symbol] +
 // Returns the entry for the codeword that the next 12 bits start with.
 pub inline fn Decoder.decode(self, bits: Int) -> read Entry {
   require 0 <= bits < lookup_size
+  claim every symbol in 0..symbol_count {
+    if @is_built() and is_prefix_code(@sizes) and starts_with_word(bits, @sizes, symbol) {
+      result.symbol() == symbol and result.size() == @sizes[symbol]
+    }
+  } by {
+    word_picks_entry(@sizes, symbol, bits)
+  }
 
   @lookup[bits]
 }
 
 pub inline fn Decoder.end_block(edit self, block_size: Size) {
+  claim @model() == (old self).model().after_block(block_size)
+  claim if (old self).is_built() { @is_built() }
+  claim if block_size <= max_block_size and (old self).model().is_sound(2 * block_size) {
+    @model().is_sound(0)
+  }
+
   if @tally.is_due_after(block_size) {
     @rebuild()
     @tally.start_interval()
@@ -86,7 +134,22 @@ pub inline fn Decoder.end_block(edit self, block_size: Size) {
 }
 
 simd fn Decoder.rebuild(edit self) {
-  assign_codewords(@tally.counts, (symbol, size, start) => {
+  claim @model() == CodeModel { ..(old self).model(), sizes: code_sizes(old @tally.counts) }
+  claim is_prefix_code(@sizes) and @is_built()
+  claim never panics
+
+  sizes = code_sizes(@tally.counts)
+  @sizes = proof_only(sizes)
+  assign_codewords(sizes, (symbol, size, start) => {
+    invariant has_entries(@lookup, sizes, symbol)
+
+    prove every earlier in 0..symbol {
+      start_of(sizes, earlier) + span(sizes[earlier]) <= start
+        or start + span(size) <= start_of(sizes, earlier)
+    } by {
+      entries_are_apart(sizes, earlier, symbol)
+    }
+
     @lookup[start..start + span_of(size)].fill(Entry(symbol, size))
   })
 }
@@ -109,6 +172,15 @@ type Tally {
   bytes_since_rebuild: Size = 0,
 }
 
+spec fn Tally.model(self, sizes: [u8]) -> CodeModel {
+  CodeModel {
+    sizes,
+    counts: @counts,
+    interval: @interval,
+    bytes_since_rebuild: @bytes_since_rebuild,
+  }
+}
+
 inline fn Tally.is_due_after(edit self, block_size: Size) -> Bool {
   @bytes_since_rebuild += block_size
   @bytes_since_rebuild >= @interval
@@ -123,16 +195,50 @@ fn Tally.start_interval(edit self) {
 
 // Calls `assign` with each symbol, its codeword's size, and its first entry in the lookup table.
 // Shorter codewords come first, and those of one size are in the order of their symbols.
-inline fn assign_codewords(counts: [u32; symbol_count], assign: fn(Symbol, CodeSize, Int)) {
-  sizes = code_sizes(counts)
-  var starts = [0; max_code_bits + 2]
-  for size in sizes { starts[size + 1] += span_of(size) }
-  for size in 1..=max_code_bits { starts[size] += starts[size - 1] }
+inline fn assign_codewords(sizes: [u8; symbol_count], assign: fn(Int, CodeSize, Int)) {
+  proved require is_prefix_code(sizes)
 
+  var starts = first_entries(sizes)
   for symbol, size in sizes {
+    invariant every each in 1..max_code_bits + 1 {
+      starts[each] == entries_below(sizes, each) + entries_at(sizes[..symbol], each)
+    }
+
+    proof entries_fit(sizes, symbol)
     assign(symbol, size, starts[size])
     starts[size] += span_of(size)
   }
+}
+
+// Where the entries start for codewords of each size.
+inline fn first_entries(sizes: [u8; symbol_count]) -> [Int; max_code_bits + 2] {
+  proved require is_prefix_code(sizes)
+  claim every size in 1..max_code_bits + 1 { result[size] == entries_below(sizes, size) }
+  claim never panics
+
+  var starts = [0; max_code_bits + 2]
+  for symbol, size in sizes {
+    invariant starts[0] == 0 and starts[1] == 0
+    invariant every each in 2..max_code_bits + 2 {
+      starts[each] == entries_at(sizes[..symbol], each - 1)
+    }
+
+    invariant every start in starts { start <= symbol * lookup_size }
+
+    starts[size + 1] += span_of(size)
+  }
+
+  proof none_are_empty(sizes)
+  for size in 2..max_code_bits + 1 {
+    invariant every each in 1..size { starts[each] == entries_below(sizes, each) }
+    invariant every each in size..max_code_bits + 2 { starts[each] == entries_at(sizes, each - 1) }
+
+    proof entries_add_up(sizes, size - 1)
+    proof entries_rise(sizes, size, size)
+    starts[size] += starts[size - 1]
+  }
+
+  starts
 }
 
 // How many entries of the lookup table start with a codeword of this size.

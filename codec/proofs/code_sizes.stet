@@ -12,7 +12,7 @@ spec fn span(size: Int) -> Int {
 }
 
 // Whether there's room in the lookup table for codewords of these sizes.
-spec fn is_prefix_code(sizes: [u8]) -> Bool {
+pub spec fn is_prefix_code(sizes: [u8]) -> Bool {
   sizes.size == symbol_count
     and (every size in sizes { 1 <= size <= max_code_bits })
     and sizes.sum(size => span(size)) <= lookup_size
