@@ -3,7 +3,7 @@
 //
 // The sender compares each guess with the real bytes and sends only how many matched, so a hash
 // collision or a stale slot can only shorten a match.
-part guess_table
+part guess_table, proofs/guess_model
 
 import ./settings { BlockSize, ContextSize, Settings, TableBits, max_context, max_table_bits }
 
