@@ -9,7 +9,7 @@
 //   320 to 383  the same again, for the short context's guess
 //   384         the end of the block
 import ./bits { BitReader, BitWriter }
-import ./guesser { Guesser, MatchSize, Overlong, Token, max_match, min_match }
+import ./guesser { Guesser, MatchSize, Overlong, Token, TokenLog, max_match, min_match }
 import ./prefix_code { Decoder, Encoder, Symbol, max_code_bits, symbol_count }
 import ./settings { BlockSize, Settings }
 
@@ -37,9 +37,9 @@ pub simd fn Packer.pack(edit self, block: [u8], edit buffer: [u8]) -> BlockSize?
   require buffer.size >= block.size + bits.padding
   claim if result is some(size) { size < block.size }
 
-  var writer = BitWriter()
+  var writer = BitWriter(), log: TokenLog = proof_only([])
   edit code = @code.value
-  @guesser.scan(block, token => {
+  @guesser.scan(block, edit log, token => {
     symbol = symbol_of(token)
     code.count(symbol)
     codeword = code.codeword(symbol)
@@ -70,7 +70,8 @@ pub spec fn Unpacker.heap_size(self) -> Int { @guesser.heap_size() + @code.table
 
 // Changes the tables and the code just as the sender's `pack` did.
 pub simd fn Unpacker.learn(edit self, block: [u8]) {
-  @guesser.scan(block, token => @code.count(symbol_of(token)))
+  var log: TokenLog = proof_only([])
+  @guesser.scan(block, edit log, token => @code.count(symbol_of(token)))
   @code.end_block(block.size)
 }
 

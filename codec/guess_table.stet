@@ -34,6 +34,8 @@ type GuessTable<P: Position + Plain + Equal> { multiplier: u64, shift: Shift, po
   where positions.size == 1 << (64 - shift)
 
 inline fn GuessTable.new(context_size: ContextSize, bits: TableBits) -> GuessTable<P> {
+  claim result.model() == first_table(context_size, bits)
+
   // This is Fibonacci hashing. The multiplier's low zeros push the older bytes out of the product.
   unused_bits = 64 - 8 * context_size
   multiplier = ((u64(0x9e37_79b9_7f4a_7c15) >> unused_bits) | 1) <<% unused_bits
@@ -43,10 +45,15 @@ inline fn GuessTable.new(context_size: ContextSize, bits: TableBits) -> GuessTab
 // Records that a context occurs at `at`, and returns where it last did. The context has the latest
 // eight bytes, with the newest lowest.
 inline fn GuessTable.exchange(edit self, context: u64, at: Int) -> Int {
+  claim result == (old self).model().guess(context)
+  claim @model() == (old self).model().noting(context, at)
+
   replace(edit @positions[Int((context *% @multiplier) >> @shift)], P.of_index(at)).index()
 }
 
 inline fn GuessTable.slide(edit self, distance: Size) {
+  claim @model() == (old self).model().slid(distance)
+
   step = P.of_index(distance)
   for edit position in @positions { position = position.slid(step) }
 }

@@ -3,7 +3,7 @@
 //
 // The sender compares each guess with the real bytes and sends only how many matched, so a hash
 // collision or a stale slot can only shorten a match.
-part guess_table, proofs/guess_model
+part guess_table, proofs/guess_model, proofs/window
 
 import ./settings { BlockSize, ContextSize, Settings, TableBits, max_context, max_table_bits }
 
@@ -31,6 +31,7 @@ pub data Overlong {}
 pub type Guesser = narrow(Window<u16>) | wide(Window<u32>)
 
 pub fn Guesser.new(settings: Settings) -> Guesser {
+  claim result.model() == first_guesses(settings) and result.model().is_sound()
   claim result.heap_size()
     <= settings.history_size()
       + padding
@@ -51,14 +52,27 @@ pub spec fn Guesser.heap_size(self) -> Int {
   }
 }
 
+pub spec fn Guesser.model(self) -> GuessModel {
+  match self {
+    :narrow(window) => window.model()
+    :wide(window) => window.model()
+  }
+}
+
+// The tokens that have passed through a call's function so far, for that function's invariants.
+pub type TokenLog = ProofOnly<List<Token>>
+
 // Adds a block to the history, and calls `emit` with each of the tokens that stand for it.
-pub inline fn Guesser.scan(edit self, block: [u8], emit: fn(Token)) {
+pub inline fn Guesser.scan(edit self, block: [u8], edit log: TokenLog, emit: fn(Token)) {
   require block.size <= @block_size()
+  spec start = (old self).model().with_room()
+  proved require @model().is_sound() and log == []
+  claim log == start.tokens_for(block) and @model() == start.after_all(log) and @model().is_sound()
 
   @make_room()
   match edit self {
-    :narrow(window) => window.scan(block, emit)
-    :wide(window) => window.scan(block, emit)
+    :narrow(window) => window.scan(block, edit log, emit)
+    :wide(window) => window.scan(block, edit log, emit)
   }
 }
 
@@ -97,6 +111,8 @@ fn Guesser.block_size(self) -> BlockSize {
 }
 
 inline fn Guesser.make_room(edit self) {
+  claim @model() == (old self).model().with_room()
+
   has_room = match self {
     :narrow(window) => window.has_room()
     :wide(window) => window.has_room()
@@ -106,6 +122,9 @@ inline fn Guesser.make_room(edit self) {
 }
 
 simd fn Guesser.slide(edit self) {
+  proved require @model().history.size + @model().block_size > @model().history_size
+  claim @model() == (old self).model().with_room()
+
   match edit self {
     :narrow(window) => window.slide()
     :wide(window) => window.slide()
@@ -137,38 +156,68 @@ inline fn Window.new(settings: Settings) -> Window<P> {
 
 spec fn Window.slot_count(self) -> Int { @long.positions.size + @short.positions.size }
 
-inline fn Window.scan(edit self, block: [u8], emit: fn(Token)) {
+inline fn Window.scan(edit self, block: [u8], edit log: TokenLog, emit: fn(Token)) {
   require block.size <= @block_size, @has_room()
+  spec start = (old self).model()
+  proved require @model().is_sound() and log == []
+  claim log == start.tokens_for(block) and @model() == start.after_all(log) and @model().is_sound()
 
   var at = @size
   end = at + block.size
   @history[at..end].copy_from(block)
   history = @history[..]
+  prove @model_at(at) == start and history[at..end] == block
 
   // A match is at least two bytes, so none starts at the block's last one.
   while at < end - 1 {
+    invariant @size <= at <= end and log.size <= at - @size and @model_at(at).is_sound()
+    invariant is_scanning(start, block, log, @model_at(at), history[at..end])
+
+    spec before = @model_at(at)
+    spec from = at
+    spec var token = Token.literal(history[at])
+    proof context_is_loaded(history, at)
+    proof scan_goes_on(start, block, log, before, history[at..end])
     context = history.load_be64(at - max_context)
     long_guess = @long.exchange(context, at)
     short_guess = @short.exchange(context, at)
+    prove long_guess == before.guess(:long) and short_guess == before.guess(:short)
+    prove 0 <= long_guess < at and 0 <= short_guess < at
     pair = history.load_le16(at)
     if guessed_pair(history, long_guess, at) == pair {
       at = follow_match(history, long_guess, at, end, size => emit(:guessed(:long, size)))
+      spec token = :guessed(:long, at - from)
     } else if guessed_pair(history, short_guess, at) == pair {
       at = follow_match(history, short_guess, at, end, size => emit(:guessed(:short, size)))
+      spec token = :guessed(:short, at - from)
     } else {
+      prove pair & 0xff == history[at]
       emit(:literal(u8(pair & 0xff)))
       at += 1
     }
+
+    log = proof_only(log + [token])
+    proof choice_is_next(before, history, end, token)
+    prove @model_at(at) == before.after(token)
   }
 
   if at < end {
+    spec before = @model_at(at)
+    proof context_is_loaded(history, at)
+    proof scan_goes_on(start, block, log, before, history[at..end])
+    proof choice_is_next(before, history, end, :literal(history[at]))
     context = history.load_be64(at - max_context)
     _ = @long.exchange(context, at)
     _ = @short.exchange(context, at)
     emit(:literal(history[at]))
+    log = proof_only(log + [:literal(history[at])])
+    prove @model_at(end) == before.after(:literal(history[at]))
   }
 
+  prove @model_at(end).is_sound()
+  proof scan_goes_on(start, block, log, @model_at(end), history[end..end])
   emit(:end)
+  log = proof_only(log + [:end])
   @size = end
 }
 
@@ -229,6 +278,10 @@ inline fn Window.slide(edit self) {
 // The first two bytes of a guess for `at`. It's a match if they're right.
 inline fn guessed_pair(history: [u8], guess: Int, at: Int) -> u16 {
   require guess < at
+  claim if at + 2 <= history.size {
+    (result == history.load_le16(at))
+      == (history[guess] == history[at] and history[guess + 1] == history[at + 1])
+  }
 
   history.load_le16(guess)
 }
@@ -236,6 +289,11 @@ inline fn guessed_pair(history: [u8], guess: Int, at: Int) -> u16 {
 // Tells `emit` how many bytes a guess gets right, given that its first two are. Returns where the
 // match stops, which is by `end`.
 inline fn follow_match(history: [u8], guess: Int, at: Int, end: Int, emit: fn(MatchSize)) -> Int {
+  proved require 0 <= guess < at and at + min_match <= end <= history.size - padding
+  proved require history[guess] == history[at] and history[guess + 1] == history[at + 1]
+  claim result >= at + min_match
+    and is_match(history, guess, at, min(end - at, max_match), result - at)
+
   equal = equal_in_stride(history, guess, at)
 
   // The usual match is short and has more tokens after it. It has its own `emit`, so that the code
@@ -253,8 +311,14 @@ inline fn follow_match(history: [u8], guess: Int, at: Int, end: Int, emit: fn(Ma
 
 // Goes on with a match whose first stride is equal. The result may pass `limit`.
 inline fn extend_match(history: [u8], guess: Int, at: Int, limit: Int) -> Int {
+  proved require repeats(history, guess, at, stride) and at + limit <= history.size - padding
+  claim repeats(history, guess, at, result)
+  claim result >= limit or history[guess + result] != history[at + result]
+
   var size = stride
   while size < limit {
+    invariant size >= stride and repeats(history, guess, at, size)
+
     more = equal_in_stride(history, guess + size, at + size)
     if more < stride { return size + more }
     size += stride
@@ -265,10 +329,20 @@ inline fn extend_match(history: [u8], guess: Int, at: Int, limit: Int) -> Int {
 
 // Compares a stride of bytes at once, and returns how many are equal before the first that isn't.
 inline fn equal_in_stride(history: [u8], guess: Int, at: Int) -> Int {
+  claim 0 <= result <= stride
+  claim every k in at..at + result { history[k] == history[k - at + guess] }
+  claim result == stride or history[guess + result] != history[at + result]
+
   guessed = history[guess..guess + stride]
   actual = history[at..at + stride]
   var differences: u32 = 0
+  proof zero_has_no_bits()
   for k in 0..stride {
+    invariant every j in 0..stride {
+      has_bit32(differences, j) == (j < k and guessed[j] != actual[j])
+    }
+
+    proof set_bit_if32(differences, k, guessed[k] != actual[k])
     differences |= if guessed[k] != actual[k] { u32(1) << k } else { 0 }
   }
 

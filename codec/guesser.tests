@@ -1,8 +1,8 @@
 import ./samples { Piece, bytes_of, status_text, tiny }
 
 fn Guesser.tokens_for(edit self, block: [u8]) -> List<Token> {
-  var tokens = List<Token>()
-  @scan(block, token => tokens.push(token))
+  var tokens = List<Token>(), log: TokenLog = proof_only([])
+  @scan(block, edit log, token => tokens.push(token))
   tokens
 }
 
