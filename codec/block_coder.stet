@@ -80,9 +80,12 @@ pub simd fn Unpacker.learn(edit self, block: [u8]) {
 pub simd fn Unpacker.unpack(edit self, buffer: [u8], packed_size: BlockSize) -> BlockSize? {
   require buffer.size >= packed_size + bits.padding
 
-  var reader = BitReader(buffer)
+  var reader = BitReader(buffer), log: TokenLog = proof_only([])
   edit code = @code.value
-  size = @guesser.restore(() => read_token(edit code, edit reader, buffer)) catch Overlong(_) {
+  size = @guesser.restore(
+    edit log,
+    () => read_token(edit code, edit reader, buffer),
+  ) catch Overlong(_) {
     return none
   }
 

@@ -77,12 +77,25 @@ pub inline fn Guesser.scan(edit self, block: [u8], edit log: TokenLog, emit: fn(
 }
 
 // Undoes `scan`. It takes tokens from `next` until the block ends, and returns the block's size.
-pub inline fn Guesser.restore(edit self, next: fn() -> Token fails Overlong) -> BlockSize
-    fails Overlong {
+pub inline fn Guesser.restore(
+  edit self,
+  edit log: TokenLog,
+  next: fn() -> Token fails Overlong,
+) -> BlockSize fails Overlong {
+  spec start = (old self).model().with_room()
+  proved require @model().is_sound() and log == []
+  claim if succeeds { @model() == start.after_all(log) and @model().is_sound() }
+  claim if succeeds {
+    log.size <= result + 1
+      and result == @model().history.size - start.history.size <= start.block_size
+  }
+
+  claim @model().block_size == start.block_size
+
   @make_room()
   match edit self {
-    :narrow(window) => window.restore(next)
-    :wide(window) => window.restore(next)
+    :narrow(window) => window.restore(edit log, next)
+    :wide(window) => window.restore(edit log, next)
   }
 }
 
@@ -221,9 +234,20 @@ inline fn Window.scan(edit self, block: [u8], edit log: TokenLog, emit: fn(Token
   @size = end
 }
 
-inline fn Window.restore(edit self, next: fn() -> Token fails Overlong) -> BlockSize
-    fails Overlong {
+inline fn Window.restore(
+  edit self,
+  edit log: TokenLog,
+  next: fn() -> Token fails Overlong,
+) -> BlockSize fails Overlong {
   require @has_room()
+  proved require @model().is_sound() and log == []
+  claim if succeeds {
+    @model() == (old self).model().after_all(log) and @model().is_sound()
+  }
+
+  claim if succeeds {
+    log.size <= result + 1 and result == @size - old @size <= @block_size
+  }
 
   start = @size
   limit = start + @block_size
@@ -232,12 +256,23 @@ inline fn Window.restore(edit self, next: fn() -> Token fails Overlong) -> Block
   var at = start, context = @history.load_be64(start - max_context)
   edit history = @history[..]
   loop {
-    match next() {
+    invariant start <= at <= limit and log.size <= at - start == log.sum(token => size_of(token))
+    invariant @model_at(at) == (old self).model().after_all(log) and @model_at(at).is_sound()
+    invariant context == history.load_be64(at - max_context)
+
+    spec before = @model_at(at)
+    spec old_history = history
+    proof context_is_loaded(history, at)
+    token = next()
+    log = proof_only(log + [token])
+    match token {
       :literal(byte) => {
         if at >= limit { fail Overlong {} }
         _ = @long.exchange(context, at)
         _ = @short.exchange(context, at)
         history[at] = byte
+        proof literal_shifts_in(context, byte)
+        proof context_moves_on(old_history, history, at, 1, byte)
         context = (context <<% 8) | byte
         at += 1
       }
@@ -246,11 +281,15 @@ inline fn Window.restore(edit self, next: fn() -> Token fails Overlong) -> Block
         long_guess = @long.exchange(context, at)
         short_guess = @short.exchange(context, at)
         guess = if by is :long { long_guess } else { short_guess }
+        prove guess == before.guess(by) and 0 <= guess < at
         context = copy_match(edit history, guess, at, size, context)
         at += size
       }
       :end => break
     }
+
+    proof token_is_restored(before, history, token)
+    prove @model_at(at) == before.after(token)
   }
 
   @size = at
@@ -357,6 +396,11 @@ inline fn copy_match(
   size: MatchSize,
   context: u64,
 ) -> u64 {
+  proved require 0 <= guess < at and max_context <= at and at + size <= history.size - padding
+  proved require context == history.load_be64(at - max_context)
+  claim history[..at] == (old history)[..at] and repeats(history, guess, at, size)
+  claim result == history.load_be64(at + size - max_context)
+
   if size > 2 * stride or guess + size > at or guess < max_context {
     copy_in_steps(edit history, guess, at, size)
     return history.load_be64(at + size - max_context)
@@ -366,6 +410,11 @@ inline fn copy_match(
   newest = history.load_be64(guess + size - max_context) & step.new_bytes
   history.copy32(guess, at)
   history.copy32(guess + stride, at + stride)
+  prove history[..at] == (old history)[..at] and repeats(history, guess, at, size)
+  spec last_bytes = (old history).load_be64(guess + size - max_context)
+  proof context_has_bytes(old history, guess + size - max_context)
+  proof context_moves_on(old history, history, at, size, last_bytes)
+  proof step_shifts_in(context, last_bytes, size)
   (context *% step.factor) | newest
 }
 
@@ -381,13 +430,26 @@ const context_steps = List.filled_by(2 * stride + 1, size => {
 // Copies a match that's long or overlaps itself.
 inline fn copy_in_steps(edit history: [u8], guess: Int, at: Int, size: MatchSize) {
   require 0 <= guess < at
+  proved require at + size <= history.size - padding
+  claim history[..at] == (old history)[..at] and repeats(history, guess, at, size)
 
   if at - guess >= stride {
-    for offset in 0..size by stride { history.copy32(guess + offset, at + offset) }
+    for offset in 0..size by stride {
+      invariant history[..at] == (old history)[..at] and repeats(history, guess, at, offset)
+
+      history.copy32(guess + offset, at + offset)
+    }
   } else {
     // The match repeats bytes that it has only just produced, so each pass can copy twice as many.
     var done = 0
     while done < size {
+      invariant 0 <= done <= size
+        and history[..at] == (old history)[..at]
+        and repeats(history, guess, at, done)
+
+      // What's done is a whole number of periods, so starting again from `guess` keeps the pattern.
+      invariant done == size or every k in guess..at { history[k + done] == history[k] }
+
       count = min(at - guess + done, size - done)
       history.copy_items(guess, at + done, count)
       done += count

@@ -7,8 +7,8 @@ fn Guesser.tokens_for(edit self, block: [u8]) -> List<Token> {
 }
 
 fn Guesser.bytes_for(edit self, tokens: [Token]) -> List<u8> {
-  var taken = 0
-  size = @restore(() => {
+  var taken = 0, log: TokenLog = proof_only([])
+  size = @restore(edit log, () => {
     taken += 1
     tokens[taken - 1]
   })

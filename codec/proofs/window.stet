@@ -108,3 +108,84 @@ proof fn scan_goes_on(start: GuessModel, block: [u8], done: [Token], now: GuessM
     done + [:end] == start.tokens_for(block) and now == start.after_all(done + [:end])
   }
 }
+
+// A token has been restored if the bytes that it added are the ones that it names.
+proof fn token_is_restored(now: GuessModel, history: [u8], token: Token) {
+  spec at = now.history.size
+
+  require token is not :end, at + size_of(token) <= history.size, now.history == history[..at]
+  require if token is :literal(byte) { history[at] == byte }
+  require if token is :guessed(by, size) { repeats(history, now.guess(by), at, size) }
+
+  claim now.after(token) == now.moved_to(history[..at + size_of(token)])
+
+  unfold now.after(token)
+  if token is :guessed(by, size) { repeats_are_restored(history, now.guess(by), at, size) }
+}
+
+proof fn context_has_bytes(history: [u8], at: Int) {
+  require 0 <= at, at + 8 <= history.size
+  claim every k in 0..8 { byte_of(history.load_be64(at), k) == history[at + 7 - k] } by {
+    loaded_word_has_bytes(history, at)
+    word = history.load_le64(at)
+    prove byte_of(word.swap_bytes(), k) == byte_of(word, 7 - k) by bits
+  }
+}
+
+proof fn same_bytes(a: u64, b: u64) {
+  require every k in 0..8 { byte_of(a, k) == byte_of(b, k) }
+  claim a == b by bits
+}
+
+// The context after `size` more bytes has the lowest bytes of `newest`, under the old ones.
+spec fn shifted_in(context: u64, newest: u64, size: Int) -> u64 {
+  opaque
+
+  require size > 0
+  claim every k in 0..8 {
+    byte_of(result, k) == if k < size { byte_of(newest, k) } else { byte_of(context, k - size) }
+  } by {
+    cases min(size, 8)
+    cases k
+  }
+
+  if size >= 8 {
+    newest
+  } else {
+    (context <<% (8 * size)) | (newest & ((u64(1) << (8 * size)) - 1))
+  }
+}
+
+proof fn context_moves_on(before: [u8], after: [u8], at: Int, size: Int, newest: u64) {
+  require max_context <= at,
+    size > 0,
+    at + size <= after.size == before.size,
+    after[..at] == before[..at]
+  require every k in 0..min(size, 8) { byte_of(newest, k) == after[at + size - 1 - k] }
+
+  spec moved = shifted_in(before.load_be64(at - max_context), newest, size)
+  claim after.load_be64(at + size - max_context) == moved
+
+  context_has_bytes(before, at - max_context)
+  context_has_bytes(after, at + size - max_context)
+  prove every k in 0..8 { byte_of(moved, k) == after[at + size - 1 - k] }
+  same_bytes(after.load_be64(at + size - max_context), moved)
+}
+
+proof fn literal_shifts_in(context: u64, byte: u8) {
+  claim shifted_in(context, byte, 1) == (context <<% 8) | byte and byte_of(byte, 0) == byte
+
+  unfold shifted_in(context, byte, 1)
+}
+
+proof fn step_shifts_in(context: u64, newest: u64, size: Int) {
+  require 0 < size <= 2 * stride
+
+  spec step = context_steps[size]
+  claim shifted_in(context, newest, size)
+      == (context *% step.factor) | (newest & step.new_bytes) by {
+    cases size
+  }
+
+  unfold shifted_in(context, newest, size)
+}
