@@ -8,9 +8,13 @@
 //   319         the same for 65 to 1088 bytes. Ten more bits follow, with the size less 65
 //   320 to 383  the same again, for the short context's guess
 //   384         the end of the block
-import ./bits { BitReader, BitWriter }
-import ./guesser { Guesser, MatchSize, Overlong, Token, TokenLog, max_match, min_match }
-import ./prefix_code { Decoder, Encoder, Symbol, max_code_bits, symbol_count }
+part proofs/block_model
+
+import ./bits { BitReader, BitWriter, bits_of, bytes_holding }
+import ./guesser { GuessModel, Guesser, MatchSize, Overlong, Token, TokenLog, max_match, min_match }
+import ./prefix_code {
+  CodeModel, Decoder, Encoder, Symbol, is_prefix_code, max_code_bits, symbol_count, word_of,
+}
 import ./settings { BlockSize, Settings }
 
 const size_classes = 64
@@ -24,8 +28,15 @@ expect end_symbol == symbol_count - 1
 expect max_match == min_extended_match + (1 << extension_bits) - 1
 
 pub type Packer { guesser: Guesser, code: Box<Encoder> }
+  claim @model().is_sound() and @code.is_built()
+
+pub spec fn Packer.model(self) -> CoderModel {
+  CoderModel { guesses: @guesser.model(), code: @code.model() }
+}
 
 pub fn Packer.new(settings: Settings) -> Packer {
+  claim result.model() == first_coder(settings)
+
   Packer { guesser: Guesser(settings), code: Box.of(Encoder()) }
 }
 
@@ -35,25 +46,22 @@ pub spec fn Packer.heap_size(self) -> Int { @guesser.heap_size() + @code.table_s
 // be smaller than the block. Either way, the tables and the code learn the whole block.
 pub simd fn Packer.pack(edit self, block: [u8], edit buffer: [u8]) -> BlockSize? {
   require buffer.size >= block.size + bits.padding
-  claim if result is some(size) { size < block.size }
+  spec start = (old self).model()
+  proved require 0 < block.size <= @model().block_size()
+  claim if result is some(size) { size < block.size and buffer[..size] == start.packed(block) }
+  claim if result is none { start.packed(block).size >= block.size }
+  claim @model() == start.after(block) and @model().block_size() == start.block_size()
 
+  proof guesser.tokens_restore_block(start.guesses.with_room(), block)
   var writer = BitWriter(), log: TokenLog = proof_only([])
   edit code = @code.value
   @guesser.scan(block, edit log, token => {
-    symbol = symbol_of(token)
-    code.count(symbol)
-    codeword = code.codeword(symbol)
+    invariant code.is_built() and code.model() == counting_all(start.code, log)
+    invariant writer.has_written(buffer) and writer.written == bits_for(start.code.sizes, log)
+    invariant buffer.size == old buffer.size
+    invariant if log.last() is some(:end) { writer.has_stored(buffer) }
 
-    // Matches come often enough to keep the writer from filling up.
-    if token is :literal(_) {
-      writer.hold(edit buffer, codeword.bits, codeword.size)
-    } else {
-      writer.put(edit buffer, codeword.bits, codeword.size)
-    }
-
-    if token is :guessed(_, size) and size >= min_extended_match {
-      writer.put(edit buffer, u16(size - min_extended_match), extension_bits)
-    }
+    write_token(edit code, edit writer, edit buffer, token)
   })
 
   @code.end_block(block.size)
@@ -62,7 +70,16 @@ pub simd fn Packer.pack(edit self, block: [u8], edit buffer: [u8]) -> BlockSize?
 
 pub type Unpacker { guesser: Guesser, code: Box<Decoder> }
 
+pub spec fn Unpacker.model(self) -> CoderModel {
+  CoderModel { guesses: @guesser.model(), code: @code.model() }
+}
+
+// This holds until `unpack` refuses a block.
+pub spec fn Unpacker.is_sound(self) -> Bool { @model().is_sound() and @code.is_built() }
+
 pub fn Unpacker.new(settings: Settings) -> Unpacker {
+  claim result.model() == first_coder(settings) and result.is_sound()
+
   Unpacker { guesser: Guesser(settings), code: Box.of(Decoder()) }
 }
 
@@ -70,8 +87,19 @@ pub spec fn Unpacker.heap_size(self) -> Int { @guesser.heap_size() + @code.table
 
 // Changes the tables and the code just as the sender's `pack` did.
 pub simd fn Unpacker.learn(edit self, block: [u8]) {
+  spec start = (old self).model()
+  proved require @is_sound() and 0 < block.size <= @model().block_size()
+  claim @model() == start.after(block)
+    and @is_sound()
+    and @model().block_size() == start.block_size()
+
   var log: TokenLog = proof_only([])
-  @guesser.scan(block, edit log, token => @code.count(symbol_of(token)))
+  @guesser.scan(block, edit log, token => {
+    invariant @code.is_built() and @code.model() == counting_all(start.code, log)
+
+    @code.count(symbol_of(token))
+  })
+
   @code.end_block(block.size)
 }
 
@@ -103,6 +131,8 @@ pub simd fn Unpacker.unpack(edit self, buffer: [u8], packed_size: BlockSize) -> 
 pub fn Unpacker.latest(self, size: BlockSize) -> [u8] { @guesser.latest(size) }
 
 inline fn symbol_of(token: Token) -> Symbol {
+  claim result == symbol_for(token)
+
   match token {
     :literal(byte) => byte
     :guessed(:long, size) => first_long_symbol + size_class(size)
@@ -112,6 +142,32 @@ inline fn symbol_of(token: Token) -> Symbol {
 }
 
 inline fn size_class(size: MatchSize) -> Int { min(size, min_extended_match) - min_match }
+
+inline fn write_token(edit code: Encoder, edit writer: BitWriter, edit buffer: [u8], token: Token) {
+  spec sizes = (old code).model().sizes
+  proved require code.is_built() and is_prefix_code(sizes) and writer.has_written(buffer)
+  claim code.is_built() and code.model() == (old code).model().counting(symbol_for(token))
+  claim writer.has_written(buffer)
+    and writer.written == old writer.written + token_bits(sizes, token)
+  claim if token is :end { writer.has_stored(buffer) }
+
+  symbol = symbol_of(token)
+  code.count(symbol)
+  codeword = code.codeword(symbol)
+  proof prefix_code.word_fits(sizes, symbol)
+  prove codeword_bits(sizes, token) == bits_of(codeword.bits, codeword.size)
+
+  // Matches come often enough to keep the writer from filling up.
+  if token is :literal(_) {
+    writer.hold(edit buffer, codeword.bits, codeword.size)
+  } else {
+    writer.put(edit buffer, codeword.bits, codeword.size)
+  }
+
+  if token is :guessed(_, size) and size >= min_extended_match {
+    writer.put(edit buffer, u16(size - min_extended_match), extension_bits)
+  }
+}
 
 // A block that has no end fails when the buffer runs out.
 inline fn read_token(edit code: Decoder, edit reader: BitReader, buffer: [u8]) -> Token

@@ -68,6 +68,7 @@ pub inline fn Guesser.scan(edit self, block: [u8], edit log: TokenLog, emit: fn(
   spec start = (old self).model().with_room()
   proved require @model().is_sound() and log == []
   claim log == start.tokens_for(block) and @model() == start.after_all(log) and @model().is_sound()
+  claim log.size <= block.size + 1 and @model().block_size == start.block_size
 
   @make_room()
   match edit self {
@@ -174,6 +175,7 @@ inline fn Window.scan(edit self, block: [u8], edit log: TokenLog, emit: fn(Token
   spec start = (old self).model()
   proved require @model().is_sound() and log == []
   claim log == start.tokens_for(block) and @model() == start.after_all(log) and @model().is_sound()
+  claim log.size <= block.size + 1
 
   var at = @size
   end = at + block.size

@@ -25,7 +25,7 @@ pub spec fn has_bits(bytes: [u8], start: Int, bits: [Bool]) -> Bool {
 }
 
 // The bytes that hold some bits. The last is filled out with zeros.
-pub spec fn bytes_of(bits: [Bool]) -> [u8] {
+pub spec fn bytes_holding(bits: [Bool]) -> [u8] {
   opaque
 
   claim result.size == (bits.size + 7) / 8
@@ -52,7 +52,7 @@ spec fn byte_from(bits: [Bool], at: Int) -> u8 {
 }
 
 pub proof fn bytes_have_bits(bytes: [u8], bits: [Bool]) {
-  require bytes_of(bits).is_prefix_of(bytes)
+  require bytes_holding(bits).is_prefix_of(bytes)
   claim has_bits(bytes, 0, bits)
 
   prove every k in 0..bits.size { bit_at(bytes, k) == bits[k] } by {
@@ -66,7 +66,7 @@ proof fn bits_make_bytes(bytes: [u8], bits: [Bool]) {
 
   require size <= bytes.size, every at in 0..8 * size { bit_at(bytes, at) == bit_of(bits, at) }
 
-  claim bytes[..size] == bytes_of(bits)
+  claim bytes[..size] == bytes_holding(bits)
 
   prove every at in 0..size { bytes[at] == byte_from(bits, 8 * at) } by {
     prove every k in 0..8 { has_bit(bytes[at], k) == has_bit(byte_from(bits, 8 * at), k) } by {
@@ -134,7 +134,7 @@ pub spec fn BitWriter.has_written(self, buffer: [u8]) -> Bool {
 
 // Whether `written` is all in the buffer and `size` says how long it is, unless the buffer is full.
 pub spec fn BitWriter.has_stored(self, buffer: [u8]) -> Bool {
-  bytes = bytes_of(@written)
+  bytes = bytes_holding(@written)
   if @at >= buffer.size - 8 { return bytes.size >= buffer.size - 8 }
   @size() == bytes.size and bytes.is_prefix_of(buffer)
 }
@@ -170,7 +170,7 @@ proof fn pending_is_stored(
   require written.size == 8 * at + count, ends_with_pending(written, pending, count)
   require every i in 0..8 * at { bit_at(before, i) == written[i] }
   claim every i in 0..written.size { bit_at(after, i) == written[i] }
-  claim bytes_of(written).is_prefix_of(after)
+  claim bytes_holding(written).is_prefix_of(after)
 
   word_has_bits(after, at)
   prove every i in 0..8 * at { bit_at(after, i) == bit_at(before, i) } by {
