@@ -10,8 +10,10 @@
 //   384         the end of the block
 part proofs/block_model
 
-import ./bits { BitReader, BitWriter, bits_of, bytes_holding }
-import ./guesser { GuessModel, Guesser, MatchSize, Overlong, Token, TokenLog, max_match, min_match }
+import ./bits { BitReader, BitWriter, bits_of, bytes_holding, has_bits }
+import ./guesser {
+  GuessModel, Guesser, MatchSize, Overlong, Token, TokenLog, max_match, min_match, size_of,
+}
 import ./prefix_code {
   CodeModel, Decoder, Encoder, Symbol, is_prefix_code, max_code_bits, symbol_count, word_of,
 }
@@ -107,14 +109,47 @@ pub simd fn Unpacker.learn(edit self, block: [u8]) {
 // exactly one block, and the coder is then of no more use.
 pub simd fn Unpacker.unpack(edit self, buffer: [u8], packed_size: BlockSize) -> BlockSize? {
   require buffer.size >= packed_size + bits.padding
+  spec start = (old self).model()
+  spec body = buffer[..packed_size]
+  proved require @is_sound()
+  claim every sent: List<u8> {
+    if start.packs(sent, body) { result == sent.size and @model() == start.after(sent) }
+  } by {
+    sent_block_is_read(start, sent, body)
+  }
+
+  claim if result is some(size) {
+    packed_size < size <= @model().guesses.history.size
+      and size <= start.block_size()
+      and @is_sound()
+      and @model().block_size() == start.block_size()
+  }
 
   var reader = BitReader(buffer), log: TokenLog = proof_only([])
   edit code = @code.value
-  size = @guesser.restore(
-    edit log,
-    () => read_token(edit code, edit reader, buffer),
-  ) catch Overlong(_) {
+  size = @guesser.restore(edit log, () => {
+    invariant code.is_built()
+      and code.model() == counting_all(start.code, log)
+      and reader.is_on(buffer)
+    invariant every sent: List<u8> {
+      if start.packs(sent, body) { has_read(start, sent, log, reader.position()) }
+    }
+
+    prove every sent: List<u8> {
+      if start.packs(sent, body) { is_reading(start, sent, log, buffer, reader.position()) }
+    } by {
+      sent_token_is_next(start, sent, buffer, packed_size, log, reader.position())
+    }
+
+    read_token(edit code, edit reader, buffer)
+  }) catch Overlong(_) {
     return none
+  }
+
+  prove every sent: List<u8> {
+    if start.packs(sent, body) {
+      log == start.tokens_for(sent) and reader.position() == bits_for(start.code.sizes, log).size
+    }
   }
 
   if reader.size() != packed_size { return none }
@@ -128,7 +163,11 @@ pub simd fn Unpacker.unpack(edit self, buffer: [u8], packed_size: BlockSize) -> 
 }
 
 // The bytes of the latest block, given its size.
-pub fn Unpacker.latest(self, size: BlockSize) -> [u8] { @guesser.latest(size) }
+pub fn Unpacker.latest(self, size: BlockSize) -> [u8] {
+  claim result.size == size and @model().ends_with(result)
+
+  @guesser.latest(size)
+}
 
 inline fn symbol_of(token: Token) -> Symbol {
   claim result == symbol_for(token)
@@ -172,7 +211,37 @@ inline fn write_token(edit code: Encoder, edit writer: BitWriter, edit buffer: [
 // A block that has no end fails when the buffer runs out.
 inline fn read_token(edit code: Decoder, edit reader: BitReader, buffer: [u8]) -> Token
     fails Overlong {
+  spec sizes = (old code).model().sizes
+  spec position = (old reader).position()
+  proved require code.is_built() and is_prefix_code(sizes) and reader.is_on(buffer)
+  claim if succeeds {
+    code.is_built()
+      and code.model() == (old code).model().counting(symbol_for(result))
+      and reader.is_on(buffer)
+  }
+
+  claim every sent: Token {
+    if is_next(sent, sizes, buffer, position) {
+      succeeds and result == sent and reader.position() == position + token_bits(sizes, sent).size
+    }
+  }
+
   entry = code.decode(reader.peek(max_code_bits))
+  prove every sent: Token {
+    if is_next(sent, sizes, buffer, position) {
+      entry.symbol() == symbol_for(sent)
+        and entry.size() + extra_bits(sent).size == token_bits(sizes, sent).size
+    }
+  } by {
+    fields_are_next(sent, sizes, buffer, position)
+    prefix_code.word_fits(sizes, symbol_for(sent))
+    bits.field_is_next(
+      reader,
+      buffer,
+      u16(word_of(sizes, symbol_for(sent))),
+      sizes[symbol_for(sent)],
+    )
+  }
 
   // Any other symbol's marked size is more than a window holds, so one test finds a literal whose
   // bits are ready. Matches come often enough to keep the window topped up.
@@ -190,6 +259,15 @@ inline fn read_token(edit code: Decoder, edit reader: BitReader, buffer: [u8]) -
 
   var size = min_match + symbol % size_classes
   if size == min_extended_match {
+    prove every sent: Token {
+      if is_next(sent, sizes, buffer, position) {
+        size_of(sent) == size + reader.peek(extension_bits)
+      }
+    } by {
+      fields_are_next(sent, sizes, buffer, position)
+      bits.field_is_next(reader, buffer, u16(size_of(sent) - size), extension_bits)
+    }
+
     size += reader.peek(extension_bits)
     if not reader.skip(buffer, extension_bits) { fail Overlong {} }
   }

@@ -83,3 +83,101 @@ spec fn bits_for(sizes: [u8], tokens: [Token]) -> [Bool] {
   last = tokens.last() else return []
   bits_for(sizes, tokens[..tokens.size - 1]) + token_bits(sizes, last)
 }
+
+// Whether a sender in this state would have packed `block` as `body`.
+pub spec fn CoderModel.packs(self, block: [u8], body: [u8]) -> Bool {
+  body.size < block.size <= @block_size() and body == @packed(block)
+}
+
+// Whether a token's bits come next, and end before the buffer's padding.
+spec fn is_next(token: Token, sizes: [u8], buffer: [u8], position: Int) -> Bool {
+  has_bits(buffer, position, token_bits(sizes, token))
+    and position + token_bits(sizes, token).size <= 8 * (buffer.size - bits.padding)
+}
+
+proof fn bits_are_in_order(sizes: [u8], tokens: [Token], done: Int) {
+  require 0 <= done <= tokens.size
+  decreases tokens.size
+  claim bits_for(sizes, tokens[..done]).is_prefix_of(bits_for(sizes, tokens))
+
+  if done < tokens.size { bits_are_in_order(sizes, tokens[..tokens.size - 1], done) }
+}
+
+// Whether `done` are a block's first tokens, short of its end, and their bits stop at `position`.
+spec fn has_read(model: CoderModel, block: [u8], done: [Token], position: Int) -> Bool {
+  tokens = model.tokens_for(block)
+  done.size < tokens.size
+    and done.is_prefix_of(tokens)
+    and position == bits_for(model.code.sizes, done).size
+}
+
+// Whether the block's next token comes next in the buffer, and doesn't overfill the block.
+spec fn is_reading(
+  model: CoderModel,
+  block: [u8],
+  done: [Token],
+  buffer: [u8],
+  position: Int,
+) -> Bool {
+  tokens = model.tokens_for(block)
+  token = tokens.get(done.size) else return false
+  is_next(token, model.code.sizes, buffer, position)
+    and done.sum(each => size_of(each)) + size_of(token) <= block.size
+    and if token is :end {
+      done + [token] == tokens
+    } else {
+      has_read(model, block, done + [token], position + token_bits(model.code.sizes, token).size)
+    }
+}
+
+proof fn sent_token_is_next(
+  model: CoderModel,
+  block: [u8],
+  buffer: [u8],
+  size: Int,
+  done: [Token],
+  position: Int,
+) {
+  require model.is_sound(),
+    0 <= size <= buffer.size - bits.padding,
+    model.packs(block, buffer[..size])
+  require has_read(model, block, done, position)
+  claim is_reading(model, block, done, buffer, position)
+
+  tokens = model.tokens_for(block)
+  sizes = model.code.sizes
+  guesser.tokens_restore_block(model.guesses.with_room(), block)
+  bits.bytes_have_bits(buffer, bits_for(sizes, tokens))
+  bits_are_in_order(sizes, tokens, done.size + 1)
+  prove tokens[..done.size + 1] == done + [tokens[done.size]]
+  prove tokens[..done.size + 1].sum(token => size_of(token)) <= block.size
+  next = token_bits(sizes, tokens[done.size])
+  prove bits_for(sizes, tokens[..done.size + 1]) == bits_for(sizes, done) + next
+  prove every k in 0..next.size { next[k] == bits_for(sizes, tokens)[position + k] }
+}
+
+proof fn sent_block_is_read(model: CoderModel, block: [u8], body: [u8]) {
+  require model.is_sound(), model.packs(block, body)
+
+  spec start = model.guesses.with_room()
+  spec tokens = model.tokens_for(block)
+  claim start.after_all(tokens).history.size == start.history.size + block.size
+  claim body.size == (bits_for(model.code.sizes, tokens).size + 7) / 8
+
+  guesser.tokens_restore_block(start, block)
+}
+
+// A token's bits are its codeword's, and then any extra ones.
+proof fn fields_are_next(token: Token, sizes: [u8], buffer: [u8], position: Int) {
+  require is_prefix_code(sizes), is_next(token, sizes, buffer, position)
+
+  spec size = sizes[symbol_for(token)]
+  claim has_bits(buffer, position, codeword_bits(sizes, token))
+  claim has_bits(buffer, position + size, extra_bits(token))
+  claim token_bits(sizes, token).size == size + extra_bits(token).size
+
+  all = token_bits(sizes, token)
+  prove all == codeword_bits(sizes, token) + extra_bits(token)
+  prove every k in 0..size { codeword_bits(sizes, token)[k] == all[k] }
+  prove every k in 0..extra_bits(token).size { extra_bits(token)[k] == all[size + k] }
+}
