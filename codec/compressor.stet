@@ -1,6 +1,6 @@
 import crc
 import ./block_coder { Packer }
-import ./frame { Header, OutOfStep, max_header_size }
+import ./frame { Header, OutOfStep, StreamModel, are_blocks, first_state, joined, max_header_size }
 import ./settings { Settings }
 
 // The sending end of one stream.
@@ -9,11 +9,31 @@ pub type Compressor {
   coder: Packer,
   buffer: List<u8>,
   checksum: u32?,
-  is_in_step: Bool = true,
+  internal readonly is_in_step: Bool = true,
+
+  // For the claims, every block that has been compressed and every byte that `send` has taken.
+  internal readonly blocks: ProofOnly<List<List<u8>>> = proof_only([]),
+  internal readonly sent: ProofOnly<List<u8>> = proof_only([]),
+}
+  claim @buffer.size == frame.buffer_size(@settings)
+    and @coder.model().block_size() == @settings.block_size()
+  claim (@checksum is not none) == @settings.has_checksums
+
+internal spec fn Compressor.model(self) -> StreamModel {
+  StreamModel { coder: @coder.model(), checksum: @checksum }
+}
+
+// Whether this end's state and all that it has sent are the model's for its blocks.
+internal spec fn Compressor.follows_model(self, settings: Settings) -> Bool {
+  @settings == settings
+    and are_blocks(@blocks, settings)
+    and @model() == first_state(settings).after_all(@blocks)
+    and @sent == first_state(settings).frames_for(@blocks)
 }
 
 pub fn Compressor.new(settings: Settings) -> Compressor {
   claim result.coder.heap_size() + result.buffer.size <= settings.memory_needed()
+  claim result.is_in_step and result.follows_model(settings) and result.blocks == []
 
   buffer = List.filled(frame.buffer_size(settings), u8(0))
   checksum = frame.first_checksum(settings)
@@ -25,12 +45,27 @@ pub fn Compressor.new(settings: Settings) -> Compressor {
 //
 // If `send` fails, the receiver has missed a frame, so later calls fail with OutOfStep.
 pub fn Compressor.compress<E>(edit self, plain: [u8], send: fn([u8]) fails E) fails E | OutOfStep {
+  spec was_sound = (old self).follows_model(old @settings)
+  claim (fails OutOfStep) == not old @is_in_step
+  claim @is_in_step == succeeds and @settings == old @settings
+  claim if succeeds and was_sound {
+    @follows_model(@settings) and joined(@blocks) == joined(old @blocks) + plain
+  }
+
   if not @is_in_step { fail OutOfStep {} }
 
   @is_in_step = false
   for block in plain.chunks(@settings.block_size()) {
+    invariant not @is_in_step
+      and @settings == old @settings
+      and if was_sound { @follows_model(@settings) }
+    invariant joined(@blocks) + _rest.remaining().flat_map(rest => rest)
+      == joined(old @blocks) + plain
+
     (start, end) = @write_frame(block)
     send(@buffer[start..end])
+    @blocks = proof_only(@blocks + [block])
+    @sent = proof_only(@sent + @buffer[start..end])
   }
 
   @is_in_step = true
@@ -38,6 +73,11 @@ pub fn Compressor.compress<E>(edit self, plain: [u8], send: fn([u8]) fails E) fa
 
 // Writes a block's frame in the buffer, and returns where it starts and ends.
 fn Compressor.write_frame(edit self, block: [u8]) -> (Int, Int) {
+  spec before = (old self).model()
+  proved require 0 < block.size <= @settings.block_size()
+  claim 0 <= result.0 <= result.1 <= @buffer.size
+    and @buffer[result.0..result.1] == before.frame_for(block)
+  claim @model() == before.after(block)
   claim result.1 - result.0 <= block.size + if old @checksum is none { 3 } else { 7 }
   claim never allocates
 
@@ -45,11 +85,13 @@ fn Compressor.write_frame(edit self, block: [u8]) -> (Int, Int) {
   header = Header { body_size: packed_size else block.size, is_packed: packed_size is not none }
   var end = max_header_size + header.body_size
   if not header.is_packed { @buffer[max_header_size..end].copy_from(block) }
+  prove @buffer[max_header_size..end] == before.body_for(block)
   if edit @checksum is some(checksum) {
     checksum = crc.crc32c(checksum, block)
     @buffer.store_le32(end, checksum)
     end += frame.checksum_size
   }
 
+  prove @buffer[max_header_size..end] == before.body_for(block) + frame.checksum_bytes(@checksum)
   (header.write(edit @buffer), end)
 }

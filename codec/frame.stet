@@ -5,8 +5,11 @@
 //   checksum  4 bytes, lowest first, unless the settings turn it off. It's the CRC-32C of the
 //             settings' bytes and all of the plain stream so far, so it also shows a frame that's
 //             lost, repeated or out of order, and ends whose settings differ
+part proofs/stream_model
+
 import crc
 import ./bits
+import ./block_coder { CoderModel }
 import ./settings { BlockSize, Settings }
 
 pub const max_header_size = 3
@@ -51,6 +54,8 @@ pub fn first_checksum(settings: Settings) -> u32? {
 // starts.
 pub fn Header.write(self, edit buffer: [u8]) -> Int {
   claim 0 <= result < max_header_size
+  claim buffer[result..]
+    == header_bytes(2 * @body_size + Int(@is_packed)) + (old buffer)[max_header_size..]
 
   number = 2 * @body_size + Int(@is_packed)
   if number < 1 << 7 {
@@ -70,6 +75,21 @@ pub fn Header.write(self, edit buffer: [u8]) -> Int {
 // Returns the header that `bytes` starts with and where the body starts, or none if more bytes are
 // needed.
 pub fn read_header(bytes: [u8], block_size: BlockSize) -> (Header, Size)? fails Damaged {
+  claim if header_in(bytes) is some((number, size)) {
+    if 1 <= number / 2 <= block_size {
+      succeeds
+        and result is some((header, body_start))
+        and body_start == size
+        and number == 2 * header.body_size + Int(header.is_packed)
+    } else {
+      fails
+    }
+  } else if bytes.size < max_header_size {
+    succeeds and result is none
+  } else {
+    fails
+  }
+
   var number = 0
   for i in 0..max_header_size {
     byte = try bytes.get(i)

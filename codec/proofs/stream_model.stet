@@ -1,0 +1,84 @@
+// What both ends of a stream are proved to follow: the frames that stand for a series of blocks.
+part of frame
+
+pub spec data StreamModel { coder: CoderModel, checksum: u32? }
+
+// A stream's blocks, however many there are.
+pub spec data Blocks { items: [[u8]] }
+
+pub spec fn first_state(settings: Settings) -> StreamModel {
+  StreamModel { coder: block_coder.first_coder(settings), checksum: first_checksum(settings) }
+}
+
+pub spec fn StreamModel.after(self, block: [u8]) -> StreamModel {
+  checksum = if @checksum is some(sum) { crc.crc32c_of(sum, block) } else { none }
+  StreamModel { coder: @coder.after(block), checksum }
+}
+
+pub spec fn StreamModel.is_packed(self, block: [u8]) -> Bool {
+  @coder.packed(block).size < block.size
+}
+
+pub spec fn StreamModel.body_for(self, block: [u8]) -> [u8] {
+  if @is_packed(block) { @coder.packed(block) } else { block }
+}
+
+pub spec fn StreamModel.number_for(self, block: [u8]) -> Int {
+  2 * @body_for(block).size + Int(@is_packed(block))
+}
+
+pub spec fn StreamModel.frame_for(self, block: [u8]) -> [u8] {
+  opaque
+
+  claim result.size > 0
+
+  header_bytes(@number_for(block)) + @body_for(block) + checksum_bytes(@after(block).checksum)
+}
+
+pub spec fn header_bytes(number: Int) -> [u8] {
+  if number < 128 {
+    [u8.wrap(number)]
+  } else if number < 128 * 128 {
+    [u8(128 + number % 128), u8(number / 128)]
+  } else {
+    [u8(128 + number % 128), u8(128 + number / 128 % 128), u8.wrap(number / (128 * 128))]
+  }
+}
+
+pub spec fn checksum_bytes(checksum: u32?) -> [u8] {
+  claim result.size == if checksum is none { 0 } else { checksum_size }
+
+  sum = checksum else return []
+  sum.le_bytes()
+}
+
+pub spec fn StreamModel.after_all(self, blocks: [[u8]]) -> StreamModel {
+  last = blocks.last() else return self
+  @after_all(blocks[..blocks.size - 1]).after(last)
+}
+
+pub spec fn StreamModel.frames_for(self, blocks: [[u8]]) -> [u8] {
+  last = blocks.last() else return []
+  earlier = blocks[..blocks.size - 1]
+  @frames_for(earlier) + @after_all(earlier).frame_for(last)
+}
+
+pub spec fn are_blocks(blocks: [[u8]], settings: Settings) -> Bool {
+  every block in blocks { 0 < block.size <= settings.block_size() }
+}
+
+// The bytes that some blocks stand for.
+pub spec fn joined(blocks: [[u8]]) -> [u8] {
+  last = blocks.last() else return []
+  joined(blocks[..blocks.size - 1]) + last
+}
+
+// The number in the header that `bytes` starts with, and the header's size, if it's all there.
+pub spec fn header_in(bytes: [u8]) -> (Int, Int)? {
+  low = try bytes.get(0)
+  if low < 128 { return (low, 1) }
+  middle = try bytes.get(1)
+  if middle < 128 { return (low - 128 + 128 * middle, 2) }
+  high = try bytes.get(2)
+  if high < 128 { (low - 128 + 128 * (middle - 128) + 128 * 128 * high, 3) } else { none }
+}
