@@ -184,17 +184,24 @@ inline fn size_class(size: MatchSize) -> Int { min(size, min_extended_match) - m
 
 inline fn write_token(edit code: Encoder, edit writer: BitWriter, edit buffer: [u8], token: Token) {
   spec sizes = (old code).model().sizes
-  proved require code.is_built() and is_prefix_code(sizes) and writer.has_written(buffer)
-  claim code.is_built() and code.model() == (old code).model().counting(symbol_for(token))
-  claim writer.has_written(buffer)
-    and writer.written == old writer.written + token_bits(sizes, token)
-  claim if token is :end { writer.has_stored(buffer) }
+  spec was_sound =
+    (old code).is_built() and is_prefix_code(sizes) and (old writer).has_written(old buffer)
+  claim code.model() == (old code).model().counting(symbol_for(token))
+  claim if was_sound {
+    code.is_built()
+      and writer.has_written(buffer)
+      and writer.written == old writer.written + token_bits(sizes, token)
+  }
+
+  claim if was_sound and token is :end { writer.has_stored(buffer) }
 
   symbol = symbol_of(token)
   code.count(symbol)
   codeword = code.codeword(symbol)
-  proof prefix_code.word_fits(sizes, symbol)
-  prove codeword_bits(sizes, token) == bits_of(codeword.bits, codeword.size)
+  proof if was_sound { prefix_code.word_fits(sizes, symbol) }
+  prove if was_sound {
+    codeword_bits(sizes, token) == bits_of(codeword.bits, codeword.size)
+  }
 
   // Matches come often enough to keep the writer from filling up.
   if token is :literal(_) {

@@ -1,7 +1,11 @@
+part proofs/receiving
+
 import crc
 import ./block_coder { Unpacker }
-import ./frame { Damaged, Header, OutOfStep }
-import ./settings { BlockSize, Settings }
+import ./frame {
+  Blocks, Damaged, Header, OutOfStep, StreamModel, are_blocks, first_state, header_in,
+}
+import ./settings { BlockSize, Settings, max_block_size }
 
 // The receiving end of one stream. The part of a frame that has arrived is in buffer[..filled].
 pub type Decompressor {
@@ -10,12 +14,23 @@ pub type Decompressor {
   buffer: List<u8>,
   filled: Size = 0,
   checksum: u32?,
-  is_in_step: Bool = true,
+  internal readonly is_in_step: Bool = true,
+
+  // For the claims, every block that `receive` has taken.
+  internal readonly received: ProofOnly<List<List<u8>>> = proof_only([]),
+}
+  claim @buffer.size == frame.buffer_size(@settings)
+  claim if @is_in_step { @is_ready() }
+
+internal spec fn Decompressor.model(self) -> StreamModel {
+  StreamModel { coder: @coder.model(), checksum: @checksum }
 }
 
 // The settings have to be the sender's.
 pub fn Decompressor.new(settings: Settings) -> Decompressor {
   claim result.coder.heap_size() + result.buffer.size <= settings.memory_needed()
+  claim result.is_in_step and result.received == [] and result.taken() == []
+  claim every blocks: Blocks { result.follows_model(settings, blocks.items) }
 
   buffer = List.filled(frame.buffer_size(settings), u8(0))
   checksum = frame.first_checksum(settings)
@@ -28,14 +43,54 @@ pub fn Decompressor.new(settings: Settings) -> Decompressor {
 // After any failure, including one of `receive`, later calls fail with OutOfStep.
 pub fn Decompressor.decompress<E>(edit self, input: [u8], receive: fn([u8]) fails E)
     fails E | Damaged | OutOfStep {
+  spec stream = (old self).taken() + input
+  claim (fails OutOfStep) == not old @is_in_step
+  claim @is_in_step == succeeds and @settings == old @settings
+  claim every blocks: Blocks {
+    if (old self).expects(input, blocks.items) {
+      not (fails Damaged)
+        and if succeeds {
+          @follows_model(@settings, blocks.items) and @taken() == stream
+        }
+    }
+  }
+
   if not @is_in_step { fail OutOfStep {} }
 
   @is_in_step = false
   var at = 0
   while at < input.size {
+    invariant 0 <= at <= input.size
+      and not @is_in_step
+      and @is_ready()
+      and @settings == old @settings
+    invariant every blocks: Blocks {
+      if (old self).expects(input, blocks.items) {
+        @follows_model(@settings, blocks.items) and @taken() + input[at..] == stream
+      }
+    }
+
+    prove every blocks: Blocks {
+      if (old self).expects(input, blocks.items) {
+        @received.size < blocks.items.size and @awaits(blocks.items[@received.size], input[at..])
+      }
+    } by {
+      next_frame_is_arriving(
+        first_state(@settings),
+        blocks.items,
+        @received,
+        @model(),
+        @pending(),
+        input[at..],
+      )
+    }
+
     (taken, block_size) = @advance(input[at..])
     at += taken
-    if block_size is some(size) { receive(@coder.latest(size)) }
+    if block_size is some(size) {
+      receive(@coder.latest(size))
+      @received = proof_only(@received + [@coder.latest(size)])
+    }
   }
 
   @is_in_step = true
@@ -43,6 +98,8 @@ pub fn Decompressor.decompress<E>(edit self, input: [u8], receive: fn([u8]) fail
 
 // Call this when the input ends, to learn whether its last frame was cut short.
 pub fn Decompressor.finish(self) fails Damaged | OutOfStep {
+  claim succeeds == (@is_in_step and @is_between_frames())
+
   if not @is_in_step { fail OutOfStep {} }
   if @filled > 0 { fail Damaged.truncated }
 }
@@ -50,7 +107,30 @@ pub fn Decompressor.finish(self) fails Damaged | OutOfStep {
 // Takes one byte of a header, or as much of the rest of a frame as there is. Returns how many bytes
 // it took, and the size of the block if they complete one.
 fn Decompressor.advance(edit self, input: [u8]) -> (Size, BlockSize?) fails Damaged {
-  claim if succeeds { result.0 > 0 }
+  spec before = (old self).model()
+  proved require not @is_in_step and @is_ready() and input.size > 0
+  claim if succeeds { 0 < result.0 <= input.size and @is_ready() }
+  claim if succeeds and result.1 is some(size) { size <= @coder.model().guesses.history.size }
+  claim every block: List<u8> {
+    if (old self).awaits(block, input) {
+      succeeds
+        and if result.1 is some(size) {
+          (old self).pending() + input[..result.0] == before.frame_for(block)
+            and @filled == 0
+            and size == block.size
+            and @model() == before.after(block)
+            and @model().coder.ends_with(block)
+        } else {
+          @pending() == (old self).pending() + input[..result.0]
+            and @filled < before.frame_for(block).size
+            and @model() == before
+        }
+    }
+  } by {
+    frame_is_read(before, block, (old self).pending())
+    block_coder.block_is_kept(before.coder, block)
+  }
+
   claim never allocates
 
   (header, body_start) = frame.read_header(@buffer[..@filled], @settings.block_size())
@@ -59,6 +139,17 @@ fn Decompressor.advance(edit self, input: [u8]) -> (Size, BlockSize?) fails Dama
   frame_size = body_end + if @checksum is none { 0 } else { frame.checksum_size }
   taken = @keep(input.first_items(frame_size - @filled))
   if @filled < frame_size { return (taken, none) }
+
+  prove every block: List<u8> {
+    if (old self).awaits(block, input) {
+      @pending() == before.frame_for(block)
+        and header.is_packed == before.is_packed(block)
+        and @buffer[body_start..body_end] == before.body_for(block)
+        and @buffer[body_end..frame_size] == frame.checksum_bytes(before.after(block).checksum)
+    }
+  } by {
+    frame_is_read(before, block, (old self).pending())
+  }
 
   size = @restore(header, body_start)
   if edit @checksum is some(checksum) {
@@ -73,6 +164,10 @@ fn Decompressor.advance(edit self, input: [u8]) -> (Size, BlockSize?) fails Dama
 fn Decompressor.keep(edit self, bytes: [u8]) -> Size {
   // A whole frame never stays in the buffer, so there's always more to take.
   require bytes.size > 0
+  proved require not @is_in_step and @filled + bytes.size <= @buffer.size
+  claim result == bytes.size
+    and @filled == old @filled + result
+    and @pending() == (old self).pending() + bytes
 
   @buffer[@filled..@filled + bytes.size].copy_from(bytes)
   @filled += bytes.size
@@ -81,11 +176,34 @@ fn Decompressor.keep(edit self, bytes: [u8]) -> Size {
 
 // Restores the frame that's in the buffer.
 fn Decompressor.restore(edit self, header: Header, body_start: Size) -> BlockSize fails Damaged {
+  spec before = (old self).model()
+  proved require not @is_in_step and @coder.is_sound() and body_start <= frame.max_header_size
+  proved require 0 < header.body_size <= @settings.block_size() == @coder.model().block_size()
+  claim if succeeds {
+    @coder.is_sound()
+      and @coder.model().block_size() == @settings.block_size()
+      and result <= @coder.model().guesses.history.size
+  }
+
+  claim every block: List<u8> {
+    if block.size <= @settings.block_size()
+        and header.is_packed == before.is_packed(block)
+        and @buffer[body_start..body_start + header.body_size] == before.body_for(block) {
+      succeeds
+        and result == block.size
+        and @coder.model() == before.coder.after(block)
+        and @coder.model().ends_with(block)
+    }
+  } by {
+    block_coder.block_is_kept(before.coder, block)
+  }
+
   body = @buffer[body_start..]
   if header.is_packed {
     return @coder.unpack(body, header.body_size) else fail :bad_block
   }
 
+  proof block_coder.block_is_kept(before.coder, body[..header.body_size])
   @coder.learn(body[..header.body_size])
   header.body_size
 }

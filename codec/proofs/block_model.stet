@@ -19,6 +19,8 @@ spec fn CoderModel.tokens_for(self, block: [u8]) -> [Token] {
 pub spec fn CoderModel.packed(self, block: [u8]) -> [u8] {
   opaque
 
+  claim if @is_sound() { result.size > 0 }
+
   bytes_holding(bits_for(@code.sizes, @tokens_for(block)))
 }
 
@@ -75,6 +77,8 @@ spec fn extra_bits(token: Token) -> [Bool] {
 
 spec fn token_bits(sizes: [u8], token: Token) -> [Bool] {
   opaque
+
+  claim if is_prefix_code(sizes) { result.size > 0 }
 
   codeword_bits(sizes, token) + extra_bits(token)
 }

@@ -190,6 +190,7 @@ spec fn is_match(text: [u8], guess: Int, at: Int, limit: Int, size: Int) -> Bool
 
 pub spec fn GuessModel.tokens_for(self, block: [u8]) -> [Token] {
   decreases block.size
+  claim result.size > 0
 
   token = @next_token(block)
   if token is :end { [token] } else { [token] + @after(token).tokens_for(block[size_of(token)..]) }

@@ -1,0 +1,134 @@
+// How a receiver that's given an undamaged stream, in pieces of any size, keeps up with the model.
+part of decompressor
+
+spec fn Decompressor.pending(self) -> [u8] { @buffer[..min(@filled, @buffer.size)] }
+
+// Whether it can take any more input, damaged or not.
+spec fn Decompressor.is_ready(self) -> Bool {
+  @coder.is_sound()
+    and @coder.model().block_size() == @settings.block_size()
+    and @filled <= @buffer.size
+    and is_unfinished(@pending(), frame.checksum_bytes(@checksum).size)
+}
+
+// Whether some bytes stop short of a whole frame, or have a header that will be refused.
+spec fn is_unfinished(bytes: [u8], checksum_size: Int) -> Bool {
+  (number, size) = header_in(bytes) else return true
+  number < 2 or bytes.size < size + number / 2 + checksum_size
+}
+
+// Whether the start of a frame is in the buffer, and the input goes on with it.
+spec fn is_arriving(whole: [u8], pending: [u8], input: [u8]) -> Bool {
+  pending.size < whole.size
+    and pending.is_prefix_of(whole)
+    and (input.is_prefix_of(whole[pending.size..]) or whole[pending.size..].is_prefix_of(input))
+}
+
+// What a frame's parts say, once enough of it has arrived.
+proof fn frame_is_read(model: StreamModel, block: [u8], arrived: [u8]) {
+  spec whole = model.frame_for(block)
+  spec number = model.number_for(block)
+  spec body_start = frame.header_bytes(number).size
+  spec body_end = body_start + number / 2
+
+  require model.coder.is_sound(), 0 < block.size <= max_block_size, arrived.is_prefix_of(whole)
+
+  claim 1 <= number / 2 <= block.size
+  claim if header_in(arrived) is some(header) {
+    header == (number, body_start)
+  } else {
+    arrived.size < body_start
+  }
+
+  claim whole.size == body_end + frame.checksum_bytes(model.checksum).size
+  claim whole[body_start..body_end] == model.body_for(block)
+  claim whole[body_end..] == frame.checksum_bytes(model.after(block).checksum)
+
+  unfold model.frame_for(block)
+}
+
+// The bytes that it has taken, if they were all undamaged.
+internal spec fn Decompressor.taken(self) -> [u8] {
+  first_state(@settings).frames_for(@received) + @pending()
+}
+
+// Whether it has restored a stream's first blocks, and holds only a part of the next frame.
+internal spec fn Decompressor.follows_model(self, settings: Settings, blocks: [[u8]]) -> Bool {
+  @settings == settings
+    and is_following(first_state(settings), blocks, @received, @model(), @pending())
+}
+
+spec fn is_following(
+  first: StreamModel,
+  blocks: [[u8]],
+  done: [[u8]],
+  now: StreamModel,
+  pending: [u8],
+) -> Bool {
+  done.is_prefix_of(blocks)
+    and now == first.after_all(done)
+    and (pending.size == 0
+      or (done.size < blocks.size and pending.size < now.frame_for(blocks[done.size]).size))
+}
+
+proof fn frames_are_in_order(first: StreamModel, blocks: [[u8]], done: Int) {
+  require 0 <= done <= blocks.size
+  decreases blocks.size
+  claim first.frames_for(blocks[..done]).is_prefix_of(first.frames_for(blocks))
+
+  if done < blocks.size { frames_are_in_order(first, blocks[..blocks.size - 1], done) }
+}
+
+proof fn next_frame_is_arriving(
+  first: StreamModel,
+  blocks: [[u8]],
+  done: [[u8]],
+  now: StreamModel,
+  pending: [u8],
+  input: [u8],
+) {
+  require is_following(first, blocks, done, now, pending), input.size > 0
+  require (first.frames_for(done) + pending + input).is_prefix_of(first.frames_for(blocks))
+  claim done.size < blocks.size and is_arriving(now.frame_for(blocks[done.size]), pending, input)
+
+  prove done.size < blocks.size
+
+  frames_are_in_order(first, blocks, done.size + 1)
+  whole = now.frame_for(blocks[done.size])
+  prove first.frames_for(blocks[..done.size + 1]) == first.frames_for(done) + whole
+  rest = first.frames_for(blocks)[first.frames_for(done).size..]
+  prove whole.is_prefix_of(rest) and (pending + input).is_prefix_of(rest)
+}
+
+// A receiver that has taken all of a stream has restored all of its blocks.
+internal proof fn all_is_restored(receiver: Decompressor, settings: Settings, blocks: [[u8]]) {
+  spec first = first_state(settings)
+
+  require receiver.follows_model(settings, blocks), receiver.taken() == first.frames_for(blocks)
+
+  claim receiver.received == blocks
+    and receiver.model() == first.after_all(blocks)
+    and receiver.is_between_frames()
+
+  done = receiver.received.size
+  if done < blocks.size {
+    frames_are_in_order(first, blocks, done + 1)
+    prove first.frames_for(blocks[..done + 1])
+      == first.frames_for(receiver.received) + receiver.model().frame_for(blocks[done])
+  }
+}
+
+internal spec fn Decompressor.is_between_frames(self) -> Bool { @filled == 0 }
+
+// Whether it has kept up with a stream of these blocks so far, and `input` goes on with it.
+internal spec fn Decompressor.expects(self, input: [u8], blocks: [[u8]]) -> Bool {
+  are_blocks(blocks, @settings)
+    and @follows_model(@settings, blocks)
+    and (@taken() + input).is_prefix_of(first_state(@settings).frames_for(blocks))
+}
+
+// Whether `input` goes on with this block's frame.
+spec fn Decompressor.awaits(self, block: [u8], input: [u8]) -> Bool {
+  0 < block.size <= @settings.block_size()
+    and is_arriving(@model().frame_for(block), @pending(), input)
+}
