@@ -1,5 +1,6 @@
 // This file is only here for its claims, which are about whole calls of the two ends. Those take a
 // function of the caller's, so the claims need a caller whose own function is known.
+import ./codec/round_trip
 import ./guessconfirm { Compressor, Decompressor }
 
 pub fn compress_and_drop(edit sender: Compressor, plain: [u8]) {
