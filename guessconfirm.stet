@@ -3,6 +3,9 @@
 
 pub module
 
+// No input can make a call panic, whether it's a damaged stream or anything else.
+must not panic
+
 import ./codec/compressor
 import ./codec/decompressor
 import ./codec/frame
@@ -35,6 +38,8 @@ pub fn choose_settings(sample: [u8], allowance: Int) -> Settings fails Allowance
   claim if fails {
     every other: Settings { other.memory_needed() > allowance }
   }
+
+  claim terminates
 
   trial.choose_settings(sample, allowance)
 }

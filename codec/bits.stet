@@ -30,6 +30,7 @@ pub fn BitWriter.new() -> BitWriter {
 // Writes a field, and any that were held. Bits that don't fit in the buffer are lost, and `size`
 // then ends inside its padding.
 pub inline fn BitWriter.put(edit self, edit buffer: [u8], bits: u16, size: FieldSize) {
+  require @at + 8 <= buffer.size
   spec was_sound = (old self).has_written(old buffer) and bits < 1 << size
   claim @written == old @written + bits_of(bits, size)
   claim if was_sound { @has_written(buffer) and @has_stored(buffer) }
@@ -49,6 +50,7 @@ pub inline fn BitWriter.put(edit self, edit buffer: [u8], bits: u16, size: Field
 
 // Holds a field back if there's room for it, which is cheaper. The last field has to be `put`.
 pub inline fn BitWriter.hold(edit self, edit buffer: [u8], bits: u16, size: FieldSize) {
+  require @at + 8 <= buffer.size
   spec was_sound = (old self).has_written(old buffer) and bits < 1 << size
   claim @written == old @written + bits_of(bits, size)
   claim if was_sound { @has_written(buffer) }
@@ -78,9 +80,10 @@ pub type ReadSize = Int where 1 <= it <= min_ready
 pub type BitReader { window: u64, count: Int, at: Size } where min_ready <= count < 64
 
 pub inline fn BitReader.new(buffer: [u8]) -> BitReader {
+  proved require buffer.size >= 8
   claim result.is_on(buffer) and result.position() == 0
 
-  proof if buffer.size >= 8 { word_has_bits(buffer, 0) }
+  proof word_has_bits(buffer, 0)
   BitReader { window: buffer.load_be64(0), count: 56, at: 7 }
 }
 

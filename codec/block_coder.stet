@@ -17,7 +17,7 @@ import ./guesser {
 import ./prefix_code {
   CodeModel, Decoder, Encoder, Symbol, is_prefix_code, max_code_bits, symbol_count, word_of,
 }
-import ./settings { BlockSize, Settings }
+import ./settings { BlockSize, Settings, max_block_size }
 
 const size_classes = 64
 const first_long_symbol = 256
@@ -54,7 +54,6 @@ pub simd fn Packer.pack(edit self, block: [u8], edit buffer: [u8]) -> BlockSize?
   claim if result is none { start.packed(block).size >= block.size }
   claim @model() == start.after(block) and @model().block_size() == start.block_size()
 
-  proof guesser.tokens_restore_block(start.guesses.with_room(), block)
   var writer = BitWriter(), log: TokenLog = proof_only([])
   edit code = @code.value
   @guesser.scan(block, edit log, token => {
@@ -63,9 +62,11 @@ pub simd fn Packer.pack(edit self, block: [u8], edit buffer: [u8]) -> BlockSize?
     invariant buffer.size == old buffer.size
     invariant if log.last() is some(:end) { writer.has_stored(buffer) }
 
+    proof counts_are_sound(start.code, log, max_block_size)
     write_token(edit code, edit writer, edit buffer, token)
   })
 
+  proof counts_are_sound(start.code, log, 2 * block.size)
   @code.end_block(block.size)
   if writer.size() < block.size { writer.size() } else { none }
 }
@@ -99,9 +100,11 @@ pub simd fn Unpacker.learn(edit self, block: [u8]) {
   @guesser.scan(block, edit log, token => {
     invariant @code.is_built() and @code.model() == counting_all(start.code, log)
 
+    proof counts_are_sound(start.code, log, max_block_size)
     @code.count(symbol_of(token))
   })
 
+  proof counts_are_sound(start.code, log, 2 * block.size)
   @code.end_block(block.size)
 }
 
@@ -114,8 +117,6 @@ pub simd fn Unpacker.unpack(edit self, buffer: [u8], packed_size: BlockSize) -> 
   proved require @is_sound()
   claim every sent: List<u8> {
     if start.packs(sent, body) { result == sent.size and @model() == start.after(sent) }
-  } by {
-    sent_block_is_read(start, sent, body)
   }
 
   claim if result is some(size) {
@@ -141,6 +142,7 @@ pub simd fn Unpacker.unpack(edit self, buffer: [u8], packed_size: BlockSize) -> 
       sent_token_is_next(start, sent, buffer, packed_size, log, reader.position())
     }
 
+    proof counts_are_sound(start.code, log, max_block_size)
     read_token(edit code, edit reader, buffer)
   }) catch Overlong(_) {
     return none
@@ -148,8 +150,10 @@ pub simd fn Unpacker.unpack(edit self, buffer: [u8], packed_size: BlockSize) -> 
 
   prove every sent: List<u8> {
     if start.packs(sent, body) {
-      log == start.tokens_for(sent) and reader.position() == bits_for(start.code.sizes, log).size
+      log == start.tokens_for(sent) and size == sent.size and reader.size() == packed_size
     }
+  } by {
+    sent_block_is_read(start, sent, body)
   }
 
   if reader.size() != packed_size { return none }
@@ -158,12 +162,20 @@ pub simd fn Unpacker.unpack(edit self, buffer: [u8], packed_size: BlockSize) -> 
   // bringing their halving any nearer, until one overflowed.
   if size <= packed_size { return none }
 
+  proof counts_are_sound(start.code, log, 2 * size)
   @code.end_block(size)
+  prove every sent: List<u8> {
+    if start.packs(sent, body) { @model() == start.after(sent) }
+  } by {
+    unfold start.after(sent)
+  }
+
   size
 }
 
 // The bytes of the latest block, given its size.
 pub fn Unpacker.latest(self, size: BlockSize) -> [u8] {
+  proved require size <= @model().guesses.history.size
   claim result.size == size and @model().ends_with(result)
 
   @guesser.latest(size)
@@ -184,9 +196,13 @@ inline fn size_class(size: MatchSize) -> Int { min(size, min_extended_match) - m
 
 inline fn write_token(edit code: Encoder, edit writer: BitWriter, edit buffer: [u8], token: Token) {
   spec sizes = (old code).model().sizes
-  spec was_sound =
-    (old code).is_built() and is_prefix_code(sizes) and (old writer).has_written(old buffer)
-  claim code.model() == (old code).model().counting(symbol_for(token))
+  spec was_sound = (old code).is_built()
+    and (old code).model().is_sound(max_block_size)
+    and (old writer).has_written(old buffer)
+  claim if was_sound {
+    code.model() == (old code).model().counting(symbol_for(token))
+  }
+
   claim if was_sound {
     code.is_built()
       and writer.has_written(buffer)
@@ -220,22 +236,23 @@ inline fn read_token(edit code: Decoder, edit reader: BitReader, buffer: [u8]) -
     fails Overlong {
   spec sizes = (old code).model().sizes
   spec position = (old reader).position()
-  proved require code.is_built() and is_prefix_code(sizes) and reader.is_on(buffer)
-  claim if succeeds {
-    code.is_built()
-      and code.model() == (old code).model().counting(symbol_for(result))
-      and reader.is_on(buffer)
+  spec was_sound = (old code).is_built()
+    and (old code).model().is_sound(max_block_size)
+    and (old reader).is_on(buffer)
+  claim if succeeds and was_sound {
+    code.model() == (old code).model().counting(symbol_for(result))
   }
 
+  claim if succeeds and was_sound { code.is_built() and reader.is_on(buffer) }
   claim every sent: Token {
-    if is_next(sent, sizes, buffer, position) {
+    if was_sound and is_next(sent, sizes, buffer, position) {
       succeeds and result == sent and reader.position() == position + token_bits(sizes, sent).size
     }
   }
 
   entry = code.decode(reader.peek(max_code_bits))
   prove every sent: Token {
-    if is_next(sent, sizes, buffer, position) {
+    if was_sound and is_next(sent, sizes, buffer, position) {
       entry.symbol() == symbol_for(sent)
         and entry.size() + extra_bits(sent).size == token_bits(sizes, sent).size
     }
@@ -267,7 +284,7 @@ inline fn read_token(edit code: Decoder, edit reader: BitReader, buffer: [u8]) -
   var size = min_match + symbol % size_classes
   if size == min_extended_match {
     prove every sent: Token {
-      if is_next(sent, sizes, buffer, position) {
+      if was_sound and is_next(sent, sizes, buffer, position) {
         size_of(sent) == size + reader.peek(extension_bits)
       }
     } by {

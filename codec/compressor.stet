@@ -63,7 +63,7 @@ pub fn Compressor.compress<E>(edit self, plain: [u8], send: fn([u8]) fails E) fa
       == joined(old @blocks) + plain
 
     (start, end) = @write_frame(block)
-    send(@buffer[start..end])
+    send(@written(start, end))
     @blocks = proof_only(@blocks + [block])
     @sent = proof_only(@sent + @buffer[start..end])
   }
@@ -72,12 +72,11 @@ pub fn Compressor.compress<E>(edit self, plain: [u8], send: fn([u8]) fails E) fa
 }
 
 // Writes a block's frame in the buffer, and returns where it starts and ends.
-fn Compressor.write_frame(edit self, block: [u8]) -> (Int, Int) {
+internal fn Compressor.write_frame(edit self, block: [u8]) -> (Int, Int) {
   spec before = (old self).model()
   proved require 0 < block.size <= @settings.block_size()
   claim 0 <= result.0 <= result.1 <= @buffer.size
-    and @buffer[result.0..result.1] == before.frame_for(block)
-  claim @model() == before.after(block)
+  claim @buffer[result.0..result.1] == before.frame_for(block) and @model() == before.after(block)
   claim result.1 - result.0 <= block.size + if old @checksum is none { 3 } else { 7 }
   claim never allocates
 
@@ -94,4 +93,11 @@ fn Compressor.write_frame(edit self, block: [u8]) -> (Int, Int) {
 
   prove @buffer[max_header_size..end] == before.body_for(block) + frame.checksum_bytes(@checksum)
   (header.write(edit @buffer), end)
+}
+
+// This is outside the generic `compress`, so that its range is proved once for every importer.
+fn Compressor.written(self, start: Int, end: Int) -> [u8] {
+  proved require 0 <= start <= end <= @buffer.size
+
+  @buffer[start..end]
 }

@@ -53,6 +53,7 @@ pub fn first_checksum(settings: Settings) -> u32? {
 // Writes the header so that it ends at buffer[max_header_size], where the body is. Returns where it
 // starts.
 pub fn Header.write(self, edit buffer: [u8]) -> Int {
+  proved require buffer.size >= max_header_size
   claim 0 <= result < max_header_size
   claim buffer[result..]
     == header_bytes(2 * @body_size + Int(@is_packed)) + (old buffer)[max_header_size..]

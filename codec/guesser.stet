@@ -102,6 +102,8 @@ pub inline fn Guesser.restore(
 
 // The last `count` bytes that were scanned or restored.
 pub fn Guesser.latest(self, count: BlockSize) -> [u8] {
+  proved require count <= @model().history.size
+
   match self {
     :narrow(window) => window.history[window.size - count..window.size]
     :wide(window) => window.history[window.size - count..window.size]
@@ -211,6 +213,8 @@ inline fn Window.scan(edit self, block: [u8], edit log: TokenLog, emit: fn(Token
       at += 1
     }
 
+    prove size_of(token) == at - from
+      and is_choice(token, history, long_guess, short_guess, from, end)
     log = proof_only(log + [token])
     proof choice_is_next(before, history, end, token)
     prove @model_at(at) == before.after(token)
@@ -330,11 +334,6 @@ inline fn guessed_pair(history: [u8], guess: Int, at: Int) -> u16 {
 // Tells `emit` how many bytes a guess gets right, given that its first two are. Returns where the
 // match stops, which is by `end`.
 inline fn follow_match(history: [u8], guess: Int, at: Int, end: Int, emit: fn(MatchSize)) -> Int {
-  proved require 0 <= guess < at and at + min_match <= end <= history.size - padding
-  proved require history[guess] == history[at] and history[guess + 1] == history[at + 1]
-  claim result >= at + min_match
-    and is_match(history, guess, at, min(end - at, max_match), result - at)
-
   equal = equal_in_stride(history, guess, at)
 
   // The usual match is short and has more tokens after it. It has its own `emit`, so that the code

@@ -40,7 +40,11 @@ pub type Encoder {
 
 pub spec fn Encoder.model(self) -> CodeModel { @tally.model(@sizes) }
 
-pub spec fn Encoder.is_built(self) -> Bool { has_codewords(@codewords, @sizes, symbol_count) }
+pub spec fn Encoder.is_built(self) -> Bool {
+  opaque
+
+  has_codewords(@codewords, @sizes, symbol_count)
+}
 
 pub fn Encoder.new() -> Encoder {
   claim result.model() == first_code() and result.model().is_sound(0) and result.is_built()
@@ -52,16 +56,28 @@ pub fn Encoder.new() -> Encoder {
 
 pub spec fn Encoder.table_size(self) -> Int { 4 * @tally.counts.size + 4 * @codewords.size }
 
-pub inline fn Encoder.count(edit self, symbol: Symbol) { @tally.counts[symbol] += 1 }
+pub inline fn Encoder.count(edit self, symbol: Symbol) {
+  claim if (old self).model().is_sound(max_block_size) {
+    @model() == (old self).model().counting(symbol)
+  }
 
-pub inline fn Encoder.codeword(self, symbol: Symbol) -> Codeword { @codewords[symbol] }
+  claim if (old self).is_built() { @is_built() }
+
+  @tally.count(symbol)
+}
+
+pub inline fn Encoder.codeword(self, symbol: Symbol) -> Codeword {
+  claim if @is_built() {
+    @sizes.get(symbol) == result.size and result.bits == word_of(@sizes, symbol)
+  }
+
+  @codewords[symbol]
+}
 
 pub inline fn Encoder.end_block(edit self, block_size: Size) {
+  proved require block_size <= max_block_size and @model().is_sound(2 * block_size) and @is_built()
   claim @model() == (old self).model().after_block(block_size)
-  claim if (old self).is_built() { @is_built() }
-  claim if block_size <= max_block_size and (old self).model().is_sound(2 * block_size) {
-    @model().is_sound(0)
-  }
+  claim @model().is_sound(0) and @is_built()
 
   if @tally.is_due_after(block_size) {
     @rebuild()
@@ -92,7 +108,11 @@ pub type Decoder {
 
 pub spec fn Decoder.model(self) -> CodeModel { @tally.model(@sizes) }
 
-pub spec fn Decoder.is_built(self) -> Bool { has_entries(@lookup, @sizes, symbol_count) }
+pub spec fn Decoder.is_built(self) -> Bool {
+  opaque
+
+  has_entries(@lookup, @sizes, symbol_count)
+}
 
 pub fn Decoder.new() -> Decoder {
   claim result.model() == first_code() and result.model().is_sound(0) and result.is_built()
@@ -104,7 +124,15 @@ pub fn Decoder.new() -> Decoder {
 
 pub spec fn Decoder.table_size(self) -> Int { 4 * @tally.counts.size + 2 * @lookup.size }
 
-pub inline fn Decoder.count(edit self, symbol: Symbol) { @tally.counts[symbol] += 1 }
+pub inline fn Decoder.count(edit self, symbol: Symbol) {
+  claim if (old self).model().is_sound(max_block_size) {
+    @model() == (old self).model().counting(symbol)
+  }
+
+  claim if (old self).is_built() { @is_built() }
+
+  @tally.count(symbol)
+}
 
 // Returns the entry for the codeword that the next 12 bits start with.
 pub inline fn Decoder.decode(self, bits: Int) -> read Entry {
@@ -121,11 +149,9 @@ pub inline fn Decoder.decode(self, bits: Int) -> read Entry {
 }
 
 pub inline fn Decoder.end_block(edit self, block_size: Size) {
+  proved require block_size <= max_block_size and @model().is_sound(2 * block_size) and @is_built()
   claim @model() == (old self).model().after_block(block_size)
-  claim if (old self).is_built() { @is_built() }
-  claim if block_size <= max_block_size and (old self).model().is_sound(2 * block_size) {
-    @model().is_sound(0)
-  }
+  claim @model().is_sound(0) and @is_built()
 
   if @tally.is_due_after(block_size) {
     @rebuild()
@@ -158,7 +184,7 @@ simd fn Decoder.rebuild(edit self) {
 pub fn Decoder.agrees_with(self, sender: Encoder) -> Bool {
   for symbol, word in sender.codewords {
     start = Int(word.bits) * span_of(word.size)
-    entries = @lookup[start..start + span_of(word.size)]
+    entries = @lookup.slice(start, start + span_of(word.size)) else return false
     if entries.any(entry => entry != Entry(symbol, word.size)) { return false }
   }
 
@@ -180,6 +206,10 @@ spec fn Tally.model(self, sizes: [u8]) -> CodeModel {
     bytes_since_rebuild: @bytes_since_rebuild,
   }
 }
+
+// A count never wraps, since both ends are proved to follow CodeModel, whose counts don't. A guard
+// here couldn't use that proof, which is in the functions that pass the guesser their closures.
+inline fn Tally.count(edit self, symbol: Symbol) { @counts[symbol] +%= 1 }
 
 inline fn Tally.is_due_after(edit self, block_size: Size) -> Bool {
   @bytes_since_rebuild += block_size
@@ -242,7 +272,11 @@ inline fn first_entries(sizes: [u8; symbol_count]) -> [Int; max_code_bits + 2] {
 }
 
 // How many entries of the lookup table start with a codeword of this size.
-fn span_of(size: Int) -> Int { lookup_size >> size }
+fn span_of(size: Int) -> Int {
+  proved require 0 <= size <= max_code_bits
+
+  lookup_size >> size
+}
 
 // Gives every symbol a size, even one that hasn't been seen, such that together they exactly fill
 // the lookup table.

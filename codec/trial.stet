@@ -103,7 +103,7 @@ fn Trial.attempt(edit self, candidate: Settings) {
 
 fn Trial.best(self) -> Attempt {
   @attempts.min_by(attempt => (attempt.compressed_size, attempt.settings.memory_needed()))
-    else panic("a trial starts with one attempt")
+    else never
 }
 
 // The largest size that's within 1% of the best so far. It can only fall as the trial goes on.
@@ -131,10 +131,13 @@ fn Trial.most_frugal(self) -> Settings {
 fn measure(candidate: Settings, sample: [u8], size_limit: Int = Int.max_value()) -> Attempt {
   var sender = Compressor(candidate), compressed_size = 0
   for block in sample.chunks(candidate.block_size()) {
-    sender.compress(block, frame => { compressed_size += frame.size }) catch _ {
-      panic("a new compressor is in step")
-    }
+    invariant sender.model().coder.block_size() == candidate.block_size()
+    invariant 0
+      <= compressed_size
+      <= 8 * (sample.size - _rest.remaining().flat_map(rest => rest).size)
 
+    (start, end) = sender.write_frame(block)
+    compressed_size += end - start
     if compressed_size > size_limit { break }
   }
 

@@ -93,11 +93,14 @@ fn check_damage(settings: Settings, edit rng: random.Rng) {
   for _ in 0..damaged_streams {
     var damaged = copy wire, receiver = copy undamaged
     damaged[rng.below(damaged.size)] ^= u8(1 + rng.below(255))
+    var largest_block = 0
     receiver.decompress(damaged, block => {
-      if block.size > settings.block_size() { panic("a block is too large") }
+      largest_block = max(largest_block, block.size)
     }) catch _ {
       refused += 1
     }
+
+    if largest_block > settings.block_size() { panic("a block is too large") }
   }
 
   Console.print("{refused} of {damaged_streams} damaged streams were refused")

@@ -126,6 +126,8 @@ proof fn word_has_bits(bytes: [u8], at: Int) {
 pub spec fn BitWriter.has_written(self, buffer: [u8]) -> Bool {
   opaque
 
+  claim if result { @at <= buffer.size - 8 }
+
   if @at >= buffer.size - 8 { return @at == buffer.size - 8 and 8 * @at <= @written.size }
   @written.size == 8 * @at + @count
     and (every i in 0..8 * @at { bit_at(buffer, i) == @written[i] })

@@ -60,10 +60,18 @@ spec fn symbol_for(token: Token) -> Int {
 
 spec fn counting_all(code: CodeModel, tokens: [Token]) -> CodeModel {
   claim result.sizes == code.sizes
-  claim if code.is_sound(0) and tokens.size <= 1 << 20 { result.is_sound(tokens.size) }
 
   last = tokens.last() else return code
   counting_all(code, tokens[..tokens.size - 1]).counting(symbol_for(last))
+}
+
+// Each token adds one to one count.
+proof fn counts_are_sound(code: CodeModel, tokens: [Token], most: Int) {
+  require code.is_sound(0), tokens.size <= most <= 2 * max_block_size
+  decreases tokens.size
+  claim counting_all(code, tokens).is_sound(most)
+
+  if tokens.size > 0 { counts_are_sound(code, tokens[..tokens.size - 1], most - 1) }
 }
 
 spec fn codeword_bits(sizes: [u8], token: Token) -> [Bool] {

@@ -11,7 +11,8 @@ pub spec fn first_code() -> CodeModel {
 
 pub spec fn CodeModel.counting(self, symbol: Int) -> CodeModel {
   count = @counts.get(symbol) else return self
-  CodeModel { ..self, counts: @counts.with_item_at(symbol, count +% 1) }
+  if count == u32.max_value() { return self }
+  CodeModel { ..self, counts: @counts.with_item_at(symbol, count + 1) }
 }
 
 pub spec fn CodeModel.after_block(self, block_size: Int) -> CodeModel {
@@ -31,6 +32,10 @@ pub spec fn CodeModel.after_block(self, block_size: Int) -> CodeModel {
 // Whether the counts are far from overflowing, with `pending` symbols counted since the last block
 // ended. A block has at most two symbols for each byte, and halving brings a count back to 2^20.
 pub spec fn CodeModel.is_sound(self, pending: Int) -> Bool {
+  opaque
+
+  claim if result { is_prefix_code(@sizes) and @counts.size == symbol_count }
+
   is_prefix_code(@sizes)
     and @counts.size == symbol_count
     and 0 <= @bytes_since_rebuild < @interval <= longest_interval
