@@ -7,6 +7,9 @@ import ./frame {
 }
 import ./settings { BlockSize, Settings, max_block_size }
 
+// A number of bytes that have been taken from the input.
+type Progress = Size where it > 0
+
 // The receiving end of one stream. The part of a frame that has arrived is in buffer[..filled].
 pub type Decompressor {
   settings: Settings,
@@ -106,10 +109,10 @@ pub fn Decompressor.finish(self) fails Damaged | OutOfStep {
 
 // Takes one byte of a header, or as much of the rest of a frame as there is. Returns how many bytes
 // it took, and the size of the block if they complete one.
-fn Decompressor.advance(edit self, input: [u8]) -> (Size, BlockSize?) fails Damaged {
+fn Decompressor.advance(edit self, input: [u8]) -> (Progress, BlockSize?) fails Damaged {
   spec before = (old self).model()
   proved require not @is_in_step and @is_ready() and input.size > 0
-  claim if succeeds { 0 < result.0 <= input.size and @is_ready() }
+  claim if succeeds { result.0 <= input.size and @is_ready() }
   claim if succeeds and result.1 is some(size) { size <= @coder.model().guesses.history.size }
   claim every block: List<u8> {
     if (old self).awaits(block, input) {
@@ -161,7 +164,7 @@ fn Decompressor.advance(edit self, input: [u8]) -> (Size, BlockSize?) fails Dama
   (taken, size)
 }
 
-fn Decompressor.keep(edit self, bytes: [u8]) -> Size {
+fn Decompressor.keep(edit self, bytes: [u8]) -> Progress {
   // A whole frame never stays in the buffer, so there's always more to take.
   require bytes.size > 0
   proved require not @is_in_step and @filled + bytes.size <= @buffer.size
