@@ -83,7 +83,6 @@ pub inline fn BitReader.new(buffer: [u8]) -> BitReader {
   proved require buffer.size >= 8
   claim result.is_on(buffer) and result.position() == 0
 
-  proof word_has_bits(buffer, 0)
   BitReader { window: buffer.load_be64(0), count: 56, at: 7 }
 }
 

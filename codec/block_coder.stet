@@ -132,6 +132,8 @@ pub simd fn Unpacker.unpack(edit self, buffer: [u8], packed_size: BlockSize) -> 
     invariant code.is_built()
       and code.model() == counting_all(start.code, log)
       and reader.is_on(buffer)
+
+    // If a sender packed this body, the tokens so far are the ones that it wrote.
     invariant every sent: List<u8> {
       if start.packs(sent, body) { has_read(start, sent, log, reader.position()) }
     }
@@ -215,9 +217,6 @@ inline fn write_token(edit code: Encoder, edit writer: BitWriter, edit buffer: [
   code.count(symbol)
   codeword = code.codeword(symbol)
   proof if was_sound { prefix_code.word_fits(sizes, symbol) }
-  prove if was_sound {
-    codeword_bits(sizes, token) == bits_of(codeword.bits, codeword.size)
-  }
 
   // Matches come often enough to keep the writer from filling up.
   if token is :literal(_) {
@@ -257,7 +256,6 @@ inline fn read_token(edit code: Decoder, edit reader: BitReader, buffer: [u8]) -
         and entry.size() + extra_bits(sent).size == token_bits(sizes, sent).size
     }
   } by {
-    fields_are_next(sent, sizes, buffer, position)
     prefix_code.word_fits(sizes, symbol_for(sent))
     bits.field_is_next(
       reader,

@@ -131,7 +131,6 @@ fn Decompressor.advance(edit self, input: [u8]) -> (Progress, BlockSize?) fails 
     }
   } by {
     frame_is_read(before, block, (old self).pending())
-    block_coder.block_is_kept(before.coder, block)
   }
 
   claim never allocates
@@ -150,8 +149,6 @@ fn Decompressor.advance(edit self, input: [u8]) -> (Progress, BlockSize?) fails 
         and @buffer[body_start..body_end] == before.body_for(block)
         and @buffer[body_end..frame_size] == frame.checksum_bytes(before.after(block).checksum)
     }
-  } by {
-    frame_is_read(before, block, (old self).pending())
   }
 
   size = @restore(header, body_start)
@@ -197,8 +194,6 @@ fn Decompressor.restore(edit self, header: Header, body_start: Size) -> BlockSiz
         and @coder.model() == before.coder.after(block)
         and @coder.model().ends_with(block)
     }
-  } by {
-    block_coder.block_is_kept(before.coder, block)
   }
 
   body = @buffer[body_start..]

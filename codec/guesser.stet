@@ -187,6 +187,7 @@ inline fn Window.scan(edit self, block: [u8], edit log: TokenLog, emit: fn(Token
 
   // A match is at least two bytes, so none starts at the block's last one.
   while at < end - 1 {
+    // The tokens so far are the model's first ones for this block, and have led to its state.
     invariant @size <= at <= end and log.size <= at - @size and @model_at(at).is_sound()
     invariant is_scanning(start, block, log, @model_at(at), history[at..end])
 
@@ -262,6 +263,7 @@ inline fn Window.restore(
   var at = start, context = @history.load_be64(start - max_context)
   edit history = @history[..]
   loop {
+    // The state is the model's after the tokens so far, and `context` has the latest bytes.
     invariant start <= at <= limit and log.size <= at - start == log.sum(token => size_of(token))
     invariant @model_at(at) == (old self).model().after_all(log) and @model_at(at).is_sound()
     invariant context == history.load_be64(at - max_context)
@@ -277,7 +279,6 @@ inline fn Window.restore(
         _ = @long.exchange(context, at)
         _ = @short.exchange(context, at)
         history[at] = byte
-        proof literal_shifts_in(context, byte)
         proof context_moves_on(old_history, history, at, 1, byte)
         context = (context <<% 8) | byte
         at += 1
@@ -287,7 +288,6 @@ inline fn Window.restore(
         long_guess = @long.exchange(context, at)
         short_guess = @short.exchange(context, at)
         guess = if by is :long { long_guess } else { short_guess }
-        prove guess == before.guess(by) and 0 <= guess < at
         context = copy_match(edit history, guess, at, size, context)
         at += size
       }
@@ -295,7 +295,6 @@ inline fn Window.restore(
     }
 
     proof token_is_restored(before, history, token)
-    prove @model_at(at) == before.after(token)
   }
 
   @size = at
@@ -357,8 +356,6 @@ inline fn extend_match(history: [u8], guess: Int, at: Int, limit: Int) -> Int {
 
   var size = stride
   while size < limit {
-    invariant size >= stride and repeats(history, guess, at, size)
-
     more = equal_in_stride(history, guess + size, at + size)
     if more < stride { return size + more }
     size += stride
@@ -376,13 +373,11 @@ inline fn equal_in_stride(history: [u8], guess: Int, at: Int) -> Int {
   guessed = history[guess..guess + stride]
   actual = history[at..at + stride]
   var differences: u32 = 0
-  proof zero_has_no_bits()
   for k in 0..stride {
     invariant every j in 0..stride {
       has_bit32(differences, j) == (j < k and guessed[j] != actual[j])
     }
 
-    proof set_bit_if32(differences, k, guessed[k] != actual[k])
     differences |= if guessed[k] != actual[k] { u32(1) << k } else { 0 }
   }
 
@@ -411,9 +406,7 @@ inline fn copy_match(
   newest = history.load_be64(guess + size - max_context) & step.new_bytes
   history.copy32(guess, at)
   history.copy32(guess + stride, at + stride)
-  prove history[..at] == (old history)[..at] and repeats(history, guess, at, size)
   spec last_bytes = (old history).load_be64(guess + size - max_context)
-  proof context_has_bytes(old history, guess + size - max_context)
   proof context_moves_on(old history, history, at, size, last_bytes)
   proof step_shifts_in(context, last_bytes, size)
   (context *% step.factor) | newest
@@ -435,19 +428,11 @@ inline fn copy_in_steps(edit history: [u8], guess: Int, at: Int, size: MatchSize
   claim history[..at] == (old history)[..at] and repeats(history, guess, at, size)
 
   if at - guess >= stride {
-    for offset in 0..size by stride {
-      invariant history[..at] == (old history)[..at] and repeats(history, guess, at, offset)
-
-      history.copy32(guess + offset, at + offset)
-    }
+    for offset in 0..size by stride { history.copy32(guess + offset, at + offset) }
   } else {
     // The match repeats bytes that it has only just produced, so each pass can copy twice as many.
     var done = 0
     while done < size {
-      invariant 0 <= done <= size
-        and history[..at] == (old history)[..at]
-        and repeats(history, guess, at, done)
-
       // What's done is a whole number of periods, so starting again from `guess` keeps the pattern.
       invariant done == size or every k in guess..at { history[k + done] == history[k] }
 

@@ -253,8 +253,6 @@ inline fn first_entries(sizes: [u8; symbol_count]) -> [Int; max_code_bits + 2] {
       starts[each] == entries_at(sizes[..symbol], each - 1)
     }
 
-    invariant every start in starts { start <= symbol * lookup_size }
-
     starts[size + 1] += span_of(size)
   }
 
@@ -294,6 +292,8 @@ fn code_sizes(counts: [u32; symbol_count]) -> [u8; symbol_count] {
       and first_seen - unseen == symbol_count - symbol
     invariant 0 <= total <= symbol * (1 << 32)
     invariant every key in keys { is_key(key) }
+
+    // Every symbol gets a key, and so it will get a size.
     invariant every done in 0..symbol {
       any at in 0..symbol_count {
         (at < unseen or at >= first_seen) and keys[at] == key_of(counts, done)
@@ -314,14 +314,11 @@ fn code_sizes(counts: [u32; symbol_count]) -> [u8; symbol_count] {
   sorted.sort_unstable(edit keys[first_seen..], (a, b) => a < b)
   prove is_permutation(keys, unsorted)
   prove every key in keys { is_key(key) }
-  prove every symbol in 0..symbol_count { keys.has(key_of(counts, symbol)) }
 
   // Each symbol takes at least one entry of the lookup table. Weighting it accordingly keeps the
   // tree close to the limit on its depth.
   var weights = [0; symbol_count]
   for rank, key in keys {
-    invariant every weight in weights { 0 <= weight <= max_weight }
-
     weights[rank] = (key >> symbol_bits) * lookup_size + total + 1
   }
 
@@ -339,7 +336,6 @@ fn code_sizes(counts: [u32; symbol_count]) -> [u8; symbol_count] {
 
     while per_size[size] == 0 {
       invariant 1 <= size <= max_code_bits
-      invariant every longer in size + 1..max_code_bits + 1 { per_size[longer] == 0 }
 
       size -= 1
     }
@@ -348,10 +344,7 @@ fn code_sizes(counts: [u32; symbol_count]) -> [u8; symbol_count] {
     sizes[key & ((1 << symbol_bits) - 1)] = u8(size)
   }
 
-  prove every symbol in 0..symbol_count { sizes[key_of(counts, symbol) % (1 << symbol_bits)] > 0 }
-  prove every symbol in 0..symbol_count { sizes[symbol] > 0 } by {
-    prove key_of(counts, symbol) % (1 << symbol_bits) == symbol
-  }
+  prove every symbol in 0..symbol_count { sizes[symbol] > 0 }
 
   sizes
 }
@@ -371,9 +364,12 @@ fn leaves_per_depth(leaf_weights: [Int; symbol_count]) -> [Int; max_code_bits + 
     invariant 0 <= leaf <= symbol_count
       and 0 <= branch <= max(parent - 1, 0)
       and leaf + branch == 2 * parent
-    invariant every later in parent..weights.size { weights[later] == Int.max_value() }
     invariant every made in 0..parent { weights[made] >= 0 }
+
+    // The branches that have no parent yet weigh no more than the leaves under them.
     invariant weights[branch..parent].sum() <= leaf * max_weight
+
+    // Each parent takes at most two branches, and only ones that were made before it.
     invariant every made in 0..parent { branches_before[made] <= max(made - 1, 0) }
     invariant every made in 0..parent { 0 <= branch - branches_before[made] <= 2 * (parent - made) }
     invariant every high in 0..parent {
@@ -388,7 +384,6 @@ fn leaves_per_depth(leaf_weights: [Int; symbol_count]) -> [Int; max_code_bits + 
       invariant 0 <= leaf <= symbol_count
         and branch <= parent
         and leaf + branch == 2 * parent + child
-      invariant branches_before[parent] <= branch <= branches_before[parent] + child
       invariant 0 <= weight and weight + weights[branch..parent].sum() <= leaf * max_weight
 
       if leaf < symbol_count and leaf_weights[leaf] <= weights[branch] {
@@ -407,6 +402,7 @@ fn leaves_per_depth(leaf_weights: [Int; symbol_count]) -> [Int; max_code_bits + 
   // branches just before those, and leaves.
   var leaves = [0; max_code_bits + 1], first = weights.size - 1, end = weights.size
   for depth in 1..symbol_count {
+    // Each branch has two children, and those at this depth share what's left of the lookup table.
     invariant 0 <= first < end <= weights.size and first + depth < symbol_count
     invariant first == if end == weights.size { end - 1 } else { branches_before[end] }
     invariant is_histogram(leaves, 2 * (weights.size - end) - (weights.size - 1 - first))
@@ -433,7 +429,6 @@ fn fit_to_lookup(edit per_size: [Int; max_code_bits + 1]) {
   var entries = 0
   for size, count in per_size { entries += count * span_of(size) }
 
-  prove entries == short_entries(per_size) + per_size[max_code_bits]
   for pass in lookup_size..entries {
     invariant is_histogram(per_size, symbol_count) and short_entries(per_size) <= lookup_size
     invariant short_entries(per_size) + per_size[max_code_bits] == entries - (pass - lookup_size)

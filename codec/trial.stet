@@ -131,10 +131,8 @@ fn Trial.most_frugal(self) -> Settings {
 fn measure(candidate: Settings, sample: [u8], size_limit: Int = Int.max_value()) -> Attempt {
   var sender = Compressor(candidate), compressed_size = 0
   for block in sample.chunks(candidate.block_size()) {
-    invariant sender.model().coder.block_size() == candidate.block_size()
-    invariant 0
-      <= compressed_size
-      <= 8 * (sample.size - _rest.remaining().flat_map(rest => rest).size)
+    // No frame is more than eight times its block, so the sum can't overflow.
+    invariant compressed_size <= 8 * (sample.size - _rest.remaining().flat_map(r => r).size)
 
     (start, end) = sender.write_frame(block)
     compressed_size += end - start

@@ -54,11 +54,6 @@ spec fn byte_from(bits: [Bool], at: Int) -> u8 {
 pub proof fn bytes_have_bits(bytes: [u8], bits: [Bool]) {
   require bytes_holding(bits).is_prefix_of(bytes)
   claim has_bits(bytes, 0, bits)
-
-  prove every k in 0..bits.size { bit_at(bytes, k) == bits[k] } by {
-    prove bytes[k / 8] == byte_from(bits, 8 * (k / 8))
-    prove has_bit(byte_from(bits, 8 * (k / 8)), 7 - k % 8) == bit_of(bits, 8 * (k / 8) + k % 8)
-  }
 }
 
 proof fn bits_make_bytes(bytes: [u8], bits: [Bool]) {
@@ -67,15 +62,6 @@ proof fn bits_make_bytes(bytes: [u8], bits: [Bool]) {
   require size <= bytes.size, every at in 0..8 * size { bit_at(bytes, at) == bit_of(bits, at) }
 
   claim bytes[..size] == bytes_holding(bits)
-
-  prove every at in 0..size { bytes[at] == byte_from(bits, 8 * at) } by {
-    prove every k in 0..8 { has_bit(bytes[at], k) == has_bit(byte_from(bits, 8 * at), k) } by {
-      prove bit_at(bytes, 8 * at + 7 - k) == has_bit(bytes[at], k)
-      prove has_bit(byte_from(bits, 8 * at), 7 - (7 - k)) == bit_of(bits, 8 * at + (7 - k))
-    }
-
-    same_bits(bytes[at], byte_from(bits, 8 * at), 8)
-  }
 }
 
 proof fn same_bits(a: u64, b: u64, size: Int) {
@@ -85,20 +71,6 @@ proof fn same_bits(a: u64, b: u64, size: Int) {
   }
 
   claim a == b by bits
-}
-
-proof fn shifted_left(word: u64, shift: Int, k: Int) {
-  require 0 <= shift < 64, 0 <= k < 64
-  claim has_bit(word <<% shift, k) == has_bit(word, k - shift) by bits
-}
-
-proof fn shifted_right(word: u64, shift: Int, k: Int) {
-  require 0 <= shift < 64, 0 <= k < 64
-  claim has_bit(word >> shift, k) == has_bit(word, k + shift) by bits
-}
-
-proof fn either(a: u64, b: u64, k: Int) {
-  claim has_bit(a | b, k) == (has_bit(a, k) or has_bit(b, k)) by bits
 }
 
 proof fn field_is_appended(word: u64, value: u16, size: Int, k: Int) {
@@ -175,15 +147,6 @@ proof fn pending_is_stored(
   claim bytes_holding(written).is_prefix_of(after)
 
   word_has_bits(after, at)
-  prove every i in 0..8 * at { bit_at(after, i) == bit_at(before, i) } by {
-    prove after[i / 8] == before[i / 8]
-  }
-
-  prove every i in 8 * at..8 * at + 64 { bit_at(after, i) == bit_of(written, i) } by {
-    k = i - 8 * at
-    prove has_bit(after.load_be64(at), 63 - k) == bit_at(after, 8 * at + k)
-    shifted_left(pending, 64 - count, 63 - k)
-  }
 
   bits_make_bytes(after, written)
 }
@@ -193,10 +156,6 @@ proof fn window_is_topped_up(window: u64, size: Int, word: u64, left: Int) {
   claim every k in 0..64 {
     has_bit((window <<% size) | (word >> left), 63 - k)
       == (has_bit(window, 63 - (k + size)) or has_bit(word, 63 - (k - left)))
-  } by {
-    shifted_left(window, size, 63 - k)
-    shifted_right(word, left, 63 - k)
-    either(window <<% size, word >> left, 63 - k)
   }
 }
 
@@ -220,13 +179,6 @@ pub proof fn field_is_next(reader: BitReader, buffer: [u8], value: u16, size: Re
   claim reader.peek(size) == value and reader.peek(min_ready) >> (min_ready - size) == value
 
   top = reader.window >> (64 - size)
-  prove every k in 0..size { has_bit(top, k) == has_bit(value, k) } by {
-    shifted_right(reader.window, 64 - size, k)
-    prove bit_at(buffer, reader.position() + (size - 1 - k)) == bits_of(value, size)[size - 1 - k]
-    prove has_bit(reader.window, 63 - (size - 1 - k))
-      == bit_at(buffer, reader.position() + (size - 1 - k))
-  }
 
   same_bits(top, value, size)
-  prove (reader.window >> (64 - min_ready)) >> (min_ready - size) == top by bits
 }

@@ -161,11 +161,7 @@ proof fn sent_token_is_next(
   guesser.tokens_restore_block(model.guesses.with_room(), block)
   bits.bytes_have_bits(buffer, bits_for(sizes, tokens))
   bits_are_in_order(sizes, tokens, done.size + 1)
-  prove tokens[..done.size + 1] == done + [tokens[done.size]]
   prove tokens[..done.size + 1].sum(token => size_of(token)) <= block.size
-  next = token_bits(sizes, tokens[done.size])
-  prove bits_for(sizes, tokens[..done.size + 1]) == bits_for(sizes, done) + next
-  prove every k in 0..next.size { next[k] == bits_for(sizes, tokens)[position + k] }
 }
 
 proof fn sent_block_is_read(model: CoderModel, block: [u8], body: [u8]) {
@@ -187,9 +183,4 @@ proof fn fields_are_next(token: Token, sizes: [u8], buffer: [u8], position: Int)
   claim has_bits(buffer, position, codeword_bits(sizes, token))
   claim has_bits(buffer, position + size, extra_bits(token))
   claim token_bits(sizes, token).size == size + extra_bits(token).size
-
-  all = token_bits(sizes, token)
-  prove all == codeword_bits(sizes, token) + extra_bits(token)
-  prove every k in 0..size { codeword_bits(sizes, token)[k] == all[k] }
-  prove every k in 0..extra_bits(token).size { extra_bits(token)[k] == all[size + k] }
 }

@@ -95,8 +95,8 @@ proof fn entries_so_far(sizes: [u8], done: Int, size: Int) {
 proof fn entries_are_aligned(sizes: [u8], size: Int) {
   require 1 <= size <= max_code_bits
   decreases sizes.size
-  claim entries_below(sizes, size) % span(size) == 0 by { cases size }
-  claim entries_at(sizes, size) % span(size) == 0 by { cases size }
+  claim entries_below(sizes, size) % span(size) == 0
+  claim entries_at(sizes, size) % span(size) == 0
 
   if sizes.size > 0 { entries_are_aligned(sizes[..sizes.size - 1], size) }
 }
@@ -109,7 +109,6 @@ proof fn entries_fit(sizes: [u8], symbol: Int) {
   claim start_of(sizes, symbol) + span(size) <= entries_below(sizes, size + 1) <= lookup_size
 
   entries_so_far(sizes, symbol + 1, size)
-  entries_add_up(sizes, size)
   entries_rise(sizes, size + 1, size + 1)
 }
 
@@ -118,16 +117,14 @@ proof fn entries_are_apart(sizes: [u8], earlier: Int, later: Int) {
   claim start_of(sizes, earlier) + span(sizes[earlier]) <= start_of(sizes, later)
     or start_of(sizes, later) + span(sizes[later]) <= start_of(sizes, earlier)
 
-  entries_fit(sizes, earlier)
   entries_fit(sizes, later)
   if sizes[earlier] < sizes[later] { entries_rise(sizes, sizes[earlier] + 1, sizes[later]) }
-  if sizes[later] < sizes[earlier] { entries_rise(sizes, sizes[later] + 1, sizes[earlier]) }
   entries_so_far(sizes[..later], earlier + 1, sizes[later])
 }
 
 pub proof fn word_fits(sizes: [u8], symbol: Int) {
   require is_prefix_code(sizes), 0 <= symbol < symbol_count
-  claim 0 <= word_of(sizes, symbol) < 1 << sizes[symbol] by { cases sizes[symbol] }
+  claim 0 <= word_of(sizes, symbol) < 1 << sizes[symbol]
 
   entries_fit(sizes, symbol)
 }

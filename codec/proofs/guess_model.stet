@@ -221,8 +221,6 @@ proof fn token_restores_bytes(model: GuessModel, rest: [u8]) {
   spec token = model.next_token(rest)
   claim model.after(token).history == model.history + rest[..size_of(token)]
 
-  unfold model.next_token(rest)
-  unfold model.after(token)
   if token is :guessed(by, size) {
     repeats_are_restored(model.history + rest, model.guess(by), model.history.size, size)
   }

@@ -43,8 +43,6 @@ proof fn frame_is_read(model: StreamModel, block: [u8], arrived: [u8]) {
   claim whole.size == body_end + frame.checksum_bytes(model.checksum).size
   claim whole[body_start..body_end] == model.body_for(block)
   claim whole[body_end..] == frame.checksum_bytes(model.after(block).checksum)
-
-  unfold model.frame_for(block)
 }
 
 // The bytes that it has taken, if they were all undamaged.
@@ -91,13 +89,7 @@ proof fn next_frame_is_arriving(
   require (first.frames_for(done) + pending + input).is_prefix_of(first.frames_for(blocks))
   claim done.size < blocks.size and is_arriving(now.frame_for(blocks[done.size]), pending, input)
 
-  prove done.size < blocks.size
-
   frames_are_in_order(first, blocks, done.size + 1)
-  whole = now.frame_for(blocks[done.size])
-  prove first.frames_for(blocks[..done.size + 1]) == first.frames_for(done) + whole
-  rest = first.frames_for(blocks)[first.frames_for(done).size..]
-  prove whole.is_prefix_of(rest) and (pending + input).is_prefix_of(rest)
 }
 
 // A receiver that has taken all of a stream has restored all of its blocks.
@@ -111,11 +103,7 @@ internal proof fn all_is_restored(receiver: Decompressor, settings: Settings, bl
     and receiver.is_between_frames()
 
   done = receiver.received.size
-  if done < blocks.size {
-    frames_are_in_order(first, blocks, done + 1)
-    prove first.frames_for(blocks[..done + 1])
-      == first.frames_for(receiver.received) + receiver.model().frame_for(blocks[done])
-  }
+  if done < blocks.size { frames_are_in_order(first, blocks, done + 1) }
 }
 
 internal spec fn Decompressor.is_between_frames(self) -> Bool { @filled == 0 }

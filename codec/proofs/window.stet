@@ -27,8 +27,6 @@ spec fn Window.model(self) -> GuessModel { @model_at(@size) }
 proof fn context_is_loaded(history: [u8], at: Int) {
   require max_context <= at <= history.size
   claim context_of(history[..at]) == history.load_be64(at - max_context)
-
-  loads_same(history, at - max_context, history[..at][at - max_context..], 0)
 }
 
 // Whether `done` are the first tokens for a block, and lead to `now` with `rest` still to scan.
@@ -68,14 +66,6 @@ proof fn match_is_unique(history: [u8], guess: Int, at: Int, end: Int, size: Int
   claim if is_match(history, guess, at, limit, size) { right == size }
   claim (right >= 2)
     == (at + 1 < end and history[guess] == history[at] and history[guess + 1] == history[at + 1])
-
-  prove is_match(history, guess, at, limit, right)
-  prove if right > 0 { history[at] == history[guess] }
-  prove if right > 1 { history[at + 1] == history[guess + 1] }
-  prove if 0 <= size < right { history[at + size] == history[guess + size] }
-  prove if is_match(history, guess, at, limit, size) and right < size {
-    history[at + right] == history[guess + right]
-  }
 }
 
 proof fn choice_is_next(now: GuessModel, history: [u8], end: Int, token: Token) {
@@ -87,13 +77,9 @@ proof fn choice_is_next(now: GuessModel, history: [u8], end: Int, token: Token) 
   claim now.next_token(history[at..end]) == token
   claim now.after(token) == now.moved_to(history[..at + size_of(token)])
 
-  prove now.history + history[at..end] == history[..end]
   match_is_unique(history, now.guess(:long), at, end, size_of(token))
   match_is_unique(history, now.guess(:short), at, end, size_of(token))
-  unfold now.next_token(history[at..end])
-  prove now.next_token(history[at..end]) == token
   token_restores_bytes(now, history[at..end])
-  unfold now.after(token)
 }
 
 proof fn scan_goes_on(start: GuessModel, block: [u8], done: [Token], now: GuessModel, rest: [u8]) {
@@ -119,22 +105,12 @@ proof fn token_is_restored(now: GuessModel, history: [u8], token: Token) {
 
   claim now.after(token) == now.moved_to(history[..at + size_of(token)])
 
-  unfold now.after(token)
   if token is :guessed(by, size) { repeats_are_restored(history, now.guess(by), at, size) }
 }
 
 proof fn context_has_bytes(history: [u8], at: Int) {
   require 0 <= at, at + 8 <= history.size
-  claim every k in 0..8 { byte_of(history.load_be64(at), k) == history[at + 7 - k] } by {
-    loaded_word_has_bytes(history, at)
-    word = history.load_le64(at)
-    prove byte_of(word.swap_bytes(), k) == byte_of(word, 7 - k) by bits
-  }
-}
-
-proof fn same_bytes(a: u64, b: u64) {
-  require every k in 0..8 { byte_of(a, k) == byte_of(b, k) }
-  claim a == b by bits
+  claim every k in 0..8 { byte_of(history.load_be64(at), k) == history[at + 7 - k] }
 }
 
 // The context after `size` more bytes has the lowest bytes of `newest`, under the old ones.
@@ -167,25 +143,12 @@ proof fn context_moves_on(before: [u8], after: [u8], at: Int, size: Int, newest:
   claim after.load_be64(at + size - max_context) == moved
 
   context_has_bytes(before, at - max_context)
-  context_has_bytes(after, at + size - max_context)
   prove every k in 0..8 { byte_of(moved, k) == after[at + size - 1 - k] }
-  same_bytes(after.load_be64(at + size - max_context), moved)
-}
-
-proof fn literal_shifts_in(context: u64, byte: u8) {
-  claim shifted_in(context, byte, 1) == (context <<% 8) | byte and byte_of(byte, 0) == byte
-
-  unfold shifted_in(context, byte, 1)
 }
 
 proof fn step_shifts_in(context: u64, newest: u64, size: Int) {
   require 0 < size <= 2 * stride
 
   spec step = context_steps[size]
-  claim shifted_in(context, newest, size)
-      == (context *% step.factor) | (newest & step.new_bytes) by {
-    cases size
-  }
-
-  unfold shifted_in(context, newest, size)
+  claim shifted_in(context, newest, size) == (context *% step.factor) | (newest & step.new_bytes)
 }
