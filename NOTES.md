@@ -16,5 +16,5 @@
 - An empty message sends no frame.
 - A guess that gets fewer than two bytes right counts as failed. The short context is only tried if the long one fails, even where it would have matched more.
 - "Where a context last occurred" counts only the places where a literal or a match began, and not those inside a match.
-- A block whose packed form is exactly as long as itself is stored plain.
+- A block whose packed form is exactly as long as itself is stored plain, and the receiver refuses it if it comes packed.
 - The receiver has no memory limit of its own. It allocates what its settings need, which is at most about 24 MiB.

@@ -68,14 +68,28 @@ These are from one core of a shared Xeon server, with that allowance and with ch
 For the status lines, the trial takes 0.5 s. The sender then keeps 63 KiB and the receiver 70 KiB, where `memory_needed()` is 92 KiB.
 
 ## What's proved
-- The trial never picks settings that need more than the allowance, and it fails only if no settings would fit.
-- The tables and buffers that each end starts with fit in `memory_needed()`. A test compares that with the real allocations. The stack isn't counted.
-- `compress` and `decompress` never allocate and never loop forever, whatever the input, as long as the function that you pass doesn't.
-- A frame is at most seven bytes longer than its block, or three without checksums.
+These are about the real, tuned code, for all settings.
+
+- **You get back exactly what you put in,** for any messages, however the stream is cut into pieces on its way. The receiver never refuses an undamaged stream. A hash collision can't change that, since it holds whichever earlier positions the tables have.
+- **Both ends agree after every block,** packed or plain, on the history, the guess tables, the prefix code and the checksum.
+- **No input makes a call panic or hang,** including a damaged stream. That covers the trial too.
+- **`compress` and `decompress` never allocate.**
+- **A block is stored plain unless packing makes it smaller,** and the receiver refuses a packed block that isn't. A frame is at most seven bytes longer than its block, or three without checksums.
+- **The sender's frames are exactly those of a slow model of the format,** with histories of every size.
+- **The trial never picks settings that need more than the allowance,** and it fails only if no settings would fit.
+- The tables and buffers that each end starts with fit in `memory_needed()`.
 - Settings read back from their bytes unchanged.
 
+The first two are the claim in codec/round_trip.stet, and the model is in codec/proofs/. The proofs stop here:
+
+- The function that you pass to `compress` or `decompress` can still panic, hang or allocate. The claims are proved with functions that collect or drop their bytes.
+- Both ends have to have the same settings, and the first two claims are for a stream that arrives unchanged.
+- The model uses the real code's constants, its block size and its choice of each codeword's size. Those sizes are proved to make a prefix code, but not to be the same as in an earlier release.
+- The claims of Stet's own libraries, such as its sort and its CRC, are assumed. Running out of memory isn't covered, and the stack isn't counted in `memory_needed()`.
+
 ## What's only tested
-- The restored bytes equal the original, and both ends agree on their tables after packed and plain blocks. The tests use tables of 64 slots to force collisions, generated messages, and streams of 48 MiB.
-- The frames match those of a slow, plain compressor, and altered ones are restored or refused as a plain receiver does it. The prefix code, which they all share, has its own tests and plain version.
-- Damaged input doesn't make the receiver panic, and with checksums it delivers no wrong bytes. The indexes and sums that the compiler can't prove safe, such as a guessed position, are checked at run time.
-- The trial's choice compresses well. Its search isn't exhaustive, and it gives up on settings once they can't be chosen.
+- With checksums, a damaged, lost or repeated frame delivers no wrong bytes. A 32-bit checksum can miss about one in four billion.
+- Without them, a damaged or forged frame is restored or refused just as a slow, plain receiver does it.
+- The format hasn't changed. The frames match a plain compressor's, which shares no code with the real one, and the recorded checksums of four streams of 48 MiB.
+- What each end really allocates is within `memory_needed()`.
+- The output is small, and the trial's choice compresses well. Its search isn't exhaustive, and it gives up on settings once they can't be chosen.

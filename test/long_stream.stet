@@ -1,5 +1,6 @@
 // Runs the built package over far more data than the other tests can: enough to slide the largest
-// history several times, and many damaged streams with no checksums to catch them.
+// history several times, and many damaged streams with no checksums to catch them, at each width of
+// position.
 import crc
 import guessconfirm { Compressor, Decompressor, Settings }
 import random
