@@ -1,4 +1,5 @@
 import crc
+import random
 import sim
 import ./codec/samples { Piece, bytes_of, noise, status_text, tiny }
 
@@ -142,6 +143,25 @@ test "no flipped bit gets wrong bytes delivered" {
 
     // A flip can be harmless, as in the bits that fill out a body's last byte.
     expect if is_accepted { plain == text } else { text.starts_with(plain) }
+  }
+}
+
+// The CRC-32C of a run of such records is the same whatever they say.
+fn record_with_own_crc(text: Str) -> List<u8> { concat([text, crc.crc32c(0, text).le_bytes()]) }
+
+test "a flipped bit doesn't turn a record that ends in its own CRC into another" {
+  var rng = random.new(1), sender = Compressor(Settings {}), receiver = Decompressor(Settings {})
+  for _ in 0..20 {
+    record = record_with_own_crc("node-{rng.below(2)} status={["good", "down"][rng.below(2)]}\n")
+    wire = compressed(edit sender, record)
+    for bit in 0..8 * wire.size {
+      var damaged = copy wire, victim = copy receiver
+      damaged[bit / 8] ^= u8(1) << (bit % 8)
+      delivered = restored(edit victim, damaged) catch Damaged(_) { continue }
+      expect delivered.is_empty() or delivered == record
+    }
+
+    expect restored(edit receiver, wire) == record
   }
 }
 
