@@ -125,10 +125,45 @@ test "ends with different settings are noticed at the first frame" {
   expect restored(edit receiver, compressed(edit sender, "one")) fails Damaged.wrong_checksum
 }
 
-test "no flipped bit gets wrong bytes delivered" {
-  text = status_text(6) + noise(20)
-  var sender = Compressor(tiny)
-  wire = compressed(edit sender, status_text(6)) + compressed(edit sender, noise(20))
+// Whether it passes on a block, which it mustn't for a frame that was changed on its way.
+fn delivers(take receiver: Decompressor, frame: [u8]) -> Bool {
+  var has_delivered = false
+  receiver.decompress(frame, _ => { has_delivered = true }) catch Damaged(_) {}
+  has_delivered
+}
+
+type Change = u8 where it > 0
+
+// Damage has to be refused even where it would restore the right bytes. Otherwise whether it's
+// caught would depend on what the blocks hold.
+test "a frame with any byte changed delivers nothing" (
+  messages: List<List<Piece>>,
+  changes: [Change; 4],
+) {
+  var sender = Compressor(tiny), receiver = Decompressor(tiny)
+  for pieces in messages.first_items(4) {
+    wire = compressed(edit sender, bytes_of(pieces).first_items(tiny.block_size()))
+    for at in 0..wire.size {
+      var damaged = copy wire
+      damaged[at] ^= changes[at % changes.size]
+      expect not delivers(receiver, damaged)
+    }
+
+    _ = restored(edit receiver, wire)
+  }
+}
+
+test "a flipped bit stops the stream at its frame" {
+  var sender = Compressor(tiny), wire = List<u8>(), text = List<u8>()
+
+  // For each byte of the wire, how much text the frames before its own hold.
+  var text_before = List<Size>()
+  for block in status_text(6).chunks(tiny.block_size()).map(chunk => copy chunk) + [noise(20)] {
+    wire.append(compressed(edit sender, block))
+    text_before.grow_to(wire.size, text.size)
+    text.extend(block)
+  }
+
   fresh = Decompressor(tiny)
   for bit in 0..8 * wire.size {
     var damaged = copy wire, receiver = copy fresh, plain = List<u8>()
@@ -141,8 +176,7 @@ test "no flipped bit gets wrong bytes delivered" {
       false
     }
 
-    // A flip can be harmless, as in the bits that fill out a body's last byte.
-    expect if is_accepted { plain == text } else { text.starts_with(plain) }
+    expect not is_accepted and plain == text[..text_before[bit / 8]]
   }
 }
 
