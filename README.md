@@ -28,7 +28,7 @@ fn main() {
 |-|-|
 | `choose_settings(sample, allowance)` | Tries context lengths and table sizes on a sample. The allowance is in bytes for each end, and has to be at least 14,080. |
 | `Settings {}` | Settings that need no trial. They take at most 112 KiB, and you can set any field by hand. |
-| `settings.to_bytes()`, `Settings.from_bytes(bytes)` | Nine bytes to give to the other end. The stream itself doesn't carry them. |
+| `settings.to_bytes()`, `Settings.from_bytes(bytes)` | Nine bytes to give to the other end. The stream itself doesn't carry them. They name the format's version, which is 2, and any other is refused. |
 | `settings.memory_needed()` | The most bytes that one end keeps. Check it if someone else sent the settings. |
 | `sender.compress(bytes, send)` | Compresses a message of any size, and passes `send` its frames. Nothing is held back. |
 | `receiver.decompress(bytes, receive)` | Takes the stream in pieces of any size, and passes `receive` each restored block. |
@@ -88,7 +88,7 @@ The first two are the claim in codec/round_trip.stet, and the model is in codec/
 - The claims of Stet's own libraries, such as its sort and its CRC, are assumed. Running out of memory isn't covered, and the stack isn't counted in `memory_needed()`.
 
 ## What's only tested
-- With checksums, a damaged, lost or repeated frame delivers no wrong bytes. A 32-bit checksum can miss about one in four billion.
+- With checksums, the receiver delivers nothing from the first frame that's damaged, lost or repeated onward. A 32-bit checksum can miss about one in four billion, and it doesn't stop a forger.
 - Without them, a damaged or forged frame is restored or refused just as a slow, plain receiver does it.
 - The format hasn't changed. The frames match a plain compressor's, which shares no code with the real one, and the recorded checksums of four streams of 48 MiB.
 - What each end really allocates is within `memory_needed()`.

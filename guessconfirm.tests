@@ -98,8 +98,14 @@ test "neither end carries on after it has dropped a block" {
 }
 
 test "the receiver doesn't carry on after damage" {
-  var receiver = Decompressor(tiny)
-  expect restored(edit receiver, [3, 0, 0, 0, 0, 0]) fails Damaged.bad_block
+  has_checksums = each(false, true)
+  var receiver = Decompressor(Settings { ..tiny, has_checksums })
+  if has_checksums {
+    expect restored(edit receiver, [3, 0, 0, 0, 0, 0]) fails Damaged.wrong_checksum
+  } else {
+    expect restored(edit receiver, [3, 0]) fails Damaged.bad_block
+  }
+
   expect restored(edit receiver, [2, 'a']) fails OutOfStep {}
 }
 
@@ -237,5 +243,5 @@ test "each end really allocates what its settings say, less the tables that it d
 test "the format hasn't changed" {
   var sender = Compressor(Settings {})
   wire = compressed(edit sender, status_text(15_000))
-  expect (wire.size, crc.crc32(0, wire)) == (96_959, 0x5df6e45d)
+  expect (wire.size, crc.crc32(0, wire)) == (96_959, 0x1bd60cff)
 }

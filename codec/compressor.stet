@@ -81,15 +81,16 @@ internal fn Compressor.write_frame(edit self, block: [u8]) -> (Int, Int) {
 
   packed_size = @coder.pack(block, edit @buffer[max_header_size..])
   header = Header { body_size: packed_size else block.size, is_packed: packed_size is not none }
+  start = header.write(edit @buffer)
   var end = max_header_size + header.body_size
   if not header.is_packed { @buffer[max_header_size..end].copy_from(block) }
   if edit @checksum is some(checksum) {
-    checksum = crc.crc32c(checksum, block)
+    checksum = crc.crc32c(checksum, @buffer[start..end])
     @buffer.store_le32(end, checksum)
     end += frame.checksum_size
   }
 
-  (header.write(edit @buffer), end)
+  (start, end)
 }
 
 // This is outside the generic `compress`, so that its range is proved once for every importer.

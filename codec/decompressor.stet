@@ -151,12 +151,12 @@ fn Decompressor.advance(edit self, input: [u8]) -> (Progress, BlockSize?) fails 
     }
   }
 
-  size = @restore(header, body_start)
   if edit @checksum is some(checksum) {
-    checksum = crc.crc32c(checksum, @coder.latest(size))
+    checksum = crc.crc32c(checksum, @buffer[..body_end])
     if checksum != @buffer.load_le32(body_end) { fail :wrong_checksum }
   }
 
+  size = @restore(header, body_start)
   @filled = 0
   (taken, size)
 }

@@ -3,8 +3,11 @@
 //   header    1 to 3 bytes. A LEB128 number: twice the body's size, plus 1 if the body is packed
 //   body      the block, either plain or packed (block_coder.stet). It's never empty
 //   checksum  4 bytes, lowest first, unless the settings turn it off. It's the CRC-32C of the
-//             settings' bytes and all of the plain stream so far, so it also shows a frame that's
+//             settings' bytes and every header and body so far, so it also shows a frame that's
 //             lost, repeated or out of order, and ends whose settings differ
+//
+// A CRC of the plain bytes wouldn't do. Damage can make a match copy another record, and if each
+// record ends in its own CRC-32C, that leaves the stream's unchanged.
 part proofs/stream_model
 
 import crc

@@ -26,10 +26,10 @@ const largest = Settings {
 
 // The CRC-32 of each stream's frames. If one has to change, so does the format's version.
 const recorded_streams: List<(Settings, u32)> = [
-  (smallest, 0x72811c5c),
-  (Settings {}, 0x8a83c6aa),
-  (largest, 0xb3bf261a),
-  (Settings { history_bits: 17 }, 0xbc60c68c),
+  (smallest, 0xdd7f94ca),
+  (Settings {}, 0x15e228a3),
+  (largest, 0xdfdb6b3a),
+  (Settings { history_bits: 17 }, 0x48946f97),
 ]
 
 fn main() {

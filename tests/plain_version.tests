@@ -15,6 +15,7 @@ type PlainEnd {
   oldest: Int = 0,
   last_seen: Map<(Int, u64), Int> = Map(),
   code: PlainCode = PlainCode(),
+  headers_and_bodies: List<u8> = [],
 }
 
 fn PlainEnd.compress(edit self, plain: [u8]) -> List<u8> {
@@ -25,10 +26,12 @@ fn PlainEnd.compress(edit self, plain: [u8]) -> List<u8> {
     @code.end_block(block.size)
     is_packed = packed.size < block.size
     body = if is_packed { packed[..] } else { block }
+    start = wire.size
     leb128.put(edit wire, u64(2 * body.size + Int(is_packed)))
     wire.extend(body)
+    @headers_and_bodies.extend(wire[start..])
     if @settings.has_checksums {
-      wire.put_le32(crc.crc32c(0, concat([settings_bytes(@settings), @stream[8..]])))
+      wire.put_le32(crc.crc32c(0, concat([settings_bytes(@settings), @headers_and_bodies])))
     }
   }
 
@@ -122,7 +125,7 @@ fn PlainEnd.bits_for_symbol(edit self, symbol: Int) -> Text {
 fn settings_bytes(settings: Settings) -> List<u8> {
   contexts = [u8(settings.long_context), u8(settings.short_context)]
   bits = [u8(settings.long_table_bits), u8(settings.short_table_bits), u8(settings.history_bits)]
-  concat(["GC", [1], contexts, bits, [u8(Int(settings.has_checksums))]])
+  concat(["GC", [2], contexts, bits, [u8(Int(settings.has_checksums))]])
 }
 
 // Multiplies by the golden ratio in a word as wide as the context, and takes the highest bits.

@@ -11,7 +11,7 @@ pub spec fn first_state(settings: Settings) -> StreamModel {
 }
 
 pub spec fn StreamModel.after(self, block: [u8]) -> StreamModel {
-  checksum = if @checksum is some(sum) { crc.crc32c_of(sum, block) } else { none }
+  checksum = if @checksum is some(sum) { crc.crc32c_of(sum, @checked_bytes(block)) } else { none }
   StreamModel { coder: @coder.after(block), checksum }
 }
 
@@ -27,12 +27,17 @@ pub spec fn StreamModel.number_for(self, block: [u8]) -> Int {
   2 * @body_for(block).size + Int(@is_packed(block))
 }
 
+// All of a block's frame but its checksum.
+pub spec fn StreamModel.checked_bytes(self, block: [u8]) -> [u8] {
+  header_bytes(@number_for(block)) + @body_for(block)
+}
+
 pub spec fn StreamModel.frame_for(self, block: [u8]) -> [u8] {
   opaque
 
   claim result.size > 0
 
-  header_bytes(@number_for(block)) + @body_for(block) + checksum_bytes(@after(block).checksum)
+  @checked_bytes(block) + checksum_bytes(@after(block).checksum)
 }
 
 pub spec fn header_bytes(number: Int) -> [u8] {
