@@ -26,6 +26,14 @@ test "memory that doesn't help is left alone" {
   expect choose_settings(status_text(200), Int.max_value()).memory_needed() < 40_000
 }
 
+test "a line that repeats doesn't get large tables where small ones do as well" {
+  sample = "node-1 status=ok cpu=12%\n".repeat(8000)
+  chosen = choose_settings(sample, 1 << 20)
+  lean = Settings { ..chosen, long_table_bits: 9, short_table_bits: 6 }
+  expect measure(lean, sample).compressed_size <= measure(chosen, sample).compressed_size
+  expect chosen.memory_needed() <= lean.memory_needed()
+}
+
 // Each line is a random key of a's and b's, and then a text that depends on the whole key.
 fn keyed_lines(key_size: Int) -> List<u8> {
   var rng = random.new(3), sample = List<u8>()
