@@ -1,5 +1,5 @@
 import random
-import ./samples { noise, status_text }
+import ./samples { Piece, bytes_of, noise, status_text }
 
 test "the choice fits any allowance that's accepted" (sample: List<u8>, allowance: Int) {
   if allowance < 14_080 {
@@ -32,6 +32,33 @@ test "a line that repeats doesn't get large tables where small ones do as well" 
   lean = Settings { ..chosen, long_table_bits: 9, short_table_bits: 6 }
   expect measure(lean, sample).compressed_size <= measure(chosen, sample).compressed_size
   expect chosen.memory_needed() <= lean.memory_needed()
+}
+
+fn expect_all_memory_helps(sample: [u8], allowance: Int) {
+  chosen = choose_settings(sample, allowance)
+  size = measure(chosen, sample).compressed_size
+
+  // These bytes are the bits of the two tables and the history.
+  for at in 5..8 {
+    var bytes = chosen.to_bytes()
+    bytes[at] -= 1
+    leaner = Settings.from_bytes(bytes) else continue
+    expect measure(leaner, sample).compressed_size > size
+  }
+}
+
+test "halving a chosen table or history always costs space" (
+  pieces: List<Piece>,
+  repeats: u8,
+  spare_memory: u16,
+) {
+  sample = bytes_of(pieces).repeat(1 + Int(repeats)).first_items(6000)
+  expect_all_memory_helps(sample, 14_080 + Int(spare_memory))
+}
+
+test "halving a chosen table or history costs space on longer samples too" {
+  sample = each(status_text(400), keyed_lines(6), noise(20_000), List.filled(70_000, u8(0)))
+  expect_all_memory_helps(sample, each(20_000, 1 << 20))
 }
 
 // Each line is a random key of a's and b's, and then a text that depends on the whole key.
