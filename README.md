@@ -92,4 +92,4 @@ The first two are the claim in codec/round_trip.stet, and the model is in codec/
 - Without them, a damaged or forged frame is restored or refused just as a slow, plain receiver does it.
 - The format hasn't changed. The frames match a plain compressor's, which shares no code with the real one, and the recorded checksums of four streams of 48 MiB.
 - What each end really allocates is within `memory_needed()`.
-- The output is small, and the trial's choice compresses well. Its search isn't exhaustive, and it gives up on settings once they can't be chosen.
+- The output is small, and the trial's choice compresses well. Halving either of its tables or its history makes the sample's frames larger. Its search isn't exhaustive, and it gives up on settings once they can't be chosen.

@@ -42,7 +42,7 @@ pub fn choose_settings(sample: [u8], allowance: Int) -> Settings fails Allowance
   trial.vary_tables()
   trial.vary_history()
   trial.vary_contexts()
-  trial.most_frugal()
+  trial.trim()
 }
 
 // Grows the tables and the history together, to find a fair place to start.
@@ -82,6 +82,34 @@ fn Trial.vary_history(edit self) {
   base = @best().settings
   for history_bits in min_history_bits..=@most_history_bits() {
     @attempt(Settings { ..base, history_bits })
+  }
+}
+
+// Halves the leanest choice's tables and history for as long as it stays within 1% of the best. The
+// steps above try few of these, so it may have come with memory that it has no use for.
+fn Trial.trim(edit self) -> Settings {
+  claim result.memory_needed() <= @allowance
+
+  var chosen = @most_frugal()
+  loop {
+    invariant chosen.memory_needed() <= @allowance
+    decreases chosen.memory_needed()
+
+    if TableBits.of(chosen.long_table_bits - 1) is some(long_table_bits) {
+      @attempt(Settings { ..chosen, long_table_bits })
+    }
+
+    if TableBits.of(chosen.short_table_bits - 1) is some(short_table_bits) {
+      @attempt(Settings { ..chosen, short_table_bits })
+    }
+
+    if HistoryBits.of(chosen.history_bits - 1) is some(history_bits) {
+      @attempt(Settings { ..chosen, history_bits })
+    }
+
+    leanest = @most_frugal()
+    if leanest.memory_needed() >= chosen.memory_needed() { return chosen }
+    chosen = leanest
   }
 }
 

@@ -105,7 +105,7 @@ fn choice(sample: [u8], allowance: Int) -> List<u8> {
 
 // These are what the trial chose when it compressed the whole sample with every candidate.
 test "giving up early doesn't change the choice" {
-  expect choice(status_text(200), 1 << 16) == [4, 1, 13, 8, 13]
+  expect choice(status_text(200), 1 << 16) == [4, 1, 11, 7, 13]
   expect choice(status_text(300), 16_000) == [3, 1, 7, 7, 11]
   expect choice(keyed_lines(6), 1 << 16) == [6, 3, 13, 10, 13]
   expect choice(noise(2000).repeat(4), 1 << 20) == [7, 4, 9, 9, 13]
