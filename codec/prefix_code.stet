@@ -361,6 +361,7 @@ fn leaves_per_depth(leaf_weights: [Int; symbol_count]) -> [Int; max_code_bits + 
   var weights = [Int.max_value(); symbol_count - 1], branches_before = [u16(0); symbol_count - 1]
   var leaf = 0, branch = 0
   for parent in 0..weights.size {
+    // Each branch so far has taken two children, and has a real weight.
     invariant 0 <= leaf <= symbol_count
       and 0 <= branch <= max(parent - 1, 0)
       and leaf + branch == 2 * parent
@@ -435,6 +436,7 @@ fn fit_to_lookup(edit per_size: [Int; max_code_bits + 1]) {
 
     var size = max_code_bits - 1
     while per_size[size] == 0 {
+      // This finds the longest size in use that's short of the limit.
       invariant 1 <= size < max_code_bits
       invariant every longer in size + 1..max_code_bits { per_size[longer] == 0 }
 

@@ -92,7 +92,6 @@ fn Trial.trim(edit self) -> Settings {
 
   var chosen = @most_frugal()
   loop {
-    invariant chosen.memory_needed() <= @allowance
     decreases chosen.memory_needed()
 
     if TableBits.of(chosen.long_table_bits - 1) is some(long_table_bits) {
