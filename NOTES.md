@@ -1,8 +1,11 @@
 # Notes
 ## Open questions
 - **Is the link between the two ends reliable?** SPEC.md doesn't say. Each block depends on all those before it, so a lost one would turn the rest into plausible but wrong text. Frames therefore carry a four-byte checksum unless it's turned off, and nothing recovers from a loss but starting both ends again.
+- **Does the receiver have to know that it has everything?** The format marks neither the end of a message nor the end of the stream. So if the sender dies between two frames, `finish` succeeds and the demo exits with 0, with only part of the text. Marking them would change the format.
+- **Should a context inside a match count as an occurrence?** SPEC.md says "where that context last occurred", but only the places where a literal or a match began are recorded. In a trial build that recorded them all, snapshots of counters came out half the size, generated status lines about the same, and a package manager's log 12 to 15% larger. Compressing was from 1.3 to 5.5 times slower. It would change the format.
+- **Should the trial know how the flow is cut into messages?** It measures the sample as one message. For one flow it took 1.1 MB of memory where 111 KB, sent a line at a time, did within 0.5% as well. Taking a list of messages would change `choose_settings`.
 - **What does the memory allowance cover?** It's taken to cover everything that one end keeps (guess tables, history, prefix code and frame buffer), and not just the guess tables. A machine that runs both ends needs it twice.
-- **Should the trial spend the memory that the ends don't use?** `memory_needed()` counts four bytes a slot and both halves of the prefix code. An end keeps one half, and two bytes a slot if its history is at most 64 KiB. Counting that would fit larger tables in an allowance, but would change the settings that a sample gets, so it isn't done.
+- **Should the trial spend the memory that the ends don't use?** `memory_needed()` counts four bytes a slot and both halves of the prefix code. An end keeps one half, and two bytes a slot if its history is at most 64 KiB. Counting that would fit larger tables in an allowance. It mostly saves 3% or less, though one sample came out 42% smaller at 32 KiB. It isn't done, so the allowance has some room to spare.
 
 ## Rules that must always hold
 1. I get back exactly the bytes that I put in. A hash collision may cost space, but never changes them.
@@ -15,6 +18,6 @@
 ## Other rules
 - An empty message sends no frame.
 - A guess that gets fewer than two bytes right counts as failed. The short context is only tried if the long one fails, even where it would have matched more.
-- "Where a context last occurred" counts only the places where a literal or a match began, and not those inside a match.
 - A block whose packed form is exactly as long as itself is stored plain, and the receiver refuses it if it comes packed.
+- A damaged header can make the receiver wait for up to a block's worth of further bytes before it fails. It delivers nothing meanwhile.
 - The receiver has no memory limit of its own. It allocates what its settings need, which is at most about 24 MiB.

@@ -27,16 +27,16 @@ fn main() {
 | Call | What it does |
 |-|-|
 | `choose_settings(sample, allowance)` | Tries context lengths and table sizes on a sample. The allowance is in bytes for each end, and has to be at least 14,080. |
-| `Settings {}` | Settings that need no trial. They take at most 112 KiB, and you can set any field by hand. |
+| `Settings {}` | Settings that need no trial. They take at most 112 KiB, and you can set any field by hand, as long as `short_context` stays below `long_context`. |
 | `settings.to_bytes()`, `Settings.from_bytes(bytes)` | Nine bytes to give to the other end. The stream itself doesn't carry them. They name the format's version, which is 2, and any other is refused. |
 | `settings.memory_needed()` | The most bytes that one end keeps. Check it if someone else sent the settings. |
 | `sender.compress(bytes, send)` | Compresses a message of any size, and passes `send` its frames. Nothing is held back. |
 | `receiver.decompress(bytes, receive)` | Takes the stream in pieces of any size, and passes `receive` each restored block. |
-| `receiver.finish()` | Fails if the stream stopped inside a frame. |
+| `receiver.finish()` | Fails if the stream stopped inside a frame. It can't tell if whole frames are missing from the end, even part of a message. |
 
-- **Frames have to arrive once each, in order.** A running checksum catches loss, damage and mismatched settings before a block is delivered. After any failure, including one in your `send` or `receive`, that end fails with `OutOfStep`, and both have to be made anew.
-- **A message becomes blocks of up to 16 KiB,** or less with a short history. A block that would grow is stored plain, so it costs at most seven bytes more than itself. Four of those are the checksum, which `Settings { ..settings, has_checksums: false }` saves on a link that you trust. Damage can then give wrong bytes.
-- **Give the trial a sample several times the allowance,** since it only takes memory that helps on the sample. Of the settings that it tried, it picks the leanest within 1% of the best. It holds one compressor at a time, and takes from 0.1 s to about 2 s for each megabyte of sample.
+- **Frames have to arrive once each, in order.** A receiver with checksums catches damage, mismatched settings or an earlier frame's loss before it delivers a block. After `compress` or `decompress` fails, even in your `send` or `receive`, that end fails with `OutOfStep`, and both have to be made anew.
+- **A message becomes blocks of up to 16 KiB,** or less with a short history. A block that would grow is stored plain, so it costs at most seven bytes more than itself. Four of those are the checksum, which `Settings { ..settings, has_checksums: false }` saves on a link that you trust. Damage can then give wrong bytes, and so can a sender whose settings differ, even just by having checksums.
+- **Give the trial a sample several times the allowance,** since it only takes memory that helps on the sample. Of the settings that it tried, it picks the leanest within 1% of the best. It measures the sample as one message, so if you send a line at a time, some of that memory may not help. It holds one compressor at a time, and takes from 0.1 s to about 2 s for each megabyte of sample.
 
 demo/main.stet shrinks a pipe. Given a file status.log:
 
@@ -65,6 +65,8 @@ These are from one core of a shared Xeon server, with that allowance and with ch
 | Snapshots of kernel counters, 1.1 MB | in bulk | 30 | 1,100 | 1,100 |
 | 20 MB of random bytes | in bulk | 0.994 | 190 | 280 |
 
+If you write settings by hand, keep each table's bits at or below the history's. Both tables are rewritten whenever the history fills, so with 20 bits against 10, compressing is some 70 times slower.
+
 For the status lines, the trial takes 0.5 s. The sender then keeps 63 KiB and the receiver 70 KiB, where `memory_needed()` is 92 KiB.
 
 ## What's proved
@@ -83,6 +85,7 @@ These are about the real, tuned code, for all settings.
 The first two are the claim in codec/round_trip.stet, and the model is in codec/proofs/. The proofs stop here:
 
 - The function that you pass to `compress` or `decompress` can still panic, hang or allocate. The claims are proved with functions that collect or drop their bytes.
+- A program that says `must not panic` can't be released with this package, since Stet doesn't carry these proofs over to that line. Write `must only panic explicitly`, and put `claim never panics` on the functions that call the package.
 - Both ends have to have the same settings, and the first two claims are for a stream that arrives unchanged.
 - The model uses the real code's constants, its block size and its choice of each codeword's size. Those sizes are proved to make a prefix code, but not to be the same as in an earlier release.
 - The claims of Stet's own libraries, such as its sort and its CRC, are assumed. Running out of memory isn't covered, and the stack isn't counted in `memory_needed()`.
