@@ -85,6 +85,18 @@ test "a stream that stops inside a frame is reported" {
   }
 }
 
+test "a stream whose sender dies between two frames of a message is reported" {
+  text = status_text(30)
+  var sender = Compressor(tiny), receiver = Decompressor(tiny), arrived = List<u8>()
+  expect sender.compress(text, frame => {
+    if arrived.size > 100 { fail LinkDown {} }
+    arrived.extend(frame)
+  }) fails LinkDown {}
+
+  expect restored(edit receiver, arrived) == text[..tiny.block_size()]
+  expect receiver.finish() fails Damaged.truncated
+}
+
 data LinkDown {}
 
 test "neither end carries on after it has dropped a block" {
