@@ -15,6 +15,13 @@ fn restored(edit receiver: Decompressor, wire: [u8]) -> List<u8> {
   plain
 }
 
+// All that a sender sends for these messages, from its start to its end.
+fn stream_of(chosen: Settings, messages: [List<u8>]) -> List<u8> {
+  var sender = Compressor(chosen), wire = List<u8>()
+  for message in messages { wire.append(compressed(edit sender, message)) }
+  wire
+}
+
 test "each message is restored as soon as it's sent" (
   messages: List<List<Piece>>,
   has_checksums: Bool,
@@ -95,6 +102,35 @@ test "a stream whose sender dies between two frames of a message is reported" {
 
   expect restored(edit receiver, arrived) == text[..tiny.block_size()]
   expect receiver.finish() fails Damaged.truncated
+}
+
+test "wherever a stream is cut, it gives a start of the text and isn't called whole" (
+  drawn: List<List<Piece>>,
+  has_checksums: Bool,
+  cut: u16,
+) {
+  chosen = Settings { ..tiny, has_checksums }
+  messages = drawn.first_items(4).map(pieces => bytes_of(pieces.first_items(4)))
+  wire = stream_of(chosen, messages)
+  text = messages.flat_map(message => message)
+
+  var receiver = Decompressor(chosen), plain = List<u8>()
+  for size, byte in wire {
+    expect text.starts_with(plain)
+    expect receiver.finish() fails Damaged.truncated
+
+    // It makes no difference if the same bytes arrive all at once.
+    if size == Int(cut) % wire.size {
+      var other = Decompressor(chosen)
+      expect restored(edit other, wire[..size]) == plain
+      expect other.finish() fails Damaged.truncated
+    }
+
+    plain.append(restored(edit receiver, [byte]))
+  }
+
+  expect plain == text
+  receiver.finish()
 }
 
 data LinkDown {}
