@@ -1,7 +1,6 @@
 # Notes
 ## Open questions
 - **Is the link between the two ends reliable?** SPEC.md doesn't say. Each block depends on all those before it, so a lost one would turn the rest into plausible but wrong text. Frames therefore carry a four-byte checksum unless it's turned off, and nothing recovers from a loss but starting both ends again.
-- **Does the receiver have to know that it has everything?** The format marks neither the end of a message nor the end of the stream. So if the sender dies between two frames, `finish` succeeds and the demo exits with 0, with only part of the text. Marking them would change the format.
 - **Should a context inside a match count as an occurrence?** SPEC.md says "where that context last occurred", but only the places where a literal or a match began are recorded. In a trial build that recorded them all, snapshots of counters came out half the size, generated status lines about the same, and a package manager's log 12 to 15% larger. Compressing was from 1.3 to 5.5 times slower. It would change the format.
 - **Should the trial know how the flow is cut into messages?** It measures the sample as one message. For one flow it took 1.1 MB of memory where 111 KB, sent a line at a time, did within 0.5% as well. Taking a list of messages would change `choose_settings`.
 - **What does the memory allowance cover?** It's taken to cover everything that one end keeps (guess tables, history, prefix code and frame buffer), and not just the guess tables. A machine that runs both ends needs it twice.
@@ -14,9 +13,11 @@
 4. The trial never picks tables larger than my memory allowance.
 5. Once the two ends are set up, compressing and restoring allocate nothing.
 6. Damaged input never crashes or hangs the receiver.
+7. Wherever a stream is cut short, I get only a start of my text, and I'm never told that it's whole.
 
 ## Other rules
 - An empty message sends no frame.
+- A sender whose `compress` has failed can't end its stream, so the receiver finds it cut short.
 - A guess that gets fewer than two bytes right counts as failed. The short context is only tried if the long one fails, even where it would have matched more.
 - A block whose packed form is exactly as long as itself is stored plain, and the receiver refuses it if it comes packed.
 - A damaged header can make the receiver wait for up to a block's worth of further bytes before it fails. It delivers nothing meanwhile.

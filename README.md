@@ -16,6 +16,7 @@ fn main() {
   var sender = Compressor(settings), wire = List<u8>()
   sender.compress("node-1 status=ok cpu=13%\n", frame => wire.extend(frame))
   sender.compress("node-1 status=ok cpu=15%\n", frame => wire.extend(frame))
+  sender.finish(mark => wire.extend(mark))
 
   var receiver = Decompressor(settings), text = List<u8>()
   receiver.decompress(wire, block => text.extend(block))
@@ -28,11 +29,12 @@ fn main() {
 |-|-|
 | `choose_settings(sample, allowance)` | Tries context lengths and table sizes on a sample. The allowance is in bytes for each end, and has to be at least 14,080. |
 | `Settings {}` | Settings that need no trial. They take at most 112 KiB, and you can set any field by hand, as long as `short_context` stays below `long_context`. |
-| `settings.to_bytes()`, `Settings.from_bytes(bytes)` | Nine bytes to give to the other end. The stream itself doesn't carry them. They name the format's version, which is 2, and any other is refused. |
+| `settings.to_bytes()`, `Settings.from_bytes(bytes)` | Nine bytes to give to the other end. The stream itself doesn't carry them. They name the format's version, which is 3, and any other is refused. |
 | `settings.memory_needed()` | The most bytes that one end keeps. Check it if someone else sent the settings. |
 | `sender.compress(bytes, send)` | Compresses a message of any size, and passes `send` its frames. Nothing is held back. |
-| `receiver.decompress(bytes, receive)` | Takes the stream in pieces of any size, and passes `receive` each restored block. |
-| `receiver.finish()` | Fails if the stream stopped inside a frame. It can't tell if whole frames are missing from the end, even part of a message. |
+| `sender.finish(send)` | Ends the stream, and passes `send` an end mark of five bytes, or one without checksums. The sender's later calls fail with `OutOfStep`. |
+| `receiver.decompress(bytes, receive)` | Takes the stream in pieces of any size, and passes `receive` each block as soon as its frame has arrived. A byte after the end mark fails with `after_end`. |
+| `receiver.finish()` | Call it when the input ends. It fails with `truncated` unless the whole end mark has arrived, and you then have only a start of the text. |
 
 - **Frames have to arrive once each, in order.** A receiver with checksums catches damage, mismatched settings or an earlier frame's loss before it delivers a block. After `compress` or `decompress` fails, even in your `send` or `receive`, that end fails with `OutOfStep`, and both have to be made anew.
 - **A message becomes blocks of up to 16 KiB,** or less with a short history. A block that would grow is stored plain, so it costs at most seven bytes more than itself. Four of those are the checksum, which `Settings { ..settings, has_checksums: false }` saves on a link that you trust. Damage can then give wrong bytes, and so can a sender whose settings differ, even just by having checksums.
@@ -44,6 +46,8 @@ demo/main.stet shrinks a pipe. Given a file status.log:
     head -c 1000000 status.log | tmp/demo trial 65536 > tmp/link
     tmp/demo compress tmp/link < status.log > tmp/status.gc
     tmp/demo restore tmp/link < tmp/status.gc | cmp - status.log
+
+Given a stream that was cut short, `restore` writes the blocks that arrived, says so, and exits with 1.
 
 The format is described at the top of codec/frame.stet and codec/block_coder.stet.
 

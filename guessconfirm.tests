@@ -9,6 +9,12 @@ fn compressed(edit sender: Compressor, plain: [u8]) -> List<u8> {
   wire
 }
 
+fn finished(edit sender: Compressor) -> List<u8> {
+  var wire = List<u8>()
+  sender.finish(bytes => wire.extend(bytes))
+  wire
+}
+
 fn restored(edit receiver: Decompressor, wire: [u8]) -> List<u8> {
   var plain = List<u8>()
   receiver.decompress(wire, block => plain.extend(block))
@@ -19,7 +25,20 @@ fn restored(edit receiver: Decompressor, wire: [u8]) -> List<u8> {
 fn stream_of(chosen: Settings, messages: [List<u8>]) -> List<u8> {
   var sender = Compressor(chosen), wire = List<u8>()
   for message in messages { wire.append(compressed(edit sender, message)) }
-  wire
+  wire + finished(edit sender)
+}
+
+// What a receiver delivers from a stream that it has to refuse, and the reason that it gives.
+fn refusal(chosen: Settings, wire: [u8], piece_size: Int) -> (Text, Damaged) {
+  var receiver = Decompressor(chosen), plain = List<u8>()
+  for piece in wire.chunks(piece_size) {
+    receiver.decompress(piece, block => plain.extend(block)) catch Damaged(problem) {
+      expect receiver.finish() fails OutOfStep {}
+      return (plain.utf8_lossy(), problem)
+    }
+  }
+
+  panic("the stream wasn't refused")
 }
 
 test "each message is restored as soon as it's sent" (
@@ -33,6 +52,7 @@ test "each message is restored as soon as it's sent" (
     expect restored(edit receiver, compressed(edit sender, message)) == message
   }
 
+  expect restored(edit receiver, finished(edit sender)).is_empty()
   receiver.finish()
 }
 
@@ -140,9 +160,32 @@ test "neither end carries on after it has dropped a block" {
   wire = compressed(edit sender, "one")
   expect sender.compress("two", _ => fail LinkDown {}) fails LinkDown {}
   expect compressed(edit sender, "two") fails OutOfStep {}
+  expect sender.finish(_ => fail LinkDown {}) fails OutOfStep {}
   expect receiver.decompress(wire, _ => fail LinkDown {}) fails LinkDown {}
   expect restored(edit receiver, wire) fails OutOfStep {}
   expect receiver.finish() fails OutOfStep {}
+}
+
+test "a sender sends nothing once it has finished, even if the end mark wasn't sent" {
+  var sender = Compressor(tiny)
+  _ = compressed(edit sender, each("", "one"))
+  if each(false, true) {
+    _ = finished(edit sender)
+  } else {
+    expect sender.finish(_ => fail LinkDown {}) fails LinkDown {}
+  }
+
+  expect sender.compress(each("", "two"), _ => fail LinkDown {}) fails OutOfStep {}
+  expect sender.finish(_ => fail LinkDown {}) fails OutOfStep {}
+}
+
+test "any byte after the end mark is refused" {
+  chosen = Settings { ..tiny, has_checksums: each(false, true) }
+  wire = stream_of(chosen, [copy "one".bytes])
+  piece_size = each(1, 100)
+  for extra in 0..256 {
+    expect refusal(chosen, concat([wire, [u8(extra)]]), piece_size) == ("one", :after_end)
+  }
 }
 
 test "the receiver doesn't carry on after damage" {
@@ -162,6 +205,8 @@ test "a running stream allocates nothing" {
   var sender = Compressor(tiny), receiver = Decompressor(tiny), total = 0
   allocated = sim.bytes_allocated(() => {
     sender.compress(text, bytes => receiver.decompress(bytes, block => { total += block.size }))
+    sender.finish(bytes => receiver.decompress(bytes, _ => {}))
+    receiver.finish()
   })
 
   expect allocated == 0 and total == text.size
@@ -217,6 +262,9 @@ test "a flipped bit stops the stream at its frame" {
     text_before.grow_to(wire.size, text.size)
     text.extend(block)
   }
+
+  wire.append(finished(edit sender))
+  text_before.grow_to(wire.size, text.size)
 
   fresh = Decompressor(tiny)
   for bit in 0..8 * wire.size {
@@ -291,5 +339,5 @@ test "each end really allocates what its settings say, less the tables that it d
 test "the format hasn't changed" {
   var sender = Compressor(Settings {})
   wire = compressed(edit sender, status_text(15_000))
-  expect (wire.size, crc.crc32(0, wire)) == (96_959, 0x1bd60cff)
+  expect (wire.size, crc.crc32(0, wire)) == (96_959, 0x711b565d)
 }

@@ -11,6 +11,13 @@ pub fn compress_and_drop(edit sender: Compressor, plain: [u8]) {
   sender.compress(plain, _ => {})
 }
 
+pub fn finish_and_drop(edit sender: Compressor) {
+  claim never allocates
+  claim terminates
+
+  sender.finish(_ => {})
+}
+
 pub fn restore_and_drop(edit receiver: Decompressor, input: [u8]) {
   claim never allocates
   claim terminates

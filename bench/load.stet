@@ -47,6 +47,8 @@ fn main() -> u8 {
     batch = flow.next_lines(batch_size)
   }
 
+  by_line.finish()
+  in_pieces.finish()
   Console.print("by line: {by_line.summary(total)}")
   Console.print("in pieces: {in_pieces.summary(total)}")
   0
@@ -78,10 +80,14 @@ fn Link.transfer(edit self, text: [u8], messages: [[u8]]) {
   @restore_time += Clock.monotonic() - middle
   @compress_time += middle - start
 
-  @receiver.finish()
   if @restored != text { panic("the restored bytes differ") }
   @wire_size += @wire.size
   @wire_checksum = crc.crc32(@wire_checksum, @wire)
+}
+
+fn Link.finish(edit self) {
+  @sender.finish(mark => @receiver.decompress(mark, _ => {}))
+  @receiver.finish()
 }
 
 // The checksum shows whether two builds sent the same frames.

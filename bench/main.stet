@@ -39,6 +39,7 @@ fn report(title: Str, settings: Settings, text: [u8], messages: [[u8]]) {
 
     start = Clock.monotonic()
     for message in messages { sender.compress(message, frame => wire.extend(frame)) }
+    sender.finish(mark => wire.extend(mark))
     middle = Clock.monotonic()
     receiver.decompress(wire, block => restored.extend(block))
     end = Clock.monotonic()

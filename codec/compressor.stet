@@ -70,6 +70,33 @@ pub fn Compressor.compress<E>(edit self, plain: [u8], send: fn([u8]) fails E) fa
   @is_in_step = true
 }
 
+// Ends the stream, by calling `send` with its end mark. Without that, the receiver takes the stream
+// to have been cut short.
+//
+// Later calls fail with OutOfStep, even if `send` fails.
+pub fn Compressor.finish<E>(edit self, send: fn([u8]) fails E) fails E | OutOfStep {
+  claim (fails OutOfStep) == not old @is_in_step
+  claim not @is_in_step and @model() == (old self).model()
+  claim if succeeds and (old self).follows_model(@settings) {
+    @sent == frame.stream_for(@settings, @blocks)
+  }
+
+  if not @is_in_step { fail OutOfStep {} }
+
+  @is_in_step = false
+  size = @write_end_mark()
+  send(@written(0, size))
+  @sent = proof_only(@sent + @buffer[..size])
+}
+
+// Writes the end mark at the start of the buffer, and returns its size.
+fn Compressor.write_end_mark(edit self) -> Size {
+  claim result <= @buffer.size and @buffer[..result] == frame.end_mark(@checksum)
+
+  frame.write_end_mark(@checksum, edit @buffer)
+  frame.end_mark_size(@checksum)
+}
+
 // Writes a block's frame in the buffer, and returns where it starts and ends.
 internal fn Compressor.write_frame(edit self, block: [u8]) -> (Int, Int) {
   spec before = (old self).model()
@@ -93,7 +120,7 @@ internal fn Compressor.write_frame(edit self, block: [u8]) -> (Int, Int) {
   (start, end)
 }
 
-// This is outside the generic `compress`, so that its range is proved once for every importer.
+// This is outside the generic methods, so that its range is proved once for every importer.
 fn Compressor.written(self, start: Int, end: Int) -> [u8] {
   proved require 0 <= start <= end <= @buffer.size
 

@@ -17,6 +17,7 @@ pub type Decompressor {
   buffer: List<u8>,
   filled: Size = 0,
   checksum: u32?,
+  end_mark_taken: Size = 0,
   internal readonly is_in_step: Bool = true,
 
   // For the claims, every block that `receive` has taken.
@@ -62,7 +63,7 @@ pub fn Decompressor.decompress<E>(edit self, input: [u8], receive: fn([u8]) fail
 
   @is_in_step = false
   var at = 0
-  while at < input.size {
+  while at < input.size and not @is_in_end_mark(input[at]) {
     invariant 0 <= at <= input.size
       and not @is_in_step
       and @is_ready()
@@ -96,15 +97,32 @@ pub fn Decompressor.decompress<E>(edit self, input: [u8], receive: fn([u8]) fail
     }
   }
 
+  if at < input.size { @take_end_mark(input[at..]) }
   @is_in_step = true
 }
 
-// Call this when the input ends, to learn whether its last frame was cut short.
+// Call this when the input ends. It fails unless all of the stream has arrived.
 pub fn Decompressor.finish(self) fails Damaged | OutOfStep {
-  claim succeeds == (@is_in_step and @is_between_frames())
+  claim succeeds == (@is_in_step and @has_ended())
 
   if not @is_in_step { fail OutOfStep {} }
-  if @filled > 0 { fail Damaged.truncated }
+  if @end_mark_taken < frame.end_mark_size(@checksum) { fail Damaged.truncated }
+}
+
+// Whether the stream's next byte comes after the last of its frames.
+fn Decompressor.is_in_end_mark(self, byte: u8) -> Bool {
+  @end_mark_taken > 0 or (@filled == 0 and byte == frame.end_byte)
+}
+
+// Takes all of the input, which has to go on with the end mark that the sender would have written.
+fn Decompressor.take_end_mark(edit self, input: [u8]) fails Damaged {
+  proved require not @is_in_step and @is_ready() and @filled == 0
+
+  frame.write_end_mark(@checksum, edit @buffer)
+  missing = @buffer[@end_mark_taken..frame.end_mark_size(@checksum)]
+  if not missing.starts_with(input.first_items(missing.size)) { fail :wrong_checksum }
+  if input.size > missing.size { fail :after_end }
+  @end_mark_taken += input.size
 }
 
 // Takes one byte of a header, or as much of the rest of a frame as there is. Returns how many bytes

@@ -1,10 +1,13 @@
-// A stream is a series of frames, one for each block:
+// A stream is a series of frames, one for each block, and then an end mark. A frame is:
 //
 //   header    1 to 3 bytes. A LEB128 number: twice the body's size, plus 1 if the body is packed
 //   body      the block, either plain or packed (block_coder.stet). It's never empty
 //   checksum  4 bytes, lowest first, unless the settings turn it off. It's the CRC-32C of the
 //             settings' bytes and every header and body so far, so it also shows a frame that's
 //             lost, repeated or out of order, and ends whose settings differ
+//
+// The end mark is a zero byte where a header would start, and then the checksum, if there is one,
+// which covers that byte too. Nothing may follow it.
 //
 // A CRC of the plain bytes wouldn't do. Damage can make a match copy another record, and if each
 // record ends in its own CRC-32C, that leaves the stream's unchanged.
@@ -18,7 +21,10 @@ import ./settings { BlockSize, Settings }
 pub const max_header_size = 3
 pub const checksum_size = 4
 
-pub type Damaged = bad_header | bad_block | wrong_checksum | truncated
+// No frame starts with this, since no body is empty.
+pub const end_byte: u8 = 0
+
+pub type Damaged = bad_header | bad_block | wrong_checksum | truncated | after_end
 
 Damaged is Shown {
   fn text(self) -> Text {
@@ -26,17 +32,19 @@ Damaged is Shown {
       :bad_header => "a frame has an impossible size"
       :bad_block => "a frame's bits don't make a block"
       :wrong_checksum => "a frame is damaged or out of place, or the two ends' settings differ"
-      :truncated => "the stream ends in the middle of a frame"
+      :truncated => "the stream was cut short"
+      :after_end => "the stream goes on after its end mark"
     }
   }
 }
 
-// An earlier call failed partway, so this end's tables may no longer match the other's.
+// An earlier call failed partway, so this end's tables may no longer match the other's. A sender
+// also fails with this once it has ended its stream.
 pub data OutOfStep {}
 
 OutOfStep is Shown {
   fn text(self) -> Text {
-    "the stream failed earlier, so both ends have to start again"
+    "the stream failed or ended earlier, so both ends have to start again"
   }
 }
 
@@ -51,6 +59,19 @@ pub fn buffer_size(settings: Settings) -> Size {
 // The checksum of a stream that has no blocks yet, or none if it's to have no checksums.
 pub fn first_checksum(settings: Settings) -> u32? {
   if settings.has_checksums { crc.crc32c(0, settings.to_bytes()) } else { none }
+}
+
+pub fn end_mark_size(checksum: u32?) -> Size {
+  if checksum is none { 1 } else { 1 + checksum_size }
+}
+
+// Writes the end mark at the start of `buffer`, given the checksum of the stream before it.
+pub fn write_end_mark(checksum: u32?, edit buffer: [u8]) {
+  proved require buffer.size >= end_mark_size(checksum)
+  claim buffer[..end_mark_size(checksum)] == end_mark(checksum)
+
+  buffer[0] = end_byte
+  if checksum is some(sum) { buffer.store_le32(1, crc.crc32c(sum, [end_byte])) }
 }
 
 // Writes the header so that it ends at buffer[max_header_size], where the body is. Returns where it

@@ -19,6 +19,8 @@ pub fn round_trip(settings: Settings, messages: [[u8]], piece_sizes: [Size]) -> 
     sender.compress(message, frame => wire.extend(frame))
   }
 
+  sender.finish(mark => wire.extend(mark))
+
   spec blocks = Blocks { items: sender.blocks }
   var receiver = Decompressor(settings), restored = List<u8>(), at: Size = 0
   for piece in 0..piece_sizes.size + 1 {

@@ -1,6 +1,6 @@
 // What the two ends of a stream have to agree on before it starts.
 
-const format_version = 2
+const format_version = 3
 
 // A context is kept in one 64-bit word.
 pub const max_context = 8

@@ -38,6 +38,8 @@ fn compress(settings: Settings) {
   while io.read_stdin_chunk() is some(chunk) {
     sender.compress(chunk, frame => io.write_stdout(frame))
   }
+
+  sender.finish(mark => io.write_stdout(mark))
 }
 
 fn restore(settings: Settings) {

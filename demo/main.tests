@@ -13,9 +13,9 @@ test "a trial prints its settings" with scenarios {
 test "text goes through both ends, and a stream that's cut short is an error" with scenarios {
   scenarios.run(main, autostart: false, () => {
     write_file("link", unchecked.to_bytes())
-    expect run_command("compress link", input: "ok") == CommandResult { stdout: "\u{4}ok" }
-    expect run_command("restore link", input: "\u{4}ok") == CommandResult { stdout: "ok" }
+    expect run_command("compress link", input: "ok") == CommandResult { stdout: "\u{4}ok\u{0}" }
+    expect run_command("restore link", input: "\u{4}ok\u{0}") == CommandResult { stdout: "ok" }
     expect run_command("restore link", input: "\u{4}o")
-      == CommandResult { exit_code: 1, stderr: "error: the stream ends in the middle of a frame\n" }
+      == CommandResult { exit_code: 1, stderr: "error: the stream was cut short\n" }
   })
 }

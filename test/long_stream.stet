@@ -26,10 +26,10 @@ const largest = Settings {
 
 // The CRC-32 of each stream's frames. If one has to change, so does the format's version.
 const recorded_streams: List<(Settings, u32)> = [
-  (smallest, 0xdd7f94ca),
-  (Settings {}, 0x15e228a3),
-  (largest, 0xdfdb6b3a),
-  (Settings { history_bits: 17 }, 0x48946f97),
+  (smallest, 0x7415d887),
+  (Settings {}, 0x1644a702),
+  (largest, 0x3ef1a71f),
+  (Settings { history_bits: 17 }, 0xc8287200),
 ]
 
 fn main() {
@@ -72,6 +72,7 @@ fn check_round_trip(settings: Settings, recorded_checksum: u32, edit rng: random
     sent += plain.size
   }
 
+  sender.finish(mark => receiver.decompress(mark, _ => {}))
   receiver.finish()
   if checksum != recorded_checksum { panic("the frames have changed") }
 }

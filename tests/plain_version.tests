@@ -15,7 +15,7 @@ type PlainEnd {
   oldest: Int = 0,
   last_seen: Map<(Int, u64), Int> = Map(),
   code: PlainCode = PlainCode(),
-  headers_and_bodies: List<u8> = [],
+  checked: List<u8> = [],
 }
 
 fn PlainEnd.compress(edit self, plain: [u8]) -> List<u8> {
@@ -29,13 +29,18 @@ fn PlainEnd.compress(edit self, plain: [u8]) -> List<u8> {
     start = wire.size
     leb128.put(edit wire, u64(2 * body.size + Int(is_packed)))
     wire.extend(body)
-    @headers_and_bodies.extend(wire[start..])
-    if @settings.has_checksums {
-      wire.put_le32(crc.crc32c(0, concat([settings_bytes(@settings), @headers_and_bodies])))
-    }
+    wire.append(@checksum_after(wire[start..]))
   }
 
   wire
+}
+
+fn PlainEnd.finish(edit self) -> List<u8> { concat([[0], @checksum_after([0])]) }
+
+fn PlainEnd.checksum_after(edit self, bytes: [u8]) -> List<u8> {
+  if not @settings.has_checksums { return [] }
+  @checked.extend(bytes)
+  copy crc.crc32c(0, concat([settings_bytes(@settings), @checked])).le_bytes()[..]
 }
 
 fn PlainEnd.block_size(self) -> Int { min(2.pow(@settings.history_bits) / 4, 16_384) }
@@ -125,7 +130,7 @@ fn PlainEnd.bits_for_symbol(edit self, symbol: Int) -> Text {
 fn settings_bytes(settings: Settings) -> List<u8> {
   contexts = [u8(settings.long_context), u8(settings.short_context)]
   bits = [u8(settings.long_table_bits), u8(settings.short_table_bits), u8(settings.history_bits)]
-  concat(["GC", [2], contexts, bits, [u8(Int(settings.has_checksums))]])
+  concat(["GC", [3], contexts, bits, [u8(Int(settings.has_checksums))]])
 }
 
 // Multiplies by the golden ratio in a word as wide as the context, and takes the highest bits.
@@ -156,6 +161,10 @@ fn expect_same_frames(settings: Settings, messages: [List<u8>]) {
     receiver.decompress(wire, block => restored.extend(block))
     expect restored == message
   }
+
+  var ending = List<u8>()
+  sender.finish(bytes => ending.extend(bytes))
+  expect ending == plain.finish()
 }
 
 data Contexts { long: ContextSize, short: ContextSize } where short < long

@@ -9,6 +9,8 @@ spec fn Decompressor.is_ready(self) -> Bool {
     and @coder.model().block_size() == @settings.block_size()
     and @filled <= @buffer.size
     and is_unfinished(@pending(), frame.checksum_bytes(@checksum).size)
+    and @end_mark_taken <= frame.end_mark(@checksum).size
+    and (@end_mark_taken == 0 or @filled == 0)
 }
 
 // Whether some bytes stop short of a whole frame, or have a header that will be refused.
@@ -100,13 +102,15 @@ internal proof fn all_is_restored(receiver: Decompressor, settings: Settings, bl
 
   claim receiver.received == blocks
     and receiver.model() == first.after_all(blocks)
-    and receiver.is_between_frames()
+    and receiver.has_ended()
 
   done = receiver.received.size
   if done < blocks.size { frames_are_in_order(first, blocks, done + 1) }
 }
 
-internal spec fn Decompressor.is_between_frames(self) -> Bool { @filled == 0 }
+internal spec fn Decompressor.has_ended(self) -> Bool {
+  @end_mark_taken == frame.end_mark(@checksum).size
+}
 
 // Whether it has kept up with a stream of these blocks so far, and `input` goes on with it.
 internal spec fn Decompressor.expects(self, input: [u8], blocks: [[u8]]) -> Bool {

@@ -68,6 +68,17 @@ pub spec fn StreamModel.frames_for(self, blocks: [[u8]]) -> [u8] {
   @frames_for(earlier) + @after_all(earlier).frame_for(last)
 }
 
+pub spec fn end_mark(checksum: u32?) -> [u8] {
+  sum = checksum else return [0]
+  [0] + checksum_bytes(crc.crc32c_of(sum, [0]))
+}
+
+// All of a stream, from its start to its end.
+pub spec fn stream_for(settings: Settings, blocks: [[u8]]) -> [u8] {
+  first = first_state(settings)
+  first.frames_for(blocks) + end_mark(first.after_all(blocks).checksum)
+}
+
 pub spec fn are_blocks(blocks: [[u8]], settings: Settings) -> Bool {
   every block in blocks { 0 < block.size <= settings.block_size() }
 }
