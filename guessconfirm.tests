@@ -224,6 +224,28 @@ test "ends with different settings are noticed at the first frame" {
   expect restored(edit receiver, compressed(edit sender, "one")) fails Damaged.wrong_checksum
 }
 
+// What a receiver passes on from a stream, whether or not it goes on to refuse it.
+fn delivered_by(chosen: Settings, wire: [u8]) -> List<u8> {
+  var receiver = Decompressor(chosen), plain = List<u8>()
+  receiver.decompress(wire, block => plain.extend(block)) catch Damaged(_) {}
+  plain
+}
+
+test "a receiver with a smaller table doesn't give wrong text, even without checksums" {
+  unchecked = Settings { has_checksums: false }
+  text = status_text(100)
+  plain = delivered_by(Settings { ..unchecked, long_table_bits: 11 }, stream_of(unchecked, [text]))
+  expect text.starts_with(plain)
+}
+
+test "a receiver without checksums doesn't take the sender's for text" {
+  for number in 0..200 {
+    text = concat(["node-{number} status=ok\n"])
+    plain = delivered_by(Settings { has_checksums: false }, stream_of(Settings {}, [text]))
+    expect text.starts_with(plain)
+  }
+}
+
 // Whether it passes on a block, which it mustn't for a frame that was changed on its way.
 fn delivers(take receiver: Decompressor, frame: [u8]) -> Bool {
   var has_delivered = false
