@@ -246,6 +246,27 @@ test "a receiver without checksums doesn't take the sender's for text" {
   }
 }
 
+test "a receiver whose settings differ in any way refuses a stream by its ninth byte" (
+  senders: Settings,
+  other: Settings,
+  pieces: List<Piece>,
+) {
+  wire = stream_of(senders, [bytes_of(pieces)])
+
+  // Drawn settings differ in most fields, so this also changes each field alone.
+  var differing: List<Settings> = [other]
+  for at, byte in other.to_bytes() {
+    var bytes = senders.to_bytes()
+    bytes[at] = byte
+    if Settings.from_bytes(bytes) is some(close) { differing.push(close) }
+  }
+
+  for receivers in differing.filter(candidate => candidate != senders) {
+    expect delivered_by(receivers, wire).is_empty()
+    expect refusal(receivers, wire.first_items(9), 1).0 == ""
+  }
+}
+
 // Whether it passes on a block, which it mustn't for a frame that was changed on its way.
 fn delivers(take receiver: Decompressor, frame: [u8]) -> Bool {
   var has_delivered = false
