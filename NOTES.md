@@ -14,9 +14,11 @@
 5. Once the two ends are set up, compressing and restoring allocate nothing.
 6. Damaged input never crashes or hangs the receiver.
 7. Wherever a stream is cut short, I get only a start of my text, and I'm never told that it's whole.
+8. An undamaged stream never gives me wrong bytes, whatever settings my receiver has.
 
 ## Other rules
-- An empty message sends no frame.
+- An empty message sends nothing, not even the stream's opening.
+- The receiver refuses an opening or an end mark at its first wrong byte. Input that's in another format, or version 2's, is refused as having different settings.
 - A sender whose `compress` has failed can't end its stream, so the receiver finds it cut short.
 - A guess that gets fewer than two bytes right counts as failed. The short context is only tried if the long one fails, even where it would have matched more.
 - A block whose packed form is exactly as long as itself is stored plain, and the receiver refuses it if it comes packed.

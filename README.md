@@ -29,15 +29,15 @@ fn main() {
 |-|-|
 | `choose_settings(sample, allowance)` | Tries context lengths and table sizes on a sample. The allowance is in bytes for each end, and has to be at least 14,080. |
 | `Settings {}` | Settings that need no trial. They take at most 112 KiB, and you can set any field by hand, as long as `short_context` stays below `long_context`. |
-| `settings.to_bytes()`, `Settings.from_bytes(bytes)` | Nine bytes to give to the other end. The stream itself doesn't carry them. They name the format's version, which is 3, and any other is refused. |
+| `settings.to_bytes()`, `Settings.from_bytes(bytes)` | Nine bytes to give to the other end. A stream opens with them too, and a receiver that has other settings fails with `different_settings` by the ninth byte. They name the format's version, which is 3, and any other is refused. |
 | `settings.memory_needed()` | The most bytes that one end keeps. Check it if someone else sent the settings. |
-| `sender.compress(bytes, send)` | Compresses a message of any size, and passes `send` its frames. Nothing is held back. |
-| `sender.finish(send)` | Ends the stream, and passes `send` an end mark of five bytes, or one without checksums. The sender's later calls fail with `OutOfStep`. |
+| `sender.compress(bytes, send)` | Compresses a message of any size, and passes `send` its frames, after the stream's opening if they're the first. Nothing is held back. |
+| `sender.finish(send)` | Ends the stream, and passes `send` an end mark of five bytes, or one without checksums, after the opening if that's still due. The sender's later calls fail with `OutOfStep`. |
 | `receiver.decompress(bytes, receive)` | Takes the stream in pieces of any size, and passes `receive` each block as soon as its frame has arrived. A byte after the end mark fails with `after_end`. |
 | `receiver.finish()` | Call it when the input ends. It fails with `truncated` unless the whole end mark has arrived, and you then have only a start of the text. |
 
-- **Frames have to arrive once each, in order.** A receiver with checksums catches damage, mismatched settings or an earlier frame's loss before it delivers a block. After `compress` or `decompress` fails, even in your `send` or `receive`, that end fails with `OutOfStep`, and both have to be made anew.
-- **A message becomes blocks of up to 16 KiB,** or less with a short history. A block that would grow is stored plain, so it costs at most seven bytes more than itself. Four of those are the checksum, which `Settings { ..settings, has_checksums: false }` saves on a link that you trust. Damage can then give wrong bytes, and so can a sender whose settings differ, even just by having checksums.
+- **Frames have to arrive once each, in order.** A receiver with checksums catches damage or an earlier frame's loss before it delivers a block. After `compress` or `decompress` fails, even in your `send` or `receive`, that end fails with `OutOfStep`, and both have to be made anew.
+- **A message becomes blocks of up to 16 KiB,** or less with a short history. A block that would grow is stored plain, so it costs at most seven bytes more than itself. Four of those are the checksum, which `Settings { ..settings, has_checksums: false }` saves on a link that you trust. Damage or a lost frame in mid-stream can then go unnoticed, and give wrong bytes.
 - **Give the trial a sample several times the allowance,** since it only takes memory that helps on the sample. Of the settings that it tried, it picks the leanest within 1% of the best. It measures the sample as one message, so if you send a line at a time, some of that memory may not help. It holds one compressor at a time, and takes from 0.1 s to about 2 s for each megabyte of sample.
 
 demo/main.stet shrinks a pipe. Given a file status.log:

@@ -83,7 +83,7 @@ test "a block that would grow is stored plain, and both ends can match it afterw
   var sender = Compressor(Settings {}), receiver = Decompressor(Settings {})
   first = compressed(edit sender, block)
   second = compressed(edit sender, block)
-  expect first.size == 1006 and first[2..1002] == block
+  expect first.size == 9 + 1006 and first[9 + 2..9 + 1002] == block
   expect second.size < 50
   expect restored(edit receiver, first + second) == block + block
 }
@@ -91,7 +91,8 @@ test "a block that would grow is stored plain, and both ends can match it afterw
 test "a block that packs to its own size is stored plain, and refused if it comes packed" {
   unchecked = Settings { has_checksums: false }
   var sender = Compressor(unchecked), receiver = Decompressor(unchecked)
-  expect compressed(edit sender, [0, 0, 0]) == [6, 0, 0, 0]
+  expect compressed(edit sender, [0, 0, 0]) == concat([unchecked.to_bytes(), [6, 0, 0, 0]])
+  _ = restored(edit receiver, unchecked.to_bytes())
   expect restored(edit receiver, [0x07, 0xff, 0xbf, 0x00]) fails Damaged.bad_block
 }
 
@@ -99,7 +100,7 @@ test "a block that packs to one byte less is packed" {
   unchecked = Settings { has_checksums: false }
   var sender = Compressor(unchecked), receiver = Decompressor(unchecked)
   wire = compressed(edit sender, "\u{0}\u{0}\u{0}\u{0}a")
-  expect wire[0] == 2 * 4 + 1 and restored(edit receiver, wire) == "\u{0}\u{0}\u{0}\u{0}a"
+  expect wire[9] == 2 * 4 + 1 and restored(edit receiver, wire) == "\u{0}\u{0}\u{0}\u{0}a"
 }
 
 test "a stream that stops inside a frame is reported" {
@@ -188,9 +189,18 @@ test "any byte after the end mark is refused" {
   }
 }
 
+test "a sender doesn't carry on if its opening wasn't sent" {
+  var sender = Compressor(tiny)
+  expect sender.compress("one", _ => fail LinkDown {}) fails LinkDown {}
+  expect compressed(edit sender, "one") fails OutOfStep {}
+  expect finished(edit sender) fails OutOfStep {}
+}
+
 test "the receiver doesn't carry on after damage" {
   has_checksums = each(false, true)
-  var receiver = Decompressor(Settings { ..tiny, has_checksums })
+  chosen = Settings { ..tiny, has_checksums }
+  var receiver = Decompressor(chosen)
+  _ = restored(edit receiver, chosen.to_bytes())
   if has_checksums {
     expect restored(edit receiver, [3, 0, 0, 0, 0, 0]) fails Damaged.wrong_checksum
   } else {
@@ -216,12 +226,12 @@ test "a frame that's lost or repeated is noticed" {
   var sender = Compressor(tiny), receiver = Decompressor(tiny)
   frames = ["one", "two", "three"].map(word => compressed(edit sender, word))
   expect restored(edit receiver, frames[0]) == "one"
-  expect restored(edit receiver, frames[each(0, 2)]) fails Damaged.wrong_checksum
+  expect restored(edit receiver, each(frames[0][9..], frames[2][..])) fails Damaged.wrong_checksum
 }
 
-test "ends with different settings are noticed at the first frame" {
+test "ends with different settings are noticed at the opening" {
   var sender = Compressor(tiny), receiver = Decompressor(Settings { ..tiny, long_context: 4 })
-  expect restored(edit receiver, compressed(edit sender, "one")) fails Damaged.wrong_checksum
+  expect restored(edit receiver, compressed(edit sender, "one")) fails Damaged.different_settings
 }
 
 // What a receiver passes on from a stream, whether or not it goes on to refuse it.
@@ -263,7 +273,7 @@ test "a receiver whose settings differ in any way refuses a stream by its ninth 
 
   for receivers in differing.filter(candidate => candidate != senders) {
     expect delivered_by(receivers, wire).is_empty()
-    expect refusal(receivers, wire.first_items(9), 1).0 == ""
+    expect refusal(receivers, wire.first_items(9), 1) == ("", :different_settings)
   }
 }
 
@@ -381,6 +391,6 @@ test "each end really allocates what its settings say, less the tables that it d
 // The two ends may be different releases. If this has to change, so does the format's version.
 test "the format hasn't changed" {
   var sender = Compressor(Settings {})
-  wire = compressed(edit sender, status_text(15_000))
-  expect (wire.size, crc.crc32(0, wire)) == (96_959, 0x711b565d)
+  frames = copy compressed(edit sender, status_text(15_000))[9..]
+  expect (frames.size, crc.crc32(0, frames)) == (96_959, 0x711b565d)
 }

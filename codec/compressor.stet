@@ -9,6 +9,7 @@ pub type Compressor {
   coder: Packer,
   buffer: List<u8>,
   checksum: u32?,
+  has_opened: Bool = false,
   internal readonly is_in_step: Bool = true,
 
   // For the claims, every block that has been compressed and every byte that `send` has taken.
@@ -28,7 +29,11 @@ internal spec fn Compressor.follows_model(self, settings: Settings) -> Bool {
   @settings == settings
     and are_blocks(@blocks, settings)
     and @model() == first_state(settings).after_all(@blocks)
-    and @sent == first_state(settings).frames_for(@blocks)
+    and if @has_opened {
+      @sent == frame.opening(settings) + first_state(settings).frames_for(@blocks)
+    } else {
+      @sent == [] and @blocks == []
+    }
 }
 
 pub fn Compressor.new(settings: Settings) -> Compressor {
@@ -41,7 +46,8 @@ pub fn Compressor.new(settings: Settings) -> Compressor {
 }
 
 // Compresses the stream's next bytes, of any size, and calls `send` with each frame. Nothing is
-// held back, so the receiver can restore all of `plain` from what has been sent.
+// held back, so the receiver can restore all of `plain` from what has been sent. Just before the
+// stream's first frame, `send` is given its opening.
 //
 // If `send` fails, the receiver has missed a frame, so later calls fail with OutOfStep.
 pub fn Compressor.compress<E>(edit self, plain: [u8], send: fn([u8]) fails E) fails E | OutOfStep {
@@ -55,6 +61,7 @@ pub fn Compressor.compress<E>(edit self, plain: [u8], send: fn([u8]) fails E) fa
   if not @is_in_step { fail OutOfStep {} }
 
   @is_in_step = false
+  if not plain.is_empty() { @open(send) }
   for block in plain.chunks(@settings.block_size()) {
     // The state and the frames keep to the model, and the blocks make up the message.
     invariant if was_sound { @follows_model(@settings) }
@@ -84,9 +91,19 @@ pub fn Compressor.finish<E>(edit self, send: fn([u8]) fails E) fails E | OutOfSt
   if not @is_in_step { fail OutOfStep {} }
 
   @is_in_step = false
+  @open(send)
   size = @write_end_mark()
   send(@written(0, size))
   @sent = proof_only(@sent + @buffer[..size])
+}
+
+// Sends the stream's opening, unless that has been done.
+fn Compressor.open<E>(edit self, send: fn([u8]) fails E) fails E {
+  if @has_opened { return }
+
+  send(@settings.to_bytes())
+  @has_opened = true
+  @sent = proof_only(@sent + frame.opening(@settings))
 }
 
 // Writes the end mark at the start of the buffer, and returns its size.

@@ -17,6 +17,7 @@ pub type Decompressor {
   buffer: List<u8>,
   filled: Size = 0,
   checksum: u32?,
+  opening_taken: Size = 0,
   end_mark_taken: Size = 0,
   internal readonly is_in_step: Bool = true,
 
@@ -30,7 +31,7 @@ internal spec fn Decompressor.model(self) -> StreamModel {
   StreamModel { coder: @coder.model(), checksum: @checksum }
 }
 
-// The settings have to be the sender's.
+// It refuses a stream unless these are the sender's settings too.
 pub fn Decompressor.new(settings: Settings) -> Decompressor {
   claim result.coder.heap_size() + result.buffer.size <= settings.memory_needed()
   claim result.is_in_step and result.received == [] and result.taken() == []
@@ -62,7 +63,7 @@ pub fn Decompressor.decompress<E>(edit self, input: [u8], receive: fn([u8]) fail
   if not @is_in_step { fail OutOfStep {} }
 
   @is_in_step = false
-  var at = 0
+  var at = @take_opening(input)
   while at < input.size and not @is_in_end_mark(input[at]) {
     invariant 0 <= at <= input.size
       and not @is_in_step
@@ -107,6 +108,18 @@ pub fn Decompressor.finish(self) fails Damaged | OutOfStep {
 
   if not @is_in_step { fail OutOfStep {} }
   if @end_mark_taken < frame.end_mark_size(@checksum) { fail Damaged.truncated }
+}
+
+// Takes as much of the opening as is missing from the start of the input, and returns its size.
+fn Decompressor.take_opening(edit self, input: [u8]) -> Size fails Damaged {
+  proved require not @is_in_step and @is_ready()
+
+  if @opening_taken == frame.opening_size { return 0 }
+
+  arrived = input.first_items(frame.opening_size - @opening_taken)
+  if not @settings.to_bytes()[@opening_taken..].starts_with(arrived) { fail :different_settings }
+  @opening_taken += arrived.size
+  arrived.size
 }
 
 // Whether the stream's next byte comes after the last of its frames.

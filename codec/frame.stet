@@ -1,10 +1,11 @@
-// A stream is a series of frames, one for each block, and then an end mark. A frame is:
+// A stream is an opening, a frame for each block, and an end mark. The opening is the settings'
+// nine bytes, since other settings would restore the same frames to other text. A frame is:
 //
 //   header    1 to 3 bytes. A LEB128 number: twice the body's size, plus 1 if the body is packed
 //   body      the block, either plain or packed (block_coder.stet). It's never empty
 //   checksum  4 bytes, lowest first, unless the settings turn it off. It's the CRC-32C of the
-//             settings' bytes and every header and body so far, so it also shows a frame that's
-//             lost, repeated or out of order, and ends whose settings differ
+//             opening and every header and body so far, so it also shows a frame that's lost,
+//             repeated or out of order
 //
 // The end mark is a zero byte where a header would start, and then the checksum, if there is one,
 // which covers that byte too. Nothing may follow it.
@@ -18,20 +19,28 @@ import ./bits
 import ./block_coder { CoderModel }
 import ./settings { BlockSize, Settings }
 
+pub const opening_size = 9
 pub const max_header_size = 3
 pub const checksum_size = 4
 
 // No frame starts with this, since no body is empty.
 pub const end_byte: u8 = 0
 
-pub type Damaged = bad_header | bad_block | wrong_checksum | truncated | after_end
+pub type Damaged =
+  | different_settings
+  | bad_header
+  | bad_block
+  | wrong_checksum
+  | truncated
+  | after_end
 
 Damaged is Shown {
   fn text(self) -> Text {
     match self {
+      :different_settings => "the stream's settings differ from the receiver's"
       :bad_header => "a frame has an impossible size"
       :bad_block => "a frame's bits don't make a block"
-      :wrong_checksum => "a frame is damaged or out of place, or the two ends' settings differ"
+      :wrong_checksum => "a frame is damaged or out of place"
       :truncated => "the stream was cut short"
       :after_end => "the stream goes on after its end mark"
     }

@@ -13,9 +13,10 @@ test "a trial prints its settings" with scenarios {
 test "text goes through both ends, and a stream that's cut short is an error" with scenarios {
   scenarios.run(main, autostart: false, () => {
     write_file("link", unchecked.to_bytes())
-    expect run_command("compress link", input: "ok") == CommandResult { stdout: "\u{4}ok\u{0}" }
-    expect run_command("restore link", input: "\u{4}ok\u{0}") == CommandResult { stdout: "ok" }
-    expect run_command("restore link", input: "\u{4}o")
+    stream = "{unchecked.to_bytes().utf8_lossy()}\u{4}ok\u{0}"
+    expect run_command("compress link", input: "ok") == CommandResult { stdout: stream }
+    expect run_command("restore link", input: stream) == CommandResult { stdout: "ok" }
+    expect run_command("restore link", input: stream[..11])
       == CommandResult { exit_code: 1, stderr: "error: the stream was cut short\n" }
   })
 }

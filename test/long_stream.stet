@@ -63,9 +63,10 @@ fn check_round_trip(settings: Settings, recorded_checksum: u32, edit rng: random
     max_size = 1 << rng.below(20)
     plain = message(edit rng, max_size)
     var restored = List<u8>()
-    sender.compress(plain, frame => {
-      checksum = crc.crc32(checksum, frame)
-      receiver.decompress(frame, block => restored.extend(block))
+    sender.compress(plain, bytes => {
+      is_opening = bytes == settings.to_bytes()[..]
+      if not is_opening { checksum = crc.crc32(checksum, bytes) }
+      receiver.decompress(bytes, block => restored.extend(block))
     })
 
     if restored != plain { panic("a message wasn't restored") }

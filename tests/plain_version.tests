@@ -16,11 +16,13 @@ type PlainEnd {
   last_seen: Map<(Int, u64), Int> = Map(),
   code: PlainCode = PlainCode(),
   checked: List<u8> = [],
+  has_opened: Bool = false,
 }
 
 fn PlainEnd.compress(edit self, plain: [u8]) -> List<u8> {
   var wire = List<u8>()
   for block in plain.chunks(@block_size()) {
+    wire.append(@opening_if_due())
     @forget_if_full()
     packed = bytes_from(@bits_for(block))
     @code.end_block(block.size)
@@ -35,7 +37,16 @@ fn PlainEnd.compress(edit self, plain: [u8]) -> List<u8> {
   wire
 }
 
-fn PlainEnd.finish(edit self) -> List<u8> { concat([[0], @checksum_after([0])]) }
+fn PlainEnd.finish(edit self) -> List<u8> {
+  opening = @opening_if_due()
+  concat([opening, [0], @checksum_after([0])])
+}
+
+fn PlainEnd.opening_if_due(edit self) -> List<u8> {
+  if @has_opened { return [] }
+  @has_opened = true
+  settings_bytes(@settings)
+}
 
 fn PlainEnd.checksum_after(edit self, bytes: [u8]) -> List<u8> {
   if not @settings.has_checksums { return [] }
@@ -220,6 +231,7 @@ fn unpacked(edit receiver: Decompressor, body: [u8]) -> List<u8>? {
 test "a body with any one bit flipped is restored or refused as the plain version does it" {
   settings = Settings { ..tiny, long_context: each(2, 8), has_checksums: false }
   var plain = PlainEnd { settings }, receiver = Decompressor(settings)
+  receiver.decompress(plain.opening_if_due(), _ => {})
   receiver.decompress(plain.compress(status_text(each(0, 20))), _ => {})
 
   var sender = copy plain
@@ -259,6 +271,7 @@ fn forged_body(code: PlainCode, size: Int, edit rng: random.Rng) -> List<u8> {
 test "forged tokens are restored as the plain version does it, up to the history's last byte" {
   settings = Settings { ..tiny, history_bits: each(10, 16, 17), has_checksums: false }
   var plain = PlainEnd { settings }, receiver = Decompressor(settings), rng = random.new(each(0..4))
+  receiver.decompress(plain.opening_if_due(), _ => {})
   block_size = plain.block_size()
 
   // After the history's eight zeros and this first block, full blocks fill it exactly.

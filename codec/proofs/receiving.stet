@@ -9,6 +9,7 @@ spec fn Decompressor.is_ready(self) -> Bool {
     and @coder.model().block_size() == @settings.block_size()
     and @filled <= @buffer.size
     and is_unfinished(@pending(), frame.checksum_bytes(@checksum).size)
+    and @opening_taken <= frame.opening_size
     and @end_mark_taken <= frame.end_mark(@checksum).size
     and (@end_mark_taken == 0 or @filled == 0)
 }

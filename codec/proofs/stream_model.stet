@@ -68,6 +68,8 @@ pub spec fn StreamModel.frames_for(self, blocks: [[u8]]) -> [u8] {
   @frames_for(earlier) + @after_all(earlier).frame_for(last)
 }
 
+pub spec fn opening(settings: Settings) -> [u8] { settings.to_bytes() }
+
 pub spec fn end_mark(checksum: u32?) -> [u8] {
   sum = checksum else return [0]
   [0] + checksum_bytes(crc.crc32c_of(sum, [0]))
@@ -76,7 +78,7 @@ pub spec fn end_mark(checksum: u32?) -> [u8] {
 // All of a stream, from its start to its end.
 pub spec fn stream_for(settings: Settings, blocks: [[u8]]) -> [u8] {
   first = first_state(settings)
-  first.frames_for(blocks) + end_mark(first.after_all(blocks).checksum)
+  opening(settings) + first.frames_for(blocks) + end_mark(first.after_all(blocks).checksum)
 }
 
 pub spec fn are_blocks(blocks: [[u8]], settings: Settings) -> Bool {
