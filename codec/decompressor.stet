@@ -69,6 +69,7 @@ pub fn Decompressor.decompress<E>(edit self, input: [u8], receive: fn([u8]) fail
       and not @is_in_step
       and @is_ready()
       and @settings == old @settings
+      and (@is_open() or at == input.size)
     invariant every blocks: Blocks {
       if (old self).expects(input, blocks.items) {
         @follows_model(@settings, blocks.items) and @taken() + input[at..] == stream
@@ -80,14 +81,7 @@ pub fn Decompressor.decompress<E>(edit self, input: [u8], receive: fn([u8]) fail
         @received.size < blocks.items.size and @awaits(blocks.items[@received.size], input[at..])
       }
     } by {
-      next_frame_is_arriving(
-        first_state(@settings),
-        blocks.items,
-        @received,
-        @model(),
-        @pending(),
-        input[at..],
-      )
+      next_part_is_arriving(self, blocks.items, input[at..])
     }
 
     (taken, block_size) = @advance(input[at..])
@@ -98,7 +92,19 @@ pub fn Decompressor.decompress<E>(edit self, input: [u8], receive: fn([u8]) fail
     }
   }
 
-  if at < input.size { @take_end_mark(input[at..]) }
+  if at < input.size {
+    prove every blocks: Blocks {
+      if (old self).expects(input, blocks.items) {
+        @received == blocks.items
+          and input[at..].is_prefix_of(frame.end_mark(@checksum)[@end_mark_taken..])
+      }
+    } by {
+      next_part_is_arriving(self, blocks.items, input[at..])
+    }
+
+    @take_end_mark(input[at..])
+  }
+
   @is_in_step = true
 }
 
@@ -113,6 +119,17 @@ pub fn Decompressor.finish(self) fails Damaged | OutOfStep {
 // Takes as much of the opening as is missing from the start of the input, and returns its size.
 fn Decompressor.take_opening(edit self, input: [u8]) -> Size fails Damaged {
   proved require not @is_in_step and @is_ready()
+  claim if succeeds {
+    result <= input.size and @is_ready() and (@is_open() or result == input.size)
+  }
+
+  claim every blocks: Blocks {
+    if (old self).expects(input, blocks.items) {
+      succeeds
+        and @follows_model(@settings, blocks.items)
+        and @taken() == (old self).taken() + input[..result]
+    }
+  }
 
   if @opening_taken == frame.opening_size { return 0 }
 
@@ -130,6 +147,10 @@ fn Decompressor.is_in_end_mark(self, byte: u8) -> Bool {
 // Takes all of the input, which has to go on with the end mark that the sender would have written.
 fn Decompressor.take_end_mark(edit self, input: [u8]) fails Damaged {
   proved require not @is_in_step and @is_ready() and @filled == 0
+  claim succeeds == input.is_prefix_of(frame.end_mark(@checksum)[old @end_mark_taken..])
+  claim if succeeds {
+    @is_ready() and @end_mark_taken == old @end_mark_taken + input.size
+  }
 
   frame.write_end_mark(@checksum, edit @buffer)
   missing = @buffer[@end_mark_taken..frame.end_mark_size(@checksum)]
@@ -142,7 +163,7 @@ fn Decompressor.take_end_mark(edit self, input: [u8]) fails Damaged {
 // it took, and the size of the block if they complete one.
 fn Decompressor.advance(edit self, input: [u8]) -> (Progress, BlockSize?) fails Damaged {
   spec before = (old self).model()
-  proved require not @is_in_step and @is_ready() and input.size > 0
+  proved require not @is_in_step and @is_ready() and input.size > 0 and @end_mark_taken == 0
   claim if succeeds { result.0 <= input.size and @is_ready() }
   claim if succeeds and result.1 is some(size) { size <= @coder.model().guesses.history.size }
   claim every block: List<u8> {

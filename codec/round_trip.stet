@@ -1,8 +1,8 @@
 // The laws that involve both ends. Nothing calls these functions, which are only here for their
-// claims. They call the real `compress` and `decompress`.
+// claims. They call the real `compress`, `decompress` and `finish`.
 import ./compressor { Compressor }
 import ./decompressor { Decompressor }
-import ./frame { Blocks, first_state, joined }
+import ./frame { Blocks, are_blocks, first_state, joined, stream_for }
 import ./settings { Settings }
 
 // With any settings, any messages come back exactly, wherever the stream is cut into pieces. After
@@ -11,31 +11,89 @@ import ./settings { Settings }
 pub fn round_trip(settings: Settings, messages: [[u8]], piece_sizes: [Size]) -> ProofOnly<Bool> {
   claim succeeds and result
 
+  (sender, wire) = send_all(settings, messages)
+  spec blocks = Blocks { items: sender.blocks }
+  var receiver = Decompressor(settings), restored = List<u8>()
+  prove receiver.expects(wire, blocks.items)
+  restore_in_pieces(edit receiver, wire, piece_sizes, edit restored)
+  proof decompressor.all_is_restored(receiver, settings, blocks.items)
+  receiver.finish()
+  proof_only(restored == joined(messages) and receiver.model() == sender.model())
+}
+
+// Returns a sender that has sent these messages and finished, and its stream.
+fn send_all(settings: Settings, messages: [[u8]]) -> (Compressor, List<u8>) {
+  claim succeeds
+    and are_blocks(result.0.blocks, settings)
+    and joined(result.0.blocks) == joined(messages)
+    and result.0.model() == first_state(settings).after_all(result.0.blocks)
+    and result.1 == stream_for(settings, result.0.blocks)
+
   var sender = Compressor(settings), wire = List<u8>()
   for sent, message in messages {
     invariant sender.is_in_step and sender.follows_model(settings) and wire == sender.sent
     invariant joined(sender.blocks) == joined(messages[..sent])
 
-    sender.compress(message, frame => wire.extend(frame))
+    send_message(edit sender, message, edit wire)
   }
 
-  sender.finish(mark => wire.extend(mark))
+  send_end_mark(edit sender, edit wire)
+  (sender, wire)
+}
 
-  spec blocks = Blocks { items: sender.blocks }
-  var receiver = Decompressor(settings), restored = List<u8>(), at: Size = 0
+// Does what one call of `decompress` would, with a call for each piece.
+fn restore_in_pieces(
+  edit receiver: Decompressor,
+  wire: [u8],
+  piece_sizes: [Size],
+  edit restored: List<u8>,
+) {
+  spec start = old receiver
+  proved require receiver.is_in_step and restored == joined(receiver.received)
+  claim restored == joined(receiver.received)
+  claim every blocks: Blocks {
+    if start.expects(wire, blocks.items) {
+      succeeds and receiver.is_in_step and receiver.has_kept_up(start, wire, blocks.items)
+    }
+  }
+
+  var at: Size = 0
   for piece in 0..piece_sizes.size + 1 {
     invariant at <= wire.size and (piece <= piece_sizes.size or at == wire.size)
-    invariant receiver.is_in_step and receiver.follows_model(settings, blocks.items)
-    invariant receiver.taken() == wire[..at] and restored == joined(receiver.received)
+    invariant receiver.is_in_step and restored == joined(receiver.received)
+    invariant every blocks: Blocks {
+      if start.expects(wire, blocks.items) { receiver.has_kept_up(start, wire[..at], blocks.items) }
+    }
 
     // The last piece is whatever is left.
     end = min(at + (piece_sizes.get(piece) else wire.size), wire.size)
-    prove receiver.expects(wire[at..end], blocks.items)
-    receiver.decompress(wire[at..end], block => restored.extend(block))
+    prove every blocks: Blocks {
+      if start.expects(wire, blocks.items) { receiver.expects(wire[at..end], blocks.items) }
+    }
+
+    restore_piece(edit receiver, wire[at..end], edit restored)
     at = end
   }
+}
 
-  proof decompressor.all_is_restored(receiver, settings, blocks.items)
-  receiver.finish()
-  proof_only(restored == joined(messages) and receiver.model() == sender.model())
+// These three tie the bytes that a caller's function is given to each end's own record of them.
+fn send_message(edit sender: Compressor, message: [u8], edit wire: List<u8>) {
+  proved require wire == sender.sent
+  claim wire == sender.sent
+
+  sender.compress(message, bytes => wire.extend(bytes))
+}
+
+fn send_end_mark(edit sender: Compressor, edit wire: List<u8>) {
+  proved require wire == sender.sent
+  claim wire == sender.sent
+
+  sender.finish(bytes => wire.extend(bytes))
+}
+
+fn restore_piece(edit receiver: Decompressor, piece: [u8], edit restored: List<u8>) {
+  proved require restored == joined(receiver.received)
+  claim restored == joined(receiver.received)
+
+  receiver.decompress(piece, block => restored.extend(block))
 }

@@ -36,7 +36,7 @@ proof fn frame_is_read(model: StreamModel, block: [u8], arrived: [u8]) {
 
   require model.coder.is_sound(), 0 < block.size <= max_block_size, arrived.is_prefix_of(whole)
 
-  claim 1 <= number / 2 <= block.size
+  claim 1 <= number / 2 <= block.size and whole[0] != frame.end_byte
   claim if header_in(arrived) is some(header) {
     header == (number, body_start)
   } else {
@@ -50,14 +50,21 @@ proof fn frame_is_read(model: StreamModel, block: [u8], arrived: [u8]) {
 
 // The bytes that it has taken, if they were all undamaged.
 internal spec fn Decompressor.taken(self) -> [u8] {
-  first_state(@settings).frames_for(@received) + @pending()
+  frame.opening(@settings).first_items(@opening_taken)
+    + first_state(@settings).frames_for(@received)
+    + @pending()
+    + frame.end_mark(@checksum).first_items(@end_mark_taken)
 }
 
-// Whether it has restored a stream's first blocks, and holds only a part of the next frame.
+// Whether it has restored a stream's first blocks, and has taken only a part of what comes next.
 internal spec fn Decompressor.follows_model(self, settings: Settings, blocks: [[u8]]) -> Bool {
   @settings == settings
     and is_following(first_state(settings), blocks, @received, @model(), @pending())
+    and (@is_open() or (@received == [] and @filled == 0 and @end_mark_taken == 0))
+    and (@end_mark_taken == 0 or @received == blocks)
 }
+
+spec fn Decompressor.is_open(self) -> Bool { @opening_taken == frame.opening_size }
 
 spec fn is_following(
   first: StreamModel,
@@ -87,19 +94,50 @@ proof fn next_frame_is_arriving(
   now: StreamModel,
   pending: [u8],
   input: [u8],
+  ending: [u8],
 ) {
-  require is_following(first, blocks, done, now, pending), input.size > 0
-  require (first.frames_for(done) + pending + input).is_prefix_of(first.frames_for(blocks))
-  claim done.size < blocks.size and is_arriving(now.frame_for(blocks[done.size]), pending, input)
+  require is_following(first, blocks, done, now, pending), input.size > 0, done.size < blocks.size
+  require (first.frames_for(done) + pending + input).is_prefix_of(first.frames_for(blocks) + ending)
+  claim is_arriving(now.frame_for(blocks[done.size]), pending, input)
 
   frames_are_in_order(first, blocks, done.size + 1)
+}
+
+// In an undamaged stream, the receiver never takes a frame for the end mark, or the other way
+// round.
+proof fn next_part_is_arriving(receiver: Decompressor, blocks: [[u8]], input: [u8]) {
+  spec done = receiver.received.size
+  spec mark = frame.end_mark(receiver.checksum)
+
+  require receiver.is_ready(), receiver.is_open(), input.size > 0, receiver.expects(input, blocks)
+
+  claim if receiver.is_in_end_mark(input[0]) {
+    receiver.received == blocks and input.is_prefix_of(mark[receiver.end_mark_taken..])
+  } else {
+    done < blocks.size and receiver.awaits(blocks[done], input)
+  }
+
+  first = first_state(receiver.settings)
+  if done < blocks.size {
+    next_frame_is_arriving(
+      first,
+      blocks,
+      receiver.received,
+      receiver.model(),
+      receiver.pending(),
+      input,
+      frame.end_mark(first.after_all(blocks).checksum),
+    )
+    frame_is_read(receiver.model(), blocks[done], receiver.pending())
+  }
 }
 
 // A receiver that has taken all of a stream has restored all of its blocks.
 internal proof fn all_is_restored(receiver: Decompressor, settings: Settings, blocks: [[u8]]) {
   spec first = first_state(settings)
 
-  require receiver.follows_model(settings, blocks), receiver.taken() == first.frames_for(blocks)
+  require receiver.is_in_step, receiver.follows_model(settings, blocks)
+  require receiver.taken() == frame.stream_for(settings, blocks)
 
   claim receiver.received == blocks
     and receiver.model() == first.after_all(blocks)
@@ -117,7 +155,17 @@ internal spec fn Decompressor.has_ended(self) -> Bool {
 internal spec fn Decompressor.expects(self, input: [u8], blocks: [[u8]]) -> Bool {
   are_blocks(blocks, @settings)
     and @follows_model(@settings, blocks)
-    and (@taken() + input).is_prefix_of(first_state(@settings).frames_for(blocks))
+    and (@taken() + input).is_prefix_of(frame.stream_for(@settings, blocks))
+}
+
+// Whether it has taken `input` since it was `earlier`, and still follows a stream of these blocks.
+internal spec fn Decompressor.has_kept_up(
+  self,
+  earlier: Decompressor,
+  input: [u8],
+  blocks: [[u8]],
+) -> Bool {
+  @follows_model(earlier.settings, blocks) and @taken() == earlier.taken() + input
 }
 
 // Whether `input` goes on with this block's frame.

@@ -71,6 +71,8 @@ pub spec fn StreamModel.frames_for(self, blocks: [[u8]]) -> [u8] {
 pub spec fn opening(settings: Settings) -> [u8] { settings.to_bytes() }
 
 pub spec fn end_mark(checksum: u32?) -> [u8] {
+  claim result.size == end_mark_size(checksum) and result[0] == 0
+
   sum = checksum else return [0]
   [0] + checksum_bytes(crc.crc32c_of(sum, [0]))
 }
