@@ -2,7 +2,7 @@
 // claims. They call the real `compress`, `decompress` and `finish`.
 import ./compressor { Compressor }
 import ./decompressor { Decompressor }
-import ./frame { Blocks, are_blocks, first_state, joined, stream_for }
+import ./frame { Blocks, Damaged, are_blocks, first_state, joined, stream_for }
 import ./settings { Settings }
 
 // With any settings, any messages come back exactly, wherever the stream is cut into pieces. After
@@ -19,6 +19,30 @@ pub fn round_trip(settings: Settings, messages: [[u8]], piece_sizes: [Size]) -> 
   proof decompressor.all_is_restored(receiver, settings, blocks.items)
   receiver.finish()
   proof_only(restored == joined(messages) and receiver.model() == sender.model())
+}
+
+// Wherever a stream is cut short, the receiver delivers only a start of the text, and then says
+// that the stream was cut.
+pub fn cut_stream(
+  settings: Settings,
+  messages: [[u8]],
+  cut: Size,
+  piece_sizes: [Size],
+) -> ProofOnly<Bool> {
+  claim succeeds and result
+
+  (sender, wire) = send_all(settings, messages)
+  arrived = wire.first_items(min(cut, wire.size - 1))
+  spec blocks = Blocks { items: sender.blocks }
+  var receiver = Decompressor(settings), restored = List<u8>()
+  prove receiver.expects(arrived, blocks.items)
+  restore_in_pieces(edit receiver, arrived, piece_sizes, edit restored)
+  proof decompressor.start_is_restored(receiver, settings, blocks.items)
+  receiver.finish() catch Damaged(problem) {
+    return proof_only(problem == :truncated and restored.is_prefix_of(joined(messages)))
+  }
+
+  proof_only(false)
 }
 
 // Returns a sender that has sent these messages and finished, and its stream.

@@ -147,6 +147,25 @@ internal proof fn all_is_restored(receiver: Decompressor, settings: Settings, bl
   if done < blocks.size { frames_are_in_order(first, blocks, done + 1) }
 }
 
+// One that has taken less has restored a start of its text, and hasn't seen it end.
+internal proof fn start_is_restored(receiver: Decompressor, settings: Settings, blocks: [[u8]]) {
+  require receiver.is_in_step, receiver.follows_model(settings, blocks)
+  require receiver.taken().size < frame.stream_for(settings, blocks).size
+
+  claim frame.joined(receiver.received).is_prefix_of(frame.joined(blocks))
+  claim not receiver.has_ended()
+
+  blocks_are_in_order(blocks, receiver.received.size)
+}
+
+proof fn blocks_are_in_order(blocks: [[u8]], done: Int) {
+  require 0 <= done <= blocks.size
+  decreases blocks.size
+  claim frame.joined(blocks[..done]).is_prefix_of(frame.joined(blocks))
+
+  if done < blocks.size { blocks_are_in_order(blocks[..blocks.size - 1], done) }
+}
+
 internal spec fn Decompressor.has_ended(self) -> Bool {
   @end_mark_taken == frame.end_mark(@checksum).size
 }
