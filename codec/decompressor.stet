@@ -35,6 +35,7 @@ internal spec fn Decompressor.model(self) -> StreamModel {
 pub fn Decompressor.new(settings: Settings) -> Decompressor {
   claim result.coder.heap_size() + result.buffer.size <= settings.memory_needed()
   claim result.is_in_step and result.received == [] and result.taken() == []
+  claim result.missing_opening() == frame.opening(settings)
   claim every blocks: Blocks { result.follows_model(settings, blocks.items) }
 
   buffer = List.filled(frame.buffer_size(settings), u8(0))
@@ -60,6 +61,16 @@ pub fn Decompressor.decompress<E>(edit self, input: [u8], receive: fn([u8]) fail
     }
   }
 
+  // Nothing is delivered, from any input, unless it opens with this end's own settings.
+  claim if old @is_in_step and (old self).is_stuck_in_opening(input) {
+    @received == old @received
+      and if input.is_prefix_of((old self).missing_opening()) {
+        succeeds and (old self).missing_opening() == input + @missing_opening()
+      } else {
+        fails Damaged.different_settings
+      }
+  }
+
   if not @is_in_step { fail OutOfStep {} }
 
   @is_in_step = false
@@ -70,6 +81,10 @@ pub fn Decompressor.decompress<E>(edit self, input: [u8], receive: fn([u8]) fail
       and @is_ready()
       and @settings == old @settings
       and (@is_open() or at == input.size)
+    invariant if (old self).is_stuck_in_opening(input) {
+      at == input.size and @received == old @received
+    }
+
     invariant every blocks: Blocks {
       if (old self).expects(input, blocks.items) {
         @follows_model(@settings, blocks.items) and @taken() + input[at..] == stream
@@ -92,19 +107,7 @@ pub fn Decompressor.decompress<E>(edit self, input: [u8], receive: fn([u8]) fail
     }
   }
 
-  if at < input.size {
-    prove every blocks: Blocks {
-      if (old self).expects(input, blocks.items) {
-        @received == blocks.items
-          and input[at..].is_prefix_of(frame.end_mark(@checksum)[@end_mark_taken..])
-      }
-    } by {
-      next_part_is_arriving(self, blocks.items, input[at..])
-    }
-
-    @take_end_mark(input[at..])
-  }
-
+  if at < input.size { @take_end_mark(input[at..]) }
   @is_in_step = true
 }
 
@@ -123,11 +126,19 @@ fn Decompressor.take_opening(edit self, input: [u8]) -> Size fails Damaged {
     result <= input.size and @is_ready() and (@is_open() or result == input.size)
   }
 
+  claim if (old self).is_stuck_in_opening(input) {
+    if input.is_prefix_of((old self).missing_opening()) {
+      succeeds
+        and result == input.size
+        and (old self).missing_opening() == input + @missing_opening()
+    } else {
+      fails Damaged.different_settings
+    }
+  }
+
   claim every blocks: Blocks {
     if (old self).expects(input, blocks.items) {
-      succeeds
-        and @follows_model(@settings, blocks.items)
-        and @taken() == (old self).taken() + input[..result]
+      succeeds and @has_kept_up(old self, input[..result], blocks.items)
     }
   }
 
@@ -146,10 +157,19 @@ fn Decompressor.is_in_end_mark(self, byte: u8) -> Bool {
 
 // Takes all of the input, which has to go on with the end mark that the sender would have written.
 fn Decompressor.take_end_mark(edit self, input: [u8]) fails Damaged {
-  proved require not @is_in_step and @is_ready() and @filled == 0
+  proved require not @is_in_step and @is_ready() and @is_open()
+  proved require input.size > 0 and @is_in_end_mark(input[0])
   claim succeeds == input.is_prefix_of(frame.end_mark(@checksum)[old @end_mark_taken..])
   claim if succeeds {
     @is_ready() and @end_mark_taken == old @end_mark_taken + input.size
+  }
+
+  claim every blocks: Blocks {
+    if (old self).expects(input, blocks.items) {
+      succeeds and @has_kept_up(old self, input, blocks.items)
+    }
+  } by {
+    next_part_is_arriving(old self, blocks.items, input)
   }
 
   frame.write_end_mark(@checksum, edit @buffer)

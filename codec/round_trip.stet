@@ -45,6 +45,29 @@ pub fn cut_stream(
   proof_only(false)
 }
 
+// A receiver whose settings aren't the sender's delivers nothing, however much of the stream it's
+// given. Once that's nine bytes, it has failed and said why.
+pub fn mismatched_ends(
+  senders: Settings,
+  receivers: Settings,
+  messages: [[u8]],
+  cut: Size,
+  piece_sizes: [Size],
+) -> Bool {
+  claim if senders != receivers { succeeds and result }
+
+  (_, wire) = send_all(senders, messages)
+  arrived = wire.first_items(cut)
+  var receiver = Decompressor(receivers), restored = List<u8>()
+  proof frame.openings_differ(senders, receivers)
+  prove if senders != receivers { receiver.is_stuck_in_opening(arrived) }
+  restore_in_pieces(edit receiver, arrived, piece_sizes, edit restored) catch Damaged(problem) {
+    return problem == :different_settings and restored.is_empty()
+  }
+
+  cut < 9 and restored.is_empty()
+}
+
 // Returns a sender that has sent these messages and finished, and its stream.
 fn send_all(settings: Settings, messages: [[u8]]) -> (Compressor, List<u8>) {
   claim succeeds
@@ -81,12 +104,26 @@ fn restore_in_pieces(
     }
   }
 
+  claim if start.is_stuck_in_opening(wire) { restored == old restored }
+  claim if start.is_stuck_in_opening(wire) {
+    if wire.is_prefix_of(start.missing_opening()) {
+      succeeds
+    } else {
+      fails Damaged.different_settings
+    }
+  }
+
   var at: Size = 0
   for piece in 0..piece_sizes.size + 1 {
     invariant at <= wire.size and (piece <= piece_sizes.size or at == wire.size)
     invariant receiver.is_in_step and restored == joined(receiver.received)
     invariant every blocks: Blocks {
       if start.expects(wire, blocks.items) { receiver.has_kept_up(start, wire[..at], blocks.items) }
+    }
+
+    invariant if start.is_stuck_in_opening(wire) {
+      restored == old restored
+        and start.missing_opening() == wire[..at] + receiver.missing_opening()
     }
 
     // The last piece is whatever is left.

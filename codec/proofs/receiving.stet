@@ -66,6 +66,17 @@ internal spec fn Decompressor.follows_model(self, settings: Settings, blocks: [[
 
 spec fn Decompressor.is_open(self) -> Bool { @opening_taken == frame.opening_size }
 
+internal spec fn Decompressor.missing_opening(self) -> [u8] {
+  frame.opening(@settings)[min(@opening_taken, frame.opening_size)..]
+}
+
+// Whether `input` doesn't get past the opening, since it's either too short or different.
+internal spec fn Decompressor.is_stuck_in_opening(self, input: [u8]) -> Bool {
+  opaque
+
+  input.is_prefix_of(@missing_opening()) or not @missing_opening().is_prefix_of(input)
+}
+
 spec fn is_following(
   first: StreamModel,
   blocks: [[u8]],

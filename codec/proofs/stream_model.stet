@@ -68,7 +68,17 @@ pub spec fn StreamModel.frames_for(self, blocks: [[u8]]) -> [u8] {
   @frames_for(earlier) + @after_all(earlier).frame_for(last)
 }
 
-pub spec fn opening(settings: Settings) -> [u8] { settings.to_bytes() }
+pub spec fn opening(settings: Settings) -> [u8] {
+  opaque
+
+  claim result.size == opening_size
+
+  settings.to_bytes()
+}
+
+pub proof fn openings_differ(one: Settings, other: Settings) {
+  claim (opening(one) == opening(other)) == (one == other)
+}
 
 pub spec fn end_mark(checksum: u32?) -> [u8] {
   claim result.size == end_mark_size(checksum) and result[0] == 0
@@ -79,6 +89,10 @@ pub spec fn end_mark(checksum: u32?) -> [u8] {
 
 // All of a stream, from its start to its end.
 pub spec fn stream_for(settings: Settings, blocks: [[u8]]) -> [u8] {
+  opaque
+
+  claim result.size > opening_size and result[..opening_size] == opening(settings)
+
   first = first_state(settings)
   opening(settings) + first.frames_for(blocks) + end_mark(first.after_all(blocks).checksum)
 }
