@@ -65,9 +65,11 @@ pub fn Compressor.compress<E>(edit self, plain: [u8], send: fn([u8]) fails E) fa
   for block in plain.chunks(@settings.block_size()) {
     // The state and the frames keep to the model, and the blocks make up the message.
     invariant if was_sound { @follows_model(@settings) }
-    invariant @has_opened or plain.is_empty()
     invariant joined(@blocks) + _rest.remaining().flat_map(rest => rest)
       == joined(old @blocks) + plain
+
+    // No frame goes ahead of the opening.
+    invariant @has_opened or plain.is_empty()
 
     (start, end) = @write_frame(block)
     send(@written(start, end))

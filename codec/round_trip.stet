@@ -78,6 +78,7 @@ fn send_all(settings: Settings, messages: [[u8]]) -> (Compressor, List<u8>) {
 
   var sender = Compressor(settings), wire = List<u8>()
   for sent, message in messages {
+    // The wire is the model's for the sender's blocks, and they make up the messages so far.
     invariant sender.is_in_step and sender.follows_model(settings) and wire == sender.sent
     invariant joined(sender.blocks) == joined(messages[..sent])
 
@@ -128,10 +129,6 @@ fn restore_in_pieces(
 
     // The last piece is whatever is left.
     end = min(at + (piece_sizes.get(piece) else wire.size), wire.size)
-    prove every blocks: Blocks {
-      if start.expects(wire, blocks.items) { receiver.expects(wire[at..end], blocks.items) }
-    }
-
     restore_piece(edit receiver, wire[at..end], edit restored)
     at = end
   }

@@ -110,8 +110,6 @@ proof fn next_frame_is_arriving(
   require is_following(first, blocks, done, now, pending), input.size > 0, done.size < blocks.size
   require (first.frames_for(done) + pending + input).is_prefix_of(first.frames_for(blocks) + ending)
   claim is_arriving(now.frame_for(blocks[done.size]), pending, input)
-
-  frames_are_in_order(first, blocks, done.size + 1)
 }
 
 // In an undamaged stream, the receiver never takes a frame for the end mark, or the other way
