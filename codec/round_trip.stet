@@ -5,9 +5,8 @@ import ./decompressor { Decompressor }
 import ./frame { Blocks, Damaged, are_blocks, first_state, joined, stream_for }
 import ./settings { Settings }
 
-// With any settings, any messages come back exactly, wherever the stream is cut into pieces. After
-// them both ends have the same history, guess tables, prefix code and checksum. The last message
-// may be any one block, so that's true after every block, whether it's packed or plain.
+// With any settings, any messages come back exactly, wherever the stream is cut into pieces, and
+// the receiver then finds it whole.
 pub fn round_trip(settings: Settings, messages: [[u8]], piece_sizes: [Size]) -> ProofOnly<Bool> {
   claim succeeds and result
 
@@ -18,6 +17,25 @@ pub fn round_trip(settings: Settings, messages: [[u8]], piece_sizes: [Size]) -> 
   restore_in_pieces(edit receiver, wire, piece_sizes, edit restored)
   proof decompressor.all_is_restored(receiver, settings, blocks.items)
   receiver.finish()
+  proof_only(restored == joined(messages) and receiver.model() == sender.model())
+}
+
+// The messages come back without waiting for the end mark. After them both ends have the same
+// history, guess tables, prefix code and checksum. The last message may be any one block, so that's
+// true after every block, whether it's packed or plain.
+pub fn running_stream(
+  settings: Settings,
+  messages: [[u8]],
+  piece_sizes: [Size],
+) -> ProofOnly<Bool> {
+  claim succeeds and result
+
+  (sender, wire) = send_messages(settings, messages)
+  spec blocks = Blocks { items: sender.blocks }
+  var receiver = Decompressor(settings), restored = List<u8>()
+  prove receiver.expects(wire, blocks.items)
+  restore_in_pieces(edit receiver, wire, piece_sizes, edit restored)
+  proof decompressor.frames_are_restored(receiver, settings, blocks.items)
   proof_only(restored == joined(messages) and receiver.model() == sender.model())
 }
 
@@ -76,6 +94,19 @@ fn send_all(settings: Settings, messages: [[u8]]) -> (Compressor, List<u8>) {
     and result.0.model() == first_state(settings).after_all(result.0.blocks)
     and result.1 == stream_for(settings, result.0.blocks)
 
+  var (sender, wire) = send_messages(settings, messages)
+  send_end_mark(edit sender, edit wire)
+  (sender, wire)
+}
+
+// The same for a sender that hasn't finished.
+fn send_messages(settings: Settings, messages: [[u8]]) -> (Compressor, List<u8>) {
+  claim succeeds
+    and result.0.is_in_step
+    and result.0.follows_model(settings)
+    and joined(result.0.blocks) == joined(messages)
+    and result.1 == result.0.sent
+
   var sender = Compressor(settings), wire = List<u8>()
   for sent, message in messages {
     // The wire is the model's for the sender's blocks, and they make up the messages so far.
@@ -85,7 +116,6 @@ fn send_all(settings: Settings, messages: [[u8]]) -> (Compressor, List<u8>) {
     send_message(edit sender, message, edit wire)
   }
 
-  send_end_mark(edit sender, edit wire)
   (sender, wire)
 }
 

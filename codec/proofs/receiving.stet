@@ -141,7 +141,20 @@ proof fn next_part_is_arriving(receiver: Decompressor, blocks: [[u8]], input: [u
   }
 }
 
-// A receiver that has taken all of a stream has restored all of its blocks.
+// A receiver that has taken all of a stream's frames has restored all of its blocks.
+internal proof fn frames_are_restored(receiver: Decompressor, settings: Settings, blocks: [[u8]]) {
+  spec first = first_state(settings)
+
+  require receiver.follows_model(settings, blocks)
+  require blocks == [] or receiver.taken() == frame.opening(settings) + first.frames_for(blocks)
+
+  claim receiver.received == blocks and receiver.model() == first.after_all(blocks)
+
+  done = receiver.received.size
+  if done < blocks.size { frames_are_in_order(first, blocks, done + 1) }
+}
+
+// One that has taken all of the stream has seen it end too.
 internal proof fn all_is_restored(receiver: Decompressor, settings: Settings, blocks: [[u8]]) {
   spec first = first_state(settings)
 
@@ -156,7 +169,7 @@ internal proof fn all_is_restored(receiver: Decompressor, settings: Settings, bl
   if done < blocks.size { frames_are_in_order(first, blocks, done + 1) }
 }
 
-// One that has taken less has restored a start of its text, and hasn't seen it end.
+// One that has taken less than all has restored a start of its text, and hasn't seen it end.
 internal proof fn start_is_restored(receiver: Decompressor, settings: Settings, blocks: [[u8]]) {
   require receiver.is_in_step, receiver.follows_model(settings, blocks)
   require receiver.taken().size < frame.stream_for(settings, blocks).size
