@@ -74,7 +74,9 @@ pub fn Decompressor.decompress<E>(edit self, input: [u8], receive: fn([u8]) fail
   if not @is_in_step { fail OutOfStep {} }
 
   @is_in_step = false
-  var at = @take_opening(input)
+
+  // As a Size, this would leave a guard that an importer's release can't prove.
+  var at: Int = @take_opening(input)
   while at < input.size and not @is_in_end_mark(input[at]) {
     invariant 0 <= at <= input.size
       and not @is_in_step
