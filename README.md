@@ -76,27 +76,31 @@ For the status lines, the trial takes 0.5 s. The sender then keeps 63 KiB and th
 ## What's proved
 These are about the real, tuned code, for all settings.
 
-- **You get back exactly what you put in,** for any messages, however the stream is cut into pieces on its way. The receiver never refuses an undamaged stream. A hash collision can't change that, since it holds whichever earlier positions the tables have.
+- **You get back exactly what you put in,** for any messages, however the stream is cut into pieces on its way. The receiver never refuses an undamaged stream. A hash collision can't change that, since it holds whichever earlier positions the tables have. It all arrives without waiting for the end mark, and after that the receiver's `finish` succeeds.
+- **Wherever a stream is cut short, you get only a start of your text,** and the receiver's `finish` fails with `truncated`.
+- **A receiver whose settings aren't the sender's delivers nothing,** and fails with `different_settings` by the ninth byte. So an undamaged stream never gives wrong bytes.
 - **Both ends agree after every block,** packed or plain, on the history, the guess tables, the prefix code and the checksum.
 - **No input makes a call panic or hang,** including a damaged stream. That covers the trial too.
-- **`compress` and `decompress` never allocate.**
+- **`compress`, `decompress` and the sender's `finish` never allocate.**
 - **A block is stored plain unless packing makes it smaller,** and the receiver refuses a packed block that isn't. A frame is at most seven bytes longer than its block, or three without checksums.
-- **The sender's frames are exactly those of a slow model of the format,** with histories of every size.
+- **The sender's opening, frames and end mark are exactly those of a slow model of the format,** with histories of every size.
 - **The trial never picks settings that need more than the allowance,** and it fails only if no settings would fit.
 - The tables and buffers that each end starts with fit in `memory_needed()`.
 - Settings read back from their bytes unchanged.
 
-The first two are the claim in codec/round_trip.stet, and the model is in codec/proofs/. The proofs stop here:
+The first four are the claims in codec/round_trip.stet, and the model is in codec/proofs/. The proofs stop here:
 
-- The function that you pass to `compress` or `decompress` can still panic, hang or allocate. The claims are proved with functions that collect or drop their bytes.
+- The function that you pass to `compress`, `finish` or `decompress` can still panic, hang or allocate. The claims are proved with functions that collect or drop their bytes.
 - A program that says `must not panic` can't be released with this package, since Stet doesn't carry these proofs over to that line. Write `must only panic explicitly`, and put `claim never panics` on the functions that call the package.
-- Both ends have to have the same settings, and the first two claims are for a stream that arrives unchanged.
-- The model uses the real code's constants, its block size and its choice of each codeword's size. Those sizes are proved to make a prefix code, but not to be the same as in an earlier release.
+- The first four claims are for a stream whose bytes arrive unchanged, as far as they go. Without checksums, a stream that's damaged or has lost a frame can still pass as whole.
+- The model uses the real code's constants, its settings' bytes, its block size and its choice of each codeword's size. Those sizes are proved to make a prefix code, but not to be the same as in an earlier release.
 - The claims of Stet's own libraries, such as its sort and its CRC, are assumed. Running out of memory isn't covered, and the stack isn't counted in `memory_needed()`.
 
 ## What's only tested
 - With checksums, the receiver delivers nothing from the first frame that's damaged, lost or repeated onward. A 32-bit checksum can miss about one in four billion, and it doesn't stop a forger.
-- Without them, a damaged or forged frame is restored or refused just as a slow, plain receiver does it.
-- The format hasn't changed. The frames match a plain compressor's, which shares no code with the real one, and the recorded checksums of four streams of 48 MiB.
+- A byte after the end mark is refused, and a sender sends nothing once it has finished or failed.
+- The demo ends its stream only when its input ends, and not when it's stopped by a signal.
+- Without checksums, a damaged or forged frame is restored or refused just as a slow, plain receiver does it.
+- The format hasn't changed. The streams match a plain compressor's, which shares no code with the real one, and their frames match the recorded checksums of four streams of 48 MiB.
 - What each end really allocates is within `memory_needed()`.
 - The output is small, and the trial's choice compresses well. Halving either of its tables or its history makes the sample's frames larger. Its search isn't exhaustive, and it gives up on settings once they can't be chosen.
