@@ -42,6 +42,12 @@ pub fn Packer.new(settings: Settings) -> Packer {
   Packer { guesser: Guesser(settings), code: Box.of(Encoder()) }
 }
 
+// Forgets every block so far. The other end has to do so at the same place.
+pub fn Packer.forget(edit self) {
+  @guesser.forget()
+  @code.forget()
+}
+
 pub spec fn Packer.heap_size(self) -> Int { @guesser.heap_size() + @code.table_size() }
 
 // Writes the packed block at the start of `buffer` and returns its size, or none if that wouldn't
@@ -86,6 +92,12 @@ pub fn Unpacker.new(settings: Settings) -> Unpacker {
   Unpacker { guesser: Guesser(settings), code: Box.of(Decoder()) }
 }
 
+// Forgets every block so far, including one that `unpack` refused.
+pub fn Unpacker.forget(edit self) {
+  @guesser.forget()
+  @code.forget()
+}
+
 pub spec fn Unpacker.heap_size(self) -> Int { @guesser.heap_size() + @code.table_size() }
 
 // Changes the tables and the code just as the sender's `pack` did.
@@ -109,7 +121,7 @@ pub simd fn Unpacker.learn(edit self, block: [u8]) {
 }
 
 // Restores the block that's packed in buffer[..packed_size]. Returns none if those bytes aren't
-// exactly one block, and the coder is then of no more use.
+// exactly one block, and the coder is then of no use until it forgets.
 pub simd fn Unpacker.unpack(edit self, buffer: [u8], packed_size: BlockSize) -> BlockSize? {
   require buffer.size >= packed_size + bits.padding
   spec start = (old self).model()

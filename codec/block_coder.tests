@@ -59,3 +59,21 @@ test "a packed block that restores to nothing is refused" {
   writer.put(edit buffer, end.bits, end.size)
   expect receiver.unpack(buffer, writer.size()) is none
 }
+
+test "an end that forgets is as good as new, even after a slide and a refused block" {
+  settings = Settings { history_bits: each(10, 16, 17) }
+  var sender = Packer(settings), receiver = Unpacker(settings)
+  for block in status_text(3000).chunks(settings.block_size()) {
+    _ = transfer(edit sender, edit receiver, block)
+  }
+
+  expect receiver.unpack(noise(50), 50 - bits.padding) is none
+  sender.forget()
+  receiver.forget()
+
+  var new_sender = Packer(settings), new_receiver = Unpacker(settings)
+  for block in status_text(30).chunks(256) {
+    _ = transfer(edit sender, edit new_receiver, block)
+    _ = transfer(edit new_sender, edit receiver, block)
+  }
+}

@@ -100,6 +100,14 @@ pub inline fn Guesser.restore(
   }
 }
 
+// Goes back to the state of a new guesser, in the same memory.
+pub fn Guesser.forget(edit self) {
+  match edit self {
+    :narrow(window) => window.forget()
+    :wide(window) => window.forget()
+  }
+}
+
 // The last `count` bytes that were scanned or restored.
 pub fn Guesser.latest(self, count: BlockSize) -> [u8] {
   proved require count <= @model().history.size
@@ -168,6 +176,13 @@ inline fn Window.new(settings: Settings) -> Window<P> {
     long: GuessTable.new(settings.long_context, settings.long_table_bits),
     short: GuessTable.new(settings.short_context, settings.short_table_bits),
   }
+}
+
+inline fn Window.forget(edit self) {
+  @history[..max_context].fill(0)
+  @size = max_context
+  @long.forget()
+  @short.forget()
 }
 
 spec fn Window.slot_count(self) -> Int { @long.positions.size + @short.positions.size }

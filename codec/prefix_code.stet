@@ -54,6 +54,11 @@ pub fn Encoder.new() -> Encoder {
   code
 }
 
+pub fn Encoder.forget(edit self) {
+  @tally = Tally {}
+  @rebuild()
+}
+
 pub spec fn Encoder.table_size(self) -> Int { 4 * @tally.counts.size + 4 * @codewords.size }
 
 pub inline fn Encoder.count(edit self, symbol: Symbol) {
@@ -120,6 +125,11 @@ pub fn Decoder.new() -> Decoder {
   var code = Decoder { tally: Tally {}, lookup: [Entry(0, 1); lookup_size] }
   code.rebuild()
   code
+}
+
+pub fn Decoder.forget(edit self) {
+  @tally = Tally {}
+  @rebuild()
 }
 
 pub spec fn Decoder.table_size(self) -> Int { 4 * @tally.counts.size + 2 * @lookup.size }
