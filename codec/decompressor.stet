@@ -21,7 +21,7 @@ pub type Decompressor {
   end_mark_taken: Size = 0,
   internal readonly is_in_step: Bool = true,
 
-  // For the claims, every block that `receive` has taken.
+  // For the claims, every block that has been restored.
   internal readonly received: ProofOnly<List<List<u8>>> = proof_only([]),
 }
   claim @buffer.size == frame.buffer_size(@settings)
@@ -73,44 +73,24 @@ pub fn Decompressor.decompress<E>(edit self, input: [u8], receive: fn([u8]) fail
 
   if not @is_in_step { fail OutOfStep {} }
 
-  @is_in_step = false
-
   // As a Size, this would leave a guard that an importer's release can't prove.
-  var at: Int = @take_opening(input)
-  while at < input.size and not @is_in_end_mark(input[at]) {
-    invariant 0 <= at <= input.size
-      and not @is_in_step
-      and @is_ready()
-      and @settings == old @settings
-      and (@is_open() or at == input.size)
-    invariant if (old self).is_stuck_in_opening(input) {
-      at == input.size and @received == old @received
-    }
-
+  var at: Int = 0
+  while at < input.size {
+    invariant 0 <= at <= input.size and @is_in_step and @settings == old @settings
     invariant every blocks: Blocks {
       if (old self).expects(input, blocks.items) {
         @follows_model(@settings, blocks.items) and @taken() + input[at..] == stream
       }
     }
 
-    prove every blocks: Blocks {
-      if (old self).expects(input, blocks.items) {
-        @received.size < blocks.items.size and @awaits(blocks.items[@received.size], input[at..])
-      }
-    } by {
-      next_part_is_arriving(self, blocks.items, input[at..])
-    }
-
-    (taken, block_size) = @advance(input[at..])
+    (taken, block_size) = @step(input[at..])
     at += taken
     if block_size is some(size) {
+      @is_in_step = false
       receive(@coder.latest(size))
-      @received = proof_only(@received + [@coder.latest(size)])
+      @is_in_step = true
     }
   }
-
-  if at < input.size { @take_end_mark(input[at..]) }
-  @is_in_step = true
 }
 
 // Call this when the input ends. It fails unless all of the stream has arrived.
@@ -121,9 +101,29 @@ pub fn Decompressor.finish(self) fails Damaged | OutOfStep {
   if @end_mark_taken < frame.end_mark_size(@checksum) { fail Damaged.truncated }
 }
 
+// Takes some of the input, from just one part of the stream. Returns how many bytes it took, and
+// the size of the block if they complete one.
+fn Decompressor.step(edit self, input: [u8]) -> (Progress, BlockSize?) fails Damaged {
+  proved require @is_in_step and input.size > 0
+
+  @is_in_step = false
+  (taken, block_size) = if @opening_taken < frame.opening_size {
+    (@take_opening(input), none)
+  } else if @is_in_end_mark(input[0]) {
+    @take_end_mark(input)
+    (input.size, none)
+  } else {
+    @advance(input)
+  }
+
+  if block_size is some(size) { @received = proof_only(@received + [@coder.latest(size)]) }
+  @is_in_step = true
+  (taken, block_size)
+}
+
 // Takes as much of the opening as is missing from the start of the input, and returns its size.
-fn Decompressor.take_opening(edit self, input: [u8]) -> Size fails Damaged {
-  proved require not @is_in_step and @is_ready()
+fn Decompressor.take_opening(edit self, input: [u8]) -> Progress fails Damaged {
+  proved require not @is_in_step and @is_ready() and not @is_open() and input.size > 0
   claim if succeeds {
     result <= input.size and @is_ready() and (@is_open() or result == input.size)
   }
@@ -143,8 +143,6 @@ fn Decompressor.take_opening(edit self, input: [u8]) -> Size fails Damaged {
       succeeds and @has_kept_up(old self, input[..result], blocks.items)
     }
   }
-
-  if @opening_taken == frame.opening_size { return 0 }
 
   arrived = input.first_items(frame.opening_size - @opening_taken)
   if not @settings.to_bytes()[@opening_taken..].starts_with(arrived) { fail :different_settings }
