@@ -26,6 +26,7 @@ pub type BlockSize = settings.BlockSize
 // What the calls can fail with.
 pub type Damaged = frame.Damaged
 pub type OutOfStep = frame.OutOfStep
+pub type NeedsChecksums = frame.NeedsChecksums
 pub type AllowanceTooSmall = trial.AllowanceTooSmall
 
 // Tries context lengths and table sizes on a sample of the flow, and returns settings that compress

@@ -1,6 +1,8 @@
 import crc
 import ./block_coder { Packer }
-import ./frame { Header, OutOfStep, StreamModel, are_blocks, first_state, joined, max_header_size }
+import ./frame {
+  Header, NeedsChecksums, OutOfStep, StreamModel, are_blocks, first_state, joined, max_header_size,
+}
 import ./settings { Settings }
 
 // The sending end of one stream.
@@ -10,6 +12,9 @@ pub type Compressor {
   buffer: List<u8>,
   checksum: u32?,
   has_opened: Bool = false,
+
+  // How much text has gone, in the eight bytes that a restart point has for it.
+  count: u64 = 0,
   internal readonly is_in_step: Bool = true,
 
   // For the claims, every block that has been compressed and every byte that `send` has taken.
@@ -80,6 +85,21 @@ pub fn Compressor.compress<E>(edit self, plain: [u8], send: fn([u8]) fails E) fa
   @is_in_step = true
 }
 
+// Calls `send` with a restart point, from which a receiver can go on whatever it has missed. The
+// text after it compresses like the start of a new stream.
+//
+// Without checksums this is refused, and the stream can carry on.
+pub fn Compressor.restart<E>(edit self, send: fn([u8]) fails E)
+    fails E | OutOfStep | NeedsChecksums {
+  if not @is_in_step { fail OutOfStep {} }
+  if not @settings.has_checksums { fail NeedsChecksums {} }
+
+  @is_in_step = false
+  @open(send)
+  @send_restart_point(send)
+  @is_in_step = true
+}
+
 // Ends the stream, by calling `send` with its end mark. Without that, the receiver takes the stream
 // to have been cut short.
 //
@@ -107,6 +127,12 @@ fn Compressor.open<E>(edit self, send: fn([u8]) fails E) fails E {
   send(@settings.to_bytes())
   @has_opened = true
   @sent = proof_only(@sent + frame.opening(@settings))
+}
+
+fn Compressor.send_restart_point<E>(edit self, send: fn([u8]) fails E) fails E {
+  send(frame.restart_point(@settings, @count))
+  @coder.forget()
+  @checksum = frame.restart_checksum(@settings, @count)
 }
 
 // Writes the end mark at the start of the buffer, and returns its size.
@@ -137,6 +163,7 @@ internal fn Compressor.write_frame(edit self, block: [u8]) -> (Int, Int) {
     end += frame.checksum_size
   }
 
+  @count +%= u64(block.size)
   (start, end)
 }
 

@@ -10,7 +10,8 @@ import ./settings { BlockSize, Settings, max_block_size }
 // A number of bytes that have been taken from the input.
 type Progress = Size where it > 0
 
-// The receiving end of one stream. The part of a frame that has arrived is in buffer[..filled].
+// The receiving end of one stream. The part of a frame or a restart point that has arrived is in
+// buffer[..filled].
 pub type Decompressor {
   settings: Settings,
   coder: Unpacker,
@@ -19,6 +20,9 @@ pub type Decompressor {
   checksum: u32?,
   opening_taken: Size = 0,
   end_mark_taken: Size = 0,
+
+  // How much text has come, in the eight bytes that a restart point has for it.
+  count: u64 = 0,
   internal readonly is_in_step: Bool = true,
 
   // For the claims, every block that has been restored.
@@ -112,6 +116,8 @@ fn Decompressor.step(edit self, input: [u8]) -> (Progress, BlockSize?) fails Dam
   } else if @is_in_end_mark(input[0]) {
     @take_end_mark(input)
     (input.size, none)
+  } else if @is_in_restart_point(input[0]) {
+    (@take_restart_point(input), none)
   } else {
     @advance(input)
   }
@@ -179,6 +185,29 @@ fn Decompressor.take_end_mark(edit self, input: [u8]) fails Damaged {
   @end_mark_taken += input.size
 }
 
+// Whether the stream's next byte belongs to a restart point.
+fn Decompressor.is_in_restart_point(self, byte: u8) -> Bool {
+  first = if @filled == 0 { byte } else { @buffer[0] }
+  first == frame.restart_byte and @settings.has_checksums
+}
+
+// Takes as much of a restart point as there is, and returns its size. It has to be the one that the
+// sender would have written here.
+fn Decompressor.take_restart_point(edit self, input: [u8]) -> Progress fails Damaged {
+  taken = @keep(input.first_items(frame.restart_point_size - @filled))
+  if @filled < frame.restart_point_size { return taken }
+  if @buffer[..@filled] != frame.restart_point(@settings, @count)[..] { fail :wrong_checksum }
+
+  @restart()
+  taken
+}
+
+fn Decompressor.restart(edit self) {
+  @coder.forget()
+  @checksum = frame.restart_checksum(@settings, @count)
+  @filled = 0
+}
+
 // Takes one byte of a header, or as much of the rest of a frame as there is. Returns how many bytes
 // it took, and the size of the block if they complete one.
 fn Decompressor.advance(edit self, input: [u8]) -> (Progress, BlockSize?) fails Damaged {
@@ -230,6 +259,7 @@ fn Decompressor.advance(edit self, input: [u8]) -> (Progress, BlockSize?) fails 
 
   size = @restore(header, body_start)
   @filled = 0
+  @count +%= u64(size)
   (taken, size)
 }
 

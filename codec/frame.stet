@@ -10,6 +10,14 @@
 // The end mark is a zero byte where a header would start, and then the checksum, if there is one,
 // which covers that byte too. Nothing may follow it.
 //
+// A stream with checksums may also have a restart point wherever a header would start. There both
+// ends forget all that came before. It's:
+//
+//   1 byte    the number 1
+//   9 bytes   the settings
+//   8 bytes   the count of all text bytes before it, lowest first
+//   4 bytes   the CRC-32C of those 18, which take the opening's place in later checksums
+//
 // A CRC of the plain bytes wouldn't do. Damage can make a match copy another record, and if each
 // record ends in its own CRC-32C, that leaves the stream's unchanged.
 part proofs/stream_model
@@ -22,9 +30,14 @@ import ./settings { BlockSize, Settings }
 pub const opening_size = 9
 pub const max_header_size = 3
 pub const checksum_size = 4
+pub const restart_point_size = 22
 
-// No frame starts with this, since no body is empty.
+const count_start = 1 + opening_size
+const count_end = restart_point_size - checksum_size
+
+// No frame starts with either of these, since no body is empty.
 pub const end_byte: u8 = 0
+pub const restart_byte: u8 = 1
 
 pub type Damaged =
   | different_settings
@@ -57,6 +70,15 @@ OutOfStep is Shown {
   }
 }
 
+// Without checksums, a receiver couldn't tell that it has lost its place.
+pub data NeedsChecksums {}
+
+NeedsChecksums is Shown {
+  fn text(self) -> Text {
+    "restarting and recovering need settings that have checksums"
+  }
+}
+
 pub data Header { body_size: BlockSize, is_packed: Bool }
 
 // Each end has one buffer of this size, for the frame that it's working on. The checksum goes in
@@ -81,6 +103,20 @@ pub fn write_end_mark(checksum: u32?, edit buffer: [u8]) {
 
   buffer[0] = end_byte
   if checksum is some(sum) { buffer.store_le32(1, crc.crc32c(sum, [end_byte])) }
+}
+
+// The restart point that follows `count` bytes of text.
+pub fn restart_point(settings: Settings, count: u64) -> [u8; restart_point_size] {
+  var point = [restart_byte; restart_point_size]
+  point[1..count_start].copy_from(settings.to_bytes())
+  point.store_le64(count_start, count)
+  point.store_le32(count_end, crc.crc32c(0, point[..count_end]))
+  point
+}
+
+// The checksum of a stream that has just had that restart point.
+pub fn restart_checksum(settings: Settings, count: u64) -> u32 {
+  restart_point(settings, count).load_le32(count_end)
 }
 
 // Writes the header so that it ends at buffer[max_header_size], where the body is. Returns where it

@@ -17,6 +17,10 @@ type PlainEnd {
   code: PlainCode = PlainCode(),
   checked: List<u8> = [],
   has_opened: Bool = false,
+
+  // How much text there was before the latest restart point, and how much there has been since.
+  earlier_text: Int = 0,
+  recent_text: Int = 0,
 }
 
 fn PlainEnd.compress(edit self, plain: [u8]) -> List<u8> {
@@ -32,9 +36,18 @@ fn PlainEnd.compress(edit self, plain: [u8]) -> List<u8> {
     leb128.put(edit wire, u64(2 * body.size + Int(is_packed)))
     wire.extend(body)
     wire.append(@checksum_after(wire[start..]))
+    @recent_text += block.size
   }
 
   wire
+}
+
+fn PlainEnd.restart(edit self) -> List<u8> {
+  opening = @opening_if_due()
+  count = @earlier_text + @recent_text
+  self = PlainEnd { settings: @settings, has_opened: true, earlier_text: count }
+  start = concat([[1], settings_bytes(@settings), u64(count).le_bytes()])
+  concat([opening, start, @checksum_after(start)])
 }
 
 fn PlainEnd.finish(edit self) -> List<u8> {
@@ -45,13 +58,14 @@ fn PlainEnd.finish(edit self) -> List<u8> {
 fn PlainEnd.opening_if_due(edit self) -> List<u8> {
   if @has_opened { return [] }
   @has_opened = true
-  settings_bytes(@settings)
+  @checked = settings_bytes(@settings)
+  @checked
 }
 
 fn PlainEnd.checksum_after(edit self, bytes: [u8]) -> List<u8> {
   if not @settings.has_checksums { return [] }
   @checked.extend(bytes)
-  copy crc.crc32c(0, concat([settings_bytes(@settings), @checked])).le_bytes()[..]
+  copy crc.crc32c(0, @checked).le_bytes()[..]
 }
 
 fn PlainEnd.block_size(self) -> Int { min(2.pow(@settings.history_bits) / 4, 16_384) }
@@ -162,13 +176,19 @@ fn bytes_from(bits: Str) -> List<u8> {
   bytes
 }
 
-fn expect_same_frames(settings: Settings, messages: [List<u8>]) {
+// The sender restarts before each message whose index is in `restarts`.
+fn expect_same_frames(settings: Settings, messages: [List<u8>], restarts: [Int] = []) {
   var plain = PlainEnd { settings }
   var sender = Compressor(settings), receiver = Decompressor(settings)
-  for message in messages {
-    var wire = List<u8>(), restored = List<u8>()
+  for index, message in messages {
+    var wire = List<u8>(), expected = List<u8>(), restored = List<u8>()
+    if restarts.has(index) {
+      sender.restart(bytes => wire.extend(bytes))
+      expected = plain.restart()
+    }
+
     sender.compress(message, frame => wire.extend(frame))
-    expect wire == plain.compress(message)
+    expect wire == expected + plain.compress(message)
     receiver.decompress(wire, block => restored.extend(block))
     expect restored == message
   }
@@ -193,6 +213,16 @@ test "the frames match, for any messages and contexts" (
   }
 
   expect_same_frames(settings, messages.map(pieces => bytes_of(pieces)))
+}
+
+test "the frames match, wherever the sender restarts" (steps: List<(Bool, List<Piece>)>) {
+  restarts = List.filled_by(steps.size, index => index).filter(index => steps[index].0)
+  expect_same_frames(tiny, steps.map(step => bytes_of(step.1)), restarts)
+}
+
+test "the frames match after a restart that follows a slide, at each width of position" {
+  settings = Settings { history_bits: each(16, 17) }
+  expect_same_frames(settings, [status_text(2500), status_text(300)], restarts: [1])
 }
 
 test "the frames match through plain blocks, long runs and slides, at each size of history" {
