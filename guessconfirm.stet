@@ -16,6 +16,9 @@ import ./codec/trial
 pub type Compressor = compressor.Compressor
 pub type Decompressor = decompressor.Decompressor
 
+// How many bytes of text `Compressor.restarting` lets go between restart points.
+pub type RestartInterval = compressor.RestartInterval
+
 // Context lengths and table sizes, from `choose_settings` or written by hand.
 pub type Settings = settings.Settings
 pub type ContextSize = settings.ContextSize

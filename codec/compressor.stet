@@ -5,6 +5,9 @@ import ./frame {
 }
 import ./settings { Settings }
 
+// A number of bytes of text.
+pub type RestartInterval = Int where it >= 1
+
 // The sending end of one stream.
 pub type Compressor {
   settings: Settings,
@@ -15,6 +18,8 @@ pub type Compressor {
 
   // How much text has gone, in the eight bytes that a restart point has for it.
   count: u64 = 0,
+  count_at_restart: u64 = 0,
+  interval: RestartInterval? = none,
   internal readonly is_in_step: Bool = true,
 
   // For the claims, every block that has been compressed and every byte that `send` has taken.
@@ -50,6 +55,15 @@ pub fn Compressor.new(settings: Settings) -> Compressor {
   Compressor { settings, coder: Packer(settings), buffer, checksum }
 }
 
+// A sender that also restarts by itself, just before a block, if at least `interval` bytes of text
+// have gone since its latest restart point or its start.
+pub fn Compressor.restarting(settings: Settings, interval: RestartInterval) -> Compressor
+    fails NeedsChecksums {
+  if not settings.has_checksums { fail NeedsChecksums {} }
+
+  Compressor { ..Compressor(settings), interval }
+}
+
 // Compresses the stream's next bytes, of any size, and calls `send` with each frame. Nothing is
 // held back, so the receiver can restore all of `plain` from what has been sent. Just before the
 // stream's first frame, `send` is given its opening.
@@ -76,6 +90,7 @@ pub fn Compressor.compress<E>(edit self, plain: [u8], send: fn([u8]) fails E) fa
     // No frame goes ahead of the opening.
     invariant @has_opened or plain.is_empty()
 
+    if @is_restart_due() { @send_restart_point(send) }
     (start, end) = @write_frame(block)
     send(@written(start, end))
     @blocks = proof_only(@blocks + [block])
@@ -129,10 +144,15 @@ fn Compressor.open<E>(edit self, send: fn([u8]) fails E) fails E {
   @sent = proof_only(@sent + frame.opening(@settings))
 }
 
+fn Compressor.is_restart_due(self) -> Bool {
+  @interval is some(interval) and @count -% @count_at_restart >= u64(interval)
+}
+
 fn Compressor.send_restart_point<E>(edit self, send: fn([u8]) fails E) fails E {
   send(frame.restart_point(@settings, @count))
   @coder.forget()
   @checksum = frame.restart_checksum(@settings, @count)
+  @count_at_restart = @count
 }
 
 // Writes the end mark at the start of the buffer, and returns its size.

@@ -11,6 +11,7 @@ import ../guessconfirm { Compressor, ContextSize, Damaged, Decompressor, Setting
 // can't be before `oldest`.
 type PlainEnd {
   settings: Settings,
+  interval: Int? = none,
   stream: List<u8> = List.filled(8, u8(0)),
   oldest: Int = 0,
   last_seen: Map<(Int, u64), Int> = Map(),
@@ -27,6 +28,7 @@ fn PlainEnd.compress(edit self, plain: [u8]) -> List<u8> {
   var wire = List<u8>()
   for block in plain.chunks(@block_size()) {
     wire.append(@opening_if_due())
+    if @interval is some(interval) and @recent_text >= interval { wire.append(@restart()) }
     @forget_if_full()
     packed = bytes_from(@bits_for(block))
     @code.end_block(block.size)
@@ -45,7 +47,13 @@ fn PlainEnd.compress(edit self, plain: [u8]) -> List<u8> {
 fn PlainEnd.restart(edit self) -> List<u8> {
   opening = @opening_if_due()
   count = @earlier_text + @recent_text
-  self = PlainEnd { settings: @settings, has_opened: true, earlier_text: count }
+  self = PlainEnd {
+    settings: @settings,
+    interval: @interval,
+    has_opened: true,
+    earlier_text: count,
+  }
+
   start = concat([[1], settings_bytes(@settings), u64(count).le_bytes()])
   concat([opening, start, @checksum_after(start)])
 }
@@ -177,9 +185,19 @@ fn bytes_from(bits: Str) -> List<u8> {
 }
 
 // The sender restarts before each message whose index is in `restarts`.
-fn expect_same_frames(settings: Settings, messages: [List<u8>], restarts: [Int] = []) {
-  var plain = PlainEnd { settings }
-  var sender = Compressor(settings), receiver = Decompressor(settings)
+fn expect_same_frames(
+  settings: Settings,
+  messages: [List<u8>],
+  restarts: [Int] = [],
+  interval: Int? = none,
+) {
+  var plain = PlainEnd { settings, interval }, receiver = Decompressor(settings)
+  var sender = if interval is some(size) {
+    Compressor.restarting(settings, size)
+  } else {
+    Compressor(settings)
+  }
+
   for index, message in messages {
     var wire = List<u8>(), expected = List<u8>(), restored = List<u8>()
     if restarts.has(index) {
@@ -215,9 +233,13 @@ test "the frames match, for any messages and contexts" (
   expect_same_frames(settings, messages.map(pieces => bytes_of(pieces)))
 }
 
-test "the frames match, wherever the sender restarts" (steps: List<(Bool, List<Piece>)>) {
+test "the frames match, wherever the sender restarts" (
+  steps: List<(Bool, List<Piece>)>,
+  spacing: u8?,
+) {
   restarts = List.filled_by(steps.size, index => index).filter(index => steps[index].0)
-  expect_same_frames(tiny, steps.map(step => bytes_of(step.1)), restarts)
+  interval = spacing.map(size => 1 + 3 * Int(size))
+  expect_same_frames(tiny, steps.map(step => bytes_of(step.1)), restarts, interval)
 }
 
 test "the frames match after a restart that follows a slide, at each width of position" {

@@ -73,6 +73,28 @@ test "a restart point may come first, last or straight after another" {
   expect ordinary(stream) == :whole(text("one"))
 }
 
+test "an interval puts a restart point before a block, and not before an empty message or the end" {
+  stream = stream_of(Compressor.restarting(Settings {}, each(1, 3)), ["one", "", "two"])
+  expect stream == concat([opening, one, point_3, two, from_hex("0091c6a9ae")])
+}
+
+test "an interval counts from the latest restart point, even one that was asked for" {
+  sender = Compressor.restarting(Settings {}, each(4, 6))
+  expect stream_of(sender, ["one", "|", "two", "six", "ten"]) == whole
+}
+
+test "an interval restarts inside a long message" {
+  var sender = Compressor.restarting(Settings {}, 20_000), parts = List<List<u8>>()
+  message = List.filled(40_000, u8('a'))
+  sender.compress(message, bytes => parts.push(bytes))
+  expect parts.size == 5 and parts[3].size == 22 and parts[3].load_le64(10) == 32_768
+  expect ordinary(parts.flatten()) == :unfinished(message, :truncated)
+}
+
+test "an interval needs checksums" {
+  expect Compressor.restarting(unchecked, 3) fails NeedsChecksums {}
+}
+
 test "equal blocks on either side of a restart point have the same header and body" {
   block = status_text(20)
   stream = stream_of(Compressor(Settings {}), [block, "|", block])
