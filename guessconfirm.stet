@@ -9,12 +9,18 @@ must not panic
 import ./codec/compressor
 import ./codec/decompressor
 import ./codec/frame
+import ./codec/recovery
 import ./codec/settings
 import ./codec/trial
 
 // The two ends of one stream. Both are made from the same Settings.
 pub type Compressor = compressor.Compressor
 pub type Decompressor = decompressor.Decompressor
+
+// A receiver that goes on from the next restart point after a loss, and what it delivers.
+pub type RecoveringDecompressor = recovery.RecoveringDecompressor
+pub type Recovered = recovery.Recovered
+pub type Gap = recovery.Gap
 
 // How many bytes of text `Compressor.restarting` lets go between restart points.
 pub type RestartInterval = compressor.RestartInterval

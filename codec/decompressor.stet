@@ -5,24 +5,25 @@ import ./block_coder { Unpacker }
 import ./frame {
   Blocks, Damaged, Header, OutOfStep, StreamModel, are_blocks, first_state, header_in,
 }
+import ./search { Search }
 import ./settings { BlockSize, Settings, max_block_size }
 
 // A number of bytes that have been taken from the input.
-type Progress = Size where it > 0
+internal type Progress = Size where it > 0
 
 // The receiving end of one stream. The part of a frame or a restart point that has arrived is in
 // buffer[..filled].
 pub type Decompressor {
-  settings: Settings,
+  internal readonly settings: Settings,
   coder: Unpacker,
   buffer: List<u8>,
-  filled: Size = 0,
+  internal readonly filled: Size = 0,
   checksum: u32?,
   opening_taken: Size = 0,
   end_mark_taken: Size = 0,
 
   // How much text has come, in the eight bytes that a restart point has for it.
-  count: u64 = 0,
+  internal readonly count: u64 = 0,
   internal readonly is_in_step: Bool = true,
 
   // For the claims, every block that has been restored.
@@ -91,7 +92,7 @@ pub fn Decompressor.decompress<E>(edit self, input: [u8], receive: fn([u8]) fail
     at += taken
     if block_size is some(size) {
       @is_in_step = false
-      receive(@coder.latest(size))
+      receive(@latest(size))
       @is_in_step = true
     }
   }
@@ -107,7 +108,7 @@ pub fn Decompressor.finish(self) fails Damaged | OutOfStep {
 
 // Takes some of the input, from just one part of the stream. Returns how many bytes it took, and
 // the size of the block if they complete one.
-fn Decompressor.step(edit self, input: [u8]) -> (Progress, BlockSize?) fails Damaged {
+internal fn Decompressor.step(edit self, input: [u8]) -> (Progress, BlockSize?) fails Damaged {
   proved require @is_in_step and input.size > 0
 
   @is_in_step = false
@@ -125,6 +126,24 @@ fn Decompressor.step(edit self, input: [u8]) -> (Progress, BlockSize?) fails Dam
   if block_size is some(size) { @received = proof_only(@received + [@coder.latest(size)]) }
   @is_in_step = true
   (taken, block_size)
+}
+
+// The block that the latest step completed, given its size.
+internal fn Decompressor.latest(self, size: BlockSize) -> [u8] { @coder.latest(size) }
+
+// After a step has failed, this starts a search at the part of the stream that was refused.
+internal fn Decompressor.search_from_here(self) -> Search {
+  if @opening_taken < frame.opening_size { return Search(@settings.to_bytes()[..@opening_taken]) }
+  Search(@buffer[..@filled + @end_mark_taken])
+}
+
+// Goes on from just after the restart point that has this count, whatever came before.
+internal fn Decompressor.resume(edit self, count: u64) {
+  @count = count
+  @opening_taken = frame.opening_size
+  @end_mark_taken = 0
+  @restart()
+  @is_in_step = true
 }
 
 // Takes as much of the opening as is missing from the start of the input, and returns its size.

@@ -46,6 +46,8 @@ pub type Damaged =
   | wrong_checksum
   | truncated
   | after_end
+  | went_back  // These last two come only from a recovering receiver.
+  | text_missing
 
 Damaged is Shown {
   fn text(self) -> Text {
@@ -56,6 +58,8 @@ Damaged is Shown {
       :wrong_checksum => "a frame is damaged or out of place"
       :truncated => "the stream was cut short"
       :after_end => "the stream goes on after its end mark"
+      :went_back => "the stream went back to an earlier place in its text"
+      :text_missing => "some of the text is missing"
     }
   }
 }
@@ -117,6 +121,14 @@ pub fn restart_point(settings: Settings, count: u64) -> [u8; restart_point_size]
 // The checksum of a stream that has just had that restart point.
 pub fn restart_checksum(settings: Settings, count: u64) -> u32 {
   restart_point(settings, count).load_le32(count_end)
+}
+
+// The count in a sound restart point, whatever its settings and version are. Text whose records end
+// in their own CRC-32C could pass for one, if it weren't for the letters that settings start with.
+pub fn count_in(point: [u8; restart_point_size]) -> u64? {
+  if point[0] != restart_byte or point[1] != 'G' or point[2] != 'C' { return none }
+  if point.load_le32(count_end) != crc.crc32c(0, point[..count_end]) { return none }
+  point.load_le64(count_start)
 }
 
 // Writes the header so that it ends at buffer[max_header_size], where the body is. Returns where it

@@ -1,8 +1,11 @@
 // Short streams with restart points, whose every byte is given by the format.
 import codec
+import crc
 import ../codec/frame
 import ../codec/samples { status_text }
-import ../guessconfirm { Compressor, Damaged, Decompressor, NeedsChecksums, OutOfStep, Settings }
+import ../guessconfirm {
+  Compressor, Damaged, Decompressor, NeedsChecksums, OutOfStep, RecoveringDecompressor, Settings,
+}
 
 const unchecked = Settings { has_checksums: false }
 
@@ -55,6 +58,29 @@ fn ordinary(stream: [u8], settings: Settings = Settings {}) -> Outcome {
   :whole(got)
 }
 
+// A gap of 6 bytes from place 3 shows in the text as "(3+6)".
+fn recovered(edit receiver: RecoveringDecompressor, stream: [u8], edit got: List<u8>) {
+  receiver.decompress(stream, next => match next {
+    :text(block) => got.extend(block)
+    :gap(gap) => got.extend("({gap.start}+{gap.size})")
+  })
+}
+
+fn recovering(stream: [u8], settings: Settings = Settings {}) -> Outcome {
+  var receiver = RecoveringDecompressor(settings), got = List<u8>()
+  for piece in pieces_of(stream) {
+    recovered(edit receiver, piece, edit got) catch Damaged(problem) {
+      expect recovered(edit receiver, whole, edit got) fails OutOfStep {}
+      expect receiver.finish() fails OutOfStep {}
+      expect not receiver.is_skipping()
+      return :refused(got, problem)
+    }
+  }
+
+  receiver.finish() catch Damaged(problem) { return :unfinished(got, problem) }
+  :whole(got)
+}
+
 fn flipped(stream: [u8], bit: Int) -> List<u8> {
   var damaged = copy stream
   damaged[bit / 8] ^= u8(1) << (bit % 8)
@@ -64,13 +90,14 @@ fn flipped(stream: [u8], bit: Int) -> List<u8> {
 test "a sender restarts between messages" {
   expect stream_of(Compressor(Settings {}), ["one", "|", "two", "six", "|", "ten"]) == whole
   expect ordinary(whole) == :whole(text("onetwosixten"))
+  expect recovering(whole) == :whole(text("onetwosixten"))
 }
 
 test "a restart point may come first, last or straight after another" {
   stream = stream_of(Compressor(Settings {}), ["|", "one", "|", "|"])
   expect stream.starts_with(opening + [1] + opening + List.filled(8, u8(0)))
   expect stream[39..83] == point_3 + point_3
-  expect ordinary(stream) == :whole(text("one"))
+  expect ordinary(stream) == :whole(text("one")) and recovering(stream) == :whole(text("one"))
 }
 
 test "an interval puts a restart point before a block, and not before an empty message or the end" {
@@ -91,7 +118,8 @@ test "an interval restarts inside a long message" {
   expect ordinary(parts.flatten()) == :unfinished(message, :truncated)
 }
 
-test "an interval needs checksums" {
+test "an interval and recovering need checksums" {
+  expect RecoveringDecompressor(unchecked) fails NeedsChecksums {}
   expect Compressor.restarting(unchecked, 3) fails NeedsChecksums {}
 }
 
@@ -127,7 +155,7 @@ test "a restart point inside the text is only text" {
   message = concat([one, point_3, two, six])
   stream = stream_of(Compressor(Settings {}), [message])
   expect stream.size == 65 and stream[10..56] == message
-  expect ordinary(stream) == :whole(message)
+  expect ordinary(stream) == :whole(message) and recovering(stream) == :whole(message)
 }
 
 test "without checksums, a restart is refused and the stream goes on" {
@@ -159,4 +187,94 @@ test "a sender that has failed or finished sends no restart point" {
 
   expect sender.restart(_ => fail LinkDown {}) fails OutOfStep {}
   expect sender.compress("two", _ => fail LinkDown {}) fails OutOfStep {}
+}
+
+test "a lost frame costs the text as far as the next restart point" {
+  without_two = concat([opening, one, point_3, six, point_9, ten, end_mark])
+  without_six = concat([opening, one, point_3, two, point_9, ten, end_mark])
+  expect recovering(without_two) == :unfinished(text("one(3+6)ten"), :text_missing)
+  expect recovering(without_six) == :unfinished(text("onetwo(6+3)ten"), :text_missing)
+}
+
+test "so does a flipped bit, in a restart point or after one" {
+  stream = flipped(whole, each_inner_bit())
+  expect recovering(stream) == :unfinished(text("one(3+6)ten"), :text_missing)
+}
+
+test "a receiver can join a stream that's running" {
+  missed = each(1..=55)
+  got = if missed <= 17 { "(0+3)twosixten" } else { "(0+9)ten" }
+  expect recovering(whole[missed..]) == :unfinished(text(got), :text_missing)
+}
+
+test "a restart point is found after the start of anything else" {
+  lead =
+    each(from_hex("ff"), opening[..4].list(), opening + from_hex(each("", "00", "06", "ffffff")))
+  stream = concat([lead, point_3[..each(0, 1, 15, 21)], point_9, ten, end_mark])
+  expect recovering(stream) == :unfinished(text("(0+9)ten"), :text_missing)
+}
+
+test "a repeated frame is skipped, and costs nothing if a restart point comes next" {
+  var receiver = RecoveringDecompressor(Settings {}), got = List<u8>()
+  expect not receiver.is_skipping()
+  for piece in pieces_of(opening + one + one) { recovered(edit receiver, piece, edit got) }
+  expect got == "one" and receiver.is_skipping()
+  for piece in pieces_of(point_3) { recovered(edit receiver, piece, edit got) }
+  expect not receiver.is_skipping()
+  for piece in pieces_of(whole[39..]) { recovered(edit receiver, piece, edit got) }
+  expect got == "onetwosixten"
+  receiver.finish()
+}
+
+test "a gap is reported at its restart point's last byte" {
+  var receiver = RecoveringDecompressor(Settings {}), got = List<u8>()
+  recovered(edit receiver, concat([opening, from_hex(each("", "ffffff")), point_9[..21]]), edit got)
+  expect got == ""
+  recovered(edit receiver, point_9[21..], edit got)
+  expect got == "(0+9)" and not receiver.is_skipping()
+}
+
+test "a stream without a sound end mark is cut short, whether or not it had a gap" {
+  expect recovering(whole[..77] + end_mark) == :unfinished(text("onetwosix"), :truncated)
+  expect recovering(whole[1..89]) == :unfinished(text("(0+3)twosixten"), :truncated)
+}
+
+test "a recovering receiver refuses any byte after a sound end mark" {
+  stream = concat([whole, each(end_mark, point_9)])
+  expect recovering(stream) == :refused(text("onetwosixten"), :after_end)
+}
+
+test "a restart point that goes back fails for good" {
+  stream = concat([opening, one, point_3, two, two.repeat(each(0, 1)), point_3])
+  expect recovering(stream) == :refused(text("onetwo"), :went_back)
+}
+
+test "so does any restart point after a forged count has taken the text past the highest" {
+  highest = frame.restart_point(Settings {}, u64.max_value())
+  checksum = crc.crc32c(highest.load_le32(18), one[..4])
+  stream = concat([highest, one[..4], checksum.le_bytes(), each(point_9[..], highest[..])])
+  expect recovering(stream) == :refused(text("(0+{u64.max_value()})one"), :went_back)
+}
+
+test "a sound restart point with other settings fails for good" {
+  other = Settings { long_table_bits: 11 }
+  expect recovering(opening + one + point_3, other) == :refused([], :different_settings)
+
+  stream = concat([opening, one, frame.restart_point(other, 3)])
+  expect recovering(stream) == :refused(text("one"), :different_settings)
+}
+
+test "a record that ends in its own CRC isn't a restart point" {
+  record = "\u{1}node-12 status=ok"
+  stream = concat([record, crc.crc32c(0, record).le_bytes(), whole[17..]])
+  expect recovering(stream) == :unfinished(text("(0+3)twosixten"), :text_missing)
+}
+
+test "a failure of the caller's own isn't taken for damage" {
+  var receiver = RecoveringDecompressor(Settings {})
+  expect receiver.decompress(
+    whole[each(0, 1)..],
+    _ => fail Damaged.bad_block,
+  ) fails Damaged.bad_block
+  expect receiver.decompress(point_9, _ => {}) fails OutOfStep {}
 }
