@@ -133,8 +133,11 @@ internal fn Decompressor.latest(self, size: BlockSize) -> [u8] { @coder.latest(s
 
 // After a step has failed, this starts a search at the part of the stream that was refused.
 internal fn Decompressor.search_from_here(self) -> Search {
-  if @opening_taken < frame.opening_size { return Search(@settings.to_bytes()[..@opening_taken]) }
-  Search(@buffer[..@filled + @end_mark_taken])
+  if @opening_taken < frame.opening_size {
+    return Search(@settings.to_bytes()[..@opening_taken], is_at_start: true)
+  }
+
+  Search(@buffer[..@filled + @end_mark_taken], is_at_start: false)
 }
 
 // Goes on from just after the restart point that has this count, whatever came before.

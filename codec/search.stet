@@ -1,13 +1,26 @@
 // Looks for a sound restart point in the input of a receiver that has lost its place.
-import ./frame { restart_point_size }
+import ./frame { opening_size, restart_point_size }
+import ./settings { Settings }
+
+// Input that opens with other settings may be damaged. But it may also be an undamaged stream,
+// whose text holds what looks like a restart point for this receiver. So the search steps over that
+// stream's frames, until it meets something that isn't one.
+type Place =
+  | opening(taken: Size)
+  | header(Settings, taken: Size)
+  | body(Settings, left: Size)  // This includes the checksum.
+  | anywhere
 
 // No restart point starts with a zero, so none is found before all of it has been taken.
-pub type Search { pub readonly latest: [u8; restart_point_size] = [0; restart_point_size] }
+pub type Search {
+  place: Place,
+  pub readonly latest: [u8; restart_point_size] = [0; restart_point_size],
+}
 
 // It begins with the bytes that the receiver had taken for something else, since a restart point
 // may have begun among them.
-pub fn Search.new(refused: [u8]) -> Search {
-  var search = Search {}
+pub fn Search.new(refused: [u8], is_at_start: Bool) -> Search {
+  var search = Search { place: if is_at_start { :opening(0) } else { :anywhere } }
   for byte in refused.last_items(restart_point_size) { search.take_byte(byte) }
   search
 }
@@ -29,4 +42,27 @@ pub fn Search.found(self) -> u64? { frame.count_in(@latest) }
 fn Search.take_byte(edit self, byte: u8) {
   @latest.copy_items(1, 0, restart_point_size - 1)
   @latest[restart_point_size - 1] = byte
+  match @place {
+    :opening(taken) => @place = after_opening(@latest.last_items(taken + 1))
+    :header(other, taken) => @place = after_header(other, @latest.last_items(taken + 1))
+    :body(other, left) => @place = if left > 1 { :body(other, left - 1) } else { :header(other, 0) }
+    :anywhere => return
+  }
+
+  // No restart point starts in that stream's opening or in one of its frames.
+  if @place is :header(_, 0) | :body(_, _) { @latest.fill(0) }
+}
+
+// Where the search is once the input has begun with these bytes.
+fn after_opening(bytes: [u8]) -> Place {
+  if bytes.size < opening_size { return :opening(bytes.size) }
+  other = Settings.from_bytes(bytes) else return :anywhere
+  :header(other, 0)
+}
+
+// Where it is after these bytes of a header. A restart point or an end mark is a bad one.
+fn after_header(other: Settings, bytes: [u8]) -> Place {
+  found = frame.read_header(bytes, other.block_size()) catch _ { return :anywhere }
+  (header, _) = found else return :header(other, bytes.size)
+  :body(other, header.body_size + if other.has_checksums { frame.checksum_size } else { 0 })
 }

@@ -2,7 +2,7 @@
 import codec
 import crc
 import ../codec/frame
-import ../codec/samples { status_text }
+import ../codec/samples { noise, status_text }
 import ../guessconfirm {
   Compressor, Damaged, Decompressor, NeedsChecksums, OutOfStep, RecoveringDecompressor, Settings,
 }
@@ -262,6 +262,25 @@ test "a sound restart point with other settings fails for good" {
 
   stream = concat([opening, one, frame.restart_point(other, 3)])
   expect recovering(stream) == :refused(text("one"), :different_settings)
+}
+
+test "an undamaged stream with other settings gives nothing, even if its text has a restart point" {
+  other = each(unchecked, Settings { long_table_bits: 11 })
+  message = concat([one, point_3, two, six])
+  stream = stream_of(Compressor(other), [
+    status_text(each(0, 20)),
+    noise(300) + message + noise(300, seed: 2),
+  ])
+  expect stream.contains(message)
+  expect recovering(stream) == :unfinished([], :truncated)
+
+  // A stream that follows it is found.
+  expect recovering(stream + whole[17..]) == :unfinished(text("(0+3)twosixten"), :text_missing)
+}
+
+test "a flipped bit in the opening costs only the first stretch, even if it makes other settings" {
+  stream = flipped(whole, each(0..8 * 9))
+  expect recovering(stream) == :unfinished(text("(0+3)twosixten"), :text_missing)
 }
 
 test "a record that ends in its own CRC isn't a restart point" {
