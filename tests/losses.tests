@@ -1,0 +1,162 @@
+// Whatever a link does to a stream, a recovering receiver accounts for every byte in its place.
+import sim
+import ../codec/samples { Piece, bytes_of, noise, status_text, tiny }
+import ../guessconfirm { Compressor, Damaged, Decompressor, Gap, RecoveringDecompressor }
+
+// A stream's opening, frames, restart points and end mark, and the text that they stand for.
+type Sent { parts: List<List<u8>> = [], text: List<u8> = [] }
+
+fn send_all(messages: [List<u8>], interval: Int) -> Sent {
+  var sender = Compressor.restarting(tiny, interval), sent = Sent {}
+  for message in messages {
+    sender.compress(message, bytes => sent.parts.push(bytes))
+    sent.text.extend(message)
+  }
+
+  sender.finish(bytes => sent.parts.push(bytes))
+  sent
+}
+
+// How far into the text a receiver got, what it missed on the way, and why it didn't succeed.
+type Account { place: Int = 0, gaps: List<Gap> = [], problem: Damaged? = none }
+
+// This checks each block and each gap as it comes.
+fn account_for(text: [u8], wire: [u8], piece_size: Int) -> Account {
+  var receiver = RecoveringDecompressor(tiny), account = Account {}
+  {
+    for piece in wire.chunks(piece_size) {
+      receiver.decompress(piece, next => match next {
+        :text(block) => {
+          expect text[account.place..].starts_with(block)
+          account.place += block.size
+        }
+        :gap(gap) => {
+          expect Int(gap.start) == account.place and 0 < Int(gap.size) <= text.size - account.place
+          account.place += Int(gap.size)
+          account.gaps.push(gap)
+        }
+      })
+    }
+
+    receiver.finish()
+  } catch Damaged(problem) {
+    account.problem = problem
+  }
+
+  if account.problem is none {
+    expect account.place == text.size and account.gaps.is_empty()
+  }
+
+  if account.problem == :text_missing {
+    expect account.place == text.size and account.gaps.size > 0
+  }
+
+  account
+}
+
+type Fault =
+  | lose_part(index: u8)
+  | repeat_part(from: u8, to: u8)
+  | lose_bytes(at: u16, size: u8)
+  | insert_bytes(at: u16, bytes: List<u8>)
+  | flip(at: u16, bits: u8)
+
+fn after_faults(take parts: List<List<u8>>, faults: [Fault]) -> List<u8> {
+  for fault in faults {
+    match fault {
+      :lose_part(index) => parts[Int(index) % parts.size].clear()
+      :repeat_part(from, to) => parts.insert(Int(to) % parts.size, parts[Int(from) % parts.size])
+      else => {}
+    }
+  }
+
+  var wire = parts.flatten()
+  for fault in faults {
+    if wire.is_empty() { break }
+    match fault {
+      :lose_bytes(at, size) => {
+        start = Int(at) % wire.size
+        wire.remove_range(start, min(start + size, wire.size))
+      }
+      :insert_bytes(at, bytes) => {
+        start = Int(at) % wire.size
+        wire = concat([wire[..start], bytes, wire[start..]])
+      }
+      :flip(at, bits) => wire[Int(at) % wire.size] ^= bits
+      else => {}
+    }
+  }
+
+  wire
+}
+
+test "each byte is right or reported missing once, however the damaged stream is cut up" (
+  drawn: List<List<Piece>>,
+  spacing: u8,
+  faults: List<Fault>,
+  piece_size: u8,
+) {
+  messages = drawn.first_items(6).map(pieces => bytes_of(pieces.first_items(4)))
+  sent = send_all(messages + [status_text(40)], 1 + 3 * Int(spacing))
+  wire = after_faults(sent.parts, faults)
+  account = account_for(sent.text, wire, 1 + Int(piece_size))
+  expect account == account_for(sent.text, wire, 1 << 20)
+  if wire == sent.parts.flatten() { expect account.problem is none }
+
+  // An ordinary receiver gives the text as far as the first damage.
+  var receiver = Decompressor(tiny), got = List<u8>()
+  receiver.decompress(wire, block => got.extend(block)) catch Damaged(_) {}
+  expect sent.text.starts_with(got)
+  if account.gaps.first() is some(gap) { expect got.size <= Int(gap.start) }
+}
+
+test "any one lost part costs only the text from there to the next restart point" {
+  // Each message is one block, and there's a restart point after every fourth.
+  text = status_text(40).first_items(1000) + noise(400) + status_text(40).first_items(600)
+  sent = send_all(text.chunks(100).map(line => copy line), 400)
+  for lost in 0..sent.parts.size {
+    account = account_for(text, after_faults(sent.parts, [:lose_part(u8(lost))]), 50)
+    start = 100 * (lost - lost.ceil_div(5))
+    end = 400 * (lost / 5 + 1)
+    if end < text.size {
+      gap = Gap { start: u64(start), size: u64(end - start) }
+      expect account == Account { place: text.size, gaps: [gap], problem: :text_missing }
+    } else {
+      expect account == Account { place: start, problem: :truncated }
+    }
+  }
+}
+
+test "a recovering receiver finds every cut of a stream with restart points" {
+  sent = send_all([status_text(6), noise(20), status_text(1)], 10)
+  wire = sent.parts.flatten()
+  for size in 0..wire.size {
+    account = account_for(sent.text, wire[..size], 7)
+    expect account.gaps.is_empty() and account.problem == :truncated
+  }
+}
+
+test "restarting and recovering allocate nothing" {
+  text = status_text(50) + noise(600)
+  var sender = Compressor.restarting(tiny, 500), receiver = RecoveringDecompressor(tiny)
+  var parts = 0, gaps = 0
+  allocated = sim.bytes_allocated(() => {
+    sender.compress(text, bytes => {
+      parts += 1
+      if parts % 7 != 0 {
+        receiver.decompress(bytes, next => { gaps += Int(next is :gap(_)) })
+      }
+    })
+
+    sender.restart(bytes => receiver.decompress(bytes, _ => {}))
+  })
+
+  expect allocated == 0 and gaps > 0
+}
+
+test "an interval and recovering take no more memory" {
+  expect sim.bytes_allocated(() => { _ = Compressor.restarting(tiny, 1) })
+    == sim.bytes_allocated(() => { _ = Compressor(tiny) })
+  expect sim.bytes_allocated(() => { _ = RecoveringDecompressor(tiny) })
+    == sim.bytes_allocated(() => { _ = Decompressor(tiny) })
+}
