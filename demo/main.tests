@@ -1,3 +1,4 @@
+import codec
 import unix { SignalKind }
 import server/scenarios { CommandResult, becomes_true, run_command, start_command, write_file }
 
@@ -48,5 +49,70 @@ test "a sender that's stopped before its input ends doesn't end its stream" with
     expect sender.wait_for_exit(10s) is some(code) and code != 0
     expect run_command("restore link", input: sender.stdout_bytes())
       == CommandResult { exit_code: 1, stdout: "one", stderr: cut_short }
+  })
+}
+
+// "one", a restart point, "two", "six", a restart point, "ten" and the end mark.
+const restarted = from_hex("""
+  47430304020c0a1001 066f6e659cda2bec
+  0147430304020c0a1001030000000000000078fe965b 0674776faf421c8c 067369788b9ec104
+  0147430304020c0a10010900000000000000ec00d58b 0674656ed27f768a 0072b41f60
+  """)
+
+fn from_hex(text: Str) -> List<u8> {
+  codec.from_hex(text.words().list().join("")) else panic("not hex")
+}
+
+test "recovering writes all the text that it gets, and succeeds only if that's whole"
+    with scenarios {
+  scenarios.run(main, autostart: false, () => {
+    write_file("link", Settings {}.to_bytes())
+    expect run_command("restore --recover link", input: restarted)
+      == CommandResult { stdout: "onetwosixten" }
+    expect run_command("restore --recover link", input: restarted[..39] + restarted[47..])
+      == CommandResult {
+        exit_code: 1,
+        stdout: "oneten",
+        stderr: "6 bytes missing from place 3\nerror: some of the text is missing\n",
+      }
+
+    expect run_command("restore --recover link", input: restarted[..77])
+      == CommandResult { exit_code: 1, stdout: "onetwosix", stderr: cut_short }
+  })
+}
+
+test "a gap is reported before the input ends" with scenarios {
+  scenarios.run(main, autostart: false, () => {
+    write_file("link", Settings {}.to_bytes())
+    receiver = start_command("restore link --recover")
+    receiver.type_bytes(restarted[17..39])
+    expect becomes_true(1s, () => receiver.stderr() == "3 bytes missing from place 0\n")
+  })
+}
+
+test "the sender restarts at its interval" with scenarios {
+  scenarios.run(main, autostart: false, () => {
+    write_file("link", Settings {}.to_bytes())
+    sender = start_command("compress --restart-every 3 link")
+    sender.type_text("one")
+    expect becomes_true(1s, () => sender.stdout_bytes() == restarted[..17])
+    sender.type_text("two")
+    expect becomes_true(1s, () => sender.stdout_bytes() == restarted[..47])
+  })
+}
+
+test "an interval of 0 is refused, and so is either option without checksums" with scenarios {
+  scenarios.run(main, autostart: false, () => {
+    write_file("link", Settings {}.to_bytes())
+    result = run_command("compress --restart-every 0 link", input: "one")
+    expect result.exit_code == 2
+      and result.stdout == ""
+      and result.stderr.contains("--restart-every")
+
+    write_file("link", unchecked.to_bytes())
+    stderr = "error: restarting and recovering need settings that have checksums\n"
+    for command in ["compress --restart-every 3 link", "restore --recover link"] {
+      expect run_command(command, input: "one") == CommandResult { exit_code: 1, stderr }
+    }
   })
 }
