@@ -36,14 +36,20 @@ pub spec fn Packer.model(self) -> CoderModel {
   CoderModel { guesses: @guesser.model(), code: @code.model() }
 }
 
+pub spec fn Packer.first_model(self) -> CoderModel {
+  CoderModel { guesses: @guesser.first_model(), code: prefix_code.first_code() }
+}
+
 pub fn Packer.new(settings: Settings) -> Packer {
-  claim result.model() == first_coder(settings)
+  claim result.model() == result.first_model() == first_coder(settings)
 
   Packer { guesser: Guesser(settings), code: Box.of(Encoder()) }
 }
 
 // Forgets every block so far. The other end has to do so at the same place.
 pub fn Packer.forget(edit self) {
+  claim @model() == @first_model() == (old self).first_model()
+
   @guesser.forget()
   @code.forget()
 }
@@ -59,6 +65,7 @@ pub simd fn Packer.pack(edit self, block: [u8], edit buffer: [u8]) -> BlockSize?
   claim if result is some(size) { size < block.size and buffer[..size] == start.packed(block) }
   claim if result is none { start.packed(block).size >= block.size }
   claim @model() == start.after(block) and @model().block_size() == start.block_size()
+  claim @first_model() == (old self).first_model()
 
   var writer = BitWriter(), log: TokenLog = proof_only([])
   edit code = @code.value
@@ -86,14 +93,20 @@ pub spec fn Unpacker.model(self) -> CoderModel {
 // This holds until `unpack` refuses a block.
 pub spec fn Unpacker.is_sound(self) -> Bool { @model().is_sound() and @code.is_built() }
 
+pub spec fn Unpacker.first_model(self) -> CoderModel {
+  CoderModel { guesses: @guesser.first_model(), code: prefix_code.first_code() }
+}
+
 pub fn Unpacker.new(settings: Settings) -> Unpacker {
-  claim result.model() == first_coder(settings) and result.is_sound()
+  claim result.model() == result.first_model() == first_coder(settings) and result.is_sound()
 
   Unpacker { guesser: Guesser(settings), code: Box.of(Decoder()) }
 }
 
 // Forgets every block so far, including one that `unpack` refused.
 pub fn Unpacker.forget(edit self) {
+  claim @model() == @first_model() == (old self).first_model() and @is_sound()
+
   @guesser.forget()
   @code.forget()
 }
@@ -107,6 +120,7 @@ pub simd fn Unpacker.learn(edit self, block: [u8]) {
   claim @model() == start.after(block)
     and @is_sound()
     and @model().block_size() == start.block_size()
+  claim @first_model() == (old self).first_model()
 
   var log: TokenLog = proof_only([])
   @guesser.scan(block, edit log, token => {
@@ -137,6 +151,8 @@ pub simd fn Unpacker.unpack(edit self, buffer: [u8], packed_size: BlockSize) -> 
       and @is_sound()
       and @model().block_size() == start.block_size()
   }
+
+  claim @first_model() == (old self).first_model()
 
   var reader = BitReader(buffer), log: TokenLog = proof_only([])
   edit code = @code.value

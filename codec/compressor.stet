@@ -28,10 +28,12 @@ pub type Compressor {
 }
   claim @buffer.size == frame.buffer_size(@settings)
     and @coder.model().block_size() == @settings.block_size()
+  claim @coder.first_model() == first_state(@settings).coder
   claim (@checksum is not none) == @settings.has_checksums
+  claim @interval is none or @settings.has_checksums
 
 internal spec fn Compressor.model(self) -> StreamModel {
-  StreamModel { coder: @coder.model(), checksum: @checksum }
+  StreamModel { settings: @settings, coder: @coder.model(), checksum: @checksum, count: @count }
 }
 
 // Whether this end's state and all that it has sent are the model's for its blocks.
@@ -59,6 +61,11 @@ pub fn Compressor.new(settings: Settings) -> Compressor {
 // have gone since its latest restart point or its start.
 pub fn Compressor.restarting(settings: Settings, interval: RestartInterval) -> Compressor
     fails NeedsChecksums {
+  claim succeeds == settings.has_checksums
+  claim if succeeds {
+    result.is_in_step and result.follows_model(settings) and result.blocks == []
+  }
+
   if not settings.has_checksums { fail NeedsChecksums {} }
 
   Compressor { ..Compressor(settings), interval }
@@ -106,6 +113,12 @@ pub fn Compressor.compress<E>(edit self, plain: [u8], send: fn([u8]) fails E) fa
 // Without checksums this is refused, and the stream can carry on.
 pub fn Compressor.restart<E>(edit self, send: fn([u8]) fails E)
     fails E | OutOfStep | NeedsChecksums {
+  claim (fails OutOfStep) == not old @is_in_step
+  claim (fails NeedsChecksums) == (old @is_in_step and not @settings.has_checksums)
+  claim if (fails OutOfStep) or (fails NeedsChecksums) { identical(self, old self) }
+  claim if succeeds { @is_in_step and @blocks == old @blocks + [[]] }
+  claim if succeeds and (old self).follows_model(old @settings) { @follows_model(old @settings) }
+
   if not @is_in_step { fail OutOfStep {} }
   if not @settings.has_checksums { fail NeedsChecksums {} }
 
@@ -149,7 +162,16 @@ fn Compressor.is_restart_due(self) -> Bool {
 }
 
 fn Compressor.send_restart_point<E>(edit self, send: fn([u8]) fails E) fails E {
-  send(frame.restart_point(@settings, @count))
+  proved require @settings.has_checksums
+  claim if succeeds { @blocks == old @blocks + [[]] }
+  claim if succeeds and @has_opened and (old self).follows_model(@settings) {
+    @follows_model(@settings)
+  }
+
+  point = frame.restart_point(@settings, @count)
+  send(point)
+  @blocks = proof_only(@blocks + [[]])
+  @sent = proof_only(@sent + point)
   @coder.forget()
   @checksum = frame.restart_checksum(@settings, @count)
   @count_at_restart = @count

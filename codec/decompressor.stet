@@ -3,7 +3,7 @@ part proofs/receiving
 import crc
 import ./block_coder { Unpacker }
 import ./frame {
-  Blocks, Damaged, Header, OutOfStep, StreamModel, are_blocks, first_state, header_in,
+  Blocks, Damaged, Header, OutOfStep, StreamModel, are_blocks, first_state, header_in, joined,
 }
 import ./search { Search }
 import ./settings { BlockSize, Settings, max_block_size }
@@ -30,10 +30,12 @@ pub type Decompressor {
   internal readonly received: ProofOnly<List<List<u8>>> = proof_only([]),
 }
   claim @buffer.size == frame.buffer_size(@settings)
+  claim @coder.first_model() == first_state(@settings).coder
+  claim @filled + @end_mark_taken <= @buffer.size
   claim if @is_in_step { @is_ready() }
 
 internal spec fn Decompressor.model(self) -> StreamModel {
-  StreamModel { coder: @coder.model(), checksum: @checksum }
+  StreamModel { settings: @settings, coder: @coder.model(), checksum: @checksum, count: @count }
 }
 
 // It refuses a stream unless these are the sender's settings too.
@@ -88,6 +90,13 @@ pub fn Decompressor.decompress<E>(edit self, input: [u8], receive: fn([u8]) fail
       }
     }
 
+    // Input that's stuck in the opening is taken in one step.
+    invariant if (old self).is_stuck_in_opening(input) {
+      @received == old @received
+        and (at == 0 or at == input.size)
+        and (old self).missing_opening() == input[..at] + @missing_opening()
+    }
+
     (taken, block_size) = @step(input[at..])
     at += taken
     if block_size is some(size) {
@@ -101,6 +110,7 @@ pub fn Decompressor.decompress<E>(edit self, input: [u8], receive: fn([u8]) fail
 // Call this when the input ends. It fails unless all of the stream has arrived.
 pub fn Decompressor.finish(self) fails Damaged | OutOfStep {
   claim succeeds == (@is_in_step and @has_ended())
+  claim if @is_in_step and fails { fails Damaged.truncated }
 
   if not @is_in_step { fail OutOfStep {} }
   if @end_mark_taken < frame.end_mark_size(@checksum) { fail Damaged.truncated }
@@ -110,6 +120,32 @@ pub fn Decompressor.finish(self) fails Damaged | OutOfStep {
 // the size of the block if they complete one.
 internal fn Decompressor.step(edit self, input: [u8]) -> (Progress, BlockSize?) fails Damaged {
   proved require @is_in_step and input.size > 0
+  claim @is_in_step == succeeds and @settings == old @settings
+  claim if succeeds { result.0 <= input.size } else { 0 <= @filled - old @filled <= input.size }
+  claim if succeeds and result.1 is some(size) {
+    @has_latest(size)
+      and joined(@received) == joined(old @received) + @latest(size)
+      and @count == old @count +% u64(size)
+  } else {
+    joined(@received) == joined(old @received) and @count == old @count
+  }
+
+  claim every blocks: Blocks {
+    if (old self).expects(input, blocks.items) {
+      succeeds and @has_kept_up(old self, input[..result.0], blocks.items)
+    }
+  }
+
+  claim if (old self).is_stuck_in_opening(input) {
+    @received == old @received
+      and if input.is_prefix_of((old self).missing_opening()) {
+        succeeds
+          and result == (input.size, none)
+          and (old self).missing_opening() == input + @missing_opening()
+      } else {
+        fails Damaged.different_settings
+      }
+  }
 
   @is_in_step = false
   (taken, block_size) = if @opening_taken < frame.opening_size {
@@ -120,16 +156,20 @@ internal fn Decompressor.step(edit self, input: [u8]) -> (Progress, BlockSize?) 
   } else if @is_in_restart_point(input[0]) {
     (@take_restart_point(input), none)
   } else {
-    @advance(input)
+    @take_frame(input)
   }
 
-  if block_size is some(size) { @received = proof_only(@received + [@coder.latest(size)]) }
   @is_in_step = true
   (taken, block_size)
 }
 
 // The block that the latest step completed, given its size.
-internal fn Decompressor.latest(self, size: BlockSize) -> [u8] { @coder.latest(size) }
+internal fn Decompressor.latest(self, size: BlockSize) -> [u8] {
+  proved require @has_latest(size)
+  claim result.size == size
+
+  @coder.latest(size)
+}
 
 // After a step has failed, this starts a search at the part of the stream that was refused.
 internal fn Decompressor.search_from_here(self) -> Search {
@@ -142,6 +182,14 @@ internal fn Decompressor.search_from_here(self) -> Search {
 
 // Goes on from just after the restart point that has this count, whatever came before.
 internal fn Decompressor.resume(edit self, count: u64) {
+  proved require not @is_in_step and @settings.has_checksums
+  claim @is_in_step and @count == count
+
+  // It's now in the state that any sender is in after that restart point.
+  claim every sender: StreamModel {
+    if sender.settings == @settings and sender.count == count { @model() == sender.after([]) }
+  }
+
   @count = count
   @opening_taken = frame.opening_size
   @end_mark_taken = 0
@@ -216,18 +264,77 @@ fn Decompressor.is_in_restart_point(self, byte: u8) -> Bool {
 // Takes as much of a restart point as there is, and returns its size. It has to be the one that the
 // sender would have written here.
 fn Decompressor.take_restart_point(edit self, input: [u8]) -> Progress fails Damaged {
+  proved require not @is_in_step and @is_ready() and @is_open() and input.size > 0
+  proved require not @is_in_end_mark(input[0]) and @is_in_restart_point(input[0])
+  claim if succeeds {
+    result <= input.size and @is_ready()
+  } else {
+    0 <= @filled - old @filled <= input.size
+  }
+
+  claim joined(@received) == joined(old @received)
+  claim every blocks: Blocks {
+    if (old self).expects(input, blocks.items) {
+      succeeds and @has_kept_up(old self, input[..result], blocks.items)
+    }
+  } by {
+    next_part_is_arriving(old self, blocks.items, input)
+  }
+
   taken = @keep(input.first_items(frame.restart_point_size - @filled))
   if @filled < frame.restart_point_size { return taken }
   if @buffer[..@filled] != frame.restart_point(@settings, @count)[..] { fail :wrong_checksum }
 
   @restart()
+  @received = proof_only(@received + [[]])
   taken
 }
 
 fn Decompressor.restart(edit self) {
+  proved require not @is_in_step and @settings.has_checksums
+  proved require @is_open() and @end_mark_taken == 0
+  claim @is_ready() and @filled == 0 and @model() == (old self).model().after([])
+
   @coder.forget()
   @checksum = frame.restart_checksum(@settings, @count)
   @filled = 0
+}
+
+// Takes some of a frame, and records its block for the claims.
+fn Decompressor.take_frame(edit self, input: [u8]) -> (Progress, BlockSize?) fails Damaged {
+  proved require not @is_in_step and @is_ready() and @is_open() and input.size > 0
+  proved require not @is_in_end_mark(input[0]) and not @is_in_restart_point(input[0])
+  claim if succeeds {
+    result.0 <= input.size and @is_ready()
+  } else {
+    0 <= @filled - old @filled <= input.size
+  }
+
+  claim @count
+    == if succeeds and result.1 is some(size) { old @count +% u64(size) } else { old @count }
+  claim if succeeds and result.1 is some(size) {
+    @has_latest(size) and @received == old @received + [@latest(size)]
+  } else {
+    @received == old @received
+  }
+
+  claim every blocks: Blocks {
+    if (old self).expects(input, blocks.items) {
+      succeeds and @has_kept_up(old self, input[..result.0], blocks.items)
+    }
+  }
+
+  prove every blocks: Blocks {
+    if @expects(input, blocks.items) {
+      @received.size < blocks.items.size and @awaits(blocks.items[@received.size], input)
+    }
+  } by {
+    next_part_is_arriving(self, blocks.items, input)
+  }
+
+  (taken, block_size) = @advance(input)
+  if block_size is some(size) { @received = proof_only(@received + [@latest(size)]) }
+  (taken, block_size)
 }
 
 // Takes one byte of a header, or as much of the rest of a frame as there is. Returns how many bytes
@@ -235,8 +342,16 @@ fn Decompressor.restart(edit self) {
 fn Decompressor.advance(edit self, input: [u8]) -> (Progress, BlockSize?) fails Damaged {
   spec before = (old self).model()
   proved require not @is_in_step and @is_ready() and input.size > 0 and @end_mark_taken == 0
-  claim if succeeds { result.0 <= input.size and @is_ready() }
-  claim if succeeds and result.1 is some(size) { size <= @coder.model().guesses.history.size }
+  proved require not @is_in_restart_point(input[0])
+  claim if succeeds {
+    result.0 <= input.size and @is_ready()
+  } else {
+    0 <= @filled - old @filled <= input.size
+  }
+
+  claim @count
+    == if succeeds and result.1 is some(size) { old @count +% u64(size) } else { old @count }
+  claim if succeeds and result.1 is some(size) { @has_latest(size) }
   claim every block: List<u8> {
     if (old self).awaits(block, input) {
       succeeds
@@ -288,7 +403,7 @@ fn Decompressor.advance(edit self, input: [u8]) -> (Progress, BlockSize?) fails 
 fn Decompressor.keep(edit self, bytes: [u8]) -> Progress {
   // A whole frame never stays in the buffer, so there's always more to take.
   require bytes.size > 0
-  proved require not @is_in_step and @filled + bytes.size <= @buffer.size
+  proved require not @is_in_step and @end_mark_taken == 0 and @filled + bytes.size <= @buffer.size
   claim result == bytes.size
     and @filled == old @filled + result
     and @pending() == (old self).pending() + bytes

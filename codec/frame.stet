@@ -111,15 +111,21 @@ pub fn write_end_mark(checksum: u32?, edit buffer: [u8]) {
 
 // The restart point that follows `count` bytes of text.
 pub fn restart_point(settings: Settings, count: u64) -> [u8; restart_point_size] {
+  claim result[..] == restart_bytes(settings, count)
+  claim result.load_le32(count_end) == crc.crc32c_of(0, restart_head(settings, count))
+
   var point = [restart_byte; restart_point_size]
   point[1..count_start].copy_from(settings.to_bytes())
   point.store_le64(count_start, count)
+  prove point[..count_end] == restart_head(settings, count)
   point.store_le32(count_end, crc.crc32c(0, point[..count_end]))
   point
 }
 
 // The checksum of a stream that has just had that restart point.
 pub fn restart_checksum(settings: Settings, count: u64) -> u32 {
+  claim result == crc.crc32c_of(0, restart_head(settings, count))
+
   restart_point(settings, count).load_le32(count_end)
 }
 

@@ -51,7 +51,11 @@ inline fn GuessTable.exchange(edit self, context: u64, at: Int) -> Int {
   replace(edit @positions[Int((context *% @multiplier) >> @shift)], P.of_index(at)).index()
 }
 
-inline fn GuessTable.forget(edit self) { @positions.fill(P.of_index(0)) }
+inline fn GuessTable.forget(edit self) {
+  claim @model() == @first_model()
+
+  @positions.fill(P.of_index(0))
+}
 
 inline fn GuessTable.slide(edit self, distance: Size) {
   claim @model() == (old self).model().slid(distance)

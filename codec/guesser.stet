@@ -32,6 +32,7 @@ pub type Guesser = narrow(Window<u16>) | wide(Window<u32>)
 
 pub fn Guesser.new(settings: Settings) -> Guesser {
   claim result.model() == first_guesses(settings) and result.model().is_sound()
+  claim result.first_model() == first_guesses(settings)
   claim result.heap_size()
     <= settings.history_size()
       + padding
@@ -59,6 +60,14 @@ pub spec fn Guesser.model(self) -> GuessModel {
   }
 }
 
+// The model that it began with. This goes only by what never changes.
+pub spec fn Guesser.first_model(self) -> GuessModel {
+  match self {
+    :narrow(window) => window.first_model()
+    :wide(window) => window.first_model()
+  }
+}
+
 // The tokens that have passed through a call's function so far, for that function's invariants.
 pub type TokenLog = ProofOnly<List<Token>>
 
@@ -69,6 +78,7 @@ pub inline fn Guesser.scan(edit self, block: [u8], edit log: TokenLog, emit: fn(
   proved require @model().is_sound() and log == []
   claim log == start.tokens_for(block) and @model() == start.after_all(log) and @model().is_sound()
   claim log.size <= block.size + 1 and @model().block_size == start.block_size
+  claim @first_model() == (old self).first_model()
 
   @make_room()
   match edit self {
@@ -91,7 +101,7 @@ pub inline fn Guesser.restore(
       and result == @model().history.size - start.history.size <= start.block_size
   }
 
-  claim @model().block_size == start.block_size
+  claim @model().block_size == start.block_size and @first_model() == (old self).first_model()
 
   @make_room()
   match edit self {
@@ -102,6 +112,8 @@ pub inline fn Guesser.restore(
 
 // Goes back to the state of a new guesser, in the same memory.
 pub fn Guesser.forget(edit self) {
+  claim @model() == @first_model() == (old self).first_model() and @model().is_sound()
+
   match edit self {
     :narrow(window) => window.forget()
     :wide(window) => window.forget()

@@ -55,6 +55,8 @@ pub fn Encoder.new() -> Encoder {
 }
 
 pub fn Encoder.forget(edit self) {
+  claim @model() == first_code() and @model().is_sound(0) and @is_built()
+
   @tally = Tally {}
   @rebuild()
 }
@@ -128,6 +130,8 @@ pub fn Decoder.new() -> Decoder {
 }
 
 pub fn Decoder.forget(edit self) {
+  claim @model() == first_code() and @model().is_sound(0) and @is_built()
+
   @tally = Tally {}
   @rebuild()
 }

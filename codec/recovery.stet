@@ -1,7 +1,7 @@
 // A receiver that carries on after damage. It runs an ordinary one until that refuses its input,
 // then searches for a restart point, and starts the ordinary one again from there.
 import ./decompressor { Decompressor, Progress }
-import ./frame { Damaged, NeedsChecksums, OutOfStep }
+import ./frame { Blocks, Damaged, NeedsChecksums, OutOfStep, joined }
 import ./search { Search }
 import ./settings { BlockSize, Settings }
 
@@ -15,17 +15,55 @@ pub type Recovered = text([u8]) | gap(Gap)
 type Found = block(BlockSize) | gap(Gap)
 
 pub type RecoveringDecompressor {
-  receiver: Decompressor,
+  internal readonly receiver: Decompressor,
   search: Search? = none,
-  has_gaps: Bool = false,
+  internal readonly has_gaps: Bool = false,
 
   // A forged count can bring the text to 2^64 bytes, after which every count is too low.
   is_past_all_counts: Bool = false,
   internal readonly is_in_step: Bool = true,
 }
+  claim @receiver.settings.has_checksums
+  claim if @is_in_step { @is_ready() }
+
+// Whether it's either receiving or searching.
+spec fn RecoveringDecompressor.is_ready(self) -> Bool { (@search is none) == @receiver.is_in_step }
+
+// Whether `found` is all that has been added to the text since it was `earlier`.
+spec fn RecoveringDecompressor.has_added(
+  self,
+  earlier: RecoveringDecompressor,
+  found: Found?,
+) -> Bool {
+  before = earlier.receiver
+  @has_gaps == (earlier.has_gaps or found is some(:gap(_)))
+    and if found is some(:block(size)) {
+      @receiver.has_latest(size)
+        and joined(@receiver.received) == joined(before.received) + @receiver.latest(size)
+        and @receiver.count == before.count +% u64(size)
+    } else if found is some(:gap(gap)) {
+      joined(@receiver.received) == joined(before.received)
+        and gap.start == before.count
+        and gap.size > 0
+        and @receiver.count == gap.start + gap.size
+    } else {
+      joined(@receiver.received) == joined(before.received) and @receiver.count == before.count
+    }
+}
 
 pub fn RecoveringDecompressor.new(settings: Settings) -> RecoveringDecompressor
     fails NeedsChecksums {
+  claim succeeds == settings.has_checksums
+  claim if succeeds {
+    result.is_in_step
+      and not result.has_gaps
+      and result.receiver.is_in_step
+      and result.receiver.count == 0
+      and result.receiver.received == []
+      and result.receiver.taken() == []
+      and every blocks: Blocks { result.receiver.follows_model(settings, blocks.items) }
+  }
+
   if not settings.has_checksums { fail NeedsChecksums {} }
 
   RecoveringDecompressor { receiver: Decompressor(settings) }
@@ -38,11 +76,36 @@ pub fn RecoveringDecompressor.new(settings: Settings) -> RecoveringDecompressor
 // mark. After any failure, including one of `receive`, later calls fail with OutOfStep.
 pub fn RecoveringDecompressor.decompress<E>(edit self, input: [u8], receive: fn(Recovered) fails E)
     fails E | Damaged | OutOfStep {
+  spec start = old @receiver
+  claim (fails OutOfStep) == not old @is_in_step
+  claim @is_in_step == succeeds
+
+  // It takes an undamaged stream just as an ordinary receiver does.
+  claim every blocks: Blocks {
+    if start.is_in_step and start.expects(input, blocks.items) {
+      not (fails Damaged)
+        and if succeeds {
+          @receiver.is_in_step
+            and @receiver.has_kept_up(start, input, blocks.items)
+            and @has_gaps == old @has_gaps
+        }
+    }
+  }
+
   if not @is_in_step { fail OutOfStep {} }
 
   @is_in_step = false
   var at: Int = 0
   while at < input.size {
+    invariant 0 <= at <= input.size and not @is_in_step and @is_ready()
+    invariant every blocks: Blocks {
+      if start.is_in_step and start.expects(input, blocks.items) {
+        @receiver.is_in_step
+          and @receiver.has_kept_up(start, input[..at], blocks.items)
+          and @has_gaps == old @has_gaps
+      }
+    }
+
     (taken, found) = @step(input[at..])
     at += taken
     match found {
@@ -60,6 +123,16 @@ pub fn RecoveringDecompressor.is_skipping(self) -> Bool { @is_in_step and @searc
 
 // Call this when the input ends. It fails unless the stream has ended and had no gaps.
 pub fn RecoveringDecompressor.finish(self) fails Damaged | OutOfStep {
+  claim if not @is_in_step {
+    fails OutOfStep
+  } else if not (@receiver.is_in_step and @receiver.has_ended()) {
+    fails Damaged.truncated
+  } else if @has_gaps {
+    fails Damaged.text_missing
+  } else {
+    succeeds
+  }
+
   if not @is_in_step { fail OutOfStep {} }
   if @is_skipping() { fail Damaged.truncated }
 
@@ -69,6 +142,18 @@ pub fn RecoveringDecompressor.finish(self) fails Damaged | OutOfStep {
 
 // Takes some of the input. Returns how many bytes it took, and what they lead to.
 fn RecoveringDecompressor.step(edit self, input: [u8]) -> (Progress, Found?) fails Damaged {
+  proved require not @is_in_step and @is_ready() and input.size > 0
+  claim if succeeds { result.0 <= input.size and @is_ready() }
+  claim @has_added(old self, if succeeds { result.1 } else { none })
+  claim every blocks: Blocks {
+    if old @receiver.is_in_step and (old @receiver).expects(input, blocks.items) {
+      succeeds
+        and @receiver.is_in_step
+        and @receiver.has_kept_up(old @receiver, input[..result.0], blocks.items)
+        and @has_gaps == old @has_gaps
+    }
+  }
+
   if @search is not none { return @skip(input) }
 
   held = @receiver.filled
@@ -87,6 +172,11 @@ fn RecoveringDecompressor.step(edit self, input: [u8]) -> (Progress, Found?) fai
 }
 
 fn RecoveringDecompressor.skip(edit self, input: [u8]) -> (Progress, Found?) fails Damaged {
+  require @search is not none, input.size > 0
+  proved require not @is_in_step and @is_ready()
+  claim if succeeds { result.0 <= input.size and @is_ready() }
+  claim @has_added(old self, if succeeds { result.1 } else { none })
+
   edit search = @search else never
   taken = search.scan(input)
   (taken, @resume_if_found())
@@ -94,6 +184,9 @@ fn RecoveringDecompressor.skip(edit self, input: [u8]) -> (Progress, Found?) fai
 
 // Goes on from the restart point that the search has just taken, if any, and returns its gap.
 fn RecoveringDecompressor.resume_if_found(edit self) -> Found? fails Damaged {
+  proved require not @is_in_step and @is_ready()
+  claim @is_ready() and @has_added(old self, if succeeds { result } else { none })
+
   search = try @search
   count = try search.found()
   if search.latest != frame.restart_point(@receiver.settings, count) { fail :different_settings }

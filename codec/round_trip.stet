@@ -1,55 +1,55 @@
 // The laws that involve both ends. Nothing calls these functions, which are only here for their
 // claims. They call the real `compress`, `decompress` and `finish`.
-import ./compressor { Compressor }
+import ./compressor { Compressor, RestartInterval }
 import ./decompressor { Decompressor }
-import ./frame { Blocks, Damaged, are_blocks, first_state, joined, stream_for }
+import ./frame { Blocks, Damaged, NeedsChecksums, are_blocks, first_state, joined, stream_for }
 import ./settings { Settings }
+
+// What a sender is given. An empty message lets it restart twice running, or just before its end.
+// Without checksums, the interval is left out and each restart is refused.
+pub data Plan { messages: [[u8]], restarts_before: [Bool], interval: RestartInterval? }
 
 // With any settings, any messages come back exactly, wherever the stream is cut into pieces, and
 // the receiver then finds it whole.
-pub fn round_trip(settings: Settings, messages: [[u8]], piece_sizes: [Size]) -> ProofOnly<Bool> {
+pub fn round_trip(settings: Settings, plan: Plan, piece_sizes: [Size]) -> ProofOnly<Bool> {
   claim succeeds and result
 
-  (sender, wire) = send_all(settings, messages)
+  (sender, wire) = send_all(settings, plan)
   spec blocks = Blocks { items: sender.blocks }
   var receiver = Decompressor(settings), restored = List<u8>()
   prove receiver.expects(wire, blocks.items)
   restore_in_pieces(edit receiver, wire, piece_sizes, edit restored)
   proof decompressor.all_is_restored(receiver, settings, blocks.items)
   receiver.finish()
-  proof_only(restored == joined(messages) and receiver.model() == sender.model())
+  proof_only(restored == joined(plan.messages) and receiver.model() == sender.model())
 }
 
 // The messages come back without waiting for the end mark. After them both ends have the same
 // history, guess tables, prefix code and checksum. The last message may be any one block, so that's
 // true after every block, whether it's packed or plain.
-pub fn running_stream(
-  settings: Settings,
-  messages: [[u8]],
-  piece_sizes: [Size],
-) -> ProofOnly<Bool> {
+pub fn running_stream(settings: Settings, plan: Plan, piece_sizes: [Size]) -> ProofOnly<Bool> {
   claim succeeds and result
 
-  (sender, wire) = send_messages(settings, messages)
+  (sender, wire) = send_messages(settings, plan)
   spec blocks = Blocks { items: sender.blocks }
   var receiver = Decompressor(settings), restored = List<u8>()
   prove receiver.expects(wire, blocks.items)
   restore_in_pieces(edit receiver, wire, piece_sizes, edit restored)
   proof decompressor.frames_are_restored(receiver, settings, blocks.items)
-  proof_only(restored == joined(messages) and receiver.model() == sender.model())
+  proof_only(restored == joined(plan.messages) and receiver.model() == sender.model())
 }
 
 // Wherever a stream is cut short, the receiver delivers only a start of the text, and then says
 // that the stream was cut.
 pub fn cut_stream(
   settings: Settings,
-  messages: [[u8]],
+  plan: Plan,
   cut: Size,
   piece_sizes: [Size],
 ) -> ProofOnly<Bool> {
   claim succeeds and result
 
-  (sender, wire) = send_all(settings, messages)
+  (sender, wire) = send_all(settings, plan)
   arrived = wire.first_items(min(cut, wire.size - 1))
   spec blocks = Blocks { items: sender.blocks }
   var receiver = Decompressor(settings), restored = List<u8>()
@@ -57,7 +57,7 @@ pub fn cut_stream(
   restore_in_pieces(edit receiver, arrived, piece_sizes, edit restored)
   proof decompressor.start_is_restored(receiver, settings, blocks.items)
   receiver.finish() catch Damaged(problem) {
-    return proof_only(problem == :truncated and restored.is_prefix_of(joined(messages)))
+    return proof_only(problem == :truncated and restored.is_prefix_of(joined(plan.messages)))
   }
 
   proof_only(false)
@@ -68,13 +68,13 @@ pub fn cut_stream(
 pub fn mismatched_ends(
   senders: Settings,
   receivers: Settings,
-  messages: [[u8]],
+  plan: Plan,
   cut: Size,
   piece_sizes: [Size],
 ) -> Bool {
   claim if senders != receivers { succeeds and result }
 
-  (_, wire) = send_all(senders, messages)
+  (_, wire) = send_all(senders, plan)
   arrived = wire.first_items(cut)
   var receiver = Decompressor(receivers), restored = List<u8>()
   proof frame.openings_differ(senders, receivers)
@@ -87,31 +87,39 @@ pub fn mismatched_ends(
 }
 
 // Returns a sender that has sent these messages and finished, and its stream.
-fn send_all(settings: Settings, messages: [[u8]]) -> (Compressor, List<u8>) {
+internal fn send_all(settings: Settings, plan: Plan) -> (Compressor, List<u8>) {
   claim succeeds
     and are_blocks(result.0.blocks, settings)
-    and joined(result.0.blocks) == joined(messages)
+    and joined(result.0.blocks) == joined(plan.messages)
     and result.0.model() == first_state(settings).after_all(result.0.blocks)
     and result.1 == stream_for(settings, result.0.blocks)
 
-  var (sender, wire) = send_messages(settings, messages)
+  var (sender, wire) = send_messages(settings, plan)
   send_end_mark(edit sender, edit wire)
   (sender, wire)
 }
 
 // The same for a sender that hasn't finished.
-fn send_messages(settings: Settings, messages: [[u8]]) -> (Compressor, List<u8>) {
+fn send_messages(settings: Settings, plan: Plan) -> (Compressor, List<u8>) {
   claim succeeds
     and result.0.is_in_step
     and result.0.follows_model(settings)
-    and joined(result.0.blocks) == joined(messages)
+    and joined(result.0.blocks) == joined(plan.messages)
     and result.1 == result.0.sent
 
   var sender = Compressor(settings), wire = List<u8>()
-  for sent, message in messages {
+  if plan.interval is some(interval) and settings.has_checksums {
+    sender = Compressor.restarting(settings, interval)
+  }
+
+  for sent, message in plan.messages {
     // The wire is the model's for the sender's blocks, and they make up the messages so far.
     invariant sender.is_in_step and sender.follows_model(settings) and wire == sender.sent
-    invariant joined(sender.blocks) == joined(messages[..sent])
+    invariant joined(sender.blocks) == joined(plan.messages[..sent])
+
+    if plan.restarts_before.get(sent) == true {
+      send_restart(edit sender, edit wire) catch NeedsChecksums(_) {}
+    }
 
     send_message(edit sender, message, edit wire)
   }
@@ -164,12 +172,19 @@ fn restore_in_pieces(
   }
 }
 
-// These three tie the bytes that a caller's function is given to each end's own record of them.
+// These four tie the bytes that a caller's function is given to each end's own record of them.
 fn send_message(edit sender: Compressor, message: [u8], edit wire: List<u8>) {
   proved require wire == sender.sent
   claim wire == sender.sent
 
   sender.compress(message, bytes => wire.extend(bytes))
+}
+
+fn send_restart(edit sender: Compressor, edit wire: List<u8>) {
+  proved require wire == sender.sent
+  claim wire == sender.sent
+
+  sender.restart(bytes => wire.extend(bytes))
 }
 
 fn send_end_mark(edit sender: Compressor, edit wire: List<u8>) {

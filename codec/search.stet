@@ -28,6 +28,8 @@ pub fn Search.new(refused: [u8], is_at_start: Bool) -> Search {
 // Takes the input as far as the end of its first sound restart point, or else all of it. Returns
 // how many bytes it took.
 pub fn Search.scan(edit self, input: [u8]) -> Size {
+  claim min(1, input.size) <= result <= input.size
+
   for at, byte in input {
     @take_byte(byte)
     if @found() is not none { return at + 1 }

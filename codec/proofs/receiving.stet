@@ -9,9 +9,15 @@ spec fn Decompressor.is_ready(self) -> Bool {
     and @coder.model().block_size() == @settings.block_size()
     and @filled <= @buffer.size
     and is_unfinished(@pending(), frame.checksum_bytes(@checksum).size)
+    and (@checksum is not none) == @settings.has_checksums
+    and (@filled < frame.restart_point_size or not @is_in_restart_point(0))
     and @opening_taken <= frame.opening_size
     and @end_mark_taken <= frame.end_mark(@checksum).size
     and (@end_mark_taken == 0 or @filled == 0)
+}
+
+internal spec fn Decompressor.has_latest(self, size: Int) -> Bool {
+  size <= @coder.model().guesses.history.size
 }
 
 // Whether some bytes stop short of a whole frame, or have a header that will be refused.
@@ -36,7 +42,9 @@ proof fn frame_is_read(model: StreamModel, block: [u8], arrived: [u8]) {
 
   require model.coder.is_sound(), 0 < block.size <= max_block_size, arrived.is_prefix_of(whole)
 
-  claim 1 <= number / 2 <= block.size and whole[0] != frame.end_byte
+  claim 1 <= number / 2 <= block.size
+    and whole[0] != frame.end_byte
+    and whole[0] != frame.restart_byte
   claim if header_in(arrived) is some(header) {
     header == (number, body_start)
   } else {
@@ -112,8 +120,7 @@ proof fn next_frame_is_arriving(
   claim is_arriving(now.frame_for(blocks[done.size]), pending, input)
 }
 
-// In an undamaged stream, the receiver never takes a frame for the end mark, or the other way
-// round.
+// In an undamaged stream, the receiver never takes one kind of part for another.
 proof fn next_part_is_arriving(receiver: Decompressor, blocks: [[u8]], input: [u8]) {
   spec done = receiver.received.size
   spec mark = frame.end_mark(receiver.checksum)
@@ -122,6 +129,14 @@ proof fn next_part_is_arriving(receiver: Decompressor, blocks: [[u8]], input: [u
 
   claim if receiver.is_in_end_mark(input[0]) {
     receiver.received == blocks and input.is_prefix_of(mark[receiver.end_mark_taken..])
+  } else if receiver.is_in_restart_point(input[0]) {
+    done < blocks.size
+      and blocks[done] == []
+      and is_arriving(
+        frame.restart_bytes(receiver.settings, receiver.count),
+        receiver.pending(),
+        input,
+      )
   } else {
     done < blocks.size and receiver.awaits(blocks[done], input)
   }
@@ -137,7 +152,9 @@ proof fn next_part_is_arriving(receiver: Decompressor, blocks: [[u8]], input: [u
       input,
       frame.end_mark(first.after_all(blocks).checksum),
     )
-    frame_is_read(receiver.model(), blocks[done], receiver.pending())
+    if blocks[done].size > 0 {
+      frame_is_read(receiver.model(), blocks[done], receiver.pending())
+    }
   }
 }
 

@@ -1,18 +1,31 @@
 // What both ends of a stream are proved to follow: the frames that stand for a series of blocks.
+// No real block is empty, so here an empty one stands for a restart, and its frame is the restart
+// point.
 part of frame
 
-pub spec data StreamModel { coder: CoderModel, checksum: u32? }
+pub spec data StreamModel { settings: Settings, coder: CoderModel, checksum: u32?, count: u64 }
 
 // A stream's blocks, however many there are.
 pub spec data Blocks { items: [[u8]] }
 
 pub spec fn first_state(settings: Settings) -> StreamModel {
-  StreamModel { coder: block_coder.first_coder(settings), checksum: first_checksum(settings) }
+  coder = block_coder.first_coder(settings)
+  StreamModel { settings, coder, checksum: first_checksum(settings), count: 0 }
 }
 
 pub spec fn StreamModel.after(self, block: [u8]) -> StreamModel {
+  if block.size == 0 {
+    checksum = crc.crc32c_of(0, restart_head(@settings, @count))
+    return StreamModel { ..self, coder: block_coder.first_coder(@settings), checksum }
+  }
+
   checksum = if @checksum is some(sum) { crc.crc32c_of(sum, @checked_bytes(block)) } else { none }
-  StreamModel { coder: @coder.after(block), checksum }
+  StreamModel {
+    ..self,
+    coder: @coder.after(block),
+    checksum,
+    count: @count +% u64.wrap(block.size),
+  }
 }
 
 pub spec fn StreamModel.is_packed(self, block: [u8]) -> Bool {
@@ -37,7 +50,22 @@ pub spec fn StreamModel.frame_for(self, block: [u8]) -> [u8] {
 
   claim result.size > 0
 
+  if block.size == 0 { return restart_bytes(@settings, @count) }
   @checked_bytes(block) + checksum_bytes(@after(block).checksum)
+}
+
+// All of a restart point but its checksum.
+pub spec fn restart_head(settings: Settings, count: u64) -> [u8] {
+  [1] + opening(settings) + count.le_bytes()
+}
+
+pub spec fn restart_bytes(settings: Settings, count: u64) -> [u8] {
+  opaque
+
+  claim result.size == 22 and result[0] == 1
+
+  head = restart_head(settings, count)
+  head + checksum_bytes(crc.crc32c_of(0, head))
 }
 
 pub spec fn header_bytes(number: Int) -> [u8] {
@@ -98,7 +126,9 @@ pub spec fn stream_for(settings: Settings, blocks: [[u8]]) -> [u8] {
 }
 
 pub spec fn are_blocks(blocks: [[u8]], settings: Settings) -> Bool {
-  every block in blocks { 0 < block.size <= settings.block_size() }
+  every block in blocks {
+    block.size <= settings.block_size() and (block.size > 0 or settings.has_checksums)
+  }
 }
 
 // The bytes that some blocks stand for.

@@ -9,6 +9,24 @@ spec fn GuessTable.model(self) -> TableModel {
   }
 }
 
+spec fn GuessTable.first_model(self) -> TableModel {
+  TableModel {
+    multiplier: @multiplier,
+    shift: @shift,
+    positions: range_list(0, 1 << (64 - @shift)).map(_ => 0),
+  }
+}
+
+spec fn Window.first_model(self) -> GuessModel {
+  GuessModel {
+    history: repeated_byte(0, max_context),
+    history_size: @history.size - padding,
+    block_size: @block_size,
+    long: @long.first_model(),
+    short: @short.first_model(),
+  }
+}
+
 // The model partway through a block, when the history has got as far as `at`.
 spec fn Window.model_at(self, at: Int) -> GuessModel {
   require 0 <= at <= @history.size
