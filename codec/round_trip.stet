@@ -100,7 +100,7 @@ internal fn send_all(settings: Settings, plan: Plan) -> (Compressor, List<u8>) {
 }
 
 // The same for a sender that hasn't finished.
-fn send_messages(settings: Settings, plan: Plan) -> (Compressor, List<u8>) {
+internal fn send_messages(settings: Settings, plan: Plan) -> (Compressor, List<u8>) {
   claim succeeds
     and result.0.is_in_step
     and result.0.follows_model(settings)
