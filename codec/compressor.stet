@@ -22,7 +22,7 @@ pub type Compressor {
   interval: RestartInterval? = none,
   internal readonly is_in_step: Bool = true,
 
-  // For the claims, every block that has been compressed and every byte that `send` has taken.
+  // For the claims, every block that has been compressed and every byte for `send`.
   internal readonly blocks: ProofOnly<List<List<u8>>> = proof_only([]),
   internal readonly sent: ProofOnly<List<u8>> = proof_only([]),
 }
@@ -38,8 +38,11 @@ internal spec fn Compressor.model(self) -> StreamModel {
 
 // Whether this end's state and all that it has sent are the model's for its blocks.
 internal spec fn Compressor.follows_model(self, settings: Settings) -> Bool {
+  opaque
+
   @settings == settings
     and are_blocks(@blocks, settings)
+    and frame.stays_sound(settings, @blocks)
     and @model() == first_state(settings).after_all(@blocks)
     and if @has_opened {
       @sent == frame.opening(settings) + first_state(settings).frames_for(@blocks)
@@ -97,11 +100,9 @@ pub fn Compressor.compress<E>(edit self, plain: [u8], send: fn([u8]) fails E) fa
     // No frame goes ahead of the opening.
     invariant @has_opened or plain.is_empty()
 
-    if @is_restart_due() { @send_restart_point(send) }
+    if @is_restart_due() { send(@start_afresh()) }
     (start, end) = @write_frame(block)
     send(@written(start, end))
-    @blocks = proof_only(@blocks + [block])
-    @sent = proof_only(@sent + @buffer[start..end])
   }
 
   @is_in_step = true
@@ -124,7 +125,7 @@ pub fn Compressor.restart<E>(edit self, send: fn([u8]) fails E)
 
   @is_in_step = false
   @open(send)
-  @send_restart_point(send)
+  send(@start_afresh())
   @is_in_step = true
 }
 
@@ -161,20 +162,21 @@ fn Compressor.is_restart_due(self) -> Bool {
   @interval is some(interval) and @count -% @count_at_restart >= u64(interval)
 }
 
-fn Compressor.send_restart_point<E>(edit self, send: fn([u8]) fails E) fails E {
-  proved require @settings.has_checksums
-  claim if succeeds { @blocks == old @blocks + [[]] }
-  claim if succeeds and @has_opened and (old self).follows_model(@settings) {
-    @follows_model(@settings)
-  }
+// Forgets the stream so far, and returns the restart point that says so.
+fn Compressor.start_afresh(edit self) -> [u8; frame.restart_point_size] {
+  proved require @settings.has_checksums and @has_opened
+  claim @blocks == old @blocks + [[]]
+    and joined(@blocks) == joined(old @blocks)
+    and @sent == old @sent + result
+  claim if (old self).follows_model(@settings) { @follows_model(@settings) }
 
   point = frame.restart_point(@settings, @count)
-  send(point)
-  @blocks = proof_only(@blocks + [[]])
-  @sent = proof_only(@sent + point)
   @coder.forget()
   @checksum = frame.restart_checksum(@settings, @count)
   @count_at_restart = @count
+  @blocks = proof_only(@blocks + [[]])
+  @sent = proof_only(@sent + point)
+  point
 }
 
 // Writes the end mark at the start of the buffer, and returns its size.
@@ -192,6 +194,9 @@ internal fn Compressor.write_frame(edit self, block: [u8]) -> (Int, Int) {
   claim 0 <= result.0 <= result.1 <= @buffer.size
   claim @buffer[result.0..result.1] == before.frame_for(block) and @model() == before.after(block)
   claim result.1 - result.0 <= block.size + if old @checksum is none { 3 } else { 7 }
+  claim joined(@blocks) == joined(old @blocks) + block
+    and @sent == old @sent + @buffer[result.0..result.1]
+  claim if @has_opened and (old self).follows_model(@settings) { @follows_model(@settings) }
   claim never allocates
 
   packed_size = @coder.pack(block, edit @buffer[max_header_size..])
@@ -206,6 +211,8 @@ internal fn Compressor.write_frame(edit self, block: [u8]) -> (Int, Int) {
   }
 
   @count +%= u64(block.size)
+  @blocks = proof_only(@blocks + [block])
+  @sent = proof_only(@sent + @buffer[start..end])
   (start, end)
 }
 

@@ -5,8 +5,8 @@ import ./block_coder { Unpacker }
 import ./frame {
   Blocks, Damaged, Header, OutOfStep, StreamModel, are_blocks, first_state, header_in, joined,
 }
-import ./search { Search }
-import ./settings { BlockSize, Settings, max_block_size }
+import ./search { OtherStream, Search }
+import ./settings { BlockSize, Settings }
 
 // A number of bytes that have been taken from the input.
 internal type Progress = Size where it > 0
@@ -42,7 +42,7 @@ internal spec fn Decompressor.model(self) -> StreamModel {
 pub fn Decompressor.new(settings: Settings) -> Decompressor {
   claim result.coder.heap_size() + result.buffer.size <= settings.memory_needed()
   claim result.is_in_step and result.received == [] and result.taken() == []
-  claim result.missing_opening() == frame.opening(settings)
+  claim result.missing_opening() == frame.opening(settings) and result.opening_so_far() == []
   claim every blocks: Blocks { result.follows_model(settings, blocks.items) }
 
   buffer = List.filled(frame.buffer_size(settings), u8(0))
@@ -147,6 +147,22 @@ internal fn Decompressor.step(edit self, input: [u8]) -> (Progress, BlockSize?) 
       }
   }
 
+  claim every other: OtherStream {
+    if (old self).is_opening(other)
+        and ((old self).opening_so_far() + input).is_prefix_of(other.bytes) {
+      @is_opening(other)
+        and if succeeds {
+          result == (input.size, none) and @opening_so_far() == (old self).opening_so_far() + input
+        } else {
+          (fails Damaged.different_settings)
+            and @filled == old @filled
+            and @opening_so_far() == (old self).opening_so_far()
+        }
+    }
+  } by {
+    is_stuck_in_other(old self, other, input)
+  }
+
   @is_in_step = false
   (taken, block_size) = if @opening_taken < frame.opening_size {
     (@take_opening(input), none)
@@ -173,6 +189,12 @@ internal fn Decompressor.latest(self, size: BlockSize) -> [u8] {
 
 // After a step has failed, this starts a search at the part of the stream that was refused.
 internal fn Decompressor.search_from_here(self) -> Search {
+  claim every other: OtherStream {
+    if @is_opening(other) {
+      result.is_passing(other) and result.taken == @opening_so_far()
+    }
+  }
+
   if @opening_taken < frame.opening_size {
     return Search(@settings.to_bytes()[..@opening_taken], is_at_start: true)
   }
@@ -219,6 +241,8 @@ fn Decompressor.take_opening(edit self, input: [u8]) -> Progress fails Damaged {
       succeeds and @has_kept_up(old self, input[..result], blocks.items)
     }
   }
+
+  claim @opening_taken == old @opening_taken + if succeeds { result } else { 0 }
 
   arrived = input.first_items(frame.opening_size - @opening_taken)
   if not @settings.to_bytes()[@opening_taken..].starts_with(arrived) { fail :different_settings }
@@ -368,7 +392,7 @@ fn Decompressor.advance(edit self, input: [u8]) -> (Progress, BlockSize?) fails 
         }
     }
   } by {
-    frame_is_read(before, block, (old self).pending())
+    frame.frame_is_read(before, block, (old self).pending())
   }
 
   claim never allocates

@@ -132,6 +132,11 @@ pub fn restart_checksum(settings: Settings, count: u64) -> u32 {
 // The count in a sound restart point, whatever its settings and version are. Text whose records end
 // in their own CRC-32C could pass for one, if it weren't for the letters that settings start with.
 pub fn count_in(point: [u8; restart_point_size]) -> u64? {
+  claim if result is not none { point[0] == restart_byte }
+  claim every settings: Settings {
+    if is_sound_point(point, settings) { result is not none }
+  }
+
   if point[0] != restart_byte or point[1] != 'G' or point[2] != 'C' { return none }
   if point.load_le32(count_end) != crc.crc32c(0, point[..count_end]) { return none }
   point.load_le64(count_start)

@@ -2,7 +2,7 @@
 // then searches for a restart point, and starts the ordinary one again from there.
 import ./decompressor { Decompressor, Progress }
 import ./frame { Blocks, Damaged, NeedsChecksums, OutOfStep, joined }
-import ./search { Search }
+import ./search { OtherStream, Search }
 import ./settings { BlockSize, Settings }
 
 // Text that was sent and won't arrive. The stream's first byte of text is at 0.
@@ -51,11 +51,24 @@ spec fn RecoveringDecompressor.has_added(
     }
 }
 
+// All that it has taken, if it has never got past an opening.
+internal spec fn RecoveringDecompressor.passed(self) -> [u8] {
+  if @search is some(search) { search.taken } else { @receiver.opening_so_far() }
+}
+
+// Whether it's passing over an undamaged stream that has other settings, and `input` comes next.
+internal spec fn RecoveringDecompressor.is_passing(self, other: OtherStream, input: [u8]) -> Bool {
+  other.settings != @receiver.settings
+    and (@passed() + input).is_prefix_of(other.bytes)
+    and if @search is some(search) { search.is_passing(other) } else { @receiver.is_opening(other) }
+}
+
 pub fn RecoveringDecompressor.new(settings: Settings) -> RecoveringDecompressor
     fails NeedsChecksums {
   claim succeeds == settings.has_checksums
   claim if succeeds {
     result.is_in_step
+      and result.passed() == []
       and not result.has_gaps
       and result.receiver.is_in_step
       and result.receiver.count == 0
@@ -92,6 +105,16 @@ pub fn RecoveringDecompressor.decompress<E>(edit self, input: [u8], receive: fn(
     }
   }
 
+  // It delivers and reports nothing from an undamaged stream that has other settings.
+  claim every other: OtherStream {
+    if old @is_in_step and (old self).is_passing(other, input) {
+      @has_added(old self, none)
+        and if succeeds {
+          @is_passing(other, []) and @passed() == (old self).passed() + input
+        }
+    }
+  }
+
   if not @is_in_step { fail OutOfStep {} }
 
   @is_in_step = false
@@ -103,6 +126,14 @@ pub fn RecoveringDecompressor.decompress<E>(edit self, input: [u8], receive: fn(
         @receiver.is_in_step
           and @receiver.has_kept_up(start, input[..at], blocks.items)
           and @has_gaps == old @has_gaps
+      }
+    }
+
+    invariant every other: OtherStream {
+      if (old self).is_passing(other, input) {
+        @has_added(old self, none)
+          and @is_passing(other, input[at..])
+          and @passed() == (old self).passed() + input[..at]
       }
     }
 
@@ -154,6 +185,18 @@ fn RecoveringDecompressor.step(edit self, input: [u8]) -> (Progress, Found?) fai
     }
   }
 
+  claim every other: OtherStream {
+    if (old self).is_passing(other, input) {
+      if succeeds {
+        result.1 is none
+          and @is_passing(other, [])
+          and @passed() == (old self).passed() + input[..result.0]
+      } else {
+        fails Damaged.different_settings
+      }
+    }
+  }
+
   if @search is not none { return @skip(input) }
 
   held = @receiver.filled
@@ -177,6 +220,18 @@ fn RecoveringDecompressor.skip(edit self, input: [u8]) -> (Progress, Found?) fai
   claim if succeeds { result.0 <= input.size and @is_ready() }
   claim @has_added(old self, if succeeds { result.1 } else { none })
 
+  claim every other: OtherStream {
+    if (old self).is_passing(other, input) {
+      if succeeds {
+        result.1 is none
+          and @is_passing(other, [])
+          and @passed() == (old self).passed() + input[..result.0]
+      } else {
+        fails Damaged.different_settings
+      }
+    }
+  }
+
   edit search = @search else never
   taken = search.scan(input)
   (taken, @resume_if_found())
@@ -186,6 +241,19 @@ fn RecoveringDecompressor.skip(edit self, input: [u8]) -> (Progress, Found?) fai
 fn RecoveringDecompressor.resume_if_found(edit self) -> Found? fails Damaged {
   proved require not @is_in_step and @is_ready()
   claim @is_ready() and @has_added(old self, if succeeds { result } else { none })
+  claim every other: OtherStream {
+    if old @search is some(search)
+        and search.is_not_misled(other)
+        and other.settings != @receiver.settings {
+      if search.found() is none {
+        succeeds and result is none and identical(self, old self)
+      } else {
+        fails Damaged.different_settings
+      }
+    }
+  } by {
+    frame.openings_differ(@receiver.settings, other.settings)
+  }
 
   search = try @search
   count = try search.found()

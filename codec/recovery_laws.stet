@@ -4,6 +4,7 @@ import ./decompressor { Decompressor }
 import ./frame { Blocks, Damaged, joined }
 import ./recovery { RecoveringDecompressor }
 import ./round_trip as ordinary { Plan, send_all, send_messages }
+import ./search { OtherStream }
 import ./settings { Settings }
 
 // All that a caller's function has been given.
@@ -61,6 +62,27 @@ pub fn cut_stream(
   proof_only(false)
 }
 
+// A receiver whose settings aren't the sender's delivers and reports nothing, however much of the
+// stream it's given, and whatever restart points the text holds.
+pub fn mismatched_ends(
+  senders: Settings,
+  receivers: Settings,
+  plan: Plan,
+  cut: Size,
+  piece_sizes: [Size],
+) -> Bool {
+  claim if senders != receivers and receivers.has_checksums { succeeds and result }
+
+  (sender, wire) = send_all(senders, plan)
+  arrived = wire.first_items(cut)
+  spec other = OtherStream { settings: senders, bytes: wire }
+  var end = RecoveringDecompressor(receivers), got = Delivered {}
+  proof search.sent_stream_is_undamaged(senders, sender.blocks)
+  prove if senders != receivers { end.is_passing(other, arrived) }
+  recover_in_pieces(edit end, arrived, piece_sizes, edit got) catch _ {}
+  got == Delivered {}
+}
+
 // What a caller can work out from the blocks and the gaps alone. A place has eight bytes, like a
 // restart point's count.
 type Ledger { place: u64 = 0, has_gaps: Bool = false, has_wrong_gap: Bool = false }
@@ -112,12 +134,24 @@ fn recover_in_pieces(
     if start.expects(wire, blocks.items) { succeeds and has_kept_up(end, start, wire, blocks) }
   }
 
+  claim every other: OtherStream {
+    if (old end).is_passing(other, wire) { got == old got }
+  }
+
   var at: Size = 0
   for piece in 0..piece_sizes.size + 1 {
     invariant at <= wire.size and (piece <= piece_sizes.size or at == wire.size)
     invariant end.is_in_step and got.is_all_from(end)
     invariant every blocks: Blocks {
       if start.expects(wire, blocks.items) { has_kept_up(end, start, wire[..at], blocks) }
+    }
+
+    invariant every other: OtherStream {
+      if (old end).is_passing(other, wire) {
+        got == old got
+          and end.is_passing(other, wire[at..])
+          and end.passed() == (old end).passed() + wire[..at]
+      }
     }
 
     // The last piece is whatever is left.

@@ -90,6 +90,7 @@ pub fn mismatched_ends(
 internal fn send_all(settings: Settings, plan: Plan) -> (Compressor, List<u8>) {
   claim succeeds
     and are_blocks(result.0.blocks, settings)
+    and frame.stays_sound(settings, result.0.blocks)
     and joined(result.0.blocks) == joined(plan.messages)
     and result.0.model() == first_state(settings).after_all(result.0.blocks)
     and result.1 == stream_for(settings, result.0.blocks)

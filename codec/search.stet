@@ -1,5 +1,7 @@
 // Looks for a sound restart point in the input of a receiver that has lost its place.
-import ./frame { opening_size, restart_point_size }
+part proofs/passing
+
+import ./frame { StreamModel, opening_size, restart_point_size }
 import ./settings { Settings }
 
 // Input that opens with other settings may be damaged. But it may also be an undamaged stream,
@@ -15,13 +17,36 @@ type Place =
 pub type Search {
   place: Place,
   pub readonly latest: [u8; restart_point_size] = [0; restart_point_size],
+
+  // For the claims, every byte that it has taken, and those that a restart point may start among.
+  pub readonly taken: ProofOnly<List<u8>> = proof_only([]),
+  held: ProofOnly<List<u8>> = proof_only([]),
 }
+  claim is_window(@latest, @held)
 
 // It begins with the bytes that the receiver had taken for something else, since a restart point
 // may have begun among them.
 pub fn Search.new(refused: [u8], is_at_start: Bool) -> Search {
+  claim every other: OtherStream {
+    if is_at_start
+        and refused.size < opening_size
+        and other.is_undamaged()
+        and refused.is_prefix_of(other.bytes) {
+      result.is_passing(other) and result.taken == refused
+    }
+  }
+
   var search = Search { place: if is_at_start { :opening(0) } else { :anywhere } }
-  for byte in refused.last_items(restart_point_size) { search.take_byte(byte) }
+  recent = refused.last_items(restart_point_size)
+  for at, byte in recent {
+    invariant search.taken == recent[..at]
+    invariant if is_at_start and at < opening_size {
+      search.place == :opening(at) and search.held == search.taken
+    }
+
+    search.take_byte(byte)
+  }
+
   search
 }
 
@@ -29,8 +54,23 @@ pub fn Search.new(refused: [u8], is_at_start: Bool) -> Search {
 // how many bytes it took.
 pub fn Search.scan(edit self, input: [u8]) -> Size {
   claim min(1, input.size) <= result <= input.size
+  claim @taken == old @taken + input[..result]
+  claim every other: OtherStream {
+    if (old self).is_passing(other)
+        and (old @taken + input).is_prefix_of(other.bytes)
+        and input.size > 0 {
+      @is_not_misled(other)
+    }
+  }
 
   for at, byte in input {
+    invariant @taken == old @taken + input[..at] and (at == 0 or @found() is none)
+    invariant every other: OtherStream {
+      if (old self).is_passing(other) and (old @taken + input).is_prefix_of(other.bytes) {
+        @is_passing(other)
+      }
+    }
+
     @take_byte(byte)
     if @found() is not none { return at + 1 }
   }
@@ -42,8 +82,19 @@ pub fn Search.scan(edit self, input: [u8]) -> Size {
 pub fn Search.found(self) -> u64? { frame.count_in(@latest) }
 
 fn Search.take_byte(edit self, byte: u8) {
+  claim @taken == old @taken + [byte]
+  claim if old @place is :opening(size) and size + 1 < opening_size {
+    @place == :opening(size + 1) and @held == old @held + [byte]
+  }
+
+  claim every other: OtherStream {
+    if (old self).is_passing(other) and @taken.is_prefix_of(other.bytes) { @is_not_misled(other) }
+  }
+
   @latest.copy_items(1, 0, restart_point_size - 1)
   @latest[restart_point_size - 1] = byte
+  @taken = proof_only(@taken + [byte])
+  @held = proof_only(@held + [byte])
   match @place {
     :opening(taken) => @place = after_opening(@latest.last_items(taken + 1))
     :header(other, taken) => @place = after_header(other, @latest.last_items(taken + 1))
@@ -52,7 +103,10 @@ fn Search.take_byte(edit self, byte: u8) {
   }
 
   // No restart point starts in that stream's opening or in one of its frames.
-  if @place is :header(_, 0) | :body(_, _) { @latest.fill(0) }
+  if @place is :header(_, 0) | :body(_, _) {
+    @latest.fill(0)
+    @held = proof_only([])
+  }
 }
 
 // Where the search is once the input has begun with these bytes.

@@ -33,29 +33,6 @@ spec fn is_arriving(whole: [u8], pending: [u8], input: [u8]) -> Bool {
     and (input.is_prefix_of(whole[pending.size..]) or whole[pending.size..].is_prefix_of(input))
 }
 
-// What a frame's parts say, once enough of it has arrived.
-proof fn frame_is_read(model: StreamModel, block: [u8], arrived: [u8]) {
-  spec whole = model.frame_for(block)
-  spec number = model.number_for(block)
-  spec body_start = frame.header_bytes(number).size
-  spec body_end = body_start + number / 2
-
-  require model.coder.is_sound(), 0 < block.size <= max_block_size, arrived.is_prefix_of(whole)
-
-  claim 1 <= number / 2 <= block.size
-    and whole[0] != frame.end_byte
-    and whole[0] != frame.restart_byte
-  claim if header_in(arrived) is some(header) {
-    header == (number, body_start)
-  } else {
-    arrived.size < body_start
-  }
-
-  claim whole.size == body_end + frame.checksum_bytes(model.checksum).size
-  claim whole[body_start..body_end] == model.body_for(block)
-  claim whole[body_end..] == frame.checksum_bytes(model.after(block).checksum)
-}
-
 // The bytes that it has taken, if they were all undamaged.
 internal spec fn Decompressor.taken(self) -> [u8] {
   frame.opening(@settings).first_items(@opening_taken)
@@ -76,6 +53,25 @@ spec fn Decompressor.is_open(self) -> Bool { @opening_taken == frame.opening_siz
 
 internal spec fn Decompressor.missing_opening(self) -> [u8] {
   frame.opening(@settings)[min(@opening_taken, frame.opening_size)..]
+}
+
+internal spec fn Decompressor.opening_so_far(self) -> [u8] {
+  frame.opening(@settings).first_items(@opening_taken)
+}
+
+// Whether it has taken only a start of the opening of a stream that has other settings.
+internal spec fn Decompressor.is_opening(self, other: OtherStream) -> Bool {
+  other.is_undamaged()
+    and other.settings != @settings
+    and @opening_taken < frame.opening_size
+    and @opening_so_far().is_prefix_of(other.bytes)
+}
+
+proof fn is_stuck_in_other(receiver: Decompressor, other: OtherStream, input: [u8]) {
+  require receiver.is_opening(other), (receiver.opening_so_far() + input).is_prefix_of(other.bytes)
+  claim receiver.is_stuck_in_opening(input) and not receiver.missing_opening().is_prefix_of(input)
+
+  frame.openings_differ(receiver.settings, other.settings)
 }
 
 // Whether `input` doesn't get past the opening, since it's either too short or different.
@@ -153,7 +149,7 @@ proof fn next_part_is_arriving(receiver: Decompressor, blocks: [[u8]], input: [u
       frame.end_mark(first.after_all(blocks).checksum),
     )
     if blocks[done].size > 0 {
-      frame_is_read(receiver.model(), blocks[done], receiver.pending())
+      frame.frame_is_read(receiver.model(), blocks[done], receiver.pending())
     }
   }
 }

@@ -68,6 +68,35 @@ pub spec fn restart_bytes(settings: Settings, count: u64) -> [u8] {
   head + checksum_bytes(crc.crc32c_of(0, head))
 }
 
+// Whether some bytes are a restart point with these settings, for any count.
+pub spec fn is_sound_point(point: [u8], settings: Settings) -> Bool {
+  point.size == 22
+    and point[0] == 1
+    and point[1..10] == opening(settings)
+    and point.load_le32(18) == crc.crc32c_of(0, point[..18])
+}
+
+pub proof fn sent_point_is_sound(settings: Settings, count: u64) {
+  claim is_sound_point(restart_bytes(settings, count), settings)
+
+  prove restart_bytes(settings, count)[..18] == restart_head(settings, count)
+}
+
+pub spec fn StreamModel.is_sound(self) -> Bool {
+  @coder.is_sound()
+    and @coder.block_size() == @settings.block_size()
+    and (@checksum is not none) == @settings.has_checksums
+}
+
+// Whether a stream's state is sound before each of these blocks.
+pub spec fn stays_sound(settings: Settings, blocks: [[u8]]) -> Bool {
+  if blocks.size == 0 { return true }
+
+  earlier = blocks[..blocks.size - 1]
+  state = first_state(settings).after_all(earlier)
+  stays_sound(settings, earlier) and state.is_sound() and state.settings == settings
+}
+
 pub spec fn header_bytes(number: Int) -> [u8] {
   if number < 128 {
     [u8.wrap(number)]
@@ -145,4 +174,27 @@ pub spec fn header_in(bytes: [u8]) -> (Int, Int)? {
   if middle < 128 { return (low - 128 + 128 * middle, 2) }
   high = try bytes.get(2)
   if high < 128 { (low - 128 + 128 * (middle - 128) + 128 * 128 * high, 3) } else { none }
+}
+
+// What a frame's parts say, once enough of it has arrived.
+pub proof fn frame_is_read(model: StreamModel, block: [u8], arrived: [u8]) {
+  spec whole = model.frame_for(block)
+  spec number = model.number_for(block)
+  spec body_start = header_bytes(number).size
+  spec body_end = body_start + number / 2
+
+  require model.coder.is_sound(),
+    0 < block.size <= settings.max_block_size,
+    arrived.is_prefix_of(whole)
+
+  claim 1 <= number / 2 <= block.size and whole[0] != end_byte and whole[0] != restart_byte
+  claim if header_in(arrived) is some(header) {
+    header == (number, body_start)
+  } else {
+    arrived.size < body_start
+  }
+
+  claim whole.size == body_end + checksum_bytes(model.checksum).size
+  claim whole[body_start..body_end] == model.body_for(block)
+  claim whole[body_end..] == checksum_bytes(model.after(block).checksum)
 }
