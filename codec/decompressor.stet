@@ -83,6 +83,7 @@ pub fn Decompressor.decompress<E>(edit self, input: [u8], receive: fn([u8]) fail
   // As a Size, this would leave a guard that an importer's release can't prove.
   var at: Int = 0
   while at < input.size {
+    // It's in step between steps, and keeps up with an undamaged stream.
     invariant 0 <= at <= input.size and @is_in_step and @settings == old @settings
     invariant every blocks: Blocks {
       if (old self).expects(input, blocks.items) {

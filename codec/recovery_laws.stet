@@ -94,6 +94,7 @@ pub fn gaps_are_in_place(settings: Settings, pieces: [[u8]]) -> Bool {
 
   var end = RecoveringDecompressor(settings), ledger = Ledger {}
   for piece in pieces {
+    // The caller's count agrees with the receiver's, even after a failure.
     invariant ledger == Ledger { place: end.receiver.count, has_gaps: end.has_gaps }
 
     enter_piece(edit end, piece, edit ledger) catch _ {}

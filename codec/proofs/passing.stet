@@ -96,12 +96,10 @@ proof fn frame_is_framed(model: StreamModel, block: [u8], rest: [u8]) {
     is_framed(rest, model.settings)
   claim is_framed(model.frame_for(block) + rest, model.settings)
 
+  // A frame's header gives its true size, and a restart point is sound.
   if block.size > 0 {
     frame.frame_is_read(model, block, model.frame_for(block))
-    prove frame.header_in(model.frame_for(block) + rest) == frame.header_in(model.frame_for(block))
   } else {
     frame.sent_point_is_sound(model.settings, model.count)
-    prove (model.frame_for(block) + rest)[..restart_point_size]
-      == frame.restart_bytes(model.settings, model.count)
   }
 }

@@ -78,8 +78,6 @@ pub spec fn is_sound_point(point: [u8], settings: Settings) -> Bool {
 
 pub proof fn sent_point_is_sound(settings: Settings, count: u64) {
   claim is_sound_point(restart_bytes(settings, count), settings)
-
-  prove restart_bytes(settings, count)[..18] == restart_head(settings, count)
 }
 
 pub spec fn StreamModel.is_sound(self) -> Bool {
