@@ -2,7 +2,7 @@
 // The flow is made a batch at a time, off the clock, and every byte is checked when it's restored.
 import cli
 import crc
-import guessconfirm { Compressor, Decompressor, Settings }
+import guessconfirm { Compressor, Decompressor, RestartInterval, Settings }
 import ./flow { Flow }
 
 const sample_size = 1_000_000
@@ -12,7 +12,8 @@ const batch_size = 16 * piece_size
 
 // Compresses and restores a flow of status lines, by line and in pieces of 64 KiB.
 data Options {
-  megabytes: Size = 1000,  // the size of the flow
+  megabytes: Size = 1000,           // the size of the flow
+  restart_every: RestartInterval?,  // bytes of text between restart points
 }
 
 Options is cli.Cli
@@ -39,7 +40,8 @@ fn main() -> u8 {
   settings = guessconfirm.choose_settings(batch[..sample_size], allowance)
   Console.print("trial: {(Clock.monotonic() - start).ms()} ms, {settings}")
 
-  var by_line = Link(settings), in_pieces = Link(settings)
+  var by_line = Link(settings, options.restart_every)
+  var in_pieces = Link(settings, options.restart_every)
   while total < options.megabytes * 1_000_000 {
     by_line.transfer(batch, batch.split_inclusive('\n'))
     in_pieces.transfer(batch, batch.chunks(piece_size).list())
@@ -54,8 +56,13 @@ fn main() -> u8 {
   0
 }
 
-fn Link.new(settings: Settings) -> Link {
-  Link { sender: Compressor(settings), receiver: Decompressor(settings) }
+fn Link.new(settings: Settings, restart_every: RestartInterval?) -> Link {
+  sender = match restart_every {
+    some(interval) => Compressor.restarting(settings, interval)
+    none => Compressor(settings)
+  }
+
+  Link { sender, receiver: Decompressor(settings) }
 }
 
 // Sends the messages, which together are `text`. The receiver is given each one's frames at once.
