@@ -30,6 +30,7 @@ These hold with restart points too, and for both kinds of receiver.
 - The receiver has no memory limit of its own. It allocates what its settings need, which is at most about 24 MiB.
 - Every `restart` sends a restart point, even at the start or straight after another, and the interval counts from it.
 - A sender without checksums that has failed or finished refuses `restart` as out of step. A receiver without checksums refuses a restart point as a bad header.
+- An impossible header is noticed when the byte after it arrives, so a recovering receiver isn't skipping until then.
 - A restart point is judged once all 22 bytes have arrived. An ordinary receiver refuses any but the one that's due with `wrong_checksum`.
 - A restart point is sound if it starts with `01` and "GC", and its CRC is right. So another version's counts as having other settings.
 - If the input begins with the opening of other settings, a recovering receiver steps over that stream's frames for as long as their headers make sense. It doesn't look for restart points inside them, since they may be undamaged and hold any text (rule 8).

@@ -29,14 +29,14 @@ fn main() {
 |-|-|
 | `choose_settings(sample, allowance)` | Tries context lengths and table sizes on a sample. The allowance is in bytes for each end, and has to be at least 14,080. |
 | `Settings {}` | Settings that need no trial. They take at most 112 KiB, and you can set any field by hand, as long as `short_context` stays below `long_context`. |
-| `settings.to_bytes()`, `Settings.from_bytes(bytes)` | Nine bytes to give to the other end. A stream opens with them too, and a receiver that has other settings fails with `different_settings` by the ninth byte. They name the format's version, which is 3, and any other is refused. |
+| `settings.to_bytes()`, `Settings.from_bytes(bytes)` | Nine bytes to give to the other end. A stream opens with them too, and an ordinary receiver that has other settings fails with `different_settings` by the ninth byte. They name the format's version, which is 3, and any other is refused. |
 | `settings.memory_needed()` | The most bytes that one end keeps. Check it if someone else sent the settings. |
 | `sender.compress(bytes, send)` | Compresses a message of any size, and passes `send` its frames, after the stream's opening if they're the first. Nothing is held back. |
 | `sender.finish(send)` | Ends the stream, and passes `send` an end mark of five bytes, or one without checksums, after the opening if that's still due. The sender's later calls fail with `OutOfStep`. |
 | `receiver.decompress(bytes, receive)` | Takes the stream in pieces of any size, and passes `receive` each block as soon as its frame has arrived. A byte after the end mark fails with `after_end`. |
 | `receiver.finish()` | Call it when the input ends. It fails with `truncated` unless the whole end mark has arrived, and you then have only a start of the text. |
 
-- **Frames have to arrive once each, in order.** A receiver with checksums catches damage or an earlier frame's loss before it delivers a block. After `compress` or `decompress` fails, even in your `send` or `receive`, that end fails with `OutOfStep`, and both have to be made anew.
+- **Frames have to arrive once each, in order,** unless you use a recovering receiver (below). A receiver with checksums catches damage or an earlier frame's loss before it delivers a block. After `compress` or `decompress` fails, even in your `send` or `receive`, that end fails with `OutOfStep`, and both have to be made anew.
 - **A message becomes blocks of up to 16 KiB,** or less with a short history. A block that would grow is stored plain, so it costs at most seven bytes more than itself. Four of those are the checksum, which `Settings { ..settings, has_checksums: false }` saves on a link that you trust. Damage or a lost frame in mid-stream can then go unnoticed, and give wrong bytes.
 - **Give the trial a sample several times the allowance,** since it only takes memory that helps on the sample. Of the settings that it tried, it picks the leanest within 1% of the best. It measures the sample as one message, so if you send a line at a time, some of that memory may not help. It holds one compressor at a time, and takes from 0.1 s to about 2 s for each megabyte of sample.
 
@@ -50,6 +50,49 @@ demo/main.stet shrinks a pipe. Given a file status.log:
 Given a stream that was cut short, `restore` writes the blocks that arrived, says so, and exits with 1.
 
 The format is described at the top of codec/frame.stet and codec/block_coder.stet.
+
+## Recovering from a loss
+At a *restart point* both ends forget all that came before. A recovering receiver that meets damage, or joins a flow that's already running, skips to the next one and says exactly what it missed.
+
+```stet
+import local/guessconfirm { Compressor, RecoveringDecompressor, Settings }
+
+fn main() {
+  settings = Settings {}
+  var sender = Compressor.restarting(settings, interval: 256 * 1024), wire = List<u8>()
+  sender.compress("node-1 status=ok cpu=13%\n", _ => {})  // The link loses this.
+  sender.restart(point => wire.extend(point))
+  sender.compress("node-1 status=ok cpu=15%\n", frame => wire.extend(frame))
+  sender.finish(mark => wire.extend(mark))
+
+  var receiver = RecoveringDecompressor(settings)
+  receiver.decompress(wire, next => match next {
+    :text(block) => Console.print(block.utf8_lossy())
+    :gap(gap) => Log.line("{gap.size} bytes missing from place {gap.start}")
+  })
+
+  receiver.finish()  // This fails with text_missing.
+}
+```
+
+| Call | What it does |
+|-|-|
+| `sender.restart(send)` | Passes `send` a restart point of 22 bytes, after the opening if that's still due. |
+| `Compressor.restarting(settings, interval)` | A sender that also restarts just before a block, if at least `interval` bytes of text have gone since its latest restart point or its start. The interval is 1 or more, and the receiver needn't know it. |
+| `RecoveringDecompressor(settings)` | A receiver that carries on after damage. An ordinary `Decompressor` restores streams with restart points too, but stops at the first damage. |
+| `receiver.decompress(bytes, receive)` | Passes `receive` each block and each gap, in the text's order. A gap is reported as soon as the restart point after it has arrived, and places count from 0. It fails for good with `different_settings` or `went_back` at a sound restart point that has other settings or a lower count, and with `after_end` as before. |
+| `receiver.is_skipping()` | Whether it's waiting for a restart point. If you have a way to ask the sender for one, ask now. |
+| `receiver.finish()` | Fails with `truncated` unless a sound end mark has arrived, and otherwise with `text_missing` if there was any gap. |
+
+- **All of this needs checksums.** Without them, the first three calls fail with `NeedsChecksums`, and nothing is sent or changed.
+- **Another stream's restart point, on the link or inside your text, can be mistaken for this one's after a loss.** You may then get that stream's text and wrong gaps, or a failure for good. The same goes for another stream's opening, if your input begins just there.
+- **A loss costs the text from there to the next restart point.** After a damaged header or opening it can cost more, since the receiver may take restart points for part of a frame.
+- **A loss after the last restart point shows only as `truncated`.** To learn its size too, call `restart` just before `finish`.
+
+The demo does the same. It writes all the text that it gets, reports each gap on standard error, and exits with 1 unless the text is whole:
+
+    tmp/demo compress --restart-every 262144 tmp/link < status.log > tmp/status.gc
+    tail -c +1000 tmp/status.gc | tmp/demo restore --recover tmp/link
 
 ## Speed
 bench/load.stet times 1 GB of generated status lines from 40 machines, and bench/main.stet times a file of yours:
@@ -73,34 +116,53 @@ If you write settings by hand, keep each table's bits at or below the history's.
 
 For the status lines, the trial takes 0.5 s. The sender then keeps 63 KiB and the receiver 70 KiB, where `memory_needed()` is 92 KiB.
 
-## What's proved
-These are about the real, tuned code, for all settings.
+### What an interval costs
+A restart point's own 22 bytes matter little. The cost is that the text after it compresses like the start of a new stream, and that both ends clear their tables and rebuild their prefix code several times. These are from `tmp/load --restart-every BYTES`, all in one sitting:
 
-- **You get back exactly what you put in,** for any messages, however the stream is cut into pieces on its way. The receiver never refuses an undamaged stream. A hash collision can't change that, since it holds whichever earlier positions the tables have. It all arrives without waiting for the end mark, and after that the receiver's `finish` succeeds.
+| Interval | Ratio in pieces of 64 KiB | Ratio by line | Compress by line, MB/s | Restore by line, MB/s |
+|-|-:|-:|-:|-:|
+| None | 5.2 | 3.9 | 290 | 330 |
+| 1 MiB | 5.1 | 3.9 | 270 | 310 |
+| 256 KiB | 5.0 | 3.9 | 280 | 310 |
+| 64 KiB | 4.5 | 3.7 | 230 | 240 |
+| 16 KiB | 3.4 | 3.4 | 170 | 150 |
+| 4 KiB | 2.6 | 2.6 | 95 | 80 |
+
+Larger tables take longer to clear. Neither restarting nor recovering needs more memory, and a receiver skips about 100 MB of input a second.
+
+## What's proved
+These are about the real, tuned code, for all settings, wherever the sender restarts and at any interval. They hold for both kinds of receiver, except where they name one.
+
+- **You get back exactly what you put in,** for any messages, however the stream is cut into pieces on its way. The receiver never refuses an undamaged stream, or reports a gap in one. A hash collision can't change that, since it holds whichever earlier positions the tables have. It all arrives without waiting for the end mark, and after that the receiver's `finish` succeeds.
 - **Wherever a stream is cut short, you get only a start of your text,** and the receiver's `finish` fails with `truncated`.
-- **A receiver whose settings aren't the sender's delivers nothing,** and fails with `different_settings` by the ninth byte. So an undamaged stream never gives wrong bytes.
-- **Both ends agree after every block,** packed or plain, on the history, the guess tables, the prefix code and the checksum.
+- **A receiver whose settings aren't the sender's delivers nothing.** An ordinary one fails with `different_settings` by the ninth byte. A recovering one reports no gap either, whatever restart points the text holds. So an undamaged stream never gives wrong bytes.
+- **Both ends agree after every block,** packed or plain, on the history, the guess tables, the prefix code, the checksum and the count of text. After a restart point, their history, tables and code are those of a new stream.
+- **With any input, a gap starts just where the text and the gaps before it stop,** and isn't empty. Places are counted in eight bytes. After a gap, `finish` never succeeds.
 - **No input makes a call panic or hang,** including a damaged stream. That covers the trial too.
-- **`compress`, `decompress` and the sender's `finish` never allocate.**
+- **`compress`, `restart`, `decompress` and the sender's `finish` never allocate.**
 - **A block is stored plain unless packing makes it smaller,** and the receiver refuses a packed block that isn't. A frame is at most seven bytes longer than its block, or three without checksums.
-- **The sender's opening, frames and end mark are exactly those of a slow model of the format,** with histories of every size.
+- **The sender's opening, frames, restart points and end mark are exactly those of a slow model of the format,** with histories of every size.
 - **The trial never picks settings that need more than the allowance,** and it fails only if no settings would fit.
 - The tables and buffers that each end starts with fit in `memory_needed()`.
+- Restarting, an interval and recovering are refused without checksums, and a `restart` that's refused leaves the sender unchanged.
 - Settings read back from their bytes unchanged.
 
-The first four are the claims in codec/round_trip.stet, and the model is in codec/proofs/. The proofs stop here:
+The first five are the claims in codec/round_trip.stet and codec/recovery_laws.stet, and the model is in codec/proofs/. The proofs stop here:
 
-- The function that you pass to `compress`, `finish` or `decompress` can still panic, hang or allocate. The claims are proved with functions that collect or drop their bytes.
+- The function that you pass to `compress`, `restart`, `finish` or `decompress` can still panic, hang or allocate. The claims are proved with functions that collect or drop their bytes.
 - A program that says `must not panic` can't be released with this package, since Stet doesn't carry these proofs over to that line. Write `must only panic explicitly`, and put `claim never panics` on the functions that call the package.
 - The first four claims are for a stream whose bytes arrive unchanged, as far as they go. Without checksums, a stream that's damaged or has lost a frame can still pass as whole.
 - The model uses the real code's constants, its settings' bytes, its block size and its choice of each codeword's size. Those sizes are proved to make a prefix code, but not to be the same as in an earlier release.
 - The claims of Stet's own libraries, such as its sort and its CRC, are assumed. Running out of memory isn't covered, and the stack isn't counted in `memory_needed()`.
 
 ## What's only tested
-- With checksums, the receiver delivers nothing from the first frame that's damaged, lost or repeated onward. A 32-bit checksum can miss about one in four billion, and it doesn't stop a forger.
+- After a loss or damage, a recovering receiver finds the next restart point, each byte that it delivers is the one that was sent at that place, and each gap has the right size. That rests on the checksums.
+- A restart point that goes back or has other settings fails for good, and `is_skipping` is right.
+- An interval puts its restart points in the right places.
+- With checksums, an ordinary receiver delivers nothing from the first frame that's damaged, lost or repeated onward. A 32-bit checksum can miss about one in four billion, and it doesn't stop a forger.
 - A byte after the end mark is refused, and a sender sends nothing once it has finished or failed.
 - The demo ends its stream only when its input ends, and not when it's stopped by a signal.
 - Without checksums, a damaged or forged frame is restored or refused just as a slow, plain receiver does it.
 - The format hasn't changed. The streams match a plain compressor's, which shares no code with the real one, and their frames match the recorded checksums of four streams of 48 MiB.
-- What each end really allocates is within `memory_needed()`.
+- What each end really allocates is within `memory_needed()`, and is the same with an interval or recovering.
 - The output is small, and the trial's choice compresses well. Halving either of its tables or its history makes the sample's frames larger. Its search isn't exhaustive, and it gives up on settings once they can't be chosen.
