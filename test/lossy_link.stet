@@ -1,6 +1,6 @@
 // Sends a long flow of status lines over a link that loses and damages them, and checks that every
 // byte is either right or reported missing, and that each fault costs only a short stretch.
-import guessconfirm { Compressor, RecoveringDecompressor, Settings }
+import guessconfirm { Compressor, Damaged, Gap, RecoveringDecompressor, Settings }
 import random
 
 const line_count = 1_000_000
@@ -37,23 +37,27 @@ fn check_link(settings: Settings, edit rng: random.Rng) {
       faults += 1
     }
 
+    var got = List<u8>(), gaps = List<Gap>()
     receiver.decompress(wire, next => match next {
-      :text(block) => {
-        if not text[place..].starts_with(block) { panic("a block is wrong") }
-        place += block.size
-      }
-      :gap(gap) => {
-        if Int(gap.start) != place { panic("a gap is out of place") }
-        place += Int(gap.size)
-        missing += Int(gap.size)
-      }
+      :text(block) => got.extend(block)
+      :gap(gap) => gaps.push(gap)
     })
+
+    // A line is one block, and its restart points go ahead of it.
+    for gap in gaps {
+      if Int(gap.start) != place { panic("a gap is out of place") }
+      place += Int(gap.size)
+      missing += Int(gap.size)
+    }
+
+    if not text[place..].starts_with(got) { panic("a block is wrong") }
+    place += got.size
   }
 
   Console.print("{faults} faults cost {missing} of {text.size} bytes")
   if place != text.size { panic("some text is unaccounted for") }
   if missing > faults * interval { panic("the faults cost more than an interval each") }
-  receiver.finish() catch :text_missing { return }
+  receiver.finish() catch Damaged.text_missing { return }
   panic("the text was called whole")
 }
 
