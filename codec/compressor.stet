@@ -153,9 +153,9 @@ pub fn Compressor.finish<E>(edit self, send: fn([u8]) fails E) fails E | OutOfSt
 fn Compressor.open<E>(edit self, send: fn([u8]) fails E) fails E {
   if @has_opened { return }
 
-  send(@settings.to_bytes())
   @has_opened = true
   @sent = proof_only(@sent + frame.opening(@settings))
+  send(@settings.to_bytes())
 }
 
 fn Compressor.is_restart_due(self) -> Bool {
