@@ -1,6 +1,6 @@
 # Notes
 ## Open questions
-None.
+- Should `finish` always send the restart point that a refusal has made due? The ticket only asks for one before the next block, so `finish` sends it just where rule 7 needs it (below). If it always did, a refused last frame would show as an exact gap, and not as a cut.
 
 ## Rules that must always hold
 These hold with restart points too, and for both kinds of receiver.
@@ -14,6 +14,8 @@ These hold with restart points too, and for both kinds of receiver.
 7. Wherever a stream is cut short, I get only a start of my text, and I'm never told that it's whole.
 8. An undamaged stream never gives me wrong bytes, whatever settings my receiver has.
 9. Whatever my stream loses or has damaged, each byte that I get is the one that was sent at that place, and every earlier byte that I didn't get has been reported missing, once. README.md gives the limits: a 32-bit checksum, and another stream's restart points.
+10. With checksums, a failure of my function never keeps my later messages from being sent.
+11. If my function never fails, the sender sends the same bytes as it did before it could carry on, as fast.
 
 ## Other rules
 - The link may lose or damage frames, so checksums are on by default.
@@ -23,7 +25,11 @@ These hold with restart points too, and for both kinds of receiver.
 - `memory_needed()` is an upper bound, and the trial doesn't spend what's spare.
 - An empty message sends nothing, not even the stream's opening.
 - An ordinary receiver refuses an opening or an end mark at its first wrong byte, and a recovering one starts skipping there. An ordinary one refuses input that's in another format, or version 2's, as having different settings.
-- A sender whose `compress` has failed can't end its stream, so the receiver finds it cut short.
+- Without checksums, a sender whose `compress` has failed can't end its stream, so the receiver finds it cut short.
+- With checksums, a sender whose function fails gives up the rest of that message, and sends one restart point just before its next block, unless a `restart` gets out first. A refused opening is sent again before anything else.
+- All of a message that's given up keeps its place in the text, so the gap runs from the first block that didn't get out to the message's end (rule 9).
+- An end mark's checksum only covers text that was put in frames. So if any was given up before that, and no restart point has got out since, `finish` sends one first. Otherwise the receiver could call the text whole (rule 7).
+- A refused `restart` loses no text, so a stream that's finished straight after one is whole.
 - A guess that gets fewer than two bytes right counts as failed. The short context is only tried if the long one fails, even where it would have matched more.
 - A block whose packed form is exactly as long as itself is stored plain, and the receiver refuses it if it comes packed.
 - A damaged header can make the receiver wait for up to a block's worth of further bytes before it fails or starts skipping. It delivers nothing meanwhile, and misses any restart point that ends before the last of those bytes.
