@@ -156,12 +156,17 @@ test "wherever a stream is cut, it gives a start of the text and isn't called wh
 
 data LinkDown {}
 
-test "neither end carries on after it has dropped a block" {
-  var sender = Compressor(tiny), receiver = Decompressor(tiny)
-  wire = compressed(edit sender, "one")
+test "a sender without checksums doesn't carry on after it has dropped a block" {
+  var sender = Compressor(Settings { ..tiny, has_checksums: false })
+  _ = compressed(edit sender, "one")
   expect sender.compress("two", _ => fail LinkDown {}) fails LinkDown {}
   expect compressed(edit sender, "two") fails OutOfStep {}
   expect sender.finish(_ => fail LinkDown {}) fails OutOfStep {}
+}
+
+test "the receiver doesn't carry on after it has dropped a block" {
+  var sender = Compressor(tiny), receiver = Decompressor(tiny)
+  wire = compressed(edit sender, "one")
   expect receiver.decompress(wire, _ => fail LinkDown {}) fails LinkDown {}
   expect restored(edit receiver, wire) fails OutOfStep {}
   expect receiver.finish() fails OutOfStep {}
@@ -189,8 +194,8 @@ test "any byte after the end mark is refused" {
   }
 }
 
-test "a sender doesn't carry on if its opening wasn't sent" {
-  var sender = Compressor(tiny)
+test "a sender without checksums doesn't carry on if its opening wasn't sent" {
+  var sender = Compressor(Settings { ..tiny, has_checksums: false })
   expect sender.compress("one", _ => fail LinkDown {}) fails LinkDown {}
   expect compressed(edit sender, "one") fails OutOfStep {}
   expect finished(edit sender) fails OutOfStep {}

@@ -22,7 +22,13 @@ pub type Compressor {
   interval: RestartInterval? = none,
   internal readonly is_in_step: Bool = true,
 
-  // For the claims, every block that has been compressed and every byte for `send`.
+  // Whether, since the latest restart point, `send` has failed, and whether that cost any text that
+  // hadn't been put in a frame.
+  has_been_refused: Bool = false,
+  has_unframed_text: Bool = false,
+
+  // For the claims, every block that has been compressed and every byte of the stream. A refused
+  // frame is part of the stream, like a lost one, but a refused opening or restart point isn't.
   internal readonly blocks: ProofOnly<List<List<u8>>> = proof_only([]),
   internal readonly sent: ProofOnly<List<u8>> = proof_only([]),
 }
@@ -31,6 +37,7 @@ pub type Compressor {
   claim @coder.first_model() == first_state(@settings).coder
   claim (@checksum is not none) == @settings.has_checksums
   claim @interval is none or @settings.has_checksums
+  claim if @has_been_refused { @settings.has_checksums } else { not @has_unframed_text }
 
 internal spec fn Compressor.model(self) -> StreamModel {
   StreamModel { settings: @settings, coder: @coder.model(), checksum: @checksum, count: @count }
@@ -78,31 +85,41 @@ pub fn Compressor.restarting(settings: Settings, interval: RestartInterval) -> C
 // held back, so the receiver can restore all of `plain` from what has been sent. Just before the
 // stream's first frame, `send` is given its opening.
 //
-// If `send` fails, the receiver has missed a frame, so later calls fail with OutOfStep.
+// If `send` fails, the rest of `plain` is given up. With checksums the stream goes on, from a
+// restart point just before its next block. Without them, later calls fail with OutOfStep.
 pub fn Compressor.compress<E>(edit self, plain: [u8], send: fn([u8]) fails E) fails E | OutOfStep {
   spec was_sound = (old self).follows_model(old @settings)
   claim (fails OutOfStep) == not old @is_in_step
-  claim @is_in_step == succeeds and @settings == old @settings
+  claim @is_in_step == (old @is_in_step and (succeeds or @settings.has_checksums))
+  claim @settings == old @settings
   claim if succeeds and was_sound {
     @follows_model(@settings) and joined(@blocks) == joined(old @blocks) + plain
   }
 
   if not @is_in_step { fail OutOfStep {} }
 
+  if plain.is_empty() { return }
+
   @is_in_step = false
-  if not plain.is_empty() { @open(send) }
-  for block in plain.chunks(@settings.block_size()) {
-    // The state and the frames keep to the model, and the blocks make up the message.
-    invariant if was_sound { @follows_model(@settings) }
-    invariant joined(@blocks) + _rest.remaining().flat_map(rest => rest)
-      == joined(old @blocks) + plain
+  count_at_end = @count +% u64(plain.size)
+  {
+    @open(send)
+    for block in plain.chunks(@settings.block_size()) {
+      // The state and the frames keep to the model, and the blocks make up the message.
+      invariant if was_sound { @follows_model(@settings) }
+      invariant joined(@blocks) + _rest.remaining().flat_map(rest => rest)
+        == joined(old @blocks) + plain
 
-    // No frame goes ahead of the opening.
-    invariant @has_opened or plain.is_empty()
+      // No frame goes ahead of the opening.
+      invariant @has_opened
 
-    if @is_restart_due() { send(@start_afresh()) }
-    (start, end) = @write_frame(block)
-    send(@written(start, end))
+      if @is_restart_due() { @send_restart_point(send) }
+      (start, end) = @write_frame(block)
+      send(@written(start, end))
+    }
+  } catch failure {
+    if @settings.has_checksums { @carry_on_from(count_at_end) }
+    fail failure
   }
 
   @is_in_step = true
@@ -111,7 +128,8 @@ pub fn Compressor.compress<E>(edit self, plain: [u8], send: fn([u8]) fails E) fa
 // Calls `send` with a restart point, from which a receiver can go on whatever it has missed. The
 // text after it compresses like the start of a new stream.
 //
-// Without checksums this is refused, and the stream can carry on.
+// Without checksums this is refused, and the stream can carry on. It can also carry on if `send`
+// fails, and a restart point then goes just before its next block.
 pub fn Compressor.restart<E>(edit self, send: fn([u8]) fails E)
     fails E | OutOfStep | NeedsChecksums {
   claim (fails OutOfStep) == not old @is_in_step
@@ -124,8 +142,14 @@ pub fn Compressor.restart<E>(edit self, send: fn([u8]) fails E)
   if not @settings.has_checksums { fail NeedsChecksums {} }
 
   @is_in_step = false
-  @open(send)
-  send(@start_afresh())
+  {
+    @open(send)
+    @send_restart_point(send)
+  } catch failure {
+    @carry_on_from(@count)
+    fail failure
+  }
+
   @is_in_step = true
 }
 
@@ -135,7 +159,8 @@ pub fn Compressor.restart<E>(edit self, send: fn([u8]) fails E)
 // Later calls fail with OutOfStep, even if `send` fails.
 pub fn Compressor.finish<E>(edit self, send: fn([u8]) fails E) fails E | OutOfStep {
   claim (fails OutOfStep) == not old @is_in_step
-  claim not @is_in_step and @model() == (old self).model()
+  claim not @is_in_step
+  claim if not old @has_unframed_text { @model() == (old self).model() }
   claim if succeeds and (old self).follows_model(@settings) {
     @sent == frame.stream_for(@settings, @blocks)
   }
@@ -144,39 +169,62 @@ pub fn Compressor.finish<E>(edit self, send: fn([u8]) fails E) fails E | OutOfSt
 
   @is_in_step = false
   @open(send)
+
+  // No checksum covers that text, so without a count the receiver could call the rest whole.
+  if @has_unframed_text { @send_restart_point(send) }
   size = @write_end_mark()
   send(@written(0, size))
   @sent = proof_only(@sent + @buffer[..size])
 }
 
-// Sends the stream's opening, unless that has been done.
+// Sends the stream's opening, unless that has got out.
 fn Compressor.open<E>(edit self, send: fn([u8]) fails E) fails E {
   if @has_opened { return }
 
+  send(@settings.to_bytes())
   @has_opened = true
   @sent = proof_only(@sent + frame.opening(@settings))
-  send(@settings.to_bytes())
+}
+
+// After `send` has failed, this gives up the text as far as `count`. That text keeps its place, so
+// the next restart point shows how much is missing.
+fn Compressor.carry_on_from(edit self, count: u64) {
+  proved require @settings.has_checksums
+
+  @has_been_refused = true
+  if count != @count { @has_unframed_text = true }
+  @count = count
+  @is_in_step = true
 }
 
 fn Compressor.is_restart_due(self) -> Bool {
-  @interval is some(interval) and @count -% @count_at_restart >= u64(interval)
+  @has_been_refused
+    or (@interval is some(interval) and @count -% @count_at_restart >= u64(interval))
 }
 
-// Forgets the stream so far, and returns the restart point that says so.
-fn Compressor.start_afresh(edit self) -> [u8; frame.restart_point_size] {
+// Nothing is forgotten unless the restart point gets out.
+fn Compressor.send_restart_point<E>(edit self, send: fn([u8]) fails E) fails E {
+  proved require @settings.has_checksums and @has_opened
+
+  send(frame.restart_point(@settings, @count))
+  @start_afresh()
+}
+
+// Forgets the stream so far, once a restart point has said so.
+fn Compressor.start_afresh(edit self) {
   proved require @settings.has_checksums and @has_opened
   claim @blocks == old @blocks + [[]]
     and joined(@blocks) == joined(old @blocks)
-    and @sent == old @sent + result
+    and @sent == old @sent + frame.restart_bytes(@settings, @count)
   claim if (old self).follows_model(@settings) { @follows_model(@settings) }
 
-  point = frame.restart_point(@settings, @count)
   @coder.forget()
   @checksum = frame.restart_checksum(@settings, @count)
   @count_at_restart = @count
+  @has_been_refused = false
+  @has_unframed_text = false
   @blocks = proof_only(@blocks + [[]])
-  @sent = proof_only(@sent + point)
-  point
+  @sent = proof_only(@sent + frame.restart_bytes(@settings, @count))
 }
 
 // Writes the end mark at the start of the buffer, and returns its size.

@@ -65,7 +65,7 @@ Damaged is Shown {
 }
 
 // An earlier call failed partway, so this end's tables may no longer match the other's. A sender
-// also fails with this once it has ended its stream.
+// with checksums carries on instead. Any sender fails with this once it has ended its stream.
 pub data OutOfStep {}
 
 OutOfStep is Shown {
