@@ -160,3 +160,115 @@ test "an interval and recovering take no more memory" {
   expect sim.bytes_allocated(() => { _ = RecoveringDecompressor(tiny) })
     == sim.bytes_allocated(() => { _ = Decompressor(tiny) })
 }
+
+data LinkFull {}
+
+// The link takes so many of a call's parts. It refuses the next, of which so many bytes get out.
+data Refusal { after: PartCount, leaked: u8 }
+type PartCount = Int where 0 <= it <= 3
+
+// A call with no message is a restart.
+data Call { message: List<Piece>?, refusal: Refusal? }
+
+// What got out in some calls and the sender's `finish`. `lost` has the text that each failed call
+// didn't get out in a frame that the link took.
+type Attempt { wire: List<u8> = [], text: List<u8> = [], lost: List<Gap> = [] }
+
+fn attempt(calls: [Call], spacing: u8?, may_leak: Bool) -> Attempt {
+  var sender = Compressor(tiny), done = Attempt {}
+  if spacing is some(size) { sender = Compressor.restarting(tiny, 1 + 3 * Int(size)) }
+  for call in calls {
+    message = bytes_of((call.message else []).first_items(4))
+    var parts = 0, frames = 0
+    make_call(edit sender, call.message is none, message, bytes => {
+      if call.refusal is some(refusal) and refusal.after == parts {
+        if may_leak { done.wire.extend(bytes.first_items(refusal.leaked)) }
+        fail LinkFull {}
+      }
+
+      parts += 1
+      frames += Int(not done.wire.is_empty() and bytes[0] != 1)
+      done.wire.extend(bytes)
+    }) catch LinkFull(_) {
+      kept = frames * tiny.block_size()
+      if kept < message.size {
+        done.lost.push(Gap { start: u64(done.text.size + kept), size: u64(message.size - kept) })
+      }
+    }
+
+    done.text.extend(message)
+  }
+
+  sender.finish(bytes => done.wire.extend(bytes))
+  done
+}
+
+fn make_call(
+  edit sender: Compressor,
+  is_restart: Bool,
+  message: [u8],
+  send: fn([u8]) fails LinkFull,
+) {
+  if is_restart { sender.restart(send) } else { sender.compress(message, send) }
+}
+
+// Each place that's in one of these gaps.
+fn places_in(gaps: [Gap]) -> List<u64> {
+  gaps.flat_map(gap => List.filled_by(Int(gap.size), at => gap.start + u64(at)))
+}
+
+test "refusals cost only the text that was refused or given up" (calls: List<Call>, spacing: u8?) {
+  tried = attempt(calls, spacing, may_leak: false)
+  account = account_for(tried.text, tried.wire, 50)
+  expect (account.problem is none) == tried.lost.is_empty()
+
+  // Only a refused frame at the very end goes unreported, as a cut.
+  var missing = copy account.gaps
+  if account.problem == :truncated {
+    expect 0 < tried.text.size - account.place <= tiny.block_size()
+    missing.push(Gap { start: u64(account.place), size: u64(tried.text.size - account.place) })
+  }
+
+  expect places_in(missing) == places_in(tried.lost)
+  expect_only_a_start(tried)
+}
+
+test "each byte is right or reported missing once, even if refused bytes get out" (
+  calls: List<Call>,
+  spacing: u8?,
+) {
+  tried = attempt(calls, spacing, may_leak: true)
+  _ = account_for(tried.text, tried.wire, 50)
+  expect_only_a_start(tried)
+}
+
+// An ordinary receiver gives a start of the text, and only calls it whole if it is.
+fn expect_only_a_start(tried: Attempt) {
+  var receiver = Decompressor(tiny), got = List<u8>()
+  {
+    receiver.decompress(tried.wire, block => got.extend(block))
+    receiver.finish()
+    expect got == tried.text
+  } catch Damaged(_) {
+    expect tried.text.starts_with(got)
+  }
+}
+
+test "carrying on allocates nothing" {
+  text = status_text(50)
+  var sender = Compressor(tiny), parts = 0, failures = 0
+  allocated = sim.bytes_allocated(() => {
+    for _ in 0..10 {
+      sender.compress(text, _ => {
+        parts += 1
+        if parts % 4 == 1 { fail LinkFull {} }
+      }) catch LinkFull(_) {
+        failures += 1
+      }
+    }
+
+    sender.finish(_ => {})
+  })
+
+  expect allocated == 0 and failures == 10
+}

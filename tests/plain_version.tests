@@ -5,7 +5,9 @@ import leb128
 import random
 import ../codec/plain_code { PlainCode }
 import ../codec/samples { Piece, bytes_of, noise, status_text, tiny, varied_text }
-import ../guessconfirm { Compressor, ContextSize, Damaged, Decompressor, Settings }
+import ../guessconfirm {
+  Compressor, ContextSize, Damaged, Decompressor, NeedsChecksums, OutOfStep, Settings,
+}
 
 // It keeps the whole stream, and its positions count from the start. Nothing slides, but a guess
 // can't be before `oldest`.
@@ -28,7 +30,7 @@ fn PlainEnd.compress(edit self, plain: [u8]) -> List<u8> {
   var wire = List<u8>()
   for block in plain.chunks(@block_size()) {
     wire.append(@opening_if_due())
-    if @interval is some(interval) and @recent_text >= interval { wire.append(@restart()) }
+    if @is_interval_over() { wire.append(@restart()) }
     @forget_if_full()
     packed = bytes_from(@bits_for(block))
     @code.end_block(block.size)
@@ -42,6 +44,10 @@ fn PlainEnd.compress(edit self, plain: [u8]) -> List<u8> {
   }
 
   wire
+}
+
+fn PlainEnd.is_interval_over(self) -> Bool {
+  @interval is some(interval) and @recent_text >= interval
 }
 
 fn PlainEnd.restart(edit self) -> List<u8> {
@@ -184,6 +190,10 @@ fn bytes_from(bits: Str) -> List<u8> {
   bytes
 }
 
+fn sender_for(settings: Settings, interval: Int?) -> Compressor {
+  if interval is some(size) { Compressor.restarting(settings, size) } else { Compressor(settings) }
+}
+
 // The sender restarts before each message whose index is in `restarts`.
 fn expect_same_frames(
   settings: Settings,
@@ -192,12 +202,7 @@ fn expect_same_frames(
   interval: Int? = none,
 ) {
   var plain = PlainEnd { settings, interval }, receiver = Decompressor(settings)
-  var sender = if interval is some(size) {
-    Compressor.restarting(settings, size)
-  } else {
-    Compressor(settings)
-  }
-
+  var sender = sender_for(settings, interval)
   for index, message in messages {
     var wire = List<u8>(), expected = List<u8>(), restored = List<u8>()
     if restarts.has(index) {
@@ -265,6 +270,87 @@ test "the frames match after slots have slid out of the history, at each width o
 test "the frames match when each line is a message" {
   lines = status_text(300).split_inclusive('\n').map(line => copy line)
   expect_same_frames(each(tiny, Settings { long_table_bits: 20, short_table_bits: 20 }), lines)
+}
+
+data LinkFull {}
+
+// It refuses the parts that `refusals` marks, in the order in which they're offered.
+type Link { refusals: List<Bool>, offered: List<List<u8>> = [] }
+
+fn Link.offer(edit self, part: [u8]) {
+  @offered.push(part)
+  if @refusals.get(@offered.size - 1) == true { fail LinkFull {} }
+}
+
+// A plain sender with checksums, whose link may refuse any part.
+type PlainSender { end: PlainEnd, link: Link, owes_restart: Bool = false, unframed: Int = 0 }
+
+fn PlainSender.compress(edit self, plain: [u8]) {
+  var left = plain.size
+  for block in plain.chunks(@end.block_size()) {
+    {
+      @open()
+      if @owes_restart or @end.is_interval_over() { @restart() }
+      left -= block.size
+      @link.offer(@end.compress(block))
+    } catch full {
+      @owes_restart = true
+      @end.recent_text += left
+      @unframed += left
+      fail full
+    }
+  }
+}
+
+fn PlainSender.restart(edit self) {
+  @owes_restart = true
+  @open()
+  var restarted = copy @end
+  @link.offer(restarted.restart())
+  self = PlainSender { end: restarted, link: @link }
+}
+
+fn PlainSender.finish(edit self) {
+  @open()
+  if @unframed > 0 { @restart() }
+  @link.offer(@end.finish())
+}
+
+fn PlainSender.open(edit self) {
+  if @end.has_opened { return }
+  @link.offer(settings_bytes(@end.settings))
+  _ = @end.opening_if_due()
+}
+
+fn is_refused(call: fn() fails LinkFull | OutOfStep | NeedsChecksums) -> Bool {
+  call() catch LinkFull(_) { return true }
+  false
+}
+
+test "the same parts are offered, and the same calls fail, whichever parts are refused" (
+  steps: List<(Bool, List<Piece>)>,
+  spacing: u8?,
+  refusals: List<Bool>,
+) {
+  interval = spacing.map(size => 1 + 3 * Int(size))
+  var link = Link { refusals }
+  var plain = PlainSender { end: PlainEnd { settings: tiny, interval }, link }
+  var sender = sender_for(tiny, interval)
+  for (restarts, pieces) in steps {
+    if restarts {
+      expect is_refused(() => sender.restart(part => link.offer(part)))
+        == is_refused(() => plain.restart())
+    }
+
+    message = bytes_of(pieces)
+    expect is_refused(() => sender.compress(message, part => link.offer(part)))
+      == is_refused(() => plain.compress(message))
+    expect link.offered == plain.link.offered
+  }
+
+  expect is_refused(() => sender.finish(part => link.offer(part)))
+    == is_refused(() => plain.finish())
+  expect link.offered == plain.link.offered
 }
 
 // Gives the real receiver a packed body, and returns its block, or none if it's refused.
