@@ -135,8 +135,9 @@ pub fn Compressor.restart<E>(edit self, send: fn([u8]) fails E)
   claim (fails OutOfStep) == not old @is_in_step
   claim (fails NeedsChecksums) == (old @is_in_step and not @settings.has_checksums)
   claim if (fails OutOfStep) or (fails NeedsChecksums) { identical(self, old self) }
-  claim if succeeds { @is_in_step and @blocks == old @blocks + [[]] }
-  claim if succeeds and (old self).follows_model(old @settings) { @follows_model(old @settings) }
+  claim @is_in_step == old @is_in_step
+  claim @blocks == if succeeds { old @blocks + [[]] } else { old @blocks }
+  claim if (old self).follows_model(old @settings) { @follows_model(old @settings) }
 
   if not @is_in_step { fail OutOfStep {} }
   if not @settings.has_checksums { fail NeedsChecksums {} }
