@@ -2,6 +2,7 @@
 // function of the caller's, so the claims need a caller whose own function is known. The round
 // trip's claim is in codec/round_trip.stet, where it can see both ends' state.
 import ./codec/recovery_laws
+import ./codec/refusal_laws
 import ./codec/round_trip
 import ./guessconfirm { Compressor, Decompressor, RecoveringDecompressor }
 

@@ -24,7 +24,7 @@ pub type Compressor {
 
   // Whether, since the latest restart point, `send` has failed, and whether that cost any text that
   // hadn't been put in a frame.
-  has_been_refused: Bool = false,
+  internal readonly has_been_refused: Bool = false,
   has_unframed_text: Bool = false,
 
   // For the claims, every block that has been compressed and every byte of the stream. A refused
@@ -55,6 +55,29 @@ internal spec fn Compressor.follows_model(self, settings: Settings) -> Bool {
       @sent == frame.opening(settings) + first_state(settings).frames_for(@blocks)
     } else {
       @sent == [] and @blocks == []
+    }
+}
+
+// Where a sender once was. Its opening counts as sent, since nothing goes ahead of that.
+internal spec data Start { model: StreamModel, blocks: [[u8]], sent: [u8], owes_restart: Bool }
+
+internal spec fn Compressor.here(self) -> Start {
+  sent = if @has_opened { @sent } else { @sent + frame.opening(@settings) }
+  Start { model: @model(), blocks: @blocks, sent, owes_restart: @has_been_refused }
+}
+
+// Whether its state and all that it has sent since then are the model's for its new blocks, which
+// begin with any restart that was owed. Unlike `follows_model`, this can hold after a loss.
+internal spec fn Compressor.goes_on_from(self, start: Start) -> Bool {
+  opaque
+
+  if not start.blocks.is_prefix_of(@blocks) { return false }
+
+  added = @blocks[start.blocks.size..]
+  @model() == start.model.after_all(added)
+    and @sent == start.sent + start.model.frames_for(added)
+    and if start.owes_restart {
+      if added.size == 0 { @has_been_refused } else { added[0] == [] }
     }
 }
 
@@ -92,12 +115,17 @@ pub fn Compressor.compress<E>(edit self, plain: [u8], send: fn([u8]) fails E) fa
   claim (fails OutOfStep) == not old @is_in_step
   claim @is_in_step == (old @is_in_step and (succeeds or @settings.has_checksums))
   claim @settings == old @settings
-  claim if succeeds and was_sound {
-    @follows_model(@settings) and joined(@blocks) == joined(old @blocks) + plain
-  }
+  claim if succeeds { joined(@blocks) == joined(old @blocks) + plain }
+  claim if succeeds and was_sound { @follows_model(@settings) }
+
+  // Whatever was refused before, the frames are the model's, after any restart point that's owed.
+  claim if succeeds and plain.size > 0 { @goes_on_from((old self).here()) }
+
+  // Text that's given up keeps its place.
+  claim if @is_in_step { @count == old @count +% u64(plain.size) }
+  claim if @is_in_step and fails { @has_been_refused }
 
   if not @is_in_step { fail OutOfStep {} }
-
   if plain.is_empty() { return }
 
   @is_in_step = false
@@ -106,16 +134,15 @@ pub fn Compressor.compress<E>(edit self, plain: [u8], send: fn([u8]) fails E) fa
     @open(send)
     for block in plain.chunks(@settings.block_size()) {
       // The state and the frames keep to the model, and the blocks make up the message.
-      invariant if was_sound { @follows_model(@settings) }
+      invariant @goes_on_from((old self).here()) and if was_sound { @follows_model(@settings) }
       invariant joined(@blocks) + _rest.remaining().flat_map(rest => rest)
         == joined(old @blocks) + plain
+      invariant @count +% u64.wrap(_rest.remaining().flat_map(rest => rest).size) == count_at_end
 
       // No frame goes ahead of the opening.
       invariant @has_opened
 
-      if @is_restart_due() { @send_restart_point(send) }
-      (start, end) = @write_frame(block)
-      send(@written(start, end))
+      @send_block(block, send)
     }
   } catch failure {
     if @settings.has_checksums { @carry_on_from(count_at_end) }
@@ -135,7 +162,8 @@ pub fn Compressor.restart<E>(edit self, send: fn([u8]) fails E)
   claim (fails OutOfStep) == not old @is_in_step
   claim (fails NeedsChecksums) == (old @is_in_step and not @settings.has_checksums)
   claim if (fails OutOfStep) or (fails NeedsChecksums) { identical(self, old self) }
-  claim @is_in_step == old @is_in_step
+  claim @is_in_step == old @is_in_step and @count == old @count and @settings == old @settings
+  claim if @is_in_step and @settings.has_checksums { @has_been_refused == fails }
   claim @blocks == if succeeds { old @blocks + [[]] } else { old @blocks }
   claim if (old self).follows_model(old @settings) { @follows_model(old @settings) }
 
@@ -155,13 +183,19 @@ pub fn Compressor.restart<E>(edit self, send: fn([u8]) fails E)
 }
 
 // Ends the stream, by calling `send` with its end mark. Without that, the receiver takes the stream
-// to have been cut short.
+// to have been cut short. If text has been given up that was never put in a frame, a restart point
+// goes first, unless one has got out since.
 //
 // Later calls fail with OutOfStep, even if `send` fails.
 pub fn Compressor.finish<E>(edit self, send: fn([u8]) fails E) fails E | OutOfStep {
   claim (fails OutOfStep) == not old @is_in_step
   claim not @is_in_step
   claim if not old @has_unframed_text { @model() == (old self).model() }
+  claim if succeeds {
+    point = if old @has_unframed_text { frame.restart_bytes(@settings, @count) } else { [] }
+    @sent == (old self).here().sent + point + frame.end_mark(@checksum)
+  }
+
   claim if succeeds and (old self).follows_model(@settings) {
     @sent == frame.stream_for(@settings, @blocks)
   }
@@ -180,11 +214,34 @@ pub fn Compressor.finish<E>(edit self, send: fn([u8]) fails E) fails E | OutOfSt
 
 // Sends the stream's opening, unless that has got out.
 fn Compressor.open<E>(edit self, send: fn([u8]) fails E) fails E {
+  claim if succeeds {
+    @has_opened and @sent == (old self).here().sent and @goes_on_from((old self).here())
+  }
+
+  claim if (old self).follows_model(@settings) { @follows_model(@settings) }
+
   if @has_opened { return }
 
   send(@settings.to_bytes())
   @has_opened = true
   @sent = proof_only(@sent + frame.opening(@settings))
+}
+
+// Sends a block's frame, after a restart point if one is due.
+fn Compressor.send_block<E>(edit self, block: [u8], send: fn([u8]) fails E) fails E {
+  proved require @has_opened and 0 < block.size <= @settings.block_size()
+  claim if succeeds {
+    joined(@blocks) == joined(old @blocks) + block and @count == old @count +% u64(block.size)
+  }
+
+  claim if (old self).follows_model(@settings) { @follows_model(@settings) }
+  claim every earlier: Start {
+    if (old self).goes_on_from(earlier) { @goes_on_from(earlier) }
+  }
+
+  if @is_restart_due() { @send_restart_point(send) }
+  (start, end) = @write_frame(block)
+  send(@written(start, end))
 }
 
 // After `send` has failed, this gives up the text as far as `count`. That text keeps its place, so
@@ -218,6 +275,9 @@ fn Compressor.start_afresh(edit self) {
     and joined(@blocks) == joined(old @blocks)
     and @sent == old @sent + frame.restart_bytes(@settings, @count)
   claim if (old self).follows_model(@settings) { @follows_model(@settings) }
+  claim every start: Start {
+    if (old self).goes_on_from(start) { @goes_on_from(start) }
+  }
 
   @coder.forget()
   @checksum = frame.restart_checksum(@settings, @count)
@@ -246,6 +306,10 @@ internal fn Compressor.write_frame(edit self, block: [u8]) -> (Int, Int) {
   claim joined(@blocks) == joined(old @blocks) + block
     and @sent == old @sent + @buffer[result.0..result.1]
   claim if @has_opened and (old self).follows_model(@settings) { @follows_model(@settings) }
+  claim every start: Start {
+    if not @has_been_refused and (old self).goes_on_from(start) { @goes_on_from(start) }
+  }
+
   claim never allocates
 
   packed_size = @coder.pack(block, edit @buffer[max_header_size..])

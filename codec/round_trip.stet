@@ -174,7 +174,7 @@ fn restore_in_pieces(
 }
 
 // These four tie the bytes that a caller's function is given to each end's own record of them.
-fn send_message(edit sender: Compressor, message: [u8], edit wire: List<u8>) {
+internal fn send_message(edit sender: Compressor, message: [u8], edit wire: List<u8>) {
   proved require wire == sender.sent
   claim wire == sender.sent
 
