@@ -32,11 +32,11 @@ fn main() {
 | `settings.to_bytes()`, `Settings.from_bytes(bytes)` | Nine bytes to give to the other end. A stream opens with them too, and an ordinary receiver that has other settings fails with `different_settings` by the ninth byte. They name the format's version, which is 3, and any other is refused. |
 | `settings.memory_needed()` | The most bytes that one end keeps. Check it if someone else sent the settings. |
 | `sender.compress(bytes, send)` | Compresses a message of any size, and passes `send` its frames, after the stream's opening if they're the first. Nothing is held back. |
-| `sender.finish(send)` | Ends the stream, and passes `send` an end mark of five bytes, or one without checksums, after the opening if that's still due. The sender's later calls fail with `OutOfStep`. |
+| `sender.finish(send)` | Ends the stream, and passes `send` an end mark of five bytes, or one without checksums, after the opening if that's still due. The sender's later calls fail with `OutOfStep`, even if `send` fails. |
 | `receiver.decompress(bytes, receive)` | Takes the stream in pieces of any size, and passes `receive` each block as soon as its frame has arrived. A byte after the end mark fails with `after_end`. |
 | `receiver.finish()` | Call it when the input ends. It fails with `truncated` unless the whole end mark has arrived, and you then have only a start of the text. |
 
-- **Frames have to arrive once each, in order,** unless you use a recovering receiver (below). A receiver with checksums catches damage or an earlier frame's loss before it delivers a block. After `compress` or `decompress` fails, even in your `send` or `receive`, that end fails with `OutOfStep`, and both have to be made anew.
+- **Frames have to arrive once each, in order,** unless you use a recovering receiver (below). A receiver with checksums catches damage or an earlier frame's loss before it delivers a block. After `decompress` fails, even in your `receive`, that end fails with `OutOfStep`, and both have to be made anew. So does a sender without checksums after your `send` fails, while one with checksums carries on (below).
 - **A message becomes blocks of up to 16 KiB,** or less with a short history. A block that would grow is stored plain, so it costs at most seven bytes more than itself. Four of those are the checksum, which `Settings { ..settings, has_checksums: false }` saves on a link that you trust. Damage or a lost frame in mid-stream can then go unnoticed, and give wrong bytes.
 - **Give the trial a sample several times the allowance,** since it only takes memory that helps on the sample. Of the settings that it tried, it picks the leanest within 1% of the best. It measures the sample as one message, so if you send a line at a time, some of that memory may not help. It holds one compressor at a time, and takes from 0.1 s to about 2 s for each megabyte of sample.
 
@@ -94,6 +94,43 @@ The demo does the same. It writes all the text that it gets, reports each gap on
     tmp/demo compress --restart-every 262144 tmp/link < status.log > tmp/status.gc
     tail -c +1000 tmp/status.gc | tmp/demo restore --recover tmp/link
 
+## When your link refuses a frame
+If your `send` fails in `compress` or `restart`, that call fails with your failure, and a sender with checksums carries on. It gives up the rest of that message, and sends a restart point just before its next block.
+
+```stet
+import local/guessconfirm { Compressor, RecoveringDecompressor, Settings }
+
+data QueueFull {}
+
+fn main() {
+  var sender = Compressor(Settings {}), wire = List<u8>()
+  for line in ["one", "two", "six"] {
+    sender.compress(line, frame => {
+      if line == "two" { fail QueueFull {} }
+      wire.extend(frame)
+    }) catch QueueFull(_) {
+      Log.line("gave up on {line}")
+    }
+  }
+
+  sender.finish(mark => wire.extend(mark))
+
+  // This gives "one", 3 bytes missing from place 3, and "six".
+  var receiver = RecoveringDecompressor(Settings {})
+  receiver.decompress(wire, next => match next {
+    :text(block) => Console.print(block.utf8_lossy())
+    :gap(gap) => Log.line("{gap.size} bytes missing from place {gap.start}")
+  })
+
+  receiver.finish()  // This fails with text_missing.
+}
+```
+
+- **A refused frame is like one that the link lost,** so use a recovering receiver. An ordinary one stops there. The gap runs to the end of that message, which is never tried again.
+- **If some of the refused bytes did get out, that's damage like any other, and can cost more text.** So have `send` take all of its bytes or none.
+- **A refused opening is sent again,** before anything else. One restart point does for any number of refusals and for the interval, which counts from it, and a `restart` of your own takes its place. A refused `restart` costs no text.
+- **If you finish straight after giving up text, the receiver doesn't call it whole.** A refused last frame shows as `truncated`, like a lost one, unless you call `restart` first. If some text never reached a frame, `finish` itself sends a restart point before the end mark.
+
 ## Speed
 bench/load.stet times 1 GB of generated status lines from 40 machines, and bench/main.stet times a file of yours:
 
@@ -144,25 +181,27 @@ These are about the real, tuned code, for all settings, wherever the sender rest
 - **The sender's opening, frames, restart points and end mark are exactly those of a slow model of the format,** with histories of every size.
 - **The trial never picks settings that need more than the allowance,** and it fails only if no settings would fit.
 - The tables and buffers that each end starts with fit in `memory_needed()`.
-- Restarting, an interval and recovering are refused without checksums, and a `restart` that's refused leaves the sender unchanged.
+- **With checksums, a failure of your `send` in `compress` or `restart` never keeps a later message from being sent.** If `send` then takes it, all of it goes out as the model's frames. Straight after a failure, they follow a restart point that counts all your text so far, including what was given up.
+- Restarting, an interval and recovering are refused without checksums, and a `restart` that's refused for that reason leaves the sender unchanged.
 - Settings read back from their bytes unchanged.
 
-The first five are the claims in codec/round_trip.stet and codec/recovery_laws.stet, and the model is in codec/proofs/. The proofs stop here:
+The first five are the claims in codec/round_trip.stet and codec/recovery_laws.stet, those about a failing `send` are in codec/refusal_laws.stet, and the model is in codec/proofs/. The proofs stop here:
 
-- The function that you pass to `compress`, `restart`, `finish` or `decompress` can still panic, hang or allocate. The claims are proved with functions that collect or drop their bytes.
+- The function that you pass to `compress`, `restart`, `finish` or `decompress` can still panic, hang or allocate. The claims are proved with functions that collect or drop their bytes, or that refuse a part of a message or a restart.
 - A program that says `must not panic` can't be released with this package, since Stet doesn't carry these proofs over to that line. Write `must only panic explicitly`, and put `claim never panics` on the functions that call the package.
-- The first four claims are for a stream whose bytes arrive unchanged, as far as they go. Without checksums, a stream that's damaged or has lost a frame can still pass as whole.
+- The first four claims are for a sender whose `send` never fails, and a stream whose bytes arrive unchanged, as far as they go. Without checksums, a stream that's damaged or has lost a frame can still pass as whole.
 - The model uses the real code's constants, its settings' bytes, its block size and its choice of each codeword's size. Those sizes are proved to make a prefix code, but not to be the same as in an earlier release.
 - The claims of Stet's own libraries, such as its sort and its CRC, are assumed. Running out of memory isn't covered, and the stack isn't counted in `memory_needed()`.
 
 ## What's only tested
 - After a loss or damage, a recovering receiver finds the next restart point, each byte that it delivers is the one that was sent at that place, and each gap has the right size. That rests on the checksums.
+- After your `send` has failed, a recovering receiver gets all the text but what was refused or given up, and neither receiver calls the text whole if any is missing. That rests on the checksums too. A refused `restart` costs no text, and a refusal adds at most one restart point.
 - A restart point that goes back or has other settings fails for good, and `is_skipping` is right.
 - An interval puts its restart points in the right places.
 - With checksums, an ordinary receiver delivers nothing from the first frame that's damaged, lost or repeated onward. A 32-bit checksum can miss about one in four billion, and it doesn't stop a forger.
-- A byte after the end mark is refused, and a sender sends nothing once it has finished or failed.
+- A byte after the end mark is refused, and a sender sends nothing once it has finished, or has failed without checksums.
 - The demo ends its stream only when its input ends, and not when it's stopped by a signal.
 - Without checksums, a damaged or forged frame is restored or refused just as a slow, plain receiver does it.
-- The format hasn't changed. The streams match a plain compressor's, which shares no code with the real one, and their frames match the recorded checksums of four streams of 48 MiB.
+- The format hasn't changed, and nor have the bytes of a sender whose `send` never fails. The streams match a plain compressor's, which shares no code with the real one, and their frames match the recorded checksums of four streams of 48 MiB.
 - What each end really allocates is within `memory_needed()`, and is the same with an interval or recovering.
 - The output is small, and the trial's choice compresses well. Halving either of its tables or its history makes the sample's frames larger. Its search isn't exhaustive, and it gives up on settings once they can't be chosen.
