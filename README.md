@@ -170,32 +170,41 @@ Larger tables take longer to clear. Neither restarting nor recovering needs more
 ## What's proved
 These are about the real, tuned code, for all settings, wherever the sender restarts and at any interval. They hold for both kinds of receiver, except where they name one.
 
-- **You get back exactly what you put in,** for any messages, however the stream is cut into pieces on its way. The receiver never refuses an undamaged stream, or reports a gap in one. A hash collision can't change that, since it holds whichever earlier positions the tables have. It all arrives without waiting for the end mark, and after that the receiver's `finish` succeeds.
+If your `send` never fails, and the stream arrives unchanged from its first byte, as far as it goes:
+
+- **You get back exactly what you put in,** for any messages, however the stream is split into pieces on its way, and whatever hashes collide. The text arrives without waiting for the end mark, with no failure or gap. After the end mark, the receiver's `finish` succeeds.
 - **Wherever a stream is cut short, you get only a start of your text,** and the receiver's `finish` fails with `truncated`.
-- **A receiver whose settings aren't the sender's delivers nothing.** An ordinary one fails with `different_settings` by the ninth byte. A recovering one reports no gap either, whatever restart points the text holds. So an undamaged stream never gives wrong bytes.
+- **A receiver whose settings aren't the sender's delivers nothing.** An ordinary one fails with `different_settings` by the ninth byte. A recovering one reports no gap either, whatever restart points the text holds.
 - **Both ends agree after every block,** packed or plain, on the history, the guess tables, the prefix code, the checksum and the count of text. After a restart point, their history, tables and code are those of a new stream.
-- **With any input, a gap starts just where the text and the gaps before it stop,** and isn't empty. Places are counted in eight bytes. After a gap, `finish` never succeeds.
-- **No input makes a call panic or hang,** including a damaged stream. That covers the trial too.
+- **The sender's bytes follow the format,** as a slow model of it writes them for the same blocks and restarts.
+
+If your `send` fails in `compress` or `restart`, and you have checksums:
+
+- **The sender stays usable, however often that happens.** A later message goes out whole, as long as `send` takes every part that it's given in that call. That doesn't promise that your link catches up: one that keeps taking the restart point and refusing the frame after it gets no text.
+- **A message sent straight after the failure starts with a restart point,** which counts all your text so far, including what was given up.
+
+With any input, even a damaged stream:
+
+- **No call panics or hangs.** That covers the trial too.
 - **`compress`, `restart`, `decompress` and the sender's `finish` never allocate.**
-- **A block is stored plain unless packing makes it smaller,** and the receiver refuses a packed block that isn't. A frame is at most seven bytes longer than its block, or three without checksums.
-- **The sender's opening, frames, restart points and end mark are exactly those of a slow model of the format,** with histories of every size.
-- **The trial never picks settings that need more than the allowance,** and it fails only if no settings would fit.
-- The tables and buffers that each end starts with fit in `memory_needed()`.
-- **With checksums, a failure of your `send` in `compress` or `restart` never keeps a later message from being sent.** If `send` then takes it, all of it goes out as the model's frames. Straight after a failure, they follow a restart point that counts all your text so far, including what was given up.
+- **A gap starts just where the text and the gaps before it stop,** and isn't empty. After a gap, `finish` never succeeds. That each loss is noticed, and that its gap has the right size, is only tested.
+- **A block is stored plain unless packing makes it smaller,** and the receiver refuses a packed block that isn't smaller. A frame is at most seven bytes longer than its block, or three without checksums.
+- **The trial never picks settings whose `memory_needed()` is over the allowance,** and it fails only if no settings would fit. The tables and buffers that each end starts with fit in `memory_needed()`.
 - Restarting, an interval and recovering are refused without checksums, and a `restart` that's refused for that reason leaves the sender unchanged.
 - Settings read back from their bytes unchanged.
 
-The first five are the claims in codec/round_trip.stet and codec/recovery_laws.stet, those about a failing `send` are in codec/refusal_laws.stet, and the model is in codec/proofs/. The proofs stop here:
+The main claims are in codec/round_trip.stet, codec/recovery_laws.stet, codec/refusal_laws.stet and proved.stet, and the model is in codec/proofs/. The proofs stop here:
 
+- Nothing proves that the text is right after damage, a loss or a failure of `send`. With checksums that's tested (below). Without them, a stream that's damaged or has lost a frame can give wrong text and pass as whole.
 - The function that you pass to `compress`, `restart`, `finish` or `decompress` can still panic, hang or allocate. The claims are proved with functions that collect or drop their bytes, or that refuse a part of a message or a restart.
 - A program that says `must not panic` can't be released with this package, since Stet doesn't carry these proofs over to that line. Write `must only panic explicitly`, and put `claim never panics` on the functions that call the package.
-- The first four claims are for a sender whose `send` never fails, and a stream whose bytes arrive unchanged, as far as they go. Without checksums, a stream that's damaged or has lost a frame can still pass as whole.
-- The model uses the real code's constants, its settings' bytes, its block size and its choice of each codeword's size. Those sizes are proved to make a prefix code, but not to be the same as in an earlier release.
+- The model shares the real code's constants, its settings' bytes, its block size and its choice of each codeword's size. So it doesn't prove that the format is the same as in an earlier release.
 - The claims of Stet's own libraries, such as its sort and its CRC, are assumed. Running out of memory isn't covered, and the stack isn't counted in `memory_needed()`.
 
 ## What's only tested
-- After a loss or damage, a recovering receiver finds the next restart point, each byte that it delivers is the one that was sent at that place, and each gap has the right size. That rests on the checksums.
-- After your `send` has failed, a recovering receiver gets all the text but what was refused or given up, and neither receiver calls the text whole if any is missing. That rests on the checksums too. A refused `restart` costs no text, and a refusal adds at most one restart point.
+- After a loss or damage, a recovering receiver finds the next restart point, each byte that it delivers is the one that was sent at that place, and each gap has the right size. That rests on the checksums, and on there being no other stream's restart point on the link or in your text. A sender that you make anew on the same link is another stream, and text that's missing can then even be called whole.
+- After your `send` has failed, a recovering receiver gets all the text but what was refused or given up, and neither receiver calls the text whole if any is missing. That rests on the checksums too.
+- When your `send` fails, the call fails with your failure. A refused opening is sent again, a refused `restart` costs no text, and a refusal adds at most one restart point.
 - A restart point that goes back or has other settings fails for good, and `is_skipping` is right.
 - An interval puts its restart points in the right places.
 - With checksums, an ordinary receiver delivers nothing from the first frame that's damaged, lost or repeated onward. A 32-bit checksum can miss about one in four billion, and it doesn't stop a forger.
