@@ -81,6 +81,26 @@ test "recovering writes all the text that it gets, and succeeds only if that's w
   })
 }
 
+test "recovering stops where the sender was replaced" with scenarios {
+  first = "node-1 state=ok\n".repeat(4096)
+  second = "node-2 state=ok\n".repeat(31_250)
+  expect (first.size, second.size) == (65_536, 500_000)
+
+  var sender = Compressor.restarting(Settings {}, 65_536), wire = List<u8>()
+  sender.compress(first, bytes => wire.extend(bytes))
+  sender = Compressor.restarting(Settings {}, 65_536)
+  sender.compress(second, bytes => wire.extend(bytes))
+  sender.finish(bytes => wire.extend(bytes))
+
+  scenarios.run(main, autostart: false, () => {
+    write_file("link", Settings {}.to_bytes())
+    result = run_command("restore --recover link", input: wire)
+    expect result.exit_code == 1
+    expect result.stderr == "error: the stream went back to an earlier place in its text\n"
+    expect result.stdout == first
+  })
+}
+
 test "a gap is reported before the input ends" with scenarios {
   scenarios.run(main, autostart: false, () => {
     write_file("link", Settings {}.to_bytes())

@@ -251,6 +251,34 @@ test "so does any restart point after a forged count has taken the text past the
   expect recovering(stream) == :refused(text("(0+{u64.max_value()})one"), :went_back)
 }
 
+test "its own opening after any text or gap means that the stream went back" {
+  stream = concat([opening, one, point_3.repeat(each(0, 1)), whole])
+  expect recovering(stream) == :refused(text("one"), :went_back)
+  expect recovering(point_3 + whole) == :refused(text("(0+3)"), :went_back)
+}
+
+test "it says so by the end of a frame that begins like the opening, which has 40 bytes" {
+  expect recovering(concat([opening, one, whole[..40]])) == :refused(text("one"), :went_back)
+}
+
+test "a restart point that has lost its first byte isn't taken for an opening" {
+  expect recovering(whole[..17] + whole[18..]) == :unfinished(text("one(3+6)ten"), :text_missing)
+}
+
+test "nor is a sound frame that begins like one" {
+  // In the code that the noise leaves, these first bytes are packed as the opening's last eight.
+  first = noise(4000)
+  second = concat([from_hex("3e368f0291363d0200"), "abcdefghijklmnopqrst", "z".repeat(60)])
+  stream = stream_of(Compressor(Settings {}), [first, second])
+  expect stream.last_items(40 + end_mark.size).starts_with(opening)
+  expect recovering(stream) == :whole(first + second)
+}
+
+test "nor is a whole stream inside the text" {
+  stream = stream_of(Compressor(Settings {}), ["one", whole])
+  expect recovering(stream) == :whole(concat(["one", whole]))
+}
+
 test "a sound restart point with other settings fails for good" {
   other = Settings { long_table_bits: 11 }
   expect recovering(opening + one + point_3, other) == :refused([], :different_settings)
