@@ -39,6 +39,8 @@ These hold with restart points too, and for both kinds of receiver.
 - An impossible header is noticed when the byte after it arrives, so a recovering receiver isn't skipping until then.
 - A restart point is judged once all 22 bytes have arrived. An ordinary receiver refuses any but the one that's due with `wrong_checksum`.
 - A restart point is sound if it starts with `01` and "GC", and its CRC is right. So another version's counts as having other settings.
+- An opening reads as the start of a frame of 40 bytes, so a recovering receiver only takes it for a new stream once it has refused that frame. If the input ends sooner, the stream is cut short.
+- Its own opening is only damage to a recovering receiver that has given no text or gap. So, at any time, is a restart point that has lost just its first byte, whatever its count.
 - If the input begins with the opening of other settings, a recovering receiver steps over that stream's frames for as long as their headers make sense. It doesn't look for restart points inside them, since they may be undamaged and hold any text (rule 8).
 - A receiver that's skipping can't check an end mark, so a loss after the last restart point is reported as a cut, and not as a gap.
 - A count keeps its lowest eight bytes after 2^64 bytes of text. From there on, a recovering receiver takes any count but the one that's due as having gone back.

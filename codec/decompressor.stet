@@ -188,6 +188,9 @@ internal fn Decompressor.latest(self, size: BlockSize) -> [u8] {
   @coder.latest(size)
 }
 
+// What it has taken of the frame, restart point or end mark that it's in, or has just refused.
+internal fn Decompressor.part_so_far(self) -> [u8] { @buffer[..@filled + @end_mark_taken] }
+
 // After a step has failed, this starts a search at the part of the stream that was refused.
 internal fn Decompressor.search_from_here(self) -> Search {
   claim every other: OtherStream {
@@ -200,7 +203,7 @@ internal fn Decompressor.search_from_here(self) -> Search {
     return Search(@settings.to_bytes()[..@opening_taken], is_at_start: true)
   }
 
-  Search(@buffer[..@filled + @end_mark_taken], is_at_start: false)
+  Search(@part_so_far(), is_at_start: false)
 }
 
 // Goes on from just after the restart point that has this count, whatever came before.

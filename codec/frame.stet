@@ -142,6 +142,14 @@ pub fn count_in(point: [u8; restart_point_size]) -> u64? {
   point.load_le64(count_start)
 }
 
+// Whether some bytes begin with the opening for these settings. So does a restart point that has
+// lost its first byte, but that doesn't count.
+pub fn opens_stream(bytes: [u8], settings: Settings) -> Bool {
+  is_rest_of_point = bytes.le64(opening_size) is some(count)
+    and bytes.starts_with(restart_point(settings, count)[1..])
+  bytes.starts_with(settings.to_bytes()) and not is_rest_of_point
+}
+
 // Writes the header so that it ends at buffer[max_header_size], where the body is. Returns where it
 // starts.
 pub fn Header.write(self, edit buffer: [u8]) -> Int {

@@ -85,8 +85,9 @@ pub fn RecoveringDecompressor.new(settings: Settings) -> RecoveringDecompressor
 // Takes the stream's next bytes, which may be cut anywhere, and calls `receive` with each block
 // that they complete and each gap that they show, in the text's order.
 //
-// It fails only at a restart point that has other settings or goes back, or at a byte after the end
-// mark. After any failure, including one of `receive`, later calls fail with OutOfStep.
+// It fails only at a restart point that has other settings or goes back, at a new stream's opening,
+// or at a byte after the end mark. After any failure, including one of `receive`, later calls fail
+// with OutOfStep.
 pub fn RecoveringDecompressor.decompress<E>(edit self, input: [u8], receive: fn(Recovered) fails E)
     fails E | Damaged | OutOfStep {
   spec start = old @receiver
@@ -202,6 +203,7 @@ fn RecoveringDecompressor.step(edit self, input: [u8]) -> (Progress, Found?) fai
   held = @receiver.filled
   (taken, block_size) = @receiver.step(input) catch problem {
     if problem is :after_end { fail problem }
+    if @has_refused_new_stream() { fail :went_back }
     @search = @receiver.search_from_here()
 
     // A frame or a restart point is refused once it has been taken, and anything else before.
@@ -212,6 +214,13 @@ fn RecoveringDecompressor.step(edit self, input: [u8]) -> (Progress, Found?) fai
   size = block_size else return (taken, none)
   if @receiver.count < u64(size) { @is_past_all_counts = true }
   (taken, :block(size))
+}
+
+// Whether the part that was refused is the start of the stream again, after some text or a gap. An
+// opening also reads as the start of a frame, so it's only known for one once that's refused.
+fn RecoveringDecompressor.has_refused_new_stream(self) -> Bool {
+  is_past_start = @receiver.count > 0 or @is_past_all_counts
+  is_past_start and frame.opens_stream(@receiver.part_so_far(), @receiver.settings)
 }
 
 fn RecoveringDecompressor.skip(edit self, input: [u8]) -> (Progress, Found?) fails Damaged {
