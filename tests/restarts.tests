@@ -229,6 +229,46 @@ test "a gap is reported at its restart point's last byte" {
   expect got == "(0+9)" and not receiver.is_skipping()
 }
 
+test "a stray byte costs nothing after the next restart point, though that arrives as its frame" {
+  var receiver = RecoveringDecompressor(Settings {}), got = List<u8>()
+  for piece in pieces_of(concat([opening, one, point_3, two, [0x34], point_9, ten[..7]])) {
+    recovered(edit receiver, piece, edit got)
+  }
+
+  expect got == "onetwo" and not receiver.is_skipping()
+  recovered(edit receiver, ten[7..], edit got)
+  expect got == "onetwo(6+3)ten" and not receiver.is_skipping()
+
+  stream = concat([opening, one, point_3, two, [0x34], point_9, ten, end_mark])
+  expect recovering(stream) == :unfinished(text("onetwo(6+3)ten"), :text_missing)
+}
+
+test "nor does another stray byte inside that frame" {
+  stream = concat([opening, one, [each(0x60, 0x6c)], point_3, [0x34], point_9, ten, end_mark])
+  expect recovering(stream) == :unfinished(text("one(3+6)ten"), :text_missing)
+}
+
+test "an end mark or a new stream inside that frame counts as it would outside" {
+  ended = concat([opening, one, [0x40], point_9, ten, end_mark, [0]])
+  expect recovering(ended) == :refused(text("one(3+6)ten"), :after_end)
+
+  replaced = concat([opening, one, [0x7e], point_3, whole])
+  expect recovering(replaced) == :refused(text("one"), :went_back)
+}
+
+test "an opening that's repeated before any text is only damage" {
+  expect recovering(opening + whole) == :unfinished(text("(0+3)twosixten"), :text_missing)
+}
+
+test "a stream that ends while a damaged header keeps the receiver waiting is cut short" {
+  stream = concat([opening, one, point_3, two, [0x7e], point_9, ten, end_mark])
+  expect recovering(stream) == :unfinished(text("onetwo"), :truncated)
+
+  var receiver = RecoveringDecompressor(Settings {})
+  receiver.decompress(stream, _ => {})
+  expect not receiver.is_skipping()
+}
+
 test "a stream without a sound end mark is cut short, whether or not it had a gap" {
   expect recovering(whole[..77] + end_mark) == :unfinished(text("onetwosix"), :truncated)
   expect recovering(whole[1..89]) == :unfinished(text("(0+3)twosixten"), :truncated)
