@@ -1,10 +1,21 @@
 // Whatever a link does to a stream, a recovering receiver accounts for every byte in its place.
 import sim
 import ../codec/samples { Piece, bytes_of, noise, status_text, tiny }
-import ../guessconfirm { Compressor, Damaged, Decompressor, Gap, RecoveringDecompressor }
+import ../guessconfirm { Compressor, Damaged, Decompressor, Gap, RecoveringDecompressor, Settings }
 
 // A stream's opening, frames, restart points and end mark, and the text that they stand for.
 type Sent { parts: List<List<u8>> = [], text: List<u8> = [] }
+
+// How much text there has been by the end of each part.
+fn Sent.places(self) -> List<Int> {
+  var receiver = Decompressor(tiny), place = 0, places = List<Int>()
+  for part in @parts {
+    receiver.decompress(part, block => { place += block.size })
+    places.push(place)
+  }
+
+  places
+}
 
 fn send_all(messages: [List<u8>], interval: Int) -> Sent {
   var sender = Compressor.restarting(tiny, interval), sent = Sent {}
@@ -110,6 +121,85 @@ test "each byte is right or reported missing once, however the damaged stream is
   if account.gaps.first() is some(gap) { expect got.size <= Int(gap.start) }
 }
 
+// What a recovering receiver should make of some input. This has all of it at once, and knows what
+// was sent, so it needs no buffer and no checksum.
+fn plain_account(sent: Sent, wire: [u8]) -> Account {
+  places = sent.places()
+  var account = Account { problem: :truncated }, at = 0
+  var due: Int? = 0  // This is the next part's index, or none while it's skipping.
+  while at < wire.size {
+    rest = wire[at..]
+    if sent.parts.find_where(part => part[0] == 1 and rest.starts_with(part)) is some(point) {
+      missing = places[point] - account.place
+      if missing < 0 { return Account { ..account, problem: :went_back } }
+      if missing > 0 {
+        account.gaps.push(Gap { start: u64(account.place), size: u64(missing) })
+      }
+
+      due = point
+    }
+
+    if due is some(index) and rest.starts_with(sent.parts[index]) {
+      account.place = places[index]
+      at += sent.parts[index].size
+      due = index + 1
+      if due != sent.parts.size { continue }
+      if at < wire.size { return Account { ..account, problem: :after_end } }
+      return Account {
+        ..account,
+        problem: if account.gaps.is_empty() { none } else { :text_missing },
+      }
+    }
+
+    if due is some(index) and index > 0 {
+      if rest.size < awaited_size(rest) { break }
+      has_lost_a_byte = sent.parts.any(part => part[0] == 1 and rest.starts_with(part[1..]))
+      if account.place > 0 and rest.starts_with(sent.parts[0]) and not has_lost_a_byte {
+        return Account { ..account, problem: :went_back }
+      }
+    }
+
+    due = none
+    at += 1
+  }
+
+  account
+}
+
+// The size of the frame that these bytes seem to begin, or 0 if they have no possible header.
+fn awaited_size(bytes: [u8]) -> Int {
+  var number = 0
+  for at, byte in bytes.first_items(3) {
+    number += Int(byte % 128) << (7 * at)
+    if byte < 128 {
+      return if 1 <= number / 2 <= tiny.block_size() { at + 1 + number / 2 + 4 } else { 0 }
+    }
+  }
+
+  0
+}
+
+test "by each byte of a damaged stream, it has given just what a plain receiver would" (
+  message_size: u8,
+  spacing: u8,
+  faults: List<Fault>,
+  piece_size: u8,
+  cuts: List<u16>,
+) {
+  text = status_text(12) + noise(300)
+  messages = text.chunks(8 + Int(message_size)).map(message => copy message)
+  sent = send_all(messages, 1 + Int(spacing))
+  wire = after_faults(sent.parts, faults)
+
+  // A stream that opens with other settings is stepped over, which the plain receiver leaves out.
+  if Settings.from_bytes(wire.first_items(9)) is some(other) and other != tiny { return }
+
+  for size in cuts.map(cut => Int(cut) % (wire.size + 1)) + [wire.size] {
+    arrived = wire[..size]
+    expect account_for(text, arrived, 1 + Int(piece_size)) == plain_account(sent, arrived)
+  }
+}
+
 test "any one lost part costs only the text from there to the next restart point" {
   // Each message is one block, and there's a restart point after every fourth.
   text = status_text(40).first_items(1000) + noise(400) + status_text(40).first_items(600)
@@ -193,8 +283,13 @@ type PartCount = Int where 0 <= it <= 3
 data Call { message: List<Piece>?, refusal: Refusal? }
 
 // What got out in some calls and the sender's `finish`. `lost` has the text that each failed call
-// didn't get out in a frame that the link took.
-type Attempt { wire: List<u8> = [], text: List<u8> = [], lost: List<Gap> = [] }
+// didn't get out in a frame that the link took, and `unsent` has the rest of each refused part.
+type Attempt {
+  wire: List<u8> = [],
+  text: List<u8> = [],
+  lost: List<Gap> = [],
+  unsent: List<List<u8>> = [],
+}
 
 fn attempt(calls: [Call], spacing: u8?, may_leak: Bool) -> Attempt {
   var sender = Compressor(tiny), done = Attempt {}
@@ -204,12 +299,14 @@ fn attempt(calls: [Call], spacing: u8?, may_leak: Bool) -> Attempt {
     var parts = 0, frames = 0
     make_call(edit sender, call.message is none, message, bytes => {
       if call.refusal is some(refusal) and refusal.after == parts {
-        if may_leak { done.wire.extend(bytes.first_items(refusal.leaked)) }
+        leaked = bytes.first_items(if may_leak { refusal.leaked } else { 0 })
+        done.wire.extend(leaked)
+        done.unsent.push(bytes[leaked.size..])
         fail LinkFull {}
       }
 
       parts += 1
-      frames += Int(not done.wire.is_empty() and bytes[0] != 1)
+      frames += Int(bytes != tiny.to_bytes()[..] and bytes[0] != 1)
       done.wire.extend(bytes)
     }) catch LinkFull(_) {
       kept = frames * tiny.block_size()
@@ -262,6 +359,20 @@ test "each byte is right or reported missing once, even if refused bytes get out
   tried = attempt(calls, spacing, may_leak: true)
   _ = account_for(tried.text, tried.wire, 50)
   expect_only_a_start(tried)
+}
+
+test "refused bytes that get out never cost the text after them" (calls: List<Call>, spacing: u8?) {
+  // The last message outlasts any wait on a damaged header.
+  last = Call { message: [:noise(1, 255), :noise(2, 255)], refusal: none }
+  tried = attempt(calls + [last], spacing, may_leak: true)
+
+  // If a part lacks only what a restart point starts with, it's that point which looks damaged.
+  point_start = concat([[1], tiny.to_bytes()])
+  if tried.unsent.any(rest => rest.size > 0 and point_start.starts_with(rest)) { return }
+
+  account = account_for(tried.text, tried.wire, 50)
+  expect account.place == tried.text.size
+  expect Set.of(places_in(tried.lost)).has_all(Set.of(places_in(account.gaps)))
 }
 
 // An ordinary receiver gives a start of the text, and only calls it whole if it is.
