@@ -1,6 +1,7 @@
 # Notes
 ## Open questions
 - Should `finish` always send the restart point that a refusal has made due? The ticket only asks for one before the next block, so `finish` sends it just where rule 7 needs it (below). If it always did, a refused last frame would show as an exact gap, and not as a cut.
+- Should a recovering receiver go on from a restart point that has lost only its first byte? The ticket calls that damage, so it doesn't. But if a link drops just the last byte of a frame, and that byte is `01`, the intact restart point after it gives the very same input. The frame is delivered, and the text is then skipped as far as another restart point, which may never come without an interval. I took this as one of rule 12's limits.
 
 ## Rules that must always hold
 These hold with restart points too, and for both kinds of receiver.
@@ -16,6 +17,7 @@ These hold with restart points too, and for both kinds of receiver.
 9. Whatever my stream loses or has damaged, each byte that I get is the one that was sent at that place, and every earlier byte that I didn't get has been reported missing, once. README.md gives the limits: a 32-bit checksum, and another stream's restart points.
 10. With checksums, a failure of my function never keeps my later messages from being sent.
 11. If my function never fails, the sender sends the same bytes as it did before it could carry on, as fast.
+12. Damage before an intact restart point never costs a recovering receiver the intact text after it. README.md gives the limits, such as input that ends while a damaged header keeps it waiting.
 
 ## Other rules
 - The link may lose or damage frames, so checksums are on by default.
@@ -32,7 +34,7 @@ These hold with restart points too, and for both kinds of receiver.
 - A refused `restart` loses no text, so a stream that's finished straight after one is whole.
 - A guess that gets fewer than two bytes right counts as failed. The short context is only tried if the long one fails, even where it would have matched more.
 - A block whose packed form is exactly as long as itself is stored plain, and the receiver refuses it if it comes packed.
-- A damaged header can make the receiver wait for up to a block's worth of further bytes before it fails or starts skipping. It delivers nothing meanwhile, and misses any restart point that ends before the last of those bytes.
+- A damaged header can make the receiver wait for up to a block's worth of further bytes before it fails or starts skipping. It delivers nothing meanwhile. An end mark or a new stream that follows a restart point among those bytes then counts as it would anywhere else.
 - The receiver has no memory limit of its own. It allocates what its settings need, which is at most about 24 MiB.
 - Every `restart` sends a restart point, even at the start or straight after another, and the interval counts from it.
 - A sender without checksums that has failed or finished refuses `restart` as out of step. A receiver without checksums refuses a restart point as a bad header.

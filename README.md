@@ -80,14 +80,17 @@ fn main() {
 | `sender.restart(send)` | Passes `send` a restart point of 22 bytes, after the opening if that's still due. |
 | `Compressor.restarting(settings, interval)` | A sender that also restarts just before a block, if at least `interval` bytes of text have gone since its latest restart point or its start. The interval is 1 or more, and the receiver needn't know it. |
 | `RecoveringDecompressor(settings)` | A receiver that carries on after damage. An ordinary `Decompressor` restores streams with restart points too, but stops at the first damage. |
-| `receiver.decompress(bytes, receive)` | Passes `receive` each block and each gap, in the text's order. A gap is reported as soon as the restart point after it has arrived, and places count from 0. It fails for good with `different_settings` or `went_back` at a sound restart point that has other settings or a lower count, with `went_back` at a new sender's opening (below), and with `after_end` as before. |
+| `receiver.decompress(bytes, receive)` | Passes `receive` each block and each gap, in the text's order. A gap is reported as soon as the restart point after it is found, and places count from 0. It fails for good with `different_settings` or `went_back` at a sound restart point that has other settings or a lower count, with `went_back` at a new sender's opening (below), and with `after_end` as before. |
 | `receiver.is_skipping()` | Whether it's waiting for a restart point. If you have a way to ask the sender for one, ask now. |
 | `receiver.finish()` | Fails with `truncated` unless a sound end mark has arrived, and otherwise with `text_missing` if there was any gap. |
 
 - **All of this needs checksums.** Without them, the first three calls fail with `NeedsChecksums`, and nothing is sent or changed.
 - **A new sender needs a new receiver.** Once a receiver has given any text or gap, its own opening where the next part should start fails with `went_back`, by the new stream's 40th byte. A new stream that begins in mid-part, or while the receiver is skipping, can go unnoticed, and text that's missing can then even be called whole.
 - **Another stream's restart point, on the link or inside your text, can be mistaken for this one's after a loss.** You may then get that stream's text and wrong gaps, or a failure for good. The same goes for another stream's opening, if your input begins just there.
-- **A loss costs the text from there to the next restart point.** After a damaged header or opening it can cost more, since the receiver may take restart points for part of a frame.
+- **Damage costs the text from there to the next intact restart point.** When the receiver refuses a part, it goes on from the first sound restart point that begins after that part's first byte. If that has already arrived, you get the gap and all the text since in the same call.
+- **A damaged header can keep it waiting for up to a block's worth of input,** which may be hundreds of lines. Meanwhile it gives nothing and `is_skipping()` is false, and if the input ends, `finish` fails with `truncated`.
+- **It steps over a stream that opens with other settings,** without looking inside its frames. So damage that turns the opening into other settings can cost a restart point or more.
+- **A restart point that has lost its first byte is damaged.** An intact one looks just the same if the part before it has lost only its last byte, and that was `01`, as it is for one frame in 256.
 - **A loss after the last restart point shows only as `truncated`.** To learn its size too, call `restart` just before `finish`.
 
 The demo does the same. It writes all the text that it gets, reports each gap on standard error, and exits with 1 unless the text is whole:
@@ -128,7 +131,7 @@ fn main() {
 ```
 
 - **A refused frame is like one that the link lost,** so use a recovering receiver. An ordinary one stops there. The gap runs to the end of that message, which is never tried again.
-- **If some of the refused bytes did get out, that's damage like any other, and can cost more text.** So have `send` take all of its bytes or none.
+- **If some of the refused bytes did get out, that's damage like any other.** The later text still comes, within the limits above, but it can be late. So have `send` take all of its bytes or none, if you can.
 - **A refused opening is sent again,** before anything else. One restart point does for any number of refusals and for the interval, which counts from it, and a `restart` of your own takes its place. A refused `restart` costs no text.
 - **If you finish straight after giving up text, the receiver doesn't call it whole.** A refused last frame shows as `truncated`, like a lost one, unless you call `restart` first. If some text never reached a frame, `finish` itself sends a restart point before the end mark.
 
@@ -203,7 +206,7 @@ The main claims are in codec/round_trip.stet, codec/recovery_laws.stet, codec/re
 - The claims of Stet's own libraries, such as its sort and its CRC, are assumed. Running out of memory isn't covered, and the stack isn't counted in `memory_needed()`.
 
 ## What's only tested
-- After a loss or damage, a recovering receiver finds the next restart point, each byte that it delivers is the one that was sent at that place, and each gap has the right size. That rests on the checksums, and on there being no other stream's restart point on the link or in your text.
+- After a loss or damage, a recovering receiver gives the intact text from the next restart point on, as soon as the limits above allow. Each byte that it delivers is the one that was sent at that place, and each gap has the right size. That rests on the checksums, and on there being no other stream's restart point on the link or in your text.
 - After your `send` has failed, a recovering receiver gets all the text but what was refused or given up, and neither receiver calls the text whole if any is missing. That rests on the checksums too.
 - When your `send` fails, the call fails with your failure. A refused opening is sent again, a refused `restart` costs no text, and a refusal adds at most one restart point.
 - A restart point that goes back or has other settings fails for good, as does a new stream that begins between parts, and `is_skipping` is right.

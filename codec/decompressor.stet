@@ -123,6 +123,12 @@ internal fn Decompressor.step(edit self, input: [u8]) -> (Progress, BlockSize?) 
   proved require @is_in_step and input.size > 0
   claim @is_in_step == succeeds and @settings == old @settings
   claim if succeeds { result.0 <= input.size } else { 0 <= @filled - old @filled <= input.size }
+  claim if succeeds {
+    @part_so_far().size <= (old self).part_so_far().size + result.0
+  } else {
+    @end_mark_taken == old @end_mark_taken
+  }
+
   claim if succeeds and result.1 is some(size) {
     @has_latest(size)
       and joined(@received) == joined(old @received) + @latest(size)
@@ -191,7 +197,7 @@ internal fn Decompressor.latest(self, size: BlockSize) -> [u8] {
 // What it has taken of the frame, restart point or end mark that it's in, or has just refused.
 internal fn Decompressor.part_so_far(self) -> [u8] { @buffer[..@filled + @end_mark_taken] }
 
-// After a step has failed, this starts a search at the part of the stream that was refused.
+// After a step has failed, this starts a search just before `part_so_far`.
 internal fn Decompressor.search_from_here(self) -> Search {
   claim every other: OtherStream {
     if @is_opening(other) {
@@ -200,16 +206,39 @@ internal fn Decompressor.search_from_here(self) -> Search {
   }
 
   if @opening_taken < frame.opening_size {
-    return Search(@settings.to_bytes()[..@opening_taken], is_at_start: true)
+    return Search.in_opening(@settings.to_bytes()[..@opening_taken])
   }
 
-  Search(@part_so_far(), is_at_start: false)
+  Search()
+}
+
+// Moves the part that was refused to just before the buffer's last `backlog` bytes, and returns the
+// size of both together. They can safely be taken again from there, since parts fill the buffer
+// from the front, and only as fast as their bytes are taken.
+internal fn Decompressor.put_back(edit self, backlog: Size) -> Size {
+  proved require not @is_in_step and @part_so_far().size + backlog <= frame.buffer_size(@settings)
+  claim @part_so_far() == [] and result == (old self).part_so_far().size + backlog
+  claim @backlog(result) == (old self).part_so_far() + (old self).backlog(backlog)
+
+  size = @part_so_far().size
+  @buffer.copy_items(0, @buffer.size - backlog - size, size)
+  @filled = 0
+  @end_mark_taken = 0
+  size + backlog
+}
+
+// The bytes that have been put back, given how many are left.
+internal fn Decompressor.backlog(self, size: Size) -> [u8] {
+  proved require size <= frame.buffer_size(@settings)
+  claim result.size == size
+
+  @buffer[@buffer.size - size..]
 }
 
 // Goes on from just after the restart point that has this count, whatever came before.
 internal fn Decompressor.resume(edit self, count: u64) {
   proved require not @is_in_step and @settings.has_checksums
-  claim @is_in_step and @count == count
+  claim @is_in_step and @count == count and @part_so_far() == []
 
   // It's now in the state that any sender is in after that restart point.
   claim every sender: StreamModel {

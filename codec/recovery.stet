@@ -1,9 +1,13 @@
 // A receiver that carries on after damage. It runs an ordinary one until that refuses its input,
-// then searches for a restart point, and starts the ordinary one again from there.
+// then searches for a restart point, and starts the ordinary one again from there. The search
+// begins with the part that was refused, since a damaged header can take many others for its frame.
 import ./decompressor { Decompressor, Progress }
 import ./frame { Blocks, Damaged, NeedsChecksums, OutOfStep, joined }
 import ./search { OtherStream, Search }
 import ./settings { BlockSize, Settings }
+
+// The backlog is taken through a copy of at most this many bytes, on the stack.
+const piece_size = 256
 
 // Text that was sent and won't arrive. The stream's first byte of text is at 0.
 pub data Gap { start: u64, size: u64 }
@@ -17,6 +21,10 @@ type Found = block(BlockSize) | gap(Gap)
 pub type RecoveringDecompressor {
   internal readonly receiver: Decompressor,
   search: Search? = none,
+
+  // How many refused bytes have to be taken again, ahead of any more input. They wait in the
+  // receiver's own buffer.
+  backlog: Size = 0,
   internal readonly has_gaps: Bool = false,
 
   // A forged count can bring the text to 2^64 bytes, after which every count is too low.
@@ -24,10 +32,28 @@ pub type RecoveringDecompressor {
   internal readonly is_in_step: Bool = true,
 }
   claim @receiver.settings.has_checksums
-  claim if @is_in_step { @is_ready() }
+  claim if @is_in_step { @is_ready() and @backlog == 0 }
 
-// Whether it's either receiving or searching.
-spec fn RecoveringDecompressor.is_ready(self) -> Bool { (@search is none) == @receiver.is_in_step }
+// How many bytes of its input are in the receiver's buffer.
+spec fn RecoveringDecompressor.held(self) -> Int { @receiver.part_so_far().size + @backlog }
+
+// Whether it's either receiving or searching, with room for all that it holds.
+spec fn RecoveringDecompressor.is_ready(self) -> Bool {
+  (@search is none) == @receiver.is_in_step
+    and (@search is none or @held() == @backlog)
+    and @held() <= frame.buffer_size(@receiver.settings)
+}
+
+// Whether it has got further since it was `earlier`, with `taken` more bytes of input. A refusal
+// puts bytes back, but the search then drops at least one of them for good.
+spec fn RecoveringDecompressor.has_advanced(
+  self,
+  earlier: RecoveringDecompressor,
+  taken: Int,
+) -> Bool {
+  if earlier.search is not none { return @held() < earlier.held() + taken }
+  @held() <= earlier.held() + taken and (@search is not none or @backlog < earlier.backlog + taken)
+}
 
 // Whether `found` is all that has been added to the text since it was `earlier`.
 spec fn RecoveringDecompressor.has_added(
@@ -59,6 +85,7 @@ internal spec fn RecoveringDecompressor.passed(self) -> [u8] {
 // Whether it's passing over an undamaged stream that has other settings, and `input` comes next.
 internal spec fn RecoveringDecompressor.is_passing(self, other: OtherStream, input: [u8]) -> Bool {
   other.settings != @receiver.settings
+    and @held() == 0
     and (@passed() + input).is_prefix_of(other.bytes)
     and if @search is some(search) { search.is_passing(other) } else { @receiver.is_opening(other) }
 }
@@ -69,6 +96,7 @@ pub fn RecoveringDecompressor.new(settings: Settings) -> RecoveringDecompressor
   claim if succeeds {
     result.is_in_step
       and result.passed() == []
+      and result.held() == 0
       and not result.has_gaps
       and result.receiver.is_in_step
       and result.receiver.count == 0
@@ -120,11 +148,13 @@ pub fn RecoveringDecompressor.decompress<E>(edit self, input: [u8], receive: fn(
 
   @is_in_step = false
   var at: Int = 0
-  while at < input.size {
+  while at < input.size or (at == input.size and @backlog > 0) {
+    decreases (input.size - at + @held(), Int(@search is none), input.size - at + @backlog)
     invariant 0 <= at <= input.size and not @is_in_step and @is_ready()
     invariant every blocks: Blocks {
       if start.is_in_step and start.expects(input, blocks.items) {
         @receiver.is_in_step
+          and @backlog == 0
           and @receiver.has_kept_up(start, input[..at], blocks.items)
           and @has_gaps == old @has_gaps
       }
@@ -172,15 +202,22 @@ pub fn RecoveringDecompressor.finish(self) fails Damaged | OutOfStep {
   if @has_gaps { fail Damaged.text_missing }
 }
 
-// Takes some of the input. Returns how many bytes it took, and what they lead to.
-fn RecoveringDecompressor.step(edit self, input: [u8]) -> (Progress, Found?) fails Damaged {
-  proved require not @is_in_step and @is_ready() and input.size > 0
-  claim if succeeds { result.0 <= input.size and @is_ready() }
+// Takes some of the backlog, or else of the input. Returns how many bytes of the input it took, and
+// what it found.
+fn RecoveringDecompressor.step(edit self, input: [u8]) -> (Size, Found?) fails Damaged {
+  proved require not @is_in_step and @is_ready() and (input.size > 0 or @backlog > 0)
+  claim if succeeds {
+    result.0 <= input.size and @is_ready() and @has_advanced(old self, result.0)
+  }
+
   claim @has_added(old self, if succeeds { result.1 } else { none })
   claim every blocks: Blocks {
-    if old @receiver.is_in_step and (old @receiver).expects(input, blocks.items) {
+    if old @backlog == 0
+        and old @receiver.is_in_step
+        and (old @receiver).expects(input, blocks.items) {
       succeeds
         and @receiver.is_in_step
+        and @backlog == 0
         and @receiver.has_kept_up(old @receiver, input[..result.0], blocks.items)
         and @has_gaps == old @has_gaps
     }
@@ -198,17 +235,35 @@ fn RecoveringDecompressor.step(edit self, input: [u8]) -> (Progress, Found?) fai
     }
   }
 
-  if @search is not none { return @skip(input) }
+  (taken, found) = if @backlog > 0 { (0, @take_backlog()) } else { @take_from(input) }
+  if @has_refused() { @start_search() }
+  (taken, found)
+}
 
-  held = @receiver.filled
-  (taken, block_size) = @receiver.step(input) catch problem {
+fn RecoveringDecompressor.take_backlog(edit self) -> Found? fails Damaged {
+  proved require not @is_in_step and @is_ready() and @backlog > 0
+
+  var piece = [u8(0); piece_size]
+  size = min(@backlog, piece_size)
+  piece[..size].copy_from(@receiver.backlog(@backlog)[..size])
+  (taken, found) = @take_from(piece[..size])
+  @backlog -= taken
+  found
+}
+
+// Gives the start of these bytes to the search or the receiver. Returns how many it took, and what
+// they lead to.
+inline fn RecoveringDecompressor.take_from(edit self, bytes: [u8]) -> (Size, Found?) fails Damaged {
+  proved require not @is_in_step and @is_ready() and bytes.size > 0
+
+  if @search is not none { return @skip(bytes) }
+
+  filled = @receiver.filled
+  (taken, block_size) = @receiver.step(bytes) catch problem {
     if problem is :after_end { fail problem }
-    if @has_refused_new_stream() { fail :went_back }
-    @search = @receiver.search_from_here()
 
     // A frame or a restart point is refused once it has been taken, and anything else before.
-    refused = @receiver.filled - held
-    return if refused > 0 { (refused, @resume_if_found()) } else { @skip(input) }
+    return (@receiver.filled - filled, none)
   }
 
   size = block_size else return (taken, none)
@@ -216,11 +271,20 @@ fn RecoveringDecompressor.step(edit self, input: [u8]) -> (Progress, Found?) fai
   (taken, :block(size))
 }
 
-// Whether the part that was refused is the start of the stream again, after some text or a gap. An
-// opening also reads as the start of a frame, so it's only known for one once that's refused.
-fn RecoveringDecompressor.has_refused_new_stream(self) -> Bool {
+// Whether the receiver has just refused a part.
+fn RecoveringDecompressor.has_refused(self) -> Bool { not @receiver.is_in_step and @search is none }
+
+fn RecoveringDecompressor.start_search(edit self) fails Damaged {
+  proved require not @is_in_step and @has_refused()
+  proved require @held() <= frame.buffer_size(@receiver.settings)
+
+  // An opening also reads as the start of a frame, so it's only known for one once that's refused.
+  refused = @receiver.part_so_far()
   is_past_start = @receiver.count > 0 or @is_past_all_counts
-  is_past_start and frame.opens_stream(@receiver.part_so_far(), @receiver.settings)
+  if is_past_start and frame.opens_stream(refused, @receiver.settings) { fail :went_back }
+
+  @search = @receiver.search_from_here()
+  @backlog = @receiver.put_back(@backlog)
 }
 
 fn RecoveringDecompressor.skip(edit self, input: [u8]) -> (Progress, Found?) fails Damaged {

@@ -24,25 +24,21 @@ pub type Search {
 }
   claim is_window(@latest, @held)
 
-// It begins with the bytes that the receiver had taken for something else, since a restart point
-// may have begun among them.
-pub fn Search.new(refused: [u8], is_at_start: Bool) -> Search {
+pub fn Search.new() -> Search { Search { place: :anywhere } }
+
+// A search of input that has begun with these bytes, which are too few for an opening.
+pub fn Search.in_opening(start: [u8]) -> Search {
+  proved require start.size < opening_size
   claim every other: OtherStream {
-    if is_at_start
-        and refused.size < opening_size
-        and other.is_undamaged()
-        and refused.is_prefix_of(other.bytes) {
-      result.is_passing(other) and result.taken == refused
+    if other.is_undamaged() and start.is_prefix_of(other.bytes) {
+      result.is_passing(other) and result.taken == start
     }
   }
 
-  var search = Search { place: if is_at_start { :opening(0) } else { :anywhere } }
-  recent = refused.last_items(restart_point_size)
-  for at, byte in recent {
-    invariant search.taken == recent[..at]
-    invariant if is_at_start and at < opening_size {
-      search.place == :opening(at) and search.held == search.taken
-    }
+  var search = Search { place: :opening(0) }
+  for at, byte in start {
+    invariant search.taken == start[..at] and search.held == search.taken
+    invariant search.place == :opening(at)
 
     search.take_byte(byte)
   }
