@@ -61,6 +61,46 @@ test "halving a chosen table or history costs space on longer samples too" {
   expect_all_memory_helps(sample, each(20_000, 1 << 20))
 }
 
+// The bits of the defaults' two tables and history, and of each halving of them.
+const halvings = [
+  (12, 10, 16),
+  (11, 9, 15),
+  (10, 8, 14),
+  (9, 7, 13),
+  (8, 6, 12),
+  (7, 6, 11),
+  (6, 6, 10),
+]
+
+fn untried_choice(allowance: Int) -> Settings {
+  for (long_table_bits, short_table_bits, history_bits) in halvings {
+    halved = Settings { long_table_bits, short_table_bits, history_bits }
+    if halved.memory_needed() <= allowance { return halved }
+  }
+
+  panic("the allowance is too small")
+}
+
+fn stream_size(chosen: Settings, text: [u8]) -> Size {
+  var sender = Compressor(chosen), wire = List<u8>()
+  sender.compress(text, bytes => wire.extend(bytes))
+  sender.finish(bytes => wire.extend(bytes))
+  wire.size
+}
+
+test "the choice never sends over 1% more than the defaults, halved to fit" (
+  pieces: List<Piece>,
+  noise_size: u8,
+  repeats: u8,
+  spare_memory: u16,
+) {
+  round = bytes_of(pieces) + noise(8 * Int(noise_size))
+  sample = round.repeat(1 + Int(repeats)).first_items(6000)
+  allowance = 14_080 + 2 * Int(spare_memory)
+  size = stream_size(choose_settings(sample, allowance), sample)
+  expect 100 * size <= 101 * stream_size(untried_choice(allowance), sample)
+}
+
 // Each line is a random key of a's and b's, and then a text that depends on the whole key.
 fn keyed_lines(key_size: Int) -> List<u8> {
   var rng = random.new(3), sample = List<u8>()
