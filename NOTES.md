@@ -18,6 +18,7 @@ These hold with restart points too, and for both kinds of receiver.
 10. With checksums, a failure of my function never keeps my later messages from being sent.
 11. If my function never fails, the sender sends the same bytes as it did before it could carry on, as fast.
 12. Damage before an intact restart point never costs a recovering receiver the intact text after it. README.md gives the limits, such as input that ends while a damaged header keeps it waiting.
+13. The trial never does over 1% worse on my sample than the defaults, halved to fit. Their history and both tables are halved together, and a table keeps at least six bits.
 
 ## Other rules
 - The link may lose or damage frames, so checksums are on by default.

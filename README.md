@@ -38,7 +38,7 @@ fn main() {
 
 - **Frames have to arrive once each, in order,** unless you use a recovering receiver (below). A receiver with checksums catches damage or an earlier frame's loss before it delivers a block. After `decompress` fails, even in your `receive`, that end fails with `OutOfStep`, and both have to be made anew. So does a sender without checksums after your `send` fails, while one with checksums carries on (below).
 - **A message becomes blocks of up to 16 KiB,** or less with a short history. A block that would grow is stored plain, so it costs at most seven bytes more than itself. Four of those are the checksum, which `Settings { ..settings, has_checksums: false }` saves on a link that you trust. Damage or a lost frame in mid-stream can then go unnoticed, and give wrong bytes.
-- **Give the trial a sample several times the allowance,** since it only takes memory that helps on the sample. Of the settings that it tried, it picks the leanest within 1% of the best. It measures the sample as one message, so if you send a line at a time, some of that memory may not help. It holds one compressor at a time, and takes from 0.1 s to about 2 s for each megabyte of sample.
+- **Give the trial a sample several times the allowance,** since it only takes memory that helps on the sample. Of the settings that it tried, it picks the leanest within 1% of the best. Those include the defaults, with their history and both tables halved together until they fit, so on the sample it never sends over 1% more than they do. It measures the sample as one message, so if you send a line at a time, some of that memory may not help. It holds one compressor at a time, and takes from 0.1 s to about 2 s for each megabyte of sample.
 
 demo/main.stet shrinks a pipe. Given a file status.log:
 
@@ -217,4 +217,5 @@ The main claims are in codec/round_trip.stet, codec/recovery_laws.stet, codec/re
 - Without checksums, a damaged or forged frame is restored or refused just as a slow, plain receiver does it.
 - The format hasn't changed, and nor have the bytes of a sender whose `send` never fails. The streams match a plain compressor's, which shares no code with the real one, and their frames match the recorded checksums of four streams of 48 MiB.
 - What each end really allocates is within `memory_needed()`, and is the same with an interval or recovering.
+- On its sample, the trial's choice sends at most 1% more than the defaults, halved to fit.
 - The output is small, and the trial's choice compresses well. Halving either of its tables or its history makes the sample's frames larger. Its search isn't exhaustive, and it gives up on settings once they can't be chosen.

@@ -1,5 +1,6 @@
 // Chooses settings by compressing a sample with many of them. There are too many to try all, so it
-// varies the contexts and the sizes in turn, each time starting from the best so far.
+// varies the contexts and the sizes in turn, each time starting from the best so far. That can
+// lead it away from what works, so it also tries what a caller would use with no trial.
 import ./compressor { Compressor }
 import ./settings {
   HistoryBits, Settings, TableBits, max_context, max_history_bits, max_table_bits, min_history_bits,
@@ -41,8 +42,23 @@ pub fn choose_settings(sample: [u8], allowance: Int) -> Settings fails Allowance
   trial.vary_contexts()
   trial.vary_tables()
   trial.vary_history()
+  trial.attempt(defaults_within(allowance))
   trial.vary_contexts()
   trial.trim()
+}
+
+// The defaults, with their history and both tables halved together until they fit.
+fn defaults_within(allowance: Int) -> Settings {
+  var halved = Settings {}
+  while halved.memory_needed() > allowance and halved.history_bits > min_history_bits {
+    decreases halved.history_bits
+
+    halved.long_table_bits = max(halved.long_table_bits - 1, min_table_bits)
+    halved.short_table_bits = max(halved.short_table_bits - 1, min_table_bits)
+    halved.history_bits -= 1
+  }
+
+  halved
 }
 
 // Grows the tables and the history together, to find a fair place to start.

@@ -81,6 +81,13 @@ fn untried_choice(allowance: Int) -> Settings {
   panic("the allowance is too small")
 }
 
+test "the defaults are halved just until they fit" {
+  for allowance in 14_080..120_000 by 16 {
+    expect defaults_within(allowance) == untried_choice(allowance)
+    expect defaults_within(allowance + 15) == untried_choice(allowance + 15)
+  }
+}
+
 fn stream_size(chosen: Settings, text: [u8]) -> Size {
   var sender = Compressor(chosen), wire = List<u8>()
   sender.compress(text, bytes => wire.extend(bytes))
@@ -99,6 +106,11 @@ test "the choice never sends over 1% more than the defaults, halved to fit" (
   allowance = 14_080 + 2 * Int(spare_memory)
   size = stream_size(choose_settings(sample, allowance), sample)
   expect 100 * size <= 101 * stream_size(untried_choice(allowance), sample)
+}
+
+test "a short sample gets a history whose block holds all of it, where that helps" {
+  sample = noise(8).repeat(33)
+  expect choose_settings(sample, 1 << 20).block_size() == 512
 }
 
 // Each line is a random key of a's and b's, and then a text that depends on the whole key.
