@@ -135,6 +135,44 @@ fn main() {
 - **A refused opening is sent again,** before anything else. One restart point does for any number of refusals and for the interval, which counts from it, and a `restart` of your own takes its place. A refused `restart` costs no text.
 - **If you finish straight after giving up text, the receiver doesn't call it whole.** A refused last frame shows as `truncated`, like a lost one, unless you call `restart` first. If some text never reached a frame, `finish` itself sends a restart point before the end mark.
 
+### A busy link has to make room
+**After one stall, a link that takes whatever fits can go on refusing most lines.** Each refusal adds a restart point, and the line after that hardly compresses. So the queue fills again at once, even if it drains faster than your usual flow. The sender can't see your queue, so have `send` go on refusing until the queue is half empty:
+
+```stet
+import codec
+import local/guessconfirm { Compressor, Settings }
+import random
+
+const capacity = 4096
+
+data QueueFull {}
+
+type Queue { size: Int = 0, is_refusing: Bool = false }
+
+// Once a part doesn't fit, this refuses every part until the queue is half empty.
+fn Queue.offer(edit self, part: [u8]) {
+  if @size <= capacity / 2 { @is_refusing = false }
+  if @size + part.size > capacity { @is_refusing = true }
+  if @is_refusing { fail QueueFull {} }
+  @size += part.size
+}
+
+fn main() {
+  var sender = Compressor(Settings {}), queue = Queue {}, rng = random.new(1), refused = 0
+  for number in 1..=6000 {
+    line = "t={number} node-{rng.below(40)} status=ok request={codec.hex(rng.bytes(12))}\n"
+    sender.compress(line, part => queue.offer(part)) catch QueueFull(_) { refused += 1 }
+
+    is_stalled = 1000 < number <= 1200
+    if not is_stalled { queue.size = max(queue.size - 35, 0) }
+  }
+
+  Console.print("{refused} of 6000 lines were refused")
+}
+```
+
+These lines take about 25 bytes each, and the link drains 35. Fewer than 200 of the 4,800 lines after the stall are refused. If the queue took whatever fitted, most of them would be.
+
 ## Speed
 bench/load.stet times 1 GB of generated status lines from 40 machines, and bench/main.stet times a file of yours:
 
@@ -209,6 +247,7 @@ The main claims are in codec/round_trip.stet, codec/recovery_laws.stet, codec/re
 - After a loss or damage, a recovering receiver gives the intact text from the next restart point on, as soon as the limits above allow. Each byte that it delivers is the one that was sent at that place, and each gap has the right size. That rests on the checksums, and on there being no other stream's restart point on the link or in your text.
 - After your `send` has failed, a recovering receiver gets all the text but what was refused or given up, and neither receiver calls the text whole if any is missing. That rests on the checksums too.
 - When your `send` fails, the call fails with your failure. A refused opening is sent again, a refused `restart` costs no text, and a refusal adds at most one restart point.
+- The busy link above catches up after its stall.
 - A restart point that goes back or has other settings fails for good, as does a new stream that begins between parts, and `is_skipping` is right.
 - An interval puts its restart points in the right places.
 - With checksums, an ordinary receiver delivers nothing from the first frame that's damaged, lost or repeated onward. A 32-bit checksum can miss about one in four billion, and it doesn't stop a forger.
