@@ -36,7 +36,7 @@ fn main() {
 | `receiver.decompress(bytes, receive)` | Takes the stream in pieces of any size, and passes `receive` each block as soon as its frame has arrived. A byte after the end mark fails with `after_end`. |
 | `receiver.finish()` | Call it when the input ends. It fails with `truncated` unless the whole end mark has arrived, and you then have only a start of the text. |
 
-- **Frames have to arrive once each, in order,** unless you use a recovering receiver (below). A receiver with checksums catches damage or an earlier frame's loss before it delivers a block. After `decompress` fails, even in your `receive`, that end fails with `OutOfStep`, and both have to be made anew. So does a sender without checksums after your `send` fails, while one with checksums carries on (below).
+- **Frames have to arrive once each, in order.** A recovering receiver survives losses and damage, but only some repeats (below). A receiver with checksums catches damage or an earlier frame's loss before it delivers a block. After `decompress` fails, even in your `receive`, that end fails with `OutOfStep`, and both have to be made anew. So does a sender without checksums after your `send` fails, while one with checksums carries on (below).
 - **A message becomes blocks of up to 16 KiB,** or less with a short history. A block that would grow is stored plain, so it costs at most seven bytes more than itself. Four of those are the checksum, which `Settings { ..settings, has_checksums: false }` saves on a link that you trust. Damage or a lost frame in mid-stream can then go unnoticed, and give wrong bytes.
 - **Give the trial a sample several times the allowance,** since it only takes memory that helps on the sample. Of the settings that it tried, it picks the leanest within 1% of the best. Those include the defaults, with their history and both tables halved together until they fit, so on the sample it never sends over 1% more than they do. It measures the sample as one message, so if you send a line at a time, some of that memory may not help. It holds one compressor at a time, and takes from 0.1 s to about 2 s for each megabyte of sample.
 
@@ -85,6 +85,7 @@ fn main() {
 | `receiver.finish()` | Fails with `truncated` unless a sound end mark has arrived, and otherwise with `text_missing` if there was any gap. |
 
 - **All of this needs checksums.** Without them, the first three calls fail with `NeedsChecksums`, and nothing is sent or changed.
+- **A link that sends old parts again after reconnecting has to drop them itself.** The receiver survives a repeated frame, or an opening that's repeated before any text or gap, as damage that costs the text up to the next restart point. A repeated restart point is harmless if the receiver has given no text or gap beyond it. Otherwise it looks just like a new sender's, and fails for good with `went_back`. A repeated end mark fails with `after_end`.
 - **A new sender needs a new receiver.** Once a receiver has given any text or gap, its own opening where the next part should start fails with `went_back`, by the new stream's 40th byte. A new stream that begins in mid-part, or while the receiver is skipping, can go unnoticed, and text that's missing can then even be called whole.
 - **Another stream's restart point, on the link or inside your text, can be mistaken for this one's after a loss.** You may then get that stream's text and wrong gaps, or a failure for good. The same goes for another stream's opening, if your input begins just there.
 - **Damage costs the text from there to the next intact restart point.** When the receiver refuses a part, it goes on from the first sound restart point that begins after that part's first byte. If that has already arrived, you get the gap and all the text since in the same call.

@@ -221,6 +221,18 @@ test "a repeated frame is skipped, and costs nothing if a restart point comes ne
   receiver.finish()
 }
 
+test "a repeated frame costs the text as far as the next restart point" {
+  expect recovering(whole[..17] + whole[9..]) == :whole(text("onetwosixten"))
+  expect recovering(whole[..47] + whole[39..]) == :unfinished(text("onetwo(6+3)ten"), :text_missing)
+}
+
+test "a repeated restart point is survived only if nothing has been given beyond it" {
+  expect recovering(whole[..39] + whole[17..]) == :whole(text("onetwosixten"))
+  expect recovering(whole[..47] + whole[17..]) == :refused(text("onetwo"), :went_back)
+  expect recovering(concat([whole[..39], point_9, whole[17..]]))
+    == :refused(text("one(3+6)"), :went_back)
+}
+
 test "a gap is reported at its restart point's last byte" {
   var receiver = RecoveringDecompressor(Settings {}), got = List<u8>()
   recovered(edit receiver, concat([opening, from_hex(each("", "ffffff")), point_9[..21]]), edit got)
