@@ -1,6 +1,5 @@
 # Notes
 ## Open questions
-- Should `finish` always send the restart point that a refusal has made due? The ticket only asks for one before the next block, so `finish` sends it just where rule 7 needs it (below). If it always did, a refused last frame would show as an exact gap, and not as a cut.
 - Should a recovering receiver go on from a restart point that has lost only its first byte? The ticket calls that damage, so it doesn't. But if a link drops just the last byte of a frame, and that byte is `01`, the intact restart point after it gives the very same input. The frame is delivered, and the text is then skipped as far as another restart point, which may never come without an interval. I took this as one of rule 12's limits.
 
 ## Rules that must always hold
@@ -31,7 +30,7 @@ These hold with restart points too, and for both kinds of receiver.
 - Without checksums, a sender whose `compress` has failed can't end its stream, so the receiver finds it cut short.
 - With checksums, a sender whose function fails gives up the rest of that message, and sends one restart point just before its next block, unless a `restart` gets out first. A refused opening is sent again before anything else.
 - All of a message that's given up keeps its place in the text, so the gap runs from the first block that didn't get out to the message's end (rule 9).
-- An end mark's checksum only covers text that was put in frames. So if any was given up before that, and no restart point has got out since, `finish` sends one first. Otherwise the receiver could call the text whole (rule 7).
+- An end mark's checksum only covers text that was put in frames. So if any was given up before that, and no restart point has got out since, `finish` sends one first. Otherwise the receiver could call the text whole (rule 7). In any other case, `finish` leaves out a restart point that's owed.
 - A refused `restart` loses no text, so a stream that's finished straight after one is whole.
 - A guess that gets fewer than two bytes right counts as failed. The short context is only tried if the long one fails, even where it would have matched more.
 - A block whose packed form is exactly as long as itself is stored plain, and the receiver refuses it if it comes packed.
