@@ -1,7 +1,4 @@
 # Notes
-## Open questions
-- Should a recovering receiver go on from a restart point that has lost only its first byte? The ticket calls that damage, so it doesn't. But if a link drops just the last byte of a frame, and that byte is `01`, the intact restart point after it gives the very same input. The frame is delivered, and the text is then skipped as far as another restart point, which may never come without an interval. I took this as one of rule 12's limits.
-
 ## Rules that must always hold
 These hold with restart points too, and for both kinds of receiver.
 
@@ -15,9 +12,8 @@ These hold with restart points too, and for both kinds of receiver.
 8. An undamaged stream never gives me wrong bytes, whatever settings my receiver has.
 9. Whatever my stream loses or has damaged, each byte that I get is the one that was sent at that place, and every earlier byte that I didn't get has been reported missing, once. README.md gives the limits: a 32-bit checksum, and another stream's restart points.
 10. With checksums, a failure of my function never keeps my later messages from being sent.
-11. If my function never fails, the sender sends the same bytes as it did before it could carry on, as fast.
-12. Damage before an intact restart point never costs a recovering receiver the intact text after it. README.md gives the limits, such as input that ends while a damaged header keeps it waiting.
-13. The trial never does over 1% worse on my sample than the defaults, halved to fit. Their history and both tables are halved together, and a table keeps at least six bits.
+11. Damage before an intact restart point never costs a recovering receiver the intact text after it. README.md gives the limits, such as input that ends while a damaged header keeps it waiting.
+12. The trial never does over 1% worse on my sample than the defaults, halved to fit. Their history and both tables are halved together, and a table keeps at least six bits.
 
 ## Other rules
 - The link may lose or damage frames, so checksums are on by default.
