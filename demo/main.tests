@@ -1,6 +1,8 @@
-import codec
 import unix { SignalKind }
 import server/scenarios { CommandResult, becomes_true, run_command, start_command, write_file }
+import ../tests/helpers/known_parts {
+  end_mark, one, opening, point_3, point_9, six, ten, two, whole,
+}
 
 const unchecked = Settings { has_checksums: false }
 const cut_short = "error: the stream was cut short\n"
@@ -52,31 +54,20 @@ test "a sender that's stopped before its input ends doesn't end its stream" with
   })
 }
 
-// "one", a restart point, "two", "six", a restart point, "ten" and the end mark.
-const restarted = from_hex("""
-  47430304020c0a1001 066f6e659cda2bec
-  0147430304020c0a1001030000000000000078fe965b 0674776faf421c8c 067369788b9ec104
-  0147430304020c0a10010900000000000000ec00d58b 0674656ed27f768a 0072b41f60
-  """)
-
-fn from_hex(text: Str) -> List<u8> {
-  codec.from_hex(text.words().list().join("")) else panic("not hex")
-}
-
 test "recovering writes all the text that it gets, and succeeds only if that's whole"
     with scenarios {
+  without_two = concat([opening, one, point_3, six, point_9, ten, end_mark])
   scenarios.run(main, autostart: false, () => {
     write_file("link", Settings {}.to_bytes())
-    expect run_command("restore --recover link", input: restarted)
+    expect run_command("restore --recover link", input: whole)
       == CommandResult { stdout: "onetwosixten" }
-    expect run_command("restore --recover link", input: restarted[..39] + restarted[47..])
-      == CommandResult {
-        exit_code: 1,
-        stdout: "oneten",
-        stderr: "6 bytes missing from place 3\nerror: some of the text is missing\n",
-      }
+    expect run_command("restore --recover link", input: without_two) == CommandResult {
+      exit_code: 1,
+      stdout: "oneten",
+      stderr: "6 bytes missing from place 3\nerror: some of the text is missing\n",
+    }
 
-    expect run_command("restore --recover link", input: restarted[..77])
+    expect run_command("restore --recover link", input: whole[..77])
       == CommandResult { exit_code: 1, stdout: "onetwosix", stderr: cut_short }
   })
 }
@@ -105,7 +96,7 @@ test "a gap is reported before the input ends" with scenarios {
   scenarios.run(main, autostart: false, () => {
     write_file("link", Settings {}.to_bytes())
     receiver = start_command("restore link --recover")
-    receiver.type_bytes(restarted[17..39])
+    receiver.type_bytes(point_3)
     expect becomes_true(1s, () => receiver.stderr() == "3 bytes missing from place 0\n")
   })
 }
@@ -115,9 +106,9 @@ test "the sender restarts at its interval" with scenarios {
     write_file("link", Settings {}.to_bytes())
     sender = start_command("compress --restart-every 3 link")
     sender.type_text("one")
-    expect becomes_true(1s, () => sender.stdout_bytes() == restarted[..17])
+    expect becomes_true(1s, () => sender.stdout_bytes() == opening + one)
     sender.type_text("two")
-    expect becomes_true(1s, () => sender.stdout_bytes() == restarted[..47])
+    expect becomes_true(1s, () => sender.stdout_bytes() == concat([opening, one, point_3, two]))
   })
 }
 

@@ -1,14 +1,12 @@
 // Short streams whose every byte is given by the format's version 3.
-import codec
 import ../guessconfirm { Compressor, Damaged, Decompressor, OutOfStep, Settings }
+import ./helpers/known_parts { from_hex }
 
 const unchecked = Settings { has_checksums: false }
 
 // The opening, the frames of "one" and "two", and the end mark.
 const checked_stream = from_hex("47430304020c0a1001 066f6e659cda2bec 0674776f4a6ae9bb 00bf8f5f78")
 const unchecked_stream = from_hex("47430304020c0a1000 066f6e65 0674776f 00")
-
-fn from_hex(text: Str) -> List<u8> { codec.from_hex(text.replace(" ", "")) else panic("not hex") }
 
 // What a receiver delivers, and what its `decompress` or else its `finish` fails with.
 type Outcome = whole(Text) | unfinished(Text, Damaged) | refused(Text, Damaged)

@@ -1,25 +1,15 @@
 // Short streams with restart points, whose every byte is given by the format.
-import codec
 import crc
 import ../codec/frame
 import ../codec/samples { noise, status_text }
 import ../guessconfirm {
   Compressor, Damaged, Decompressor, NeedsChecksums, OutOfStep, RecoveringDecompressor, Settings,
 }
+import ./helpers/known_parts {
+  end_mark, from_hex, one, opening, point_3, point_9, six, ten, two, whole,
+}
 
 const unchecked = Settings { has_checksums: false }
-
-const opening = from_hex("47430304020c0a1001")
-const one = from_hex("066f6e659cda2bec")
-const point_3 = from_hex("01 47430304020c0a1001 0300000000000000 78fe965b")
-const two = from_hex("0674776faf421c8c")
-const six = from_hex("067369788b9ec104")
-const point_9 = from_hex("01 47430304020c0a1001 0900000000000000 ec00d58b")
-const ten = from_hex("0674656ed27f768a")
-const end_mark = from_hex("0072b41f60")
-const whole = concat([opening, one, point_3, two, six, point_9, ten, end_mark])
-
-fn from_hex(text: Str) -> List<u8> { codec.from_hex(text.replace(" ", "")) else panic("not hex") }
 
 // All that a sender sends, from its start to its end. It restarts in place of each "|".
 fn stream_of(take sender: Compressor, messages: [[u8]]) -> List<u8> {

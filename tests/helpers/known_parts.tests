@@ -1,0 +1,19 @@
+// The parts of one short stream, as the format's version 3 gives them for the default settings.
+// Other files' tests build their input from these.
+import codec
+
+pub const opening = from_hex("47430304020c0a1001")
+pub const one = from_hex("066f6e659cda2bec")
+pub const point_3 = from_hex("01 47430304020c0a1001 0300000000000000 78fe965b")
+pub const two = from_hex("0674776faf421c8c")
+pub const six = from_hex("067369788b9ec104")
+pub const point_9 = from_hex("01 47430304020c0a1001 0900000000000000 ec00d58b")
+pub const ten = from_hex("0674656ed27f768a")
+pub const end_mark = from_hex("0072b41f60")
+
+// The parts start at 0, 9, 17, 39, 47, 55, 77 and 85, and there are 90 bytes in all.
+pub const whole = concat([opening, one, point_3, two, six, point_9, ten, end_mark])
+
+pub fn from_hex(text: Str) -> List<u8> {
+  codec.from_hex(text.replace(" ", "")) else panic("not hex")
+}
