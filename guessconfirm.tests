@@ -1,31 +1,13 @@
 import crc
 import random
 import sim
-import ./codec/samples { Piece, bytes_of, noise, status_text, tiny }
-
-fn compressed(edit sender: Compressor, plain: [u8]) -> List<u8> {
-  var wire = List<u8>()
-  sender.compress(plain, bytes => wire.extend(bytes))
-  wire
-}
-
-fn finished(edit sender: Compressor) -> List<u8> {
-  var wire = List<u8>()
-  sender.finish(bytes => wire.extend(bytes))
-  wire
-}
+import ./codec/samples { Piece, bytes_of, noise, status_text, tiny, unchecked }
+import ./tests/helpers/senders { Call, LinkDown, compressed, finished, stream_of }
 
 fn restored(edit receiver: Decompressor, wire: [u8]) -> List<u8> {
   var plain = List<u8>()
   receiver.decompress(wire, block => plain.extend(block))
   plain
-}
-
-// All that a sender sends for these messages, from its start to its end.
-fn stream_of(chosen: Settings, messages: [List<u8>]) -> List<u8> {
-  var sender = Compressor(chosen), wire = List<u8>()
-  for message in messages { wire.append(compressed(edit sender, message)) }
-  wire + finished(edit sender)
 }
 
 // What a receiver delivers from a stream that it has to refuse, and the reason that it gives.
@@ -89,7 +71,6 @@ test "a block that would grow is stored plain, and both ends can match it afterw
 }
 
 test "a block that packs to its own size is stored plain, and refused if it comes packed" {
-  unchecked = Settings { has_checksums: false }
   var sender = Compressor(unchecked), receiver = Decompressor(unchecked)
   expect compressed(edit sender, [0, 0, 0]) == concat([unchecked.to_bytes(), [6, 0, 0, 0]])
   _ = restored(edit receiver, unchecked.to_bytes())
@@ -97,7 +78,6 @@ test "a block that packs to its own size is stored plain, and refused if it come
 }
 
 test "a block that packs to one byte less is packed" {
-  unchecked = Settings { has_checksums: false }
   var sender = Compressor(unchecked), receiver = Decompressor(unchecked)
   wire = compressed(edit sender, "\u{0}\u{0}\u{0}\u{0}a")
   expect wire[9] == 2 * 4 + 1 and restored(edit receiver, wire) == "\u{0}\u{0}\u{0}\u{0}a"
@@ -132,7 +112,7 @@ test "wherever a stream is cut, it gives a start of the text and isn't called wh
 ) {
   chosen = Settings { ..tiny, has_checksums }
   messages = drawn.first_items(4).map(pieces => bytes_of(pieces.first_items(4)))
-  wire = stream_of(chosen, messages)
+  wire = stream_of(Compressor(chosen), messages.map(message => Call.compress(message)))
   text = messages.flat_map(message => message)
 
   var receiver = Decompressor(chosen), plain = List<u8>()
@@ -153,8 +133,6 @@ test "wherever a stream is cut, it gives a start of the text and isn't called wh
   expect plain == text
   receiver.finish()
 }
-
-data LinkDown {}
 
 test "a sender without checksums doesn't carry on after it has dropped a block" {
   var sender = Compressor(Settings { ..tiny, has_checksums: false })
@@ -187,7 +165,7 @@ test "a sender sends nothing once it has finished, even if the end mark wasn't s
 
 test "any byte after the end mark is refused" {
   chosen = Settings { ..tiny, has_checksums: each(false, true) }
-  wire = stream_of(chosen, [copy "one".bytes])
+  wire = stream_of(Compressor(chosen), [:compress("one")])
   piece_size = each(1, 100)
   for extra in 0..256 {
     expect refusal(chosen, concat([wire, [u8(extra)]]), piece_size) == ("one", :after_end)
@@ -247,16 +225,20 @@ fn delivered_by(chosen: Settings, wire: [u8]) -> List<u8> {
 }
 
 test "a receiver with a smaller table doesn't give wrong text, even without checksums" {
-  unchecked = Settings { has_checksums: false }
   text = status_text(100)
-  plain = delivered_by(Settings { ..unchecked, long_table_bits: 11 }, stream_of(unchecked, [text]))
+  plain = delivered_by(
+    Settings { ..unchecked, long_table_bits: 11 },
+    stream_of(Compressor(unchecked), [:compress(text)]),
+  )
   expect text.starts_with(plain)
 }
 
 test "a receiver without checksums doesn't take the sender's for text" {
   for number in 0..200 {
     text = concat(["node-{number} status=ok\n"])
-    plain = delivered_by(Settings { has_checksums: false }, stream_of(Settings {}, [text]))
+    plain = delivered_by(Settings { has_checksums: false }, stream_of(Compressor(Settings {}), [
+      :compress(text),
+    ]))
     expect text.starts_with(plain)
   }
 }
@@ -266,7 +248,7 @@ test "a receiver whose settings differ in any way refuses a stream by its ninth 
   other: Settings,
   pieces: List<Piece>,
 ) {
-  wire = stream_of(senders, [bytes_of(pieces)])
+  wire = stream_of(Compressor(senders), [:compress(bytes_of(pieces))])
 
   // Drawn settings differ in most fields, so this also changes each field alone.
   var differing: List<Settings> = [other]
@@ -362,8 +344,8 @@ test "a flipped bit doesn't turn a record that ends in its own CRC into another"
 type Body = List<u8> where 1 <= it.size < 64
 
 test "any body restores to at most a block, or is refused" (arbitrary: Body) {
-  unchecked = Settings { ..tiny, has_checksums: false }
-  var sender = Compressor(unchecked), receiver = Decompressor(unchecked)
+  chosen = Settings { ..tiny, has_checksums: false }
+  var sender = Compressor(chosen), receiver = Decompressor(chosen)
   _ = restored(edit receiver, compressed(edit sender, status_text(20)))
 
   // An arbitrary body is nearly always refused, so this also tries a real one with a byte changed.

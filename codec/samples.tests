@@ -11,6 +11,8 @@ pub const tiny = Settings {
   history_bits: 10,
 }
 
+pub const unchecked = Settings { has_checksums: false }
+
 // Plain generated bytes would seldom match anything, so texts are built from these.
 pub type Piece = noise(seed: u8, size: u8) | run(byte: u8, size: u8) | echo(back: u8, size: u8)
 

@@ -1,4 +1,5 @@
 import random
+import ../tests/helpers/senders { stream_of }
 import ./samples { Piece, bytes_of, noise, status_text }
 
 test "the choice fits any allowance that's accepted" (sample: List<u8>, allowance: Int) {
@@ -88,13 +89,6 @@ test "the defaults are halved just until they fit" {
   }
 }
 
-fn stream_size(chosen: Settings, text: [u8]) -> Size {
-  var sender = Compressor(chosen), wire = List<u8>()
-  sender.compress(text, bytes => wire.extend(bytes))
-  sender.finish(bytes => wire.extend(bytes))
-  wire.size
-}
-
 test "the choice never sends over 1% more than the defaults, halved to fit" (
   pieces: List<Piece>,
   noise_size: u8,
@@ -104,8 +98,9 @@ test "the choice never sends over 1% more than the defaults, halved to fit" (
   round = bytes_of(pieces) + noise(8 * Int(noise_size))
   sample = round.repeat(1 + Int(repeats)).first_items(6000)
   allowance = 14_080 + 2 * Int(spare_memory)
-  size = stream_size(choose_settings(sample, allowance), sample)
-  expect 100 * size <= 101 * stream_size(untried_choice(allowance), sample)
+  tried = stream_of(Compressor(choose_settings(sample, allowance)), [:compress(sample)])
+  untried = stream_of(Compressor(untried_choice(allowance)), [:compress(sample)])
+  expect 100 * tried.size <= 101 * untried.size
 }
 
 test "a short sample gets a history whose block holds all of it, where that helps" {

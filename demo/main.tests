@@ -1,10 +1,10 @@
 import unix { SignalKind }
 import server/scenarios { CommandResult, becomes_true, run_command, start_command, write_file }
+import ../codec/samples { unchecked }
 import ../tests/helpers/known_parts {
   end_mark, one, opening, point_3, point_9, six, ten, two, whole,
 }
 
-const unchecked = Settings { has_checksums: false }
 const cut_short = "error: the stream was cut short\n"
 
 test "a trial prints its settings" with scenarios {

@@ -5,7 +5,7 @@ import crc
 import guessconfirm { Compressor, Decompressor, Settings }
 import random
 
-const stream_size = 48 << 20
+const text_size = 48 << 20
 const damaged_streams = 20_000
 
 const smallest = Settings {
@@ -59,7 +59,7 @@ fn message(edit rng: random.Rng, max_size: Size) -> List<u8> {
 
 fn check_round_trip(settings: Settings, recorded_checksum: u32, edit rng: random.Rng) {
   var sender = Compressor(settings), receiver = Decompressor(settings), sent = 0, checksum = u32(0)
-  while sent < stream_size {
+  while sent < text_size {
     max_size = 1 << rng.below(20)
     plain = message(edit rng, max_size)
     var restored = List<u8>()

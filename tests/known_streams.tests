@@ -1,8 +1,7 @@
 // Short streams whose every byte is given by the format's version 3.
+import ../codec/samples { unchecked }
 import ../guessconfirm { Compressor, Damaged, Decompressor, OutOfStep, Settings }
 import ./helpers/known_parts { from_hex }
-
-const unchecked = Settings { has_checksums: false }
 
 // The opening, the frames of "one" and "two", and the end mark.
 const checked_stream = from_hex("47430304020c0a1001 066f6e659cda2bec 0674776f4a6ae9bb 00bf8f5f78")

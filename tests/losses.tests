@@ -2,6 +2,7 @@
 import sim
 import ../codec/samples { Piece, bytes_of, noise, status_text, tiny }
 import ../guessconfirm { Compressor, Damaged, Decompressor, Gap, RecoveringDecompressor, Settings }
+import ./helpers/senders { Call, LinkDown, make_call, sender_for }
 
 // A stream's opening, frames, restart points and end mark, and the text that they stand for.
 type Sent { parts: List<List<u8>> = [], text: List<u8> = [] }
@@ -273,14 +274,12 @@ test "an interval and recovering take no more memory" {
     == sim.bytes_allocated(() => { _ = Decompressor(tiny) })
 }
 
-data LinkFull {}
-
 // The link takes so many of a call's parts. It refuses the next, of which so many bytes get out.
 data Refusal { after: PartCount, leaked: u8 }
 type PartCount = Int where 0 <= it <= 3
 
-// A call with no message is a restart.
-data Call { message: List<Piece>?, refusal: Refusal? }
+// One call of the sender, which is a restart if it has no message.
+data Step { message: List<Piece>?, refusal: Refusal? }
 
 // What got out in some calls and the sender's `finish`. `lost` has the text that each failed call
 // didn't get out in a frame that the link took, and `unsent` has the rest of each refused part.
@@ -291,24 +290,24 @@ type Attempt {
   unsent: List<List<u8>> = [],
 }
 
-fn attempt(calls: [Call], spacing: u8?, may_leak: Bool) -> Attempt {
-  var sender = Compressor(tiny), done = Attempt {}
-  if spacing is some(size) { sender = Compressor.restarting(tiny, 1 + 3 * Int(size)) }
-  for call in calls {
-    message = bytes_of((call.message else []).first_items(4))
+fn attempt(steps: [Step], spacing: u8?, may_leak: Bool) -> Attempt {
+  var sender = sender_for(tiny, spacing.map(size => 1 + 3 * Int(size))), done = Attempt {}
+  for step in steps {
+    message = bytes_of((step.message else []).first_items(4))
+    call: Call = if step.message is none { :restart } else { :compress(message) }
     var parts = 0, frames = 0
-    make_call(edit sender, call.message is none, message, bytes => {
-      if call.refusal is some(refusal) and refusal.after == parts {
+    make_call(edit sender, call, bytes => {
+      if step.refusal is some(refusal) and refusal.after == parts {
         leaked = bytes.first_items(if may_leak { refusal.leaked } else { 0 })
         done.wire.extend(leaked)
         done.unsent.push(bytes[leaked.size..])
-        fail LinkFull {}
+        fail LinkDown {}
       }
 
       parts += 1
       frames += Int(bytes != tiny.to_bytes()[..] and bytes[0] != 1)
       done.wire.extend(bytes)
-    }) catch LinkFull(_) {
+    }) catch LinkDown(_) {
       kept = frames * tiny.block_size()
       if kept < message.size {
         done.lost.push(Gap { start: u64(done.text.size + kept), size: u64(message.size - kept) })
@@ -322,22 +321,13 @@ fn attempt(calls: [Call], spacing: u8?, may_leak: Bool) -> Attempt {
   done
 }
 
-fn make_call(
-  edit sender: Compressor,
-  is_restart: Bool,
-  message: [u8],
-  send: fn([u8]) fails LinkFull,
-) {
-  if is_restart { sender.restart(send) } else { sender.compress(message, send) }
-}
-
 // Each place that's in one of these gaps.
 fn places_in(gaps: [Gap]) -> List<u64> {
   gaps.flat_map(gap => List.filled_by(Int(gap.size), at => gap.start + u64(at)))
 }
 
-test "refusals cost only the text that was refused or given up" (calls: List<Call>, spacing: u8?) {
-  tried = attempt(calls, spacing, may_leak: false)
+test "refusals cost only the text that was refused or given up" (steps: List<Step>, spacing: u8?) {
+  tried = attempt(steps, spacing, may_leak: false)
   account = account_for(tried.text, tried.wire, 50)
   expect (account.problem is none) == tried.lost.is_empty()
 
@@ -353,18 +343,18 @@ test "refusals cost only the text that was refused or given up" (calls: List<Cal
 }
 
 test "each byte is right or reported missing once, even if refused bytes get out" (
-  calls: List<Call>,
+  steps: List<Step>,
   spacing: u8?,
 ) {
-  tried = attempt(calls, spacing, may_leak: true)
+  tried = attempt(steps, spacing, may_leak: true)
   _ = account_for(tried.text, tried.wire, 50)
   expect_only_a_start(tried)
 }
 
-test "refused bytes that get out never cost the text after them" (calls: List<Call>, spacing: u8?) {
+test "refused bytes that get out never cost the text after them" (steps: List<Step>, spacing: u8?) {
   // The last message outlasts any wait on a damaged header.
-  last = Call { message: [:noise(1, 255), :noise(2, 255)], refusal: none }
-  tried = attempt(calls + [last], spacing, may_leak: true)
+  last = Step { message: [:noise(1, 255), :noise(2, 255)], refusal: none }
+  tried = attempt(steps + [last], spacing, may_leak: true)
 
   // If a part lacks only what a restart point starts with, it's that point which looks damaged.
   point_start = concat([[1], tiny.to_bytes()])
@@ -394,8 +384,8 @@ test "carrying on allocates nothing" {
     for _ in 0..10 {
       sender.compress(text, _ => {
         parts += 1
-        if parts % 4 == 1 { fail LinkFull {} }
-      }) catch LinkFull(_) {
+        if parts % 4 == 1 { fail LinkDown {} }
+      }) catch LinkDown(_) {
         failures += 1
       }
     }

@@ -8,6 +8,7 @@ import ../codec/samples { Piece, bytes_of, noise, status_text, tiny, varied_text
 import ../guessconfirm {
   Compressor, ContextSize, Damaged, Decompressor, NeedsChecksums, OutOfStep, Settings,
 }
+import ./helpers/senders { LinkDown, sender_for }
 
 // It keeps the whole stream, and its positions count from the start. Nothing slides, but a guess
 // can't be before `oldest`.
@@ -190,10 +191,6 @@ fn bytes_from(bits: Str) -> List<u8> {
   bytes
 }
 
-fn sender_for(settings: Settings, interval: Int?) -> Compressor {
-  if interval is some(size) { Compressor.restarting(settings, size) } else { Compressor(settings) }
-}
-
 // The sender restarts before each message whose index is in `restarts`.
 fn expect_same_frames(
   settings: Settings,
@@ -272,14 +269,12 @@ test "the frames match when each line is a message" {
   expect_same_frames(each(tiny, Settings { long_table_bits: 20, short_table_bits: 20 }), lines)
 }
 
-data LinkFull {}
-
 // It refuses the parts that `refusals` marks, in the order in which they're offered.
 type Link { refusals: List<Bool>, offered: List<List<u8>> = [] }
 
 fn Link.offer(edit self, part: [u8]) {
   @offered.push(part)
-  if @refusals.get(@offered.size - 1) == true { fail LinkFull {} }
+  if @refusals.get(@offered.size - 1) == true { fail LinkDown {} }
 }
 
 // A plain sender with checksums, whose link may refuse any part.
@@ -322,8 +317,8 @@ fn PlainSender.open(edit self) {
   _ = @end.opening_if_due()
 }
 
-fn is_refused(call: fn() fails LinkFull | OutOfStep | NeedsChecksums) -> Bool {
-  call() catch LinkFull(_) { return true }
+fn is_refused(call: fn() fails LinkDown | OutOfStep | NeedsChecksums) -> Bool {
+  call() catch LinkDown(_) { return true }
   false
 }
 

@@ -1,30 +1,14 @@
 // Short streams with restart points, whose every byte is given by the format.
 import crc
 import ../codec/frame
-import ../codec/samples { noise, status_text }
+import ../codec/samples { noise, status_text, unchecked }
 import ../guessconfirm {
   Compressor, Damaged, Decompressor, NeedsChecksums, OutOfStep, RecoveringDecompressor, Settings,
 }
 import ./helpers/known_parts {
   end_mark, from_hex, one, opening, point_3, point_9, six, ten, two, whole,
 }
-
-const unchecked = Settings { has_checksums: false }
-
-// All that a sender sends, from its start to its end. It restarts in place of each "|".
-fn stream_of(take sender: Compressor, messages: [[u8]]) -> List<u8> {
-  var wire = List<u8>()
-  for message in messages {
-    if message == "|" {
-      sender.restart(bytes => wire.extend(bytes))
-    } else {
-      sender.compress(message, bytes => wire.extend(bytes))
-    }
-  }
-
-  sender.finish(bytes => wire.extend(bytes))
-  wire
-}
+import ./helpers/senders { Call, LinkDown, compressed, finished, make_call, sent_by, stream_of }
 
 // What a receiver delivers, and what its `decompress` or else its `finish` fails with.
 type Outcome = whole(List<u8>) | unfinished(List<u8>, Damaged) | refused(List<u8>, Damaged)
@@ -78,26 +62,43 @@ fn flipped(stream: [u8], bit: Int) -> List<u8> {
 }
 
 test "a sender restarts between messages" {
-  expect stream_of(Compressor(Settings {}), ["one", "|", "two", "six", "|", "ten"]) == whole
+  expect stream_of(Compressor(Settings {}), [
+    :compress("one"),
+    :restart,
+    :compress("two"),
+    :compress("six"),
+    :restart,
+    :compress("ten"),
+  ]) == whole
   expect ordinary(whole) == :whole(text("onetwosixten"))
   expect recovering(whole) == :whole(text("onetwosixten"))
 }
 
 test "a restart point may come first, last or straight after another" {
-  stream = stream_of(Compressor(Settings {}), ["|", "one", "|", "|"])
+  stream = stream_of(Compressor(Settings {}), [:restart, :compress("one"), :restart, :restart])
   expect stream.starts_with(opening + [1] + opening + List.filled(8, u8(0)))
   expect stream[39..83] == point_3 + point_3
   expect ordinary(stream) == :whole(text("one")) and recovering(stream) == :whole(text("one"))
 }
 
 test "an interval puts a restart point before a block, and not before an empty message or the end" {
-  stream = stream_of(Compressor.restarting(Settings {}, each(1, 3)), ["one", "", "two"])
+  stream = stream_of(Compressor.restarting(Settings {}, each(1, 3)), [
+    :compress("one"),
+    :compress(""),
+    :compress("two"),
+  ])
   expect stream == concat([opening, one, point_3, two, from_hex("0091c6a9ae")])
 }
 
 test "an interval counts from the latest restart point, even one that was asked for" {
   sender = Compressor.restarting(Settings {}, each(4, 6))
-  expect stream_of(sender, ["one", "|", "two", "six", "ten"]) == whole
+  expect stream_of(sender, [
+    :compress("one"),
+    :restart,
+    :compress("two"),
+    :compress("six"),
+    :compress("ten"),
+  ]) == whole
 }
 
 test "an interval restarts inside a long message" {
@@ -115,7 +116,7 @@ test "an interval and recovering need checksums" {
 
 test "equal blocks on either side of a restart point have the same header and body" {
   block = status_text(20)
-  stream = stream_of(Compressor(Settings {}), [block, "|", block])
+  stream = stream_of(Compressor(Settings {}), [:compress(block), :restart, :compress(block)])
   size = (stream.size - 9 - 22 - 5) / 2
   expect size < block.size and stream[9..][..size - 4] == stream[9 + size + 22..][..size - 4]
 }
@@ -143,7 +144,7 @@ test "an ordinary receiver stops at a flipped bit in a restart point or after on
 
 test "a restart point inside the text is only text" {
   message = concat([one, point_3, two, six])
-  stream = stream_of(Compressor(Settings {}), [message])
+  stream = stream_of(Compressor(Settings {}), [:compress(message)])
   expect stream.size == 65 and stream[10..56] == message
   expect ordinary(stream) == :whole(message) and recovering(stream) == :whole(message)
 }
@@ -156,15 +157,13 @@ test "without checksums, a restart is refused and the stream goes on" {
   }
 
   sender.finish(bytes => wire.extend(bytes))
-  expect wire == stream_of(Compressor(unchecked), ["one", "two"])
+  expect wire == stream_of(Compressor(unchecked), [:compress("one"), :compress("two")])
 }
 
 test "without checksums, a receiver refuses a restart point" {
   stream = concat([unchecked.to_bytes(), frame.restart_point(unchecked, 0)])
   expect ordinary(stream, unchecked) == :refused([], :bad_header)
 }
-
-data LinkDown {}
 
 test "a sender that has finished sends no restart point" {
   var sender = Compressor(Settings {})
@@ -311,13 +310,13 @@ test "nor is a sound frame that begins like one" {
   // In the code that the noise leaves, these first bytes are packed as the opening's last eight.
   first = noise(4000)
   second = concat([from_hex("3e368f0291363d0200"), "abcdefghijklmnopqrst", "z".repeat(60)])
-  stream = stream_of(Compressor(Settings {}), [first, second])
+  stream = stream_of(Compressor(Settings {}), [:compress(first), :compress(second)])
   expect stream.last_items(40 + end_mark.size).starts_with(opening)
   expect recovering(stream) == :whole(first + second)
 }
 
 test "nor is a whole stream inside the text" {
-  stream = stream_of(Compressor(Settings {}), ["one", whole])
+  stream = stream_of(Compressor(Settings {}), [:compress("one"), :compress(whole)])
   expect recovering(stream) == :whole(concat(["one", whole]))
 }
 
@@ -333,8 +332,8 @@ test "an undamaged stream with other settings gives nothing, even if its text ha
   other = each(unchecked, Settings { long_table_bits: 11 })
   message = concat([one, point_3, two, six])
   stream = stream_of(Compressor(other), [
-    status_text(each(0, 20)),
-    noise(300) + message + noise(300, seed: 2),
+    :compress(status_text(each(0, 20))),
+    :compress(noise(300) + message + noise(300, seed: 2)),
   ])
   expect stream.contains(message)
   expect recovering(stream) == :unfinished([], :truncated)
@@ -370,29 +369,10 @@ const six_after_6 = from_hex("06736978b962d003")
 const ten_after_6 = from_hex("0674656e9fb99a52")
 const end_after_6 = from_hex("00db09949e")
 
-// Makes one call, which is a restart for "|" and the end for ".".
-fn call<E>(edit sender: Compressor, message: [u8], send: fn([u8]) fails E)
-    fails E | OutOfStep | NeedsChecksums {
-  if message == "|" {
-    sender.restart(send)
-  } else if message == "." {
-    sender.finish(send)
-  } else {
-    sender.compress(message, send)
-  }
-}
-
-// What gets out in these calls, if nothing is refused.
-fn sent_by(edit sender: Compressor, messages: [[u8]]) -> List<u8> {
-  var wire = List<u8>()
-  for message in messages { call(edit sender, message, bytes => wire.extend(bytes)) }
-  wire
-}
-
 // What gets out in a call whose link takes only so many parts. It isn't offered any after that.
-fn refusing(edit sender: Compressor, message: [u8], taken: Int = 0) -> List<u8> {
+fn refusing(edit sender: Compressor, call: Call, taken: Int = 0) -> List<u8> {
   var wire = List<u8>(), offered = 0
-  expect call(edit sender, message, bytes => {
+  expect make_call(edit sender, call, bytes => {
     offered += 1
     if offered > taken { fail LinkDown {} }
     wire.extend(bytes)
@@ -404,18 +384,18 @@ fn refusing(edit sender: Compressor, message: [u8], taken: Int = 0) -> List<u8> 
 
 test "after a refused frame, one restart point goes before the next block" {
   var sender = each(Compressor(Settings {}), Compressor.restarting(Settings {}, each(6, 9)))
-  expect sent_by(edit sender, ["one"]) == opening + one
-  expect refusing(edit sender, "two") == []
-  expect sent_by(edit sender, [""]) == []
+  expect compressed(edit sender, "one") == opening + one
+  expect refusing(edit sender, :compress("two")) == []
+  expect compressed(edit sender, "") == []
   if each(false, true) {
-    expect sent_by(edit sender, ["|"]) == point_6
-    expect sent_by(edit sender, ["six"]) == six_after_6
+    expect sent_by(edit sender, [:restart]) == point_6
+    expect compressed(edit sender, "six") == six_after_6
   } else {
-    expect sent_by(edit sender, ["six"]) == point_6 + six_after_6
+    expect compressed(edit sender, "six") == point_6 + six_after_6
   }
 
-  expect sent_by(edit sender, ["ten"]) == ten_after_6
-  expect sent_by(edit sender, ["."]) == end_after_6
+  expect compressed(edit sender, "ten") == ten_after_6
+  expect finished(edit sender) == end_after_6
 }
 
 test "a refused frame is like a lost one to either receiver" {
@@ -425,19 +405,25 @@ test "a refused frame is like a lost one to either receiver" {
 }
 
 test "a refused restart point is sent before the next block, and costs no text" {
-  var sender = Compressor(Settings {}), wire = sent_by(edit sender, ["one"])
-  for _ in 0..each(1, 3) { wire.append(refusing(edit sender, "|")) }
-  wire.append(sent_by(edit sender, ["two", "six", "|", "ten", "."]))
+  var sender = Compressor(Settings {}), wire = compressed(edit sender, "one")
+  for _ in 0..each(1, 3) { wire.append(refusing(edit sender, :restart)) }
+  wire.append(sent_by(edit sender, [
+    :compress("two"),
+    :compress("six"),
+    :restart,
+    :compress("ten"),
+    :finish,
+  ]))
   expect wire == whole and wire.size == 90
 }
 
 test "a refused opening is sent again" {
   var sender = Compressor(Settings {})
-  expect refusing(edit sender, "|") == []
-  expect sent_by(edit sender, [""]) == []
-  first = sent_by(edit sender, ["one"])
+  expect refusing(edit sender, :restart) == []
+  expect compressed(edit sender, "") == []
+  first = compressed(edit sender, "one")
   expect first == concat([opening, point_0, from_hex("066f6e65b53fc2a7")])
-  last = sent_by(edit sender, ["."])
+  last = finished(edit sender)
   expect last == from_hex("00bbf73ed5")
   expect ordinary(first + last) == :whole(text("one"))
   expect recovering(first + last) == :whole(text("one"))
@@ -449,50 +435,50 @@ test "each refused line is one gap, in its place" {
     number = index + 1
     if number is 100 | 500 | 501 {
       // The frame of line 501 comes after the restart point for line 500.
-      wire.append(refusing(edit sender, line, taken: Int(number == 501)))
+      wire.append(refusing(edit sender, :compress(line), taken: Int(number == 501)))
       expected.extend("({place}+{line.size})")
     } else {
-      wire.append(sent_by(edit sender, [line]))
+      wire.append(compressed(edit sender, line))
       expected.extend(line)
     }
 
     place += line.size
   }
 
-  wire.append(sent_by(edit sender, ["."]))
+  wire.append(finished(edit sender))
   expect recovering(wire) == :unfinished(expected, :text_missing)
 }
 
 test "a sender stays out of step without checksums, or once it has been told to finish" {
-  (settings, refused) = each((unchecked, "two"), (Settings {}, "."))
+  (settings, refused) = each((unchecked, Call.compress("two")), (Settings {}, Call.finish))
   var sender = Compressor(settings)
-  _ = sent_by(edit sender, ["one"])
+  _ = compressed(edit sender, "one")
   _ = refusing(edit sender, refused)
-  for message in ["six", "", "|", "."] {
-    expect call(edit sender, message, _ => fail LinkDown {}) fails OutOfStep {}
+  for call in [Call.compress("six"), :compress(""), :restart, :finish] {
+    expect make_call(edit sender, call, _ => fail LinkDown {}) fails OutOfStep {}
   }
 }
 
 test "a message keeps its place if the opening or the restart point before it is refused" {
   var sender = Compressor(Settings {})
-  expect refusing(edit sender, "one") == []
-  expect refusing(edit sender, "two", taken: 1) == opening
-  expect sent_by(edit sender, ["six"]) == point_6 + six_after_6
+  expect refusing(edit sender, :compress("one")) == []
+  expect refusing(edit sender, :compress("two"), taken: 1) == opening
+  expect compressed(edit sender, "six") == point_6 + six_after_6
 }
 
 test "the gap covers all the rest of a long message" {
   message = List.filled(40_000, u8('a'))
-  var sender = Compressor(Settings {}), wire = refusing(edit sender, message, taken: 2)
+  var sender = Compressor(Settings {}), wire = refusing(edit sender, :compress(message), taken: 2)
   next = each("", "one")
-  wire.append(sent_by(edit sender, [next, "."]))
+  wire.append(sent_by(edit sender, [:compress(next), :finish]))
   expected = concat([message[..16_384], "(16384+23616)", next])
   expect recovering(wire) == :unfinished(expected, :text_missing)
 }
 
 test "a stream that's finished straight after a refused frame is cut short, as after a lost one" {
-  var sender = Compressor(Settings {}), wire = sent_by(edit sender, ["one"])
-  wire.append(refusing(edit sender, "two") + sent_by(edit sender, ["."]))
-  lossless = stream_of(Compressor(Settings {}), ["one", "two"])
+  var sender = Compressor(Settings {}), wire = compressed(edit sender, "one")
+  wire.append(refusing(edit sender, :compress("two")) + finished(edit sender))
+  lossless = stream_of(Compressor(Settings {}), [:compress("one"), :compress("two")])
   expect wire == concat([opening, one, lossless.last_items(5)])
   expect ordinary(wire) == :refused(text("one"), :wrong_checksum)
   expect recovering(wire) == :unfinished(text("one"), :truncated)
@@ -500,9 +486,9 @@ test "a stream that's finished straight after a refused frame is cut short, as a
 
 test "a stream isn't called whole if its last message was given up before its frame" {
   var sender = Compressor.restarting(Settings {}, 3)
-  var wire = sent_by(edit sender, [each("", "one")])
+  var wire = compressed(edit sender, each("", "one"))
   (got, with_gap) = if wire.is_empty() { ("", "(0+3)") } else { ("one", "one(3+3)") }
-  wire.append(refusing(edit sender, "two") + sent_by(edit sender, ["."]))
+  wire.append(refusing(edit sender, :compress("two")) + finished(edit sender))
   expect ordinary(wire) == :refused(text(got), :wrong_checksum)
   expect recovering(wire) == :unfinished(text(with_gap), :text_missing)
 }
@@ -515,7 +501,7 @@ test "nor if a refused frame did get out, and the rest of its message didn't" {
     if wire != opening { fail LinkDown {} }
   }) fails LinkDown {}
 
-  wire.append(sent_by(edit sender, ["."]))
+  wire.append(finished(edit sender))
   got = copy message[..16_384]
   expect ordinary(wire) == :refused(got, :wrong_checksum)
   expect recovering(wire) == :unfinished(concat([got, "(16384+3616)"]), :text_missing)
@@ -523,14 +509,15 @@ test "nor if a refused frame did get out, and the rest of its message didn't" {
 
 test "a stream that's finished straight after a refused restart is whole" {
   message = each("", "one")
-  var sender = Compressor(Settings {}), wire = sent_by(edit sender, [message])
-  wire.append(refusing(edit sender, "|") + sent_by(edit sender, ["."]))
-  expect wire == stream_of(Compressor(Settings {}), [message])
+  var sender = Compressor(Settings {}), wire = compressed(edit sender, message)
+  wire.append(refusing(edit sender, :restart) + finished(edit sender))
+  expect wire == stream_of(Compressor(Settings {}), [:compress(message)])
 }
 
 test "a sender is finished even if the restart point before its end mark is refused" {
   var sender = Compressor(Settings {})
-  _ = refusing(edit sender, "one")
-  expect refusing(edit sender, ".", taken: 1) == opening
-  expect call(edit sender, each("two", "|", "."), _ => fail LinkDown {}) fails OutOfStep {}
+  _ = refusing(edit sender, :compress("one"))
+  expect refusing(edit sender, :finish, taken: 1) == opening
+  call = each(Call.compress("two"), :restart, :finish)
+  expect make_call(edit sender, call, _ => fail LinkDown {}) fails OutOfStep {}
 }
