@@ -2,26 +2,8 @@ import crc
 import random
 import sim
 import ./codec/samples { Piece, bytes_of, noise, status_text, tiny, unchecked }
+import ./tests/helpers/receivers { flipped, ordinary, ordinary_in, restored }
 import ./tests/helpers/senders { Call, LinkDown, compressed, finished, stream_of }
-
-fn restored(edit receiver: Decompressor, wire: [u8]) -> List<u8> {
-  var plain = List<u8>()
-  receiver.decompress(wire, block => plain.extend(block))
-  plain
-}
-
-// What a receiver delivers from a stream that it has to refuse, and the reason that it gives.
-fn refusal(chosen: Settings, wire: [u8], piece_size: Int) -> (Text, Damaged) {
-  var receiver = Decompressor(chosen), plain = List<u8>()
-  for piece in wire.chunks(piece_size) {
-    receiver.decompress(piece, block => plain.extend(block)) catch Damaged(problem) {
-      expect receiver.finish() fails OutOfStep {}
-      return (plain.utf8_lossy(), problem)
-    }
-  }
-
-  panic("the stream wasn't refused")
-}
 
 test "each message is restored as soon as it's sent" (
   messages: List<List<Piece>>,
@@ -166,9 +148,8 @@ test "a sender sends nothing once it has finished, even if the end mark wasn't s
 test "any byte after the end mark is refused" {
   chosen = Settings { ..tiny, has_checksums: each(false, true) }
   wire = stream_of(Compressor(chosen), [:compress("one")])
-  piece_size = each(1, 100)
   for extra in 0..256 {
-    expect refusal(chosen, concat([wire, [u8(extra)]]), piece_size) == ("one", :after_end)
+    expect ordinary(concat([wire, [u8(extra)]]), chosen) == :refused(copy "one".bytes, :after_end)
   }
 }
 
@@ -217,29 +198,16 @@ test "ends with different settings are noticed at the opening" {
   expect restored(edit receiver, compressed(edit sender, "one")) fails Damaged.different_settings
 }
 
-// What a receiver passes on from a stream, whether or not it goes on to refuse it.
-fn delivered_by(chosen: Settings, wire: [u8]) -> List<u8> {
-  var receiver = Decompressor(chosen), plain = List<u8>()
-  receiver.decompress(wire, block => plain.extend(block)) catch Damaged(_) {}
-  plain
+test "a receiver with a smaller table delivers nothing, even without checksums" {
+  wire = stream_of(Compressor(unchecked), [:compress(status_text(100))])
+  smaller = Settings { ..unchecked, long_table_bits: 11 }
+  expect ordinary(wire, smaller) == :refused([], :different_settings)
 }
 
-test "a receiver with a smaller table doesn't give wrong text, even without checksums" {
-  text = status_text(100)
-  plain = delivered_by(
-    Settings { ..unchecked, long_table_bits: 11 },
-    stream_of(Compressor(unchecked), [:compress(text)]),
-  )
-  expect text.starts_with(plain)
-}
-
-test "a receiver without checksums doesn't take the sender's for text" {
+test "a receiver without checksums delivers nothing from a sender that has them" {
   for number in 0..200 {
-    text = concat(["node-{number} status=ok\n"])
-    plain = delivered_by(Settings { has_checksums: false }, stream_of(Compressor(Settings {}), [
-      :compress(text),
-    ]))
-    expect text.starts_with(plain)
+    wire = stream_of(Compressor(Settings {}), [:compress("node-{number} status=ok\n")])
+    expect ordinary(wire, unchecked) == :refused([], :different_settings)
   }
 }
 
@@ -259,8 +227,8 @@ test "a receiver whose settings differ in any way refuses a stream by its ninth 
   }
 
   for receivers in differing.filter(candidate => candidate != senders) {
-    expect delivered_by(receivers, wire).is_empty()
-    expect refusal(receivers, wire.first_items(9), 1) == ("", :different_settings)
+    expect ordinary_in([wire], receivers) == :refused([], :different_settings)
+    expect ordinary_in(wire[..9].chunks(1).list(), receivers) == :refused([], :different_settings)
   }
 }
 
@@ -306,19 +274,9 @@ test "a flipped bit stops the stream at its frame" {
   wire.append(finished(edit sender))
   text_before.grow_to(wire.size, text.size)
 
-  fresh = Decompressor(tiny)
   for bit in 0..8 * wire.size {
-    var damaged = copy wire, receiver = copy fresh, plain = List<u8>()
-    damaged[bit / 8] ^= u8(1) << (bit % 8)
-    is_accepted = {
-      receiver.decompress(damaged, block => plain.extend(block))
-      receiver.finish()
-      true
-    } catch _ {
-      false
-    }
-
-    expect not is_accepted and plain == text[..text_before[bit / 8]]
+    outcome = ordinary_in([flipped(wire, bit)], tiny)
+    expect outcome is not :whole(_) and outcome.delivered() == text[..text_before[bit / 8]]
   }
 }
 
@@ -331,9 +289,8 @@ test "a flipped bit doesn't turn a record that ends in its own CRC into another"
     record = record_with_own_crc("node-{rng.below(2)} status={["good", "down"][rng.below(2)]}\n")
     wire = compressed(edit sender, record)
     for bit in 0..8 * wire.size {
-      var damaged = copy wire, victim = copy receiver
-      damaged[bit / 8] ^= u8(1) << (bit % 8)
-      delivered = restored(edit victim, damaged) catch Damaged(_) { continue }
+      var victim = copy receiver
+      delivered = restored(edit victim, flipped(wire, bit)) catch Damaged(_) { continue }
       expect delivered.is_empty() or delivered == record
     }
 

@@ -2,6 +2,7 @@
 import sim
 import ../codec/samples { Piece, bytes_of, noise, status_text, tiny }
 import ../guessconfirm { Compressor, Damaged, Decompressor, Gap, RecoveringDecompressor, Settings }
+import ./helpers/receivers { ordinary_in }
 import ./helpers/senders { Call, LinkDown, make_call, sender_for }
 
 // A stream's opening, frames, restart points and end mark, and the text that they stand for.
@@ -116,8 +117,8 @@ test "each byte is right or reported missing once, however the damaged stream is
   if wire == sent.parts.flatten() { expect account.problem is none }
 
   // An ordinary receiver gives the text as far as the first damage.
-  var receiver = Decompressor(tiny), got = List<u8>()
-  receiver.decompress(wire, block => got.extend(block)) catch Damaged(_) {}
+  outcome = ordinary_in([wire], tiny)
+  got = outcome.delivered()
   expect sent.text.starts_with(got)
   if account.gaps.first() is some(gap) { expect got.size <= Int(gap.start) }
 }
@@ -367,14 +368,9 @@ test "refused bytes that get out never cost the text after them" (steps: List<St
 
 // An ordinary receiver gives a start of the text, and only calls it whole if it is.
 fn expect_only_a_start(tried: Attempt) {
-  var receiver = Decompressor(tiny), got = List<u8>()
-  {
-    receiver.decompress(tried.wire, block => got.extend(block))
-    receiver.finish()
-    expect got == tried.text
-  } catch Damaged(_) {
-    expect tried.text.starts_with(got)
-  }
+  outcome = ordinary_in([tried.wire], tiny)
+  expect tried.text.starts_with(outcome.delivered())
+  if outcome is :whole(got) { expect got == tried.text }
 }
 
 test "carrying on allocates nothing" {

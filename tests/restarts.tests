@@ -8,58 +8,8 @@ import ../guessconfirm {
 import ./helpers/known_parts {
   end_mark, from_hex, one, opening, point_3, point_9, six, ten, two, whole,
 }
+import ./helpers/receivers { flipped, ordinary, pieces_of, recover, recovering, text }
 import ./helpers/senders { Call, LinkDown, compressed, finished, make_call, sent_by, stream_of }
-
-// What a receiver delivers, and what its `decompress` or else its `finish` fails with.
-type Outcome = whole(List<u8>) | unfinished(List<u8>, Damaged) | refused(List<u8>, Damaged)
-
-fn text(words: Str) -> List<u8> { copy words.bytes }
-
-// The stream both all at once and a byte at a time.
-fn pieces_of(stream: [u8]) -> List<[u8]> {
-  if each(false, true) { stream.chunks(1).list() } else { [stream] }
-}
-
-fn ordinary(stream: [u8], settings: Settings = Settings {}) -> Outcome {
-  var receiver = Decompressor(settings), got = List<u8>()
-  for piece in pieces_of(stream) {
-    receiver.decompress(piece, block => got.extend(block)) catch Damaged(problem) {
-      return :refused(got, problem)
-    }
-  }
-
-  receiver.finish() catch Damaged(problem) { return :unfinished(got, problem) }
-  :whole(got)
-}
-
-// A gap of 6 bytes from place 3 shows in the text as "(3+6)".
-fn recovered(edit receiver: RecoveringDecompressor, stream: [u8], edit got: List<u8>) {
-  receiver.decompress(stream, next => match next {
-    :text(block) => got.extend(block)
-    :gap(gap) => got.extend("({gap.start}+{gap.size})")
-  })
-}
-
-fn recovering(stream: [u8], settings: Settings = Settings {}) -> Outcome {
-  var receiver = RecoveringDecompressor(settings), got = List<u8>()
-  for piece in pieces_of(stream) {
-    recovered(edit receiver, piece, edit got) catch Damaged(problem) {
-      expect recovered(edit receiver, whole, edit got) fails OutOfStep {}
-      expect receiver.finish() fails OutOfStep {}
-      expect not receiver.is_skipping()
-      return :refused(got, problem)
-    }
-  }
-
-  receiver.finish() catch Damaged(problem) { return :unfinished(got, problem) }
-  :whole(got)
-}
-
-fn flipped(stream: [u8], bit: Int) -> List<u8> {
-  var damaged = copy stream
-  damaged[bit / 8] ^= u8(1) << (bit % 8)
-  damaged
-}
 
 test "a sender restarts between messages" {
   expect stream_of(Compressor(Settings {}), [
@@ -201,11 +151,11 @@ test "a restart point is found after the start of anything else" {
 test "a repeated frame is skipped, and costs nothing if a restart point comes next" {
   var receiver = RecoveringDecompressor(Settings {}), got = List<u8>()
   expect not receiver.is_skipping()
-  for piece in pieces_of(opening + one + one) { recovered(edit receiver, piece, edit got) }
+  for piece in pieces_of(opening + one + one) { recover(edit receiver, piece, edit got) }
   expect got == "one" and receiver.is_skipping()
-  for piece in pieces_of(point_3) { recovered(edit receiver, piece, edit got) }
+  for piece in pieces_of(point_3) { recover(edit receiver, piece, edit got) }
   expect not receiver.is_skipping()
-  for piece in pieces_of(whole[39..]) { recovered(edit receiver, piece, edit got) }
+  for piece in pieces_of(whole[39..]) { recover(edit receiver, piece, edit got) }
   expect got == "onetwosixten"
   receiver.finish()
 }
@@ -224,20 +174,20 @@ test "a repeated restart point is survived only if nothing has been given beyond
 
 test "a gap is reported at its restart point's last byte" {
   var receiver = RecoveringDecompressor(Settings {}), got = List<u8>()
-  recovered(edit receiver, concat([opening, from_hex(each("", "ffffff")), point_9[..21]]), edit got)
+  recover(edit receiver, concat([opening, from_hex(each("", "ffffff")), point_9[..21]]), edit got)
   expect got == ""
-  recovered(edit receiver, point_9[21..], edit got)
+  recover(edit receiver, point_9[21..], edit got)
   expect got == "(0+9)" and not receiver.is_skipping()
 }
 
 test "a stray byte costs nothing after the next restart point, though that arrives as its frame" {
   var receiver = RecoveringDecompressor(Settings {}), got = List<u8>()
   for piece in pieces_of(concat([opening, one, point_3, two, [0x34], point_9, ten[..7]])) {
-    recovered(edit receiver, piece, edit got)
+    recover(edit receiver, piece, edit got)
   }
 
   expect got == "onetwo" and not receiver.is_skipping()
-  recovered(edit receiver, ten[7..], edit got)
+  recover(edit receiver, ten[7..], edit got)
   expect got == "onetwo(6+3)ten" and not receiver.is_skipping()
 
   stream = concat([opening, one, point_3, two, [0x34], point_9, ten, end_mark])
