@@ -116,14 +116,6 @@ test "wherever a stream is cut, it gives a start of the text and isn't called wh
   receiver.finish()
 }
 
-test "a sender without checksums doesn't carry on after it has dropped a block" {
-  var sender = Compressor(Settings { ..tiny, has_checksums: false })
-  _ = compressed(edit sender, "one")
-  expect sender.compress("two", _ => fail LinkDown {}) fails LinkDown {}
-  expect compressed(edit sender, "two") fails OutOfStep {}
-  expect sender.finish(_ => fail LinkDown {}) fails OutOfStep {}
-}
-
 test "the receiver doesn't carry on after it has dropped a block" {
   var sender = Compressor(tiny), receiver = Decompressor(tiny)
   wire = compressed(edit sender, "one")
@@ -151,13 +143,6 @@ test "any byte after the end mark is refused" {
   for extra in 0..256 {
     expect ordinary(concat([wire, [u8(extra)]]), chosen) == :refused(copy "one".bytes, :after_end)
   }
-}
-
-test "a sender without checksums doesn't carry on if its opening wasn't sent" {
-  var sender = Compressor(Settings { ..tiny, has_checksums: false })
-  expect sender.compress("one", _ => fail LinkDown {}) fails LinkDown {}
-  expect compressed(edit sender, "one") fails OutOfStep {}
-  expect finished(edit sender) fails OutOfStep {}
 }
 
 test "the receiver doesn't carry on after damage" {

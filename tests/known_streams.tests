@@ -1,6 +1,6 @@
 // Short streams whose every byte is given by the format's version 3.
 import ../codec/samples { unchecked }
-import ../guessconfirm { Compressor, Damaged, Decompressor, OutOfStep, Settings }
+import ../guessconfirm { Compressor, OutOfStep, Settings }
 import ./helpers/known_parts { from_hex }
 import ./helpers/receivers { ordinary, text }
 
@@ -59,12 +59,12 @@ test "a stream is refused by a receiver with other settings" {
 }
 
 test "version 2's streams are refused, even after their settings" {
-  (settings, opening, frames) = each(
+  (settings, old_opening, frames) = each(
     (Settings {}, "47430204020c0a1001", "066f6e655d2d5a7b"),
     (unchecked, "47430204020c0a1000", "066f6e65"),
   )
 
-  stream = from_hex(each("", opening) + frames)
+  stream = from_hex(each("", old_opening) + frames)
   expect ordinary(stream, settings) == :refused([], :different_settings)
 }
 

@@ -1,12 +1,10 @@
 // Whatever a link does to a stream, a recovering receiver accounts for every byte in its place.
 import sim
 import ../codec/samples { Piece, bytes_of, noise, status_text, tiny }
-import ../guessconfirm { Compressor, Damaged, Decompressor, Gap, RecoveringDecompressor, Settings }
+import ../guessconfirm { Compressor, Decompressor, Gap, RecoveringDecompressor, Settings }
+import ./helpers/accounts { Account, Sent, account_for, send_all }
 import ./helpers/receivers { ordinary_in }
-import ./helpers/senders { Call, LinkDown, make_call, sender_for }
-
-// A stream's opening, frames, restart points and end mark, and the text that they stand for.
-type Sent { parts: List<List<u8>> = [], text: List<u8> = [] }
+import ./helpers/senders { LinkDown }
 
 // How much text there has been by the end of each part.
 fn Sent.places(self) -> List<Int> {
@@ -17,54 +15,6 @@ fn Sent.places(self) -> List<Int> {
   }
 
   places
-}
-
-fn send_all(messages: [List<u8>], interval: Int) -> Sent {
-  var sender = Compressor.restarting(tiny, interval), sent = Sent {}
-  for message in messages {
-    sender.compress(message, bytes => sent.parts.push(bytes))
-    sent.text.extend(message)
-  }
-
-  sender.finish(bytes => sent.parts.push(bytes))
-  sent
-}
-
-// How far into the text a receiver got, what it missed on the way, and why it didn't succeed.
-type Account { place: Int = 0, gaps: List<Gap> = [], problem: Damaged? = none }
-
-// This checks each block and each gap as it comes.
-fn account_for(text: [u8], wire: [u8], piece_size: Int) -> Account {
-  var receiver = RecoveringDecompressor(tiny), account = Account {}
-  {
-    for piece in wire.chunks(piece_size) {
-      receiver.decompress(piece, next => match next {
-        :text(block) => {
-          expect text[account.place..].starts_with(block)
-          account.place += block.size
-        }
-        :gap(gap) => {
-          expect Int(gap.start) == account.place and 0 < Int(gap.size) <= text.size - account.place
-          account.place += Int(gap.size)
-          account.gaps.push(gap)
-        }
-      })
-    }
-
-    receiver.finish()
-  } catch Damaged(problem) {
-    account.problem = problem
-  }
-
-  if account.problem is none {
-    expect account.place == text.size and account.gaps.is_empty()
-  }
-
-  if account.problem == :text_missing {
-    expect account.place == text.size and account.gaps.size > 0
-  }
-
-  account
 }
 
 type Fault =
@@ -273,104 +223,6 @@ test "an interval and recovering take no more memory" {
     == sim.bytes_allocated(() => { _ = Compressor(tiny) })
   expect sim.bytes_allocated(() => { _ = RecoveringDecompressor(tiny) })
     == sim.bytes_allocated(() => { _ = Decompressor(tiny) })
-}
-
-// The link takes so many of a call's parts. It refuses the next, of which so many bytes get out.
-data Refusal { after: PartCount, leaked: u8 }
-type PartCount = Int where 0 <= it <= 3
-
-// One call of the sender, which is a restart if it has no message.
-data Step { message: List<Piece>?, refusal: Refusal? }
-
-// What got out in some calls and the sender's `finish`. `lost` has the text that each failed call
-// didn't get out in a frame that the link took, and `unsent` has the rest of each refused part.
-type Attempt {
-  wire: List<u8> = [],
-  text: List<u8> = [],
-  lost: List<Gap> = [],
-  unsent: List<List<u8>> = [],
-}
-
-fn attempt(steps: [Step], spacing: u8?, may_leak: Bool) -> Attempt {
-  var sender = sender_for(tiny, spacing.map(size => 1 + 3 * Int(size))), done = Attempt {}
-  for step in steps {
-    message = bytes_of((step.message else []).first_items(4))
-    call: Call = if step.message is none { :restart } else { :compress(message) }
-    var parts = 0, frames = 0
-    make_call(edit sender, call, bytes => {
-      if step.refusal is some(refusal) and refusal.after == parts {
-        leaked = bytes.first_items(if may_leak { refusal.leaked } else { 0 })
-        done.wire.extend(leaked)
-        done.unsent.push(bytes[leaked.size..])
-        fail LinkDown {}
-      }
-
-      parts += 1
-      frames += Int(bytes != tiny.to_bytes()[..] and bytes[0] != 1)
-      done.wire.extend(bytes)
-    }) catch LinkDown(_) {
-      kept = frames * tiny.block_size()
-      if kept < message.size {
-        done.lost.push(Gap { start: u64(done.text.size + kept), size: u64(message.size - kept) })
-      }
-    }
-
-    done.text.extend(message)
-  }
-
-  sender.finish(bytes => done.wire.extend(bytes))
-  done
-}
-
-// Each place that's in one of these gaps.
-fn places_in(gaps: [Gap]) -> List<u64> {
-  gaps.flat_map(gap => List.filled_by(Int(gap.size), at => gap.start + u64(at)))
-}
-
-test "refusals cost only the text that was refused or given up" (steps: List<Step>, spacing: u8?) {
-  tried = attempt(steps, spacing, may_leak: false)
-  account = account_for(tried.text, tried.wire, 50)
-  expect (account.problem is none) == tried.lost.is_empty()
-
-  // Only a refused frame at the very end goes unreported, as a cut.
-  var missing = copy account.gaps
-  if account.problem == :truncated {
-    expect 0 < tried.text.size - account.place <= tiny.block_size()
-    missing.push(Gap { start: u64(account.place), size: u64(tried.text.size - account.place) })
-  }
-
-  expect places_in(missing) == places_in(tried.lost)
-  expect_only_a_start(tried)
-}
-
-test "each byte is right or reported missing once, even if refused bytes get out" (
-  steps: List<Step>,
-  spacing: u8?,
-) {
-  tried = attempt(steps, spacing, may_leak: true)
-  _ = account_for(tried.text, tried.wire, 50)
-  expect_only_a_start(tried)
-}
-
-test "refused bytes that get out never cost the text after them" (steps: List<Step>, spacing: u8?) {
-  // The last message outlasts any wait on a damaged header.
-  last = Step { message: [:noise(1, 255), :noise(2, 255)], refusal: none }
-  tried = attempt(steps + [last], spacing, may_leak: true)
-
-  // If a part lacks only what a restart point starts with, it's that point which looks damaged.
-  point_start = concat([[1], tiny.to_bytes()])
-  if tried.unsent.any(rest => rest.size > 0 and point_start.starts_with(rest)) { return }
-
-  account = account_for(tried.text, tried.wire, 50)
-  expect account.place == tried.text.size
-  expect Set.of(places_in(tried.lost)).has_all(Set.of(places_in(account.gaps)))
-}
-
-// An ordinary receiver gives a start of the text, and only calls it whole if it is.
-fn expect_only_a_start(tried: Attempt) {
-  outcome = ordinary_in([tried.wire], tiny)
-  expect tried.text.starts_with(outcome.delivered())
-  if outcome is :whole(got) { expect got == tried.text }
 }
 
 test "carrying on allocates nothing" {

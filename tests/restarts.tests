@@ -3,13 +3,13 @@ import crc
 import ../codec/frame
 import ../codec/samples { noise, status_text, unchecked }
 import ../guessconfirm {
-  Compressor, Damaged, Decompressor, NeedsChecksums, OutOfStep, RecoveringDecompressor, Settings,
+  Compressor, Damaged, NeedsChecksums, OutOfStep, RecoveringDecompressor, Settings,
 }
 import ./helpers/known_parts {
   end_mark, from_hex, one, opening, point_3, point_9, six, ten, two, whole,
 }
 import ./helpers/receivers { flipped, ordinary, pieces_of, recover, recovering, text }
-import ./helpers/senders { Call, LinkDown, compressed, finished, make_call, sent_by, stream_of }
+import ./helpers/senders { LinkDown, stream_of }
 
 test "a sender restarts between messages" {
   expect stream_of(Compressor(Settings {}), [
@@ -310,164 +310,4 @@ test "a failure of the caller's own isn't taken for damage" {
     _ => fail Damaged.bad_block,
   ) fails Damaged.bad_block
   expect receiver.decompress(point_9, _ => {}) fails OutOfStep {}
-}
-
-// A sender carries on after its link has refused something.
-const point_0 = from_hex("01 47430304020c0a1001 0000000000000000 1179d280")
-const point_6 = from_hex("01 47430304020c0a1001 0600000000000000 3201b733")
-const six_after_6 = from_hex("06736978b962d003")
-const ten_after_6 = from_hex("0674656e9fb99a52")
-const end_after_6 = from_hex("00db09949e")
-
-// What gets out in a call whose link takes only so many parts. It isn't offered any after that.
-fn refusing(edit sender: Compressor, call: Call, taken: Int = 0) -> List<u8> {
-  var wire = List<u8>(), offered = 0
-  expect make_call(edit sender, call, bytes => {
-    offered += 1
-    if offered > taken { fail LinkDown {} }
-    wire.extend(bytes)
-  }) fails LinkDown {}
-
-  expect offered == taken + 1
-  wire
-}
-
-test "after a refused frame, one restart point goes before the next block" {
-  var sender = each(Compressor(Settings {}), Compressor.restarting(Settings {}, each(6, 9)))
-  expect compressed(edit sender, "one") == opening + one
-  expect refusing(edit sender, :compress("two")) == []
-  expect compressed(edit sender, "") == []
-  if each(false, true) {
-    expect sent_by(edit sender, [:restart]) == point_6
-    expect compressed(edit sender, "six") == six_after_6
-  } else {
-    expect compressed(edit sender, "six") == point_6 + six_after_6
-  }
-
-  expect compressed(edit sender, "ten") == ten_after_6
-  expect finished(edit sender) == end_after_6
-}
-
-test "a refused frame is like a lost one to either receiver" {
-  stream = concat([opening, one, point_6, six_after_6, ten_after_6, end_after_6])
-  expect recovering(stream) == :unfinished(text("one(3+3)sixten"), :text_missing)
-  expect ordinary(stream) == :refused(text("one"), :wrong_checksum)
-}
-
-test "a refused restart point is sent before the next block, and costs no text" {
-  var sender = Compressor(Settings {}), wire = compressed(edit sender, "one")
-  for _ in 0..each(1, 3) { wire.append(refusing(edit sender, :restart)) }
-  wire.append(sent_by(edit sender, [
-    :compress("two"),
-    :compress("six"),
-    :restart,
-    :compress("ten"),
-    :finish,
-  ]))
-  expect wire == whole and wire.size == 90
-}
-
-test "a refused opening is sent again" {
-  var sender = Compressor(Settings {})
-  expect refusing(edit sender, :restart) == []
-  expect compressed(edit sender, "") == []
-  first = compressed(edit sender, "one")
-  expect first == concat([opening, point_0, from_hex("066f6e65b53fc2a7")])
-  last = finished(edit sender)
-  expect last == from_hex("00bbf73ed5")
-  expect ordinary(first + last) == :whole(text("one"))
-  expect recovering(first + last) == :whole(text("one"))
-}
-
-test "each refused line is one gap, in its place" {
-  var sender = Compressor(Settings {}), wire = List<u8>(), expected = List<u8>(), place = 0
-  for index, line in status_text(1000).split_inclusive('\n') {
-    number = index + 1
-    if number is 100 | 500 | 501 {
-      // The frame of line 501 comes after the restart point for line 500.
-      wire.append(refusing(edit sender, :compress(line), taken: Int(number == 501)))
-      expected.extend("({place}+{line.size})")
-    } else {
-      wire.append(compressed(edit sender, line))
-      expected.extend(line)
-    }
-
-    place += line.size
-  }
-
-  wire.append(finished(edit sender))
-  expect recovering(wire) == :unfinished(expected, :text_missing)
-}
-
-test "a sender stays out of step without checksums, or once it has been told to finish" {
-  (settings, refused) = each((unchecked, Call.compress("two")), (Settings {}, Call.finish))
-  var sender = Compressor(settings)
-  _ = compressed(edit sender, "one")
-  _ = refusing(edit sender, refused)
-  for call in [Call.compress("six"), :compress(""), :restart, :finish] {
-    expect make_call(edit sender, call, _ => fail LinkDown {}) fails OutOfStep {}
-  }
-}
-
-test "a message keeps its place if the opening or the restart point before it is refused" {
-  var sender = Compressor(Settings {})
-  expect refusing(edit sender, :compress("one")) == []
-  expect refusing(edit sender, :compress("two"), taken: 1) == opening
-  expect compressed(edit sender, "six") == point_6 + six_after_6
-}
-
-test "the gap covers all the rest of a long message" {
-  message = List.filled(40_000, u8('a'))
-  var sender = Compressor(Settings {}), wire = refusing(edit sender, :compress(message), taken: 2)
-  next = each("", "one")
-  wire.append(sent_by(edit sender, [:compress(next), :finish]))
-  expected = concat([message[..16_384], "(16384+23616)", next])
-  expect recovering(wire) == :unfinished(expected, :text_missing)
-}
-
-test "a stream that's finished straight after a refused frame is cut short, as after a lost one" {
-  var sender = Compressor(Settings {}), wire = compressed(edit sender, "one")
-  wire.append(refusing(edit sender, :compress("two")) + finished(edit sender))
-  lossless = stream_of(Compressor(Settings {}), [:compress("one"), :compress("two")])
-  expect wire == concat([opening, one, lossless.last_items(5)])
-  expect ordinary(wire) == :refused(text("one"), :wrong_checksum)
-  expect recovering(wire) == :unfinished(text("one"), :truncated)
-}
-
-test "a stream isn't called whole if its last message was given up before its frame" {
-  var sender = Compressor.restarting(Settings {}, 3)
-  var wire = compressed(edit sender, each("", "one"))
-  (got, with_gap) = if wire.is_empty() { ("", "(0+3)") } else { ("one", "one(3+3)") }
-  wire.append(refusing(edit sender, :compress("two")) + finished(edit sender))
-  expect ordinary(wire) == :refused(text(got), :wrong_checksum)
-  expect recovering(wire) == :unfinished(text(with_gap), :text_missing)
-}
-
-test "nor if a refused frame did get out, and the rest of its message didn't" {
-  message = List.filled(20_000, u8('a'))
-  var sender = Compressor(Settings {}), wire = List<u8>()
-  expect sender.compress(message, bytes => {
-    wire.extend(bytes)
-    if wire != opening { fail LinkDown {} }
-  }) fails LinkDown {}
-
-  wire.append(finished(edit sender))
-  got = copy message[..16_384]
-  expect ordinary(wire) == :refused(got, :wrong_checksum)
-  expect recovering(wire) == :unfinished(concat([got, "(16384+3616)"]), :text_missing)
-}
-
-test "a stream that's finished straight after a refused restart is whole" {
-  message = each("", "one")
-  var sender = Compressor(Settings {}), wire = compressed(edit sender, message)
-  wire.append(refusing(edit sender, :restart) + finished(edit sender))
-  expect wire == stream_of(Compressor(Settings {}), [:compress(message)])
-}
-
-test "a sender is finished even if the restart point before its end mark is refused" {
-  var sender = Compressor(Settings {})
-  _ = refusing(edit sender, :compress("one"))
-  expect refusing(edit sender, :finish, taken: 1) == opening
-  call = each(Call.compress("two"), :restart, :finish)
-  expect make_call(edit sender, call, _ => fail LinkDown {}) fails OutOfStep {}
 }
