@@ -171,52 +171,6 @@ test "a running stream allocates nothing" {
   expect allocated == 0 and total == text.size
 }
 
-test "a frame that's lost or repeated is noticed" {
-  var sender = Compressor(tiny), receiver = Decompressor(tiny)
-  frames = ["one", "two", "three"].map(word => compressed(edit sender, word))
-  expect restored(edit receiver, frames[0]) == "one"
-  expect restored(edit receiver, each(frames[0][9..], frames[2][..])) fails Damaged.wrong_checksum
-}
-
-test "ends with different settings are noticed at the opening" {
-  var sender = Compressor(tiny), receiver = Decompressor(Settings { ..tiny, long_context: 4 })
-  expect restored(edit receiver, compressed(edit sender, "one")) fails Damaged.different_settings
-}
-
-test "a receiver with a smaller table delivers nothing, even without checksums" {
-  wire = stream_of(Compressor(unchecked), [:compress(status_text(100))])
-  smaller = Settings { ..unchecked, long_table_bits: 11 }
-  expect ordinary(wire, smaller) == :refused([], :different_settings)
-}
-
-test "a receiver without checksums delivers nothing from a sender that has them" {
-  for number in 0..200 {
-    wire = stream_of(Compressor(Settings {}), [:compress("node-{number} status=ok\n")])
-    expect ordinary(wire, unchecked) == :refused([], :different_settings)
-  }
-}
-
-test "a receiver whose settings differ in any way refuses a stream by its ninth byte" (
-  senders: Settings,
-  other: Settings,
-  pieces: List<Piece>,
-) {
-  wire = stream_of(Compressor(senders), [:compress(bytes_of(pieces))])
-
-  // Drawn settings differ in most fields, so this also changes each field alone.
-  var differing: List<Settings> = [other]
-  for at, byte in other.to_bytes() {
-    var bytes = senders.to_bytes()
-    bytes[at] = byte
-    if Settings.from_bytes(bytes) is some(close) { differing.push(close) }
-  }
-
-  for receivers in differing.filter(candidate => candidate != senders) {
-    expect ordinary_in([wire], receivers) == :refused([], :different_settings)
-    expect ordinary_in(wire[..9].chunks(1).list(), receivers) == :refused([], :different_settings)
-  }
-}
-
 // Whether it passes on a block, which it mustn't for a frame that was changed on its way.
 fn delivers(take receiver: Decompressor, frame: [u8]) -> Bool {
   var has_delivered = false

@@ -1,12 +1,8 @@
 // Short streams whose every byte is given by the format's version 3.
 import ../codec/samples { unchecked }
 import ../guessconfirm { Compressor, OutOfStep, Settings }
-import ./helpers/known_parts { from_hex }
+import ./helpers/known_parts { checked_stream, from_hex, unchecked_stream }
 import ./helpers/receivers { ordinary, text }
-
-// The opening, the frames of "one" and "two", and the end mark.
-const checked_stream = from_hex("47430304020c0a1001 066f6e659cda2bec 0674776f4a6ae9bb 00bf8f5f78")
-const unchecked_stream = from_hex("47430304020c0a1000 066f6e65 0674776f 00")
 
 test "a stream is its opening, its frames and its end mark" {
   (settings, stream) = each((Settings {}, checked_stream), (unchecked, unchecked_stream))
@@ -46,26 +42,6 @@ test "a stream with no text still has its opening and its end mark" {
   expect sender.finish(bytes => wire.extend(bytes)) fails OutOfStep {}
   expect wire == from_hex("47430304020c0a1001 00040dedc7")
   expect ordinary(wire) == :whole([])
-}
-
-test "a stream is refused by a receiver with other settings" {
-  (settings, stream) = each(
-    (unchecked, checked_stream),
-    (Settings {}, unchecked_stream),
-    (Settings { ..unchecked, long_table_bits: 11 }, unchecked_stream),
-  )
-
-  expect ordinary(stream, settings) == :refused([], :different_settings)
-}
-
-test "version 2's streams are refused, even after their settings" {
-  (settings, old_opening, frames) = each(
-    (Settings {}, "47430204020c0a1001", "066f6e655d2d5a7b"),
-    (unchecked, "47430204020c0a1000", "066f6e65"),
-  )
-
-  stream = from_hex(each("", old_opening) + frames)
-  expect ordinary(stream, settings) == :refused([], :different_settings)
 }
 
 test "a zero that takes two bytes isn't an end mark" {

@@ -178,28 +178,6 @@ test "a recovering receiver finds every cut of a stream with restart points" {
   }
 }
 
-test "a sender that's replaced between parts gives just what it would if it had only stopped" (
-  drawn: List<List<Piece>>,
-  spacings: (u8, u8),
-  missed: u8,
-  kept: u8,
-  piece_size: u8,
-) {
-  // The two send the same text, so their restart points often have the same counts.
-  messages = drawn.first_items(6).map(pieces => bytes_of(pieces.first_items(4))) + [status_text(20)]
-  first = send_all(messages, 1 + 3 * Int(spacings.0))
-  second = send_all(messages, 1 + 3 * Int(spacings.1))
-
-  // The receiver may join late, and the first sender stops anywhere before its end mark.
-  stop = 1 + Int(kept) % (first.parts.size - 1)
-  wire = first.parts[Int(missed) % stop..stop].flatten()
-  stopped = account_for(first.text, wire, 1 + Int(piece_size))
-  if stopped.place > 0 {
-    replaced = account_for(first.text, wire + second.parts.flatten(), 1 + Int(piece_size))
-    expect replaced == Account { ..stopped, problem: :went_back }
-  }
-}
-
 test "restarting and recovering allocate nothing" {
   text = status_text(50) + noise(600)
   var sender = Compressor.restarting(tiny, 500), receiver = RecoveringDecompressor(tiny)

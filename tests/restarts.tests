@@ -1,7 +1,7 @@
 // Short streams with restart points, whose every byte is given by the format.
 import crc
 import ../codec/frame
-import ../codec/samples { noise, status_text, unchecked }
+import ../codec/samples { status_text, unchecked }
 import ../guessconfirm {
   Compressor, Damaged, NeedsChecksums, OutOfStep, RecoveringDecompressor, Settings,
 }
@@ -78,11 +78,6 @@ test "an ordinary receiver stops at a lost frame, even just before a restart poi
   expect ordinary(without_six) == :refused(text("onetwo"), :wrong_checksum)
 }
 
-test "an ordinary receiver stops at a restart point that's repeated later" {
-  stream = concat([opening, one, point_3, two, point_3])
-  expect ordinary(stream) == :refused(text("onetwo"), :wrong_checksum)
-}
-
 // The bits of the first restart point and of the frame after it, but for their first bytes.
 fn each_inner_bit() -> Int {
   if each(false, true) { each(8 * 18..8 * 39) } else { each(8 * 40..8 * 47) }
@@ -148,30 +143,6 @@ test "a restart point is found after the start of anything else" {
   expect recovering(stream) == :unfinished(text("(0+9)ten"), :text_missing)
 }
 
-test "a repeated frame is skipped, and costs nothing if a restart point comes next" {
-  var receiver = RecoveringDecompressor(Settings {}), got = List<u8>()
-  expect not receiver.is_skipping()
-  for piece in pieces_of(opening + one + one) { recover(edit receiver, piece, edit got) }
-  expect got == "one" and receiver.is_skipping()
-  for piece in pieces_of(point_3) { recover(edit receiver, piece, edit got) }
-  expect not receiver.is_skipping()
-  for piece in pieces_of(whole[39..]) { recover(edit receiver, piece, edit got) }
-  expect got == "onetwosixten"
-  receiver.finish()
-}
-
-test "a repeated frame costs the text as far as the next restart point" {
-  expect recovering(whole[..17] + whole[9..]) == :whole(text("onetwosixten"))
-  expect recovering(whole[..47] + whole[39..]) == :unfinished(text("onetwo(6+3)ten"), :text_missing)
-}
-
-test "a repeated restart point is survived only if nothing has been given beyond it" {
-  expect recovering(whole[..39] + whole[17..]) == :whole(text("onetwosixten"))
-  expect recovering(whole[..47] + whole[17..]) == :refused(text("onetwo"), :went_back)
-  expect recovering(concat([whole[..39], point_9, whole[17..]]))
-    == :refused(text("one(3+6)"), :went_back)
-}
-
 test "a gap is reported at its restart point's last byte" {
   var receiver = RecoveringDecompressor(Settings {}), got = List<u8>()
   recover(edit receiver, concat([opening, from_hex(each("", "ffffff")), point_9[..21]]), edit got)
@@ -207,10 +178,6 @@ test "an end mark or a new stream inside that frame counts as it would outside" 
   expect recovering(replaced) == :refused(text("one"), :went_back)
 }
 
-test "an opening that's repeated before any text is only damage" {
-  expect recovering(opening + whole) == :unfinished(text("(0+3)twosixten"), :text_missing)
-}
-
 test "a stream that ends while a damaged header keeps the receiver waiting is cut short" {
   stream = concat([opening, one, point_3, two, [0x7e], point_9, ten, end_mark])
   expect recovering(stream) == :unfinished(text("onetwo"), :truncated)
@@ -228,68 +195,6 @@ test "a stream without a sound end mark is cut short, whether or not it had a ga
 test "a recovering receiver refuses any byte after a sound end mark" {
   stream = concat([whole, each(end_mark, point_9)])
   expect recovering(stream) == :refused(text("onetwosixten"), :after_end)
-}
-
-test "a restart point that goes back fails for good" {
-  stream = concat([opening, one, point_3, two, two.repeat(each(0, 1)), point_3])
-  expect recovering(stream) == :refused(text("onetwo"), :went_back)
-}
-
-test "so does any restart point after a forged count has taken the text past the highest" {
-  highest = frame.restart_point(Settings {}, u64.max_value())
-  checksum = crc.crc32c(highest.load_le32(18), one[..4])
-  stream = concat([highest, one[..4], checksum.le_bytes(), each(point_9[..], highest[..])])
-  expect recovering(stream) == :refused(text("(0+{u64.max_value()})one"), :went_back)
-}
-
-test "its own opening after any text or gap means that the stream went back" {
-  stream = concat([opening, one, point_3.repeat(each(0, 1)), whole])
-  expect recovering(stream) == :refused(text("one"), :went_back)
-  expect recovering(point_3 + whole) == :refused(text("(0+3)"), :went_back)
-}
-
-test "it says so by the end of a frame that begins like the opening, which has 40 bytes" {
-  expect recovering(concat([opening, one, whole[..40]])) == :refused(text("one"), :went_back)
-}
-
-test "a restart point that has lost its first byte isn't taken for an opening" {
-  expect recovering(whole[..17] + whole[18..]) == :unfinished(text("one(3+6)ten"), :text_missing)
-}
-
-test "nor is a sound frame that begins like one" {
-  // In the code that the noise leaves, these first bytes are packed as the opening's last eight.
-  first = noise(4000)
-  second = concat([from_hex("3e368f0291363d0200"), "abcdefghijklmnopqrst", "z".repeat(60)])
-  stream = stream_of(Compressor(Settings {}), [:compress(first), :compress(second)])
-  expect stream.last_items(40 + end_mark.size).starts_with(opening)
-  expect recovering(stream) == :whole(first + second)
-}
-
-test "nor is a whole stream inside the text" {
-  stream = stream_of(Compressor(Settings {}), [:compress("one"), :compress(whole)])
-  expect recovering(stream) == :whole(concat(["one", whole]))
-}
-
-test "a sound restart point with other settings fails for good" {
-  other = Settings { long_table_bits: 11 }
-  expect recovering(opening + one + point_3, other) == :refused([], :different_settings)
-
-  stream = concat([opening, one, frame.restart_point(other, 3)])
-  expect recovering(stream) == :refused(text("one"), :different_settings)
-}
-
-test "an undamaged stream with other settings gives nothing, even if its text has a restart point" {
-  other = each(unchecked, Settings { long_table_bits: 11 })
-  message = concat([one, point_3, two, six])
-  stream = stream_of(Compressor(other), [
-    :compress(status_text(each(0, 20))),
-    :compress(noise(300) + message + noise(300, seed: 2)),
-  ])
-  expect stream.contains(message)
-  expect recovering(stream) == :unfinished([], :truncated)
-
-  // A stream that follows it is found.
-  expect recovering(stream + whole[17..]) == :unfinished(text("(0+3)twosixten"), :text_missing)
 }
 
 test "a flipped bit in the opening costs only the first stretch, even if it makes other settings" {

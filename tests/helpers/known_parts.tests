@@ -1,4 +1,4 @@
-// The parts of one short stream, as the format's version 3 gives them for the default settings.
+// Short streams and their parts, as the format's version 3 gives them for the default settings.
 // Other files' tests build their input from these.
 import codec
 
@@ -13,6 +13,12 @@ pub const end_mark = from_hex("0072b41f60")
 
 // The parts start at 0, 9, 17, 39, 47, 55, 77 and 85, and there are 90 bytes in all.
 pub const whole = concat([opening, one, point_3, two, six, point_9, ten, end_mark])
+
+// The whole stream for "one" and "two" with no restart point, with checksums and without.
+pub const checked_stream =
+  from_hex("47430304020c0a1001 066f6e659cda2bec 0674776f4a6ae9bb 00bf8f5f78")
+
+pub const unchecked_stream = from_hex("47430304020c0a1000 066f6e65 0674776f 00")
 
 pub fn from_hex(text: Str) -> List<u8> {
   codec.from_hex(text.replace(" ", "")) else panic("not hex")
