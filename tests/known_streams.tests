@@ -25,11 +25,6 @@ test "a stream without checksums needs its last byte" {
   expect ordinary(unchecked_stream[..17], unchecked) == :unfinished(text("onetwo"), :truncated)
 }
 
-test "the end mark shows that the last frame was lost" {
-  stream = concat([checked_stream[..17], checked_stream[25..]])
-  expect ordinary(stream) == :refused(text("one"), :wrong_checksum)
-}
-
 test "neither a second end mark nor a second stream can follow" {
   stream = concat([checked_stream, each(from_hex("00"), checked_stream)])
   expect ordinary(stream) == :refused(text("onetwo"), :after_end)

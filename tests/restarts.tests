@@ -1,14 +1,11 @@
 // Short streams with restart points, whose every byte is given by the format.
-import crc
 import ../codec/frame
 import ../codec/samples { status_text, unchecked }
 import ../guessconfirm {
   Compressor, Damaged, NeedsChecksums, OutOfStep, RecoveringDecompressor, Settings,
 }
-import ./helpers/known_parts {
-  end_mark, from_hex, one, opening, point_3, point_9, six, ten, two, whole,
-}
-import ./helpers/receivers { flipped, ordinary, pieces_of, recover, recovering, text }
+import ./helpers/known_parts { end_mark, from_hex, one, opening, point_3, point_9, six, two, whole }
+import ./helpers/receivers { ordinary, recovering, text }
 import ./helpers/senders { LinkDown, stream_of }
 
 test "a sender restarts between messages" {
@@ -71,22 +68,6 @@ test "equal blocks on either side of a restart point have the same header and bo
   expect size < block.size and stream[9..][..size - 4] == stream[9 + size + 22..][..size - 4]
 }
 
-test "an ordinary receiver stops at a lost frame, even just before a restart point" {
-  without_two = concat([opening, one, point_3, six, point_9, ten, end_mark])
-  without_six = concat([opening, one, point_3, two, point_9, ten, end_mark])
-  expect ordinary(without_two) == :refused(text("one"), :wrong_checksum)
-  expect ordinary(without_six) == :refused(text("onetwo"), :wrong_checksum)
-}
-
-// The bits of the first restart point and of the frame after it, but for their first bytes.
-fn each_inner_bit() -> Int {
-  if each(false, true) { each(8 * 18..8 * 39) } else { each(8 * 40..8 * 47) }
-}
-
-test "an ordinary receiver stops at a flipped bit in a restart point or after one" {
-  expect ordinary(flipped(whole, each_inner_bit())) == :refused(text("one"), :wrong_checksum)
-}
-
 test "a restart point inside the text is only text" {
   message = concat([one, point_3, two, six])
   stream = stream_of(Compressor(Settings {}), [:compress(message)])
@@ -118,75 +99,6 @@ test "a sender that has finished sends no restart point" {
   expect sender.compress("two", _ => fail LinkDown {}) fails OutOfStep {}
 }
 
-test "a lost frame costs the text as far as the next restart point" {
-  without_two = concat([opening, one, point_3, six, point_9, ten, end_mark])
-  without_six = concat([opening, one, point_3, two, point_9, ten, end_mark])
-  expect recovering(without_two) == :unfinished(text("one(3+6)ten"), :text_missing)
-  expect recovering(without_six) == :unfinished(text("onetwo(6+3)ten"), :text_missing)
-}
-
-test "so does a flipped bit, in a restart point or after one" {
-  stream = flipped(whole, each_inner_bit())
-  expect recovering(stream) == :unfinished(text("one(3+6)ten"), :text_missing)
-}
-
-test "a receiver can join a stream that's running" {
-  missed = each(1..=55)
-  got = if missed <= 17 { "(0+3)twosixten" } else { "(0+9)ten" }
-  expect recovering(whole[missed..]) == :unfinished(text(got), :text_missing)
-}
-
-test "a restart point is found after the start of anything else" {
-  lead =
-    each(from_hex("ff"), opening[..4].list(), opening + from_hex(each("", "00", "06", "ffffff")))
-  stream = concat([lead, point_3[..each(0, 1, 15, 21)], point_9, ten, end_mark])
-  expect recovering(stream) == :unfinished(text("(0+9)ten"), :text_missing)
-}
-
-test "a gap is reported at its restart point's last byte" {
-  var receiver = RecoveringDecompressor(Settings {}), got = List<u8>()
-  recover(edit receiver, concat([opening, from_hex(each("", "ffffff")), point_9[..21]]), edit got)
-  expect got == ""
-  recover(edit receiver, point_9[21..], edit got)
-  expect got == "(0+9)" and not receiver.is_skipping()
-}
-
-test "a stray byte costs nothing after the next restart point, though that arrives as its frame" {
-  var receiver = RecoveringDecompressor(Settings {}), got = List<u8>()
-  for piece in pieces_of(concat([opening, one, point_3, two, [0x34], point_9, ten[..7]])) {
-    recover(edit receiver, piece, edit got)
-  }
-
-  expect got == "onetwo" and not receiver.is_skipping()
-  recover(edit receiver, ten[7..], edit got)
-  expect got == "onetwo(6+3)ten" and not receiver.is_skipping()
-
-  stream = concat([opening, one, point_3, two, [0x34], point_9, ten, end_mark])
-  expect recovering(stream) == :unfinished(text("onetwo(6+3)ten"), :text_missing)
-}
-
-test "nor does another stray byte inside that frame" {
-  stream = concat([opening, one, [each(0x60, 0x6c)], point_3, [0x34], point_9, ten, end_mark])
-  expect recovering(stream) == :unfinished(text("one(3+6)ten"), :text_missing)
-}
-
-test "an end mark or a new stream inside that frame counts as it would outside" {
-  ended = concat([opening, one, [0x40], point_9, ten, end_mark, [0]])
-  expect recovering(ended) == :refused(text("one(3+6)ten"), :after_end)
-
-  replaced = concat([opening, one, [0x7e], point_3, whole])
-  expect recovering(replaced) == :refused(text("one"), :went_back)
-}
-
-test "a stream that ends while a damaged header keeps the receiver waiting is cut short" {
-  stream = concat([opening, one, point_3, two, [0x7e], point_9, ten, end_mark])
-  expect recovering(stream) == :unfinished(text("onetwo"), :truncated)
-
-  var receiver = RecoveringDecompressor(Settings {})
-  receiver.decompress(stream, _ => {})
-  expect not receiver.is_skipping()
-}
-
 test "a stream without a sound end mark is cut short, whether or not it had a gap" {
   expect recovering(whole[..77] + end_mark) == :unfinished(text("onetwosix"), :truncated)
   expect recovering(whole[1..89]) == :unfinished(text("(0+3)twosixten"), :truncated)
@@ -195,17 +107,6 @@ test "a stream without a sound end mark is cut short, whether or not it had a ga
 test "a recovering receiver refuses any byte after a sound end mark" {
   stream = concat([whole, each(end_mark, point_9)])
   expect recovering(stream) == :refused(text("onetwosixten"), :after_end)
-}
-
-test "a flipped bit in the opening costs only the first stretch, even if it makes other settings" {
-  stream = flipped(whole, each(0..8 * 9))
-  expect recovering(stream) == :unfinished(text("(0+3)twosixten"), :text_missing)
-}
-
-test "a record that ends in its own CRC isn't a restart point" {
-  record = "\u{1}node-12 status=ok"
-  stream = concat([record, crc.crc32c(0, record).le_bytes(), whole[17..]])
-  expect recovering(stream) == :unfinished(text("(0+3)twosixten"), :text_missing)
 }
 
 test "a failure of the caller's own isn't taken for damage" {

@@ -14,6 +14,11 @@ pub const end_mark = from_hex("0072b41f60")
 // The parts start at 0, 9, 17, 39, 47, 55, 77 and 85, and there are 90 bytes in all.
 pub const whole = concat([opening, one, point_3, two, six, point_9, ten, end_mark])
 
+// Each bit in `whole` of the first restart point and the frame after it, but for their first bytes.
+pub fn each_inner_bit() -> Int {
+  if each(false, true) { each(8 * 18..8 * 39) } else { each(8 * 40..8 * 47) }
+}
+
 // The whole stream for "one" and "two" with no restart point, with checksums and without.
 pub const checked_stream =
   from_hex("47430304020c0a1001 066f6e659cda2bec 0674776f4a6ae9bb 00bf8f5f78")
