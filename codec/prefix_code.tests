@@ -71,7 +71,7 @@ test "the codewords match the plain version's" (changes: List<(Symbol, u32)>, pe
   expect_plain_codewords(counts)
 }
 
-test "they match when the tree is too deep" {
+test "the codewords match the plain version's when the tree is too deep" {
   var counts = [u32(0); symbol_count]
   for symbol in 0..each(1..32) { counts[symbol] = u32(1) << symbol }
   expect_plain_codewords(counts)

@@ -57,7 +57,7 @@ test "halving a chosen table or history always costs space" (
   expect_all_memory_helps(sample, 14_080 + Int(spare_memory))
 }
 
-test "halving a chosen table or history costs space on longer samples too" {
+test "halving a chosen table or history costs space on long samples" {
   sample = each(status_text(400), keyed_lines(6), noise(20_000), List.filled(70_000, u8(0)))
   expect_all_memory_helps(sample, each(20_000, 1 << 20))
 }

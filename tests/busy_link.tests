@@ -64,6 +64,6 @@ test "a link that takes whatever fits goes on refusing most lines after a stall"
   expect refused_after_stall(capacity) > 2400
 }
 
-test "one that refuses until its queue is half empty catches up" {
+test "a link that refuses until its queue is half empty catches up" {
   expect refused_after_stall(capacity / 2) < 200
 }

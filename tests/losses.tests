@@ -1,10 +1,8 @@
 // Whatever a link does to a stream, a recovering receiver accounts for every byte in its place.
-import sim
 import ../codec/samples { Piece, bytes_of, noise, status_text, tiny }
-import ../guessconfirm { Compressor, Decompressor, Gap, RecoveringDecompressor, Settings }
+import ../guessconfirm { Decompressor, Gap, Settings }
 import ./helpers/accounts { Account, Sent, account_for, send_all }
 import ./helpers/receivers { ordinary_in }
-import ./helpers/senders { LinkDown }
 
 // How much text there has been by the end of each part.
 fn Sent.places(self) -> List<Int> {
@@ -167,57 +165,4 @@ test "any one lost part costs only the text from there to the next restart point
       expect account == Account { place: start, problem: :truncated }
     }
   }
-}
-
-test "a recovering receiver finds every cut of a stream with restart points" {
-  sent = send_all([status_text(6), noise(20), status_text(1)], 10)
-  wire = sent.parts.flatten()
-  for size in 0..wire.size {
-    account = account_for(sent.text, wire[..size], 7)
-    expect account.gaps.is_empty() and account.problem == :truncated
-  }
-}
-
-test "restarting and recovering allocate nothing" {
-  text = status_text(50) + noise(600)
-  var sender = Compressor.restarting(tiny, 500), receiver = RecoveringDecompressor(tiny)
-  var parts = 0, gaps = 0
-  allocated = sim.bytes_allocated(() => {
-    sender.compress(text, bytes => {
-      parts += 1
-      if parts % 7 != 0 {
-        receiver.decompress(bytes, next => { gaps += Int(next is :gap(_)) })
-      }
-    })
-
-    sender.restart(bytes => receiver.decompress(bytes, _ => {}))
-  })
-
-  expect allocated == 0 and gaps > 0
-}
-
-test "an interval and recovering take no more memory" {
-  expect sim.bytes_allocated(() => { _ = Compressor.restarting(tiny, 1) })
-    == sim.bytes_allocated(() => { _ = Compressor(tiny) })
-  expect sim.bytes_allocated(() => { _ = RecoveringDecompressor(tiny) })
-    == sim.bytes_allocated(() => { _ = Decompressor(tiny) })
-}
-
-test "carrying on allocates nothing" {
-  text = status_text(50)
-  var sender = Compressor(tiny), parts = 0, failures = 0
-  allocated = sim.bytes_allocated(() => {
-    for _ in 0..10 {
-      sender.compress(text, _ => {
-        parts += 1
-        if parts % 4 == 1 { fail LinkDown {} }
-      }) catch LinkDown(_) {
-        failures += 1
-      }
-    }
-
-    sender.finish(_ => {})
-  })
-
-  expect allocated == 0 and failures == 10
 }

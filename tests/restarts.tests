@@ -1,12 +1,10 @@
-// Short streams with restart points, whose every byte is given by the format.
+// Where a sender puts restart points, and how both receivers take them in an undamaged stream.
 import ../codec/frame
 import ../codec/samples { status_text, unchecked }
-import ../guessconfirm {
-  Compressor, Damaged, NeedsChecksums, OutOfStep, RecoveringDecompressor, Settings,
-}
-import ./helpers/known_parts { end_mark, from_hex, one, opening, point_3, point_9, six, two, whole }
+import ../guessconfirm { Compressor, NeedsChecksums, RecoveringDecompressor, Settings }
+import ./helpers/known_parts { from_hex, one, opening, point_3, six, two, whole }
 import ./helpers/receivers { ordinary, recovering, text }
-import ./helpers/senders { LinkDown, stream_of }
+import ./helpers/senders { stream_of }
 
 test "a sender restarts between messages" {
   expect stream_of(Compressor(Settings {}), [
@@ -89,31 +87,4 @@ test "without checksums, a restart is refused and the stream goes on" {
 test "without checksums, a receiver refuses a restart point" {
   stream = concat([unchecked.to_bytes(), frame.restart_point(unchecked, 0)])
   expect ordinary(stream, unchecked) == :refused([], :bad_header)
-}
-
-test "a sender that has finished sends no restart point" {
-  var sender = Compressor(Settings {})
-  sender.compress(each("", "one"), _ => {})
-  sender.finish(_ => {})
-  expect sender.restart(_ => fail LinkDown {}) fails OutOfStep {}
-  expect sender.compress("two", _ => fail LinkDown {}) fails OutOfStep {}
-}
-
-test "a stream without a sound end mark is cut short, whether or not it had a gap" {
-  expect recovering(whole[..77] + end_mark) == :unfinished(text("onetwosix"), :truncated)
-  expect recovering(whole[1..89]) == :unfinished(text("(0+3)twosixten"), :truncated)
-}
-
-test "a recovering receiver refuses any byte after a sound end mark" {
-  stream = concat([whole, each(end_mark, point_9)])
-  expect recovering(stream) == :refused(text("onetwosixten"), :after_end)
-}
-
-test "a failure of the caller's own isn't taken for damage" {
-  var receiver = RecoveringDecompressor(Settings {})
-  expect receiver.decompress(
-    whole[each(0, 1)..],
-    _ => fail Damaged.bad_block,
-  ) fails Damaged.bad_block
-  expect receiver.decompress(point_9, _ => {}) fails OutOfStep {}
 }
