@@ -15,6 +15,23 @@ test "a trial prints its settings" with scenarios {
   })
 }
 
+test "a trial with too small an allowance says what's needed" with scenarios {
+  scenarios.run(main, autostart: false, () => {
+    stderr = "error: the memory allowance is 14079 bytes, but the smallest tables need 14080\n"
+    expect run_command("trial 14079", input: "ok") == CommandResult { exit_code: 1, stderr }
+  })
+}
+
+test "a settings file with a byte too few or too many is refused" with scenarios {
+  contents = each(copy opening[..8], concat([opening, "\n"]))
+  scenarios.run(main, autostart: false, () => {
+    write_file("link", contents)
+    refusal = CommandResult { exit_code: 1, stderr: "error: that isn't a settings file\n" }
+    expect run_command("compress link", input: "one") == refusal
+    expect run_command("restore link", input: whole) == refusal
+  })
+}
+
 test "text goes through both ends, and a stream that's cut short is an error" with scenarios {
   scenarios.run(main, autostart: false, () => {
     write_file("link", unchecked.to_bytes())

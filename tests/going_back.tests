@@ -70,6 +70,10 @@ test "a new stream is noticed by its 40th byte" {
   expect recovering(concat([opening, one, whole[..40]])) == :refused(text("one"), :went_back)
 }
 
+test "a new stream that stops at its 39th byte only leaves the old one cut short" {
+  expect recovering(concat([opening, one, whole[..39]])) == :unfinished(text("one"), :truncated)
+}
+
 test "a sender that's replaced between parts gives just what it would if it had only stopped" (
   drawn: List<List<Piece>>,
   spacings: (u8, u8),

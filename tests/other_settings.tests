@@ -75,6 +75,20 @@ test "a sound restart point with other settings fails for good" {
   expect recovering(stream) == :refused(text("one"), :different_settings)
 }
 
+test "a new sender that has other settings fails for good at its first restart point" {
+  sender = Compressor(Settings { long_table_bits: 11 })
+  second = stream_of(sender, [:compress("one"), :compress("two"), :restart, :compress("six")])
+  expect second.size == 60
+  expect recovering(concat([opening, one, second])) == :refused(text("one"), :different_settings)
+}
+
+test "a sound restart point of another version has other settings, to a recovering receiver" {
+  version_4 = from_hex("01 47430404020c0a1001 0300000000000000 8e7bd268")
+  stream = concat([opening, one, version_4, two])
+  expect recovering(stream) == :refused(text("one"), :different_settings)
+  expect ordinary(stream) == :refused(text("one"), :wrong_checksum)
+}
+
 test "an undamaged stream with other settings gives nothing, even if its text has a restart point" {
   other = each(unchecked, Settings { long_table_bits: 11 })
   message = concat([one, point_3, two, six])

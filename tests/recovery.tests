@@ -86,3 +86,25 @@ test "a stream that ends while a damaged header keeps the receiver waiting is cu
   receiver.decompress(stream, _ => {})
   expect not receiver.is_skipping()
 }
+
+test "a frame that has lost a last byte of 01 takes the next restart point's first, and damages it" {
+  cut_abq = from_hex("066162715ae091")
+  rest = concat([point_3, two, six, point_9, ten, end_mark])
+  expect recovering(concat([opening, cut_abq, [1], rest])) == :whole(text("abqtwosixten"))
+  expect recovering(concat([opening, cut_abq, rest]))
+    == :unfinished(text("abq(3+6)ten"), :text_missing)
+  expect recovering(concat([opening, cut_abq, point_3, two, six]))
+    == :unfinished(text("abq"), :truncated)
+}
+
+test "an impossible header starts the skipping only when the byte after it arrives" {
+  (header, is_possible) = each(("ffffff", false), ("828002", false), ("808002", true))
+  var receiver = RecoveringDecompressor(Settings {}), got = List<u8>()
+  for piece in pieces_of(concat([opening, one, from_hex(header)])) {
+    recover(edit receiver, piece, edit got)
+  }
+
+  expect not receiver.is_skipping()
+  recover(edit receiver, [0], edit got)
+  expect got == "one" and receiver.is_skipping() == not is_possible
+}

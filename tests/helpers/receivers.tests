@@ -38,7 +38,10 @@ pub fn ordinary_in(pieces: [[u8]], settings: Settings) -> Outcome {
 // What a new recovering receiver makes of a stream, which mustn't depend on how that's split.
 pub fn recovering(stream: [u8], settings: Settings = Settings {}) -> Outcome {
   outcome = recovering_in([stream], settings)
-  expect recovering_in(stream.chunks(1).list(), settings) == outcome
+  for size in [1, 7] {
+    expect recovering_in(stream.chunks(size).list(), settings) == outcome
+  }
+
   outcome
 }
 
