@@ -59,7 +59,7 @@ pub spec fn Packer.heap_size(self) -> Int { @guesser.heap_size() + @code.table_s
 // Writes the packed block at the start of `buffer` and returns its size, or none if that wouldn't
 // be smaller than the block. Either way, the tables and the code learn the whole block.
 pub simd fn Packer.pack(edit self, block: [u8], edit buffer: [u8]) -> BlockSize? {
-  require buffer.size >= block.size + bits.padding
+  require block.size <= @guesser.block_size(), buffer.size >= block.size + bits.padding
   spec start = (old self).model()
   proved require 0 < block.size <= @model().block_size()
   claim if result is some(size) { size < block.size and buffer[..size] == start.packed(block) }
@@ -115,6 +115,7 @@ pub spec fn Unpacker.heap_size(self) -> Int { @guesser.heap_size() + @code.table
 
 // Changes the tables and the code just as the sender's `pack` did.
 pub simd fn Unpacker.learn(edit self, block: [u8]) {
+  require block.size <= @guesser.block_size()
   spec start = (old self).model()
   proved require @is_sound() and 0 < block.size <= @model().block_size()
   claim @model() == start.after(block)

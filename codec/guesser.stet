@@ -139,7 +139,7 @@ pub fn Guesser.agrees_with(self, other: Guesser) -> Bool {
   }
 }
 
-fn Guesser.block_size(self) -> BlockSize {
+pub fn Guesser.block_size(self) -> BlockSize {
   match self {
     :narrow(window) => window.block_size
     :wide(window) => window.block_size
