@@ -12,7 +12,8 @@ fn transfer(edit sender: Packer, edit receiver: Unpacker, block: [u8]) -> Bool {
   }
 
   expect receiver.latest(block.size) == block
-  expect receiver.code.agrees_with(sender.code) and receiver.guesser.agrees_with(sender.guesser)
+  expect prefix_code.codes_agree(receiver.code.value, sender.code.value)
+  expect guesser.guessers_agree(receiver.guesser, sender.guesser)
   packed_size is not none
 }
 

@@ -130,15 +130,6 @@ pub fn Guesser.latest(self, count: BlockSize) -> [u8] {
   }
 }
 
-// Whether two ends will make the same guesses from here on.
-pub fn Guesser.agrees_with(self, other: Guesser) -> Bool {
-  match (self, other) {
-    (:narrow(ours), :narrow(theirs)) => ours.agrees_with(theirs)
-    (:wide(ours), :wide(theirs)) => ours.agrees_with(theirs)
-    else => false
-  }
-}
-
 pub fn Guesser.block_size(self) -> BlockSize {
   match self {
     :narrow(window) => window.block_size
@@ -326,10 +317,6 @@ inline fn Window.restore(
 
   @size = at
   at - start
-}
-
-fn Window.agrees_with(self, other: Window<P>) -> Bool {
-  @long == other.long and @short == other.short and @history[..@size] == other.history[..other.size]
 }
 
 // Whether a full block would fit. It can't go by the next block's real size, which the receiver

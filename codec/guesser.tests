@@ -16,11 +16,24 @@ fn Guesser.bytes_for(edit self, tokens: [Token]) -> List<u8> {
   copy @latest(size)
 }
 
+// Whether two ends will make the same guesses from here on.
+pub fn guessers_agree(receiver: Guesser, sender: Guesser) -> Bool {
+  match (receiver, sender) {
+    (:narrow(ours), :narrow(theirs)) => ours.agrees_with(theirs)
+    (:wide(ours), :wide(theirs)) => ours.agrees_with(theirs)
+    else => false
+  }
+}
+
+fn Window.agrees_with(self, other: Window<P>) -> Bool {
+  @long == other.long and @short == other.short and @history[..@size] == other.history[..other.size]
+}
+
 fn expect_round_trip(text: [u8]) {
   var sender = Guesser(tiny), receiver = Guesser(tiny)
   for block in text.chunks(tiny.block_size()) {
     expect receiver.bytes_for(sender.tokens_for(block)) == block
-    expect receiver.agrees_with(sender)
+    expect guessers_agree(receiver, sender)
   }
 }
 

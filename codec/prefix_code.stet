@@ -194,17 +194,6 @@ simd fn Decoder.rebuild(edit self) {
   })
 }
 
-// Whether this reads what the sender writes, and will go on doing so.
-pub fn Decoder.agrees_with(self, sender: Encoder) -> Bool {
-  for symbol, word in sender.codewords {
-    start = Int(word.bits) * span_of(word.size)
-    entries = @lookup.slice(start, start + span_of(word.size)) else return false
-    if entries.any(entry => entry != Entry(symbol, word.size)) { return false }
-  }
-
-  @tally == sender.tally
-}
-
 // How often each symbol has come lately, and when the code is next rebuilt from that.
 type Tally {
   counts: [u32; symbol_count] = [0; symbol_count],

@@ -7,6 +7,17 @@ fn code_for(counts: [(Symbol, u32)]) -> Encoder {
   code
 }
 
+// Whether the receiver reads what the sender writes, and will go on doing so.
+pub fn codes_agree(receiver: Decoder, sender: Encoder) -> Bool {
+  for symbol, word in sender.codewords {
+    start = Int(word.bits) * span_of(word.size)
+    entries = receiver.lookup.slice(start, start + span_of(word.size)) else return false
+    if entries.any(entry => entry != Entry(symbol, word.size)) { return false }
+  }
+
+  receiver.tally == sender.tally
+}
+
 // Every symbol reads back whatever follows it, and no pattern of bits is left without a symbol.
 fn expect_complete(code: Encoder) {
   expect code.codewords.sum(word => 4096 >> word.size) == 4096
