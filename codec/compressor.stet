@@ -8,6 +8,14 @@ import ./settings { Settings }
 // A number of bytes of text.
 pub type RestartInterval = Int where it >= 1
 
+// When a sender has to send a restart point, because `send` has failed since its latest one.
+type OwedRestart =
+  | not_owed
+  | before_next_block
+
+  // Some text was given up before it was put in a frame, so the end mark wouldn't show its loss.
+  | before_next_block_or_end
+
 // The sending end of one stream.
 pub type Compressor {
   settings: Settings,
@@ -20,12 +28,11 @@ pub type Compressor {
   count: u64 = 0,
   count_at_restart: u64 = 0,
   interval: RestartInterval? = none,
-  internal readonly is_in_step: Bool = true,
+  owed_restart: OwedRestart = :not_owed,
 
-  // Whether, since the latest restart point, `send` has failed, and whether that cost any text that
-  // hadn't been put in a frame.
-  internal readonly has_been_refused: Bool = false,
-  has_unframed_text: Bool = false,
+  // This is false while a call is under way. It stays so after `finish`, even if that succeeds, and
+  // after `send` has failed in a stream without checksums. Calls then fail with OutOfStep.
+  internal readonly is_usable: Bool = true,
 
   // For the claims, every block that has been compressed and every byte of the stream. A refused
   // frame is part of the stream, like a lost one, but a refused opening or restart point isn't.
@@ -37,7 +44,7 @@ pub type Compressor {
   claim @coder.first_model() == first_state(@settings).coder
   claim (@checksum is not none) == @settings.has_checksums
   claim @interval is none or @settings.has_checksums
-  claim if @has_been_refused { @settings.has_checksums } else { not @has_unframed_text }
+  claim @owed_restart is :not_owed or @settings.has_checksums
 
 internal spec fn Compressor.model(self) -> StreamModel {
   StreamModel { settings: @settings, coder: @coder.model(), checksum: @checksum, count: @count }
@@ -63,7 +70,7 @@ internal spec data Start { model: StreamModel, blocks: [[u8]], sent: [u8], owes_
 
 internal spec fn Compressor.here(self) -> Start {
   sent = if @has_opened { @sent } else { @sent + frame.opening(@settings) }
-  Start { model: @model(), blocks: @blocks, sent, owes_restart: @has_been_refused }
+  Start { model: @model(), blocks: @blocks, sent, owes_restart: @owes_restart() }
 }
 
 // Whether its state and all that it has sent since then are the model's for its new blocks, which
@@ -77,13 +84,13 @@ internal spec fn Compressor.goes_on_from(self, start: Start) -> Bool {
   @model() == start.model.after_all(added)
     and @sent == start.sent + start.model.frames_for(added)
     and if start.owes_restart {
-      if added.size == 0 { @has_been_refused } else { added[0] == [] }
+      if added.size == 0 { @owes_restart() } else { added[0] == [] }
     }
 }
 
 pub fn Compressor.new(settings: Settings) -> Compressor {
   claim result.coder.heap_size() + result.buffer.size <= settings.memory_needed()
-  claim result.is_in_step and result.follows_model(settings) and result.blocks == []
+  claim result.is_usable and result.follows_model(settings) and result.blocks == []
 
   buffer = List.filled(frame.buffer_size(settings), u8(0))
   checksum = frame.first_checksum(settings)
@@ -96,7 +103,7 @@ pub fn Compressor.restarting(settings: Settings, interval: RestartInterval) -> C
     fails NeedsChecksums {
   claim succeeds == settings.has_checksums
   claim if succeeds {
-    result.is_in_step and result.follows_model(settings) and result.blocks == []
+    result.is_usable and result.follows_model(settings) and result.blocks == []
   }
 
   if not settings.has_checksums { fail NeedsChecksums {} }
@@ -112,8 +119,8 @@ pub fn Compressor.restarting(settings: Settings, interval: RestartInterval) -> C
 // restart point just before its next block. Without them, later calls fail with OutOfStep.
 pub fn Compressor.compress<E>(edit self, plain: [u8], send: fn([u8]) fails E) fails E | OutOfStep {
   spec was_sound = (old self).follows_model(old @settings)
-  claim (fails OutOfStep) == not old @is_in_step
-  claim @is_in_step == (old @is_in_step and (succeeds or @settings.has_checksums))
+  claim (fails OutOfStep) == not old @is_usable
+  claim @is_usable == (old @is_usable and (succeeds or @settings.has_checksums))
   claim @settings == old @settings
   claim if succeeds { joined(@blocks) == joined(old @blocks) + plain }
   claim if succeeds and was_sound { @follows_model(@settings) }
@@ -122,13 +129,13 @@ pub fn Compressor.compress<E>(edit self, plain: [u8], send: fn([u8]) fails E) fa
   claim if succeeds and plain.size > 0 { @goes_on_from((old self).here()) }
 
   // Text that's given up keeps its place.
-  claim if @is_in_step { @count == old @count +% u64(plain.size) }
-  claim if @is_in_step and fails { @has_been_refused }
+  claim if @is_usable { @count == old @count +% u64(plain.size) }
+  claim if @is_usable and fails { @owes_restart() }
 
-  if not @is_in_step { fail OutOfStep {} }
+  if not @is_usable { fail OutOfStep {} }
   if plain.is_empty() { return }
 
-  @is_in_step = false
+  @is_usable = false
   count_at_end = @count +% u64(plain.size)
   {
     @open(send)
@@ -149,7 +156,7 @@ pub fn Compressor.compress<E>(edit self, plain: [u8], send: fn([u8]) fails E) fa
     fail failure
   }
 
-  @is_in_step = true
+  @is_usable = true
 }
 
 // Calls `send` with a restart point, from which a receiver can go on whatever it has missed. The
@@ -159,18 +166,18 @@ pub fn Compressor.compress<E>(edit self, plain: [u8], send: fn([u8]) fails E) fa
 // fails, and a restart point then goes just before its next block.
 pub fn Compressor.restart<E>(edit self, send: fn([u8]) fails E)
     fails E | OutOfStep | NeedsChecksums {
-  claim (fails OutOfStep) == not old @is_in_step
-  claim (fails NeedsChecksums) == (old @is_in_step and not @settings.has_checksums)
+  claim (fails OutOfStep) == not old @is_usable
+  claim (fails NeedsChecksums) == (old @is_usable and not @settings.has_checksums)
   claim if (fails OutOfStep) or (fails NeedsChecksums) { identical(self, old self) }
-  claim @is_in_step == old @is_in_step and @count == old @count and @settings == old @settings
-  claim if @is_in_step and @settings.has_checksums { @has_been_refused == fails }
+  claim @is_usable == old @is_usable and @count == old @count and @settings == old @settings
+  claim if @is_usable and @settings.has_checksums { @owes_restart() == fails }
   claim @blocks == if succeeds { old @blocks + [[]] } else { old @blocks }
   claim if (old self).follows_model(old @settings) { @follows_model(old @settings) }
 
-  if not @is_in_step { fail OutOfStep {} }
+  if not @is_usable { fail OutOfStep {} }
   if not @settings.has_checksums { fail NeedsChecksums {} }
 
-  @is_in_step = false
+  @is_usable = false
   {
     @open(send)
     @send_restart_point(send)
@@ -179,7 +186,7 @@ pub fn Compressor.restart<E>(edit self, send: fn([u8]) fails E)
     fail failure
   }
 
-  @is_in_step = true
+  @is_usable = true
 }
 
 // Ends the stream, by calling `send` with its end mark. Without that, the receiver takes the stream
@@ -188,11 +195,12 @@ pub fn Compressor.restart<E>(edit self, send: fn([u8]) fails E)
 //
 // Later calls fail with OutOfStep, even if `send` fails.
 pub fn Compressor.finish<E>(edit self, send: fn([u8]) fails E) fails E | OutOfStep {
-  claim (fails OutOfStep) == not old @is_in_step
-  claim not @is_in_step
-  claim if not old @has_unframed_text { @model() == (old self).model() }
+  spec is_point_owed = old @owed_restart == :before_next_block_or_end
+  claim (fails OutOfStep) == not old @is_usable
+  claim not @is_usable
+  claim if not is_point_owed { @model() == (old self).model() }
   claim if succeeds {
-    point = if old @has_unframed_text { frame.restart_bytes(@settings, @count) } else { [] }
+    point = if is_point_owed { frame.restart_bytes(@settings, @count) } else { [] }
     @sent == (old self).here().sent + point + frame.end_mark(@checksum)
   }
 
@@ -200,13 +208,13 @@ pub fn Compressor.finish<E>(edit self, send: fn([u8]) fails E) fails E | OutOfSt
     @sent == frame.stream_for(@settings, @blocks)
   }
 
-  if not @is_in_step { fail OutOfStep {} }
+  if not @is_usable { fail OutOfStep {} }
 
-  @is_in_step = false
+  @is_usable = false
   @open(send)
 
-  // No checksum covers that text, so without a count the receiver could call the rest whole.
-  if @has_unframed_text { @send_restart_point(send) }
+  // No checksum covers the unframed text, so without a count the rest could be called whole.
+  if @owed_restart is :before_next_block_or_end { @send_restart_point(send) }
   size = @write_end_mark()
   send(@written(0, size))
   @sent = proof_only(@sent + @buffer[..size])
@@ -249,15 +257,20 @@ fn Compressor.send_block<E>(edit self, block: [u8], send: fn([u8]) fails E) fail
 fn Compressor.carry_on_from(edit self, count: u64) {
   proved require @settings.has_checksums
 
-  @has_been_refused = true
-  if count != @count { @has_unframed_text = true }
+  if count != @count {
+    @owed_restart = :before_next_block_or_end
+  } else if @owed_restart is :not_owed {
+    @owed_restart = :before_next_block
+  }
+
   @count = count
-  @is_in_step = true
+  @is_usable = true
 }
 
+fn Compressor.owes_restart(self) -> Bool { @owed_restart is not :not_owed }
+
 fn Compressor.is_restart_due(self) -> Bool {
-  @has_been_refused
-    or (@interval is some(interval) and @count -% @count_at_restart >= u64(interval))
+  @owes_restart() or (@interval is some(interval) and @count -% @count_at_restart >= u64(interval))
 }
 
 // Nothing is forgotten unless the restart point gets out.
@@ -282,8 +295,7 @@ fn Compressor.start_afresh(edit self) {
   @coder.forget()
   @checksum = frame.restart_checksum(@settings, @count)
   @count_at_restart = @count
-  @has_been_refused = false
-  @has_unframed_text = false
+  @owed_restart = :not_owed
   @blocks = proof_only(@blocks + [[]])
   @sent = proof_only(@sent + frame.restart_bytes(@settings, @count))
 }
@@ -307,7 +319,7 @@ internal fn Compressor.write_frame(edit self, block: [u8]) -> (Int, Int) {
     and @sent == old @sent + @buffer[result.0..result.1]
   claim if @has_opened and (old self).follows_model(@settings) { @follows_model(@settings) }
   claim every start: Start {
-    if not @has_been_refused and (old self).goes_on_from(start) { @goes_on_from(start) }
+    if not @owes_restart() and (old self).goes_on_from(start) { @goes_on_from(start) }
   }
 
   claim never allocates

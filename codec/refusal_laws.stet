@@ -40,7 +40,7 @@ pub fn sender_carries_on(
 // out, any restart point that it owes, and the model's frames.
 pub fn next_message_is_sent(edit sender: Compressor, message: [u8], edit wire: List<u8>) {
   proved require wire == sender.sent
-  claim if old sender.is_in_step and message.size > 0 {
+  claim if old sender.is_usable and message.size > 0 {
     succeeds
       and wire == sender.sent
       and sender.goes_on_from((old sender).here())
@@ -51,7 +51,7 @@ pub fn next_message_is_sent(edit sender: Compressor, message: [u8], edit wire: L
 }
 
 spec fn agrees(sender: Compressor, settings: Settings, ledger: Ledger) -> Bool {
-  sender.is_in_step
+  sender.is_usable
     and sender.model().settings == settings
     and sender.model().count == ledger.place
     and if ledger.has_just_failed { sender.here().owes_restart }

@@ -103,7 +103,7 @@ internal fn send_all(settings: Settings, plan: Plan) -> (Compressor, List<u8>) {
 // The same for a sender that hasn't finished.
 internal fn send_messages(settings: Settings, plan: Plan) -> (Compressor, List<u8>) {
   claim succeeds
-    and result.0.is_in_step
+    and result.0.is_usable
     and result.0.follows_model(settings)
     and joined(result.0.blocks) == joined(plan.messages)
     and result.1 == result.0.sent
@@ -115,7 +115,7 @@ internal fn send_messages(settings: Settings, plan: Plan) -> (Compressor, List<u
 
   for sent, message in plan.messages {
     // The wire is the model's for the sender's blocks, and they make up the messages so far.
-    invariant sender.is_in_step and sender.follows_model(settings) and wire == sender.sent
+    invariant sender.is_usable and sender.follows_model(settings) and wire == sender.sent
     invariant joined(sender.blocks) == joined(plan.messages[..sent])
 
     if plan.restarts_before.get(sent) == true {
