@@ -32,14 +32,6 @@ expect max_match == min_extended_match + (1 << extension_bits) - 1
 pub type Packer { guesser: Guesser, code: Box<Encoder> }
   claim @model().is_sound() and @code.is_built()
 
-pub spec fn Packer.model(self) -> CoderModel {
-  CoderModel { guesses: @guesser.model(), code: @code.model() }
-}
-
-pub spec fn Packer.first_model(self) -> CoderModel {
-  CoderModel { guesses: @guesser.first_model(), code: prefix_code.first_code() }
-}
-
 pub fn Packer.new(settings: Settings) -> Packer {
   claim result.model() == result.first_model() == first_coder(settings)
 
@@ -53,8 +45,6 @@ pub fn Packer.forget(edit self) {
   @guesser.forget()
   @code.forget()
 }
-
-pub spec fn Packer.heap_size(self) -> Int { @guesser.heap_size() + @code.table_size() }
 
 // Writes the packed block at the start of `buffer` and returns its size, or none if that wouldn't
 // be smaller than the block. Either way, the tables and the code learn the whole block.
@@ -86,17 +76,6 @@ pub simd fn Packer.pack(edit self, block: [u8], edit buffer: [u8]) -> BlockSize?
 
 pub type Unpacker { guesser: Guesser, code: Box<Decoder> }
 
-pub spec fn Unpacker.model(self) -> CoderModel {
-  CoderModel { guesses: @guesser.model(), code: @code.model() }
-}
-
-// This holds until `unpack` refuses a block.
-pub spec fn Unpacker.is_sound(self) -> Bool { @model().is_sound() and @code.is_built() }
-
-pub spec fn Unpacker.first_model(self) -> CoderModel {
-  CoderModel { guesses: @guesser.first_model(), code: prefix_code.first_code() }
-}
-
 pub fn Unpacker.new(settings: Settings) -> Unpacker {
   claim result.model() == result.first_model() == first_coder(settings) and result.is_sound()
 
@@ -110,8 +89,6 @@ pub fn Unpacker.forget(edit self) {
   @guesser.forget()
   @code.forget()
 }
-
-pub spec fn Unpacker.heap_size(self) -> Int { @guesser.heap_size() + @code.table_size() }
 
 // Changes the tables and the code just as the sender's `pack` did.
 pub simd fn Unpacker.learn(edit self, block: [u8]) {

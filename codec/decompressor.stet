@@ -34,10 +34,6 @@ pub type Decompressor {
   claim @filled + @end_mark_taken <= @buffer.size
   claim if @is_in_step { @is_ready() }
 
-internal spec fn Decompressor.model(self) -> StreamModel {
-  StreamModel { settings: @settings, coder: @coder.model(), checksum: @checksum, count: @count }
-}
-
 // It refuses a stream unless these are the sender's settings too.
 pub fn Decompressor.new(settings: Settings) -> Decompressor {
   claim result.coder.heap_size() + result.buffer.size <= settings.memory_needed()

@@ -46,28 +46,6 @@ pub fn Guesser.new(settings: Settings) -> Guesser {
   }
 }
 
-pub spec fn Guesser.heap_size(self) -> Int {
-  match self {
-    :narrow(window) => window.history.size + 2 * window.slot_count()
-    :wide(window) => window.history.size + 4 * window.slot_count()
-  }
-}
-
-pub spec fn Guesser.model(self) -> GuessModel {
-  match self {
-    :narrow(window) => window.model()
-    :wide(window) => window.model()
-  }
-}
-
-// The model that it began with. This goes only by what never changes.
-pub spec fn Guesser.first_model(self) -> GuessModel {
-  match self {
-    :narrow(window) => window.first_model()
-    :wide(window) => window.first_model()
-  }
-}
-
 // The tokens that have passed through a call's function so far, for that function's invariants.
 pub type TokenLog = ProofOnly<List<Token>>
 
@@ -187,8 +165,6 @@ inline fn Window.forget(edit self) {
   @long.forget()
   @short.forget()
 }
-
-spec fn Window.slot_count(self) -> Int { @long.positions.size + @short.positions.size }
 
 inline fn Window.scan(edit self, block: [u8], edit log: TokenLog, emit: fn(Token)) {
   require block.size <= @block_size, @has_room()

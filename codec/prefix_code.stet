@@ -38,14 +38,6 @@ pub type Encoder {
   sizes: ProofOnly<List<u8>> = proof_only([]),
 }
 
-pub spec fn Encoder.model(self) -> CodeModel { @tally.model(@sizes) }
-
-pub spec fn Encoder.is_built(self) -> Bool {
-  opaque
-
-  has_codewords(@codewords, @sizes, symbol_count)
-}
-
 pub fn Encoder.new() -> Encoder {
   claim result.model() == first_code() and result.model().is_sound(0) and result.is_built()
 
@@ -60,8 +52,6 @@ pub fn Encoder.forget(edit self) {
   @tally = Tally {}
   @rebuild()
 }
-
-pub spec fn Encoder.table_size(self) -> Int { 4 * @tally.counts.size + 4 * @codewords.size }
 
 pub inline fn Encoder.count(edit self, symbol: Symbol) {
   claim if (old self).model().is_sound(max_block_size) {
@@ -113,14 +103,6 @@ pub type Decoder {
   sizes: ProofOnly<List<u8>> = proof_only([]),
 }
 
-pub spec fn Decoder.model(self) -> CodeModel { @tally.model(@sizes) }
-
-pub spec fn Decoder.is_built(self) -> Bool {
-  opaque
-
-  has_entries(@lookup, @sizes, symbol_count)
-}
-
 pub fn Decoder.new() -> Decoder {
   claim result.model() == first_code() and result.model().is_sound(0) and result.is_built()
 
@@ -135,8 +117,6 @@ pub fn Decoder.forget(edit self) {
   @tally = Tally {}
   @rebuild()
 }
-
-pub spec fn Decoder.table_size(self) -> Int { 4 * @tally.counts.size + 2 * @lookup.size }
 
 pub inline fn Decoder.count(edit self, symbol: Symbol) {
   claim if (old self).model().is_sound(max_block_size) {
@@ -199,15 +179,6 @@ type Tally {
   counts: [u32; symbol_count] = [0; symbol_count],
   interval: Size = first_interval,
   bytes_since_rebuild: Size = 0,
-}
-
-spec fn Tally.model(self, sizes: [u8]) -> CodeModel {
-  CodeModel {
-    sizes,
-    counts: @counts,
-    interval: @interval,
-    bytes_since_rebuild: @bytes_since_rebuild,
-  }
 }
 
 // A count never wraps, since both ends are proved to follow CodeModel, whose counts don't. A guard

@@ -184,3 +184,26 @@ proof fn fields_are_next(token: Token, sizes: [u8], buffer: [u8], position: Int)
   claim has_bits(buffer, position + size, extra_bits(token))
   claim token_bits(sizes, token).size == size + extra_bits(token).size
 }
+
+pub spec fn Packer.model(self) -> CoderModel {
+  CoderModel { guesses: @guesser.model(), code: @code.model() }
+}
+
+pub spec fn Packer.first_model(self) -> CoderModel {
+  CoderModel { guesses: @guesser.first_model(), code: prefix_code.first_code() }
+}
+
+pub spec fn Packer.heap_size(self) -> Int { @guesser.heap_size() + @code.table_size() }
+
+pub spec fn Unpacker.model(self) -> CoderModel {
+  CoderModel { guesses: @guesser.model(), code: @code.model() }
+}
+
+// This holds until `unpack` refuses a block.
+pub spec fn Unpacker.is_sound(self) -> Bool { @model().is_sound() and @code.is_built() }
+
+pub spec fn Unpacker.first_model(self) -> CoderModel {
+  CoderModel { guesses: @guesser.first_model(), code: prefix_code.first_code() }
+}
+
+pub spec fn Unpacker.heap_size(self) -> Int { @guesser.heap_size() + @code.table_size() }

@@ -163,3 +163,32 @@ spec fn has_entries(lookup: [Entry], sizes: [u8], done: Int) -> Bool {
     }
   }
 }
+
+pub spec fn Encoder.model(self) -> CodeModel { @tally.model(@sizes) }
+
+pub spec fn Encoder.is_built(self) -> Bool {
+  opaque
+
+  has_codewords(@codewords, @sizes, symbol_count)
+}
+
+pub spec fn Encoder.table_size(self) -> Int { 4 * @tally.counts.size + 4 * @codewords.size }
+
+pub spec fn Decoder.model(self) -> CodeModel { @tally.model(@sizes) }
+
+pub spec fn Decoder.is_built(self) -> Bool {
+  opaque
+
+  has_entries(@lookup, @sizes, symbol_count)
+}
+
+pub spec fn Decoder.table_size(self) -> Int { 4 * @tally.counts.size + 2 * @lookup.size }
+
+spec fn Tally.model(self, sizes: [u8]) -> CodeModel {
+  CodeModel {
+    sizes,
+    counts: @counts,
+    interval: @interval,
+    bytes_since_rebuild: @bytes_since_rebuild,
+  }
+}

@@ -1,6 +1,10 @@
 // How a receiver that's given an undamaged stream, in pieces of any size, keeps up with the model.
 part of decompressor
 
+internal spec fn Decompressor.model(self) -> StreamModel {
+  StreamModel { settings: @settings, coder: @coder.model(), checksum: @checksum, count: @count }
+}
+
 spec fn Decompressor.pending(self) -> [u8] { @buffer[..min(@filled, @buffer.size)] }
 
 // Whether it can take any more input, damaged or not.

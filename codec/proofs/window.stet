@@ -1,4 +1,4 @@
-// Ties a Window's padded history and its tables to the model.
+// Ties a Guesser, and its Window's padded history and tables, to the model.
 part of guesser
 
 spec fn GuessTable.model(self) -> TableModel {
@@ -170,3 +170,27 @@ proof fn step_shifts_in(context: u64, newest: u64, size: Int) {
   spec step = context_steps[size]
   claim shifted_in(context, newest, size) == (context *% step.factor) | (newest & step.new_bytes)
 }
+
+pub spec fn Guesser.heap_size(self) -> Int {
+  match self {
+    :narrow(window) => window.history.size + 2 * window.slot_count()
+    :wide(window) => window.history.size + 4 * window.slot_count()
+  }
+}
+
+pub spec fn Guesser.model(self) -> GuessModel {
+  match self {
+    :narrow(window) => window.model()
+    :wide(window) => window.model()
+  }
+}
+
+// The model that it began with. This goes only by what never changes.
+pub spec fn Guesser.first_model(self) -> GuessModel {
+  match self {
+    :narrow(window) => window.first_model()
+    :wide(window) => window.first_model()
+  }
+}
+
+spec fn Window.slot_count(self) -> Int { @long.positions.size + @short.positions.size }
