@@ -1,9 +1,9 @@
 // The laws of a sender whose function fails. Nothing calls these functions, which are only here for
 // their claims.
-import ./compressor { Compressor, RestartInterval }
-import ./frame { joined }
+import ../../compressor { Compressor, RestartInterval }
+import ../../frame { joined }
 import ./round_trip { send_message }
-import ./settings { Settings }
+import ../../settings { Settings }
 
 data LinkFull {}
 
@@ -12,7 +12,7 @@ data LinkFull {}
 pub data Call { message: [u8]?, room: Size }
 
 // What a caller knows: the size of all its messages so far, and whether its latest call failed.
-pub data Ledger { place: u64 = 0, has_just_failed: Bool = false }
+pub data CallsSoFar { place: u64 = 0, has_just_failed: Bool = false }
 
 // Whatever is refused, a sender with checksums stays usable, and counts all the text that it was
 // given, whether or not that got out. After a failure it owes a restart point.
@@ -20,20 +20,20 @@ pub fn sender_carries_on(
   settings: Settings,
   interval: RestartInterval?,
   calls: [Call],
-) -> (Compressor, Ledger) {
+) -> (Compressor, CallsSoFar) {
   claim if settings.has_checksums { succeeds and agrees(result.0, settings, result.1) }
 
-  var sender = Compressor(settings), ledger = Ledger {}
+  var sender = Compressor(settings), so_far = CallsSoFar {}
   if interval is some(size) { sender = Compressor.restarting(settings, size) }
   for call in calls {
-    invariant if settings.has_checksums { agrees(sender, settings, ledger) }
+    invariant if settings.has_checksums { agrees(sender, settings, so_far) }
 
-    ledger.has_just_failed = false
-    attempt(edit sender, call) catch LinkFull(_) { ledger.has_just_failed = true }
-    if call.message is some(text) { ledger.place +%= u64(text.size) }
+    so_far.has_just_failed = false
+    attempt(edit sender, call) catch LinkFull(_) { so_far.has_just_failed = true }
+    if call.message is some(text) { so_far.place +%= u64(text.size) }
   }
 
-  (sender, ledger)
+  (sender, so_far)
 }
 
 // Such a sender gives a link that has room all of its next message: the opening if that hasn't got
@@ -50,11 +50,11 @@ pub fn next_message_is_sent(edit sender: Compressor, message: [u8], edit wire: L
   send_message(edit sender, message, edit wire)
 }
 
-spec fn agrees(sender: Compressor, settings: Settings, ledger: Ledger) -> Bool {
+spec fn agrees(sender: Compressor, settings: Settings, so_far: CallsSoFar) -> Bool {
   sender.is_usable
     and sender.model().settings == settings
-    and sender.model().count == ledger.place
-    and if ledger.has_just_failed { sender.here().owes_restart }
+    and sender.model().count == so_far.place
+    and if so_far.has_just_failed { sender.here().owes_restart }
 }
 
 fn attempt(edit sender: Compressor, call: Call) {

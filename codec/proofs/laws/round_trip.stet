@@ -1,9 +1,9 @@
 // The laws that involve both ends. Nothing calls these functions, which are only here for their
 // claims. They call the real `compress`, `decompress` and `finish`.
-import ./compressor { Compressor, RestartInterval }
-import ./decompressor { Decompressor }
-import ./frame { Blocks, Damaged, NeedsChecksums, are_blocks, first_state, joined, stream_for }
-import ./settings { Settings }
+import ../../compressor { Compressor, RestartInterval }
+import ../../decompressor { Decompressor }
+import ../../frame { Blocks, Damaged, NeedsChecksums, are_blocks, first_state, joined, stream_for }
+import ../../settings { Settings }
 
 // What a sender is given. An empty message lets it restart twice running, or just before its end.
 // Without checksums, the interval is left out and each restart is refused.

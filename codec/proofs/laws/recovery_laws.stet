@@ -1,11 +1,11 @@
 // The laws of round_trip.stet, for a recovering receiver, and its own law about gaps. Nothing calls
 // these functions, which are only here for their claims.
-import ./decompressor { Decompressor }
-import ./frame { Blocks, Damaged, joined }
-import ./recovery { RecoveringDecompressor }
+import ../../decompressor { Decompressor }
+import ../../frame { Blocks, Damaged, joined }
+import ../../recovery { RecoveringDecompressor }
 import ./round_trip as ordinary { Plan, send_all, send_messages }
-import ./search { OtherStream }
-import ./settings { Settings }
+import ../../search { OtherStream }
+import ../../settings { Settings }
 
 // All that a caller's function has been given.
 type Delivered { text: List<u8> = [], has_gaps: Bool = false }
@@ -85,35 +85,35 @@ pub fn mismatched_ends(
 
 // What a caller can work out from the blocks and the gaps alone. A place has eight bytes, like a
 // restart point's count.
-type Ledger { place: u64 = 0, has_gaps: Bool = false, has_wrong_gap: Bool = false }
+type GapTally { place: u64 = 0, has_gaps: Bool = false, has_wrong_gap: Bool = false }
 
 // With any input at all, a gap starts just where the text and the gaps before it stop, and isn't
 // empty. Once there has been one, the text is never called whole.
 pub fn gaps_are_in_place(settings: Settings, pieces: [[u8]]) -> Bool {
   claim if settings.has_checksums { succeeds and result }
 
-  var end = RecoveringDecompressor(settings), ledger = Ledger {}
+  var end = RecoveringDecompressor(settings), tally = GapTally {}
   for piece in pieces {
     // The caller's count agrees with the receiver's, even after a failure.
-    invariant ledger == Ledger { place: end.receiver.count, has_gaps: end.has_gaps }
+    invariant tally == GapTally { place: end.receiver.count, has_gaps: end.has_gaps }
 
-    enter_piece(edit end, piece, edit ledger) catch _ {}
+    tally_piece(edit end, piece, edit tally) catch _ {}
   }
 
-  end.finish() catch _ { return not ledger.has_wrong_gap }
-  not ledger.has_wrong_gap and not ledger.has_gaps
+  end.finish() catch _ { return not tally.has_wrong_gap }
+  not tally.has_wrong_gap and not tally.has_gaps
 }
 
-fn enter_piece(edit end: RecoveringDecompressor, piece: [u8], edit ledger: Ledger) {
-  proved require ledger == Ledger { place: end.receiver.count, has_gaps: end.has_gaps }
-  claim ledger == Ledger { place: end.receiver.count, has_gaps: end.has_gaps }
+fn tally_piece(edit end: RecoveringDecompressor, piece: [u8], edit tally: GapTally) {
+  proved require tally == GapTally { place: end.receiver.count, has_gaps: end.has_gaps }
+  claim tally == GapTally { place: end.receiver.count, has_gaps: end.has_gaps }
 
   end.decompress(piece, next => match next {
-    :text(block) => ledger.place +%= u64(block.size)
+    :text(block) => tally.place +%= u64(block.size)
     :gap(gap) => {
-      if gap.start != ledger.place or gap.size == 0 { ledger.has_wrong_gap = true }
-      ledger.place +%= gap.size
-      ledger.has_gaps = true
+      if gap.start != tally.place or gap.size == 0 { tally.has_wrong_gap = true }
+      tally.place +%= gap.size
+      tally.has_gaps = true
     }
   })
 }
