@@ -4,6 +4,7 @@ import crc
 import ./block_coder { Packer }
 import ./frame {
   Header, NeedsChecksums, OutOfStep, StreamModel, are_blocks, first_state, joined, max_header_size,
+  with_restart,
 }
 import ./settings { Settings }
 
@@ -36,9 +37,11 @@ pub type Compressor {
   // after `send` has failed in a stream without checksums. Calls then fail with OutOfStep.
   internal readonly is_usable: Bool = true,
 
-  // For the claims, every block that has been compressed and every byte of the stream. A refused
-  // frame is part of the stream, like a lost one, but a refused opening or restart point isn't.
+  // For the claims, every block that has been compressed, with an empty one for each restart.
   internal readonly blocks: ProofOnly<List<List<u8>>> = proof_only([]),
+
+  // For the claims, every byte of the stream. A refused frame is part of the stream, like a lost
+  // one, but a refused opening or restart point isn't.
   internal readonly sent: ProofOnly<List<u8>> = proof_only([]),
 }
   claim @buffer.size == frame.buffer_size(@settings)
@@ -131,7 +134,7 @@ pub fn Compressor.restart<E>(edit self, send: fn([u8]) fails E)
   claim if (fails OutOfStep) or (fails NeedsChecksums) { identical(self, old self) }
   claim @is_usable == old @is_usable and @count == old @count and @settings == old @settings
   claim if @is_usable and @settings.has_checksums { @owes_restart() == fails }
-  claim @blocks == if succeeds { old @blocks + [[]] } else { old @blocks }
+  claim @blocks == if succeeds { with_restart(old @blocks) } else { old @blocks }
   claim if (old self).follows_model(old @settings) { @follows_model(old @settings) }
 
   if not @is_usable { fail OutOfStep {} }
@@ -244,7 +247,7 @@ fn Compressor.send_restart_point<E>(edit self, send: fn([u8]) fails E) fails E {
 // Forgets the stream so far, once a restart point has said so.
 fn Compressor.start_afresh(edit self) {
   proved require @settings.has_checksums and @has_opened
-  claim @blocks == old @blocks + [[]]
+  claim @blocks == with_restart(old @blocks)
     and joined(@blocks) == joined(old @blocks)
     and @sent == old @sent + frame.restart_bytes(@settings, @count)
   claim if (old self).follows_model(@settings) { @follows_model(@settings) }
@@ -256,7 +259,7 @@ fn Compressor.start_afresh(edit self) {
   @checksum = frame.restart_checksum(@settings, @count)
   @count_at_restart = @count
   @owed_restart = :not_owed
-  @blocks = proof_only(@blocks + [[]])
+  @blocks = proof_only(with_restart(@blocks))
   @sent = proof_only(@sent + frame.restart_bytes(@settings, @count))
 }
 

@@ -4,6 +4,7 @@ import crc
 import ./block_coder { Unpacker }
 import ./frame {
   Blocks, Damaged, Header, OutOfStep, StreamModel, are_blocks, first_state, header_in, joined,
+  with_restart,
 }
 import ./search { OtherStream, Search }
 import ./settings { BlockSize, Settings }
@@ -26,7 +27,8 @@ pub type Decompressor {
   internal readonly count: u64 = 0,
   internal readonly is_in_step: Bool = true,
 
-  // For the claims, every block that has been restored.
+  // For the claims, every block that has been restored, with an empty one for each restart point
+  // that came in its turn.
   internal readonly received: ProofOnly<List<List<u8>>> = proof_only([]),
 }
   claim @buffer.size == frame.buffer_size(@settings)
@@ -339,7 +341,7 @@ fn Decompressor.take_restart_point(edit self, input: [u8]) -> Progress fails Dam
   if @buffer[..@filled] != frame.restart_point(@settings, @count)[..] { fail :wrong_checksum }
 
   @restart()
-  @received = proof_only(@received + [[]])
+  @received = proof_only(with_restart(@received))
   taken
 }
 

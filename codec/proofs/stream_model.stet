@@ -8,6 +8,9 @@ pub spec data StreamModel { settings: Settings, coder: CoderModel, checksum: u32
 // A stream's blocks, however many there are.
 pub spec data Blocks { items: [[u8]] }
 
+// Some blocks and then a restart.
+pub spec fn with_restart(blocks: [[u8]]) -> [[u8]] { blocks + [[]] }
+
 pub spec fn first_state(settings: Settings) -> StreamModel {
   coder = block_coder.first_coder(settings)
   StreamModel { settings, coder, checksum: first_checksum(settings), count: 0 }
