@@ -18,11 +18,13 @@ pub type Search {
   place: Place,
   pub readonly latest: [u8; restart_point_size] = [0; restart_point_size],
 
-  // For the claims, every byte that it has taken, and those that a restart point may start among.
+  // For the claims, every byte that it has taken.
   pub readonly taken: ProofOnly<List<u8>> = proof_only([]),
-  held: ProofOnly<List<u8>> = proof_only([]),
+
+  // For the claims, the last of those, among which a restart point may start.
+  searchable: ProofOnly<List<u8>> = proof_only([]),
 }
-  claim is_window(@latest, @held)
+  claim is_window(@latest, @searchable)
 
 pub fn Search.new() -> Search { Search { place: :anywhere } }
 
@@ -37,7 +39,7 @@ pub fn Search.in_opening(start: [u8]) -> Search {
 
   var search = Search { place: :opening(0) }
   for at, byte in start {
-    invariant search.taken == start[..at] and search.held == search.taken
+    invariant search.taken == start[..at] and search.searchable == search.taken
     invariant search.place == :opening(at)
 
     search.take_byte(byte)
@@ -80,7 +82,7 @@ pub fn Search.found(self) -> u64? { frame.count_in(@latest) }
 fn Search.take_byte(edit self, byte: u8) {
   claim @taken == old @taken + [byte]
   claim if old @place is :opening(size) and size + 1 < opening_size {
-    @place == :opening(size + 1) and @held == old @held + [byte]
+    @place == :opening(size + 1) and @searchable == old @searchable + [byte]
   }
 
   claim every other: OtherStream {
@@ -90,7 +92,7 @@ fn Search.take_byte(edit self, byte: u8) {
   @latest.copy_items(1, 0, restart_point_size - 1)
   @latest[restart_point_size - 1] = byte
   @taken = proof_only(@taken + [byte])
-  @held = proof_only(@held + [byte])
+  @searchable = proof_only(@searchable + [byte])
   match @place {
     :opening(taken) => @place = after_opening(@latest.last_items(taken + 1))
     :header(other, taken) => @place = after_header(other, @latest.last_items(taken + 1))
@@ -101,7 +103,7 @@ fn Search.take_byte(edit self, byte: u8) {
   // No restart point starts in that stream's opening or in one of its frames.
   if @place is :header(_, 0) | :body(_, _) {
     @latest.fill(0)
-    @held = proof_only([])
+    @searchable = proof_only([])
   }
 }
 

@@ -33,16 +33,18 @@ pub spec fn Search.is_passing(self, other: OtherStream) -> Bool {
 
   rest = other.bytes[@taken.size..]
   match @place {
-    :opening(size) => size == @held.size < opening_size and @held == @taken and other.is_undamaged()
+    :opening(size) =>
+      size == @searchable.size < opening_size and @searchable == @taken and other.is_undamaged()
     :header(settings, size) => settings == other.settings
-      and size == @held.size < frame.max_header_size
-      and frame.header_in(@held) is none
-      and is_framed(@held + rest, settings)
+      and size == @searchable.size < frame.max_header_size
+      and frame.header_in(@searchable) is none
+      and is_framed(@searchable + rest, settings)
     :body(settings, left) => settings == other.settings
-      and @held == []
+      and @searchable == []
       and 0 < left <= rest.size
       and is_framed(rest[left..], settings)
-    :anywhere => 0 < @held.size < restart_point_size and is_stop(@held + rest, other.settings)
+    :anywhere =>
+      0 < @searchable.size < restart_point_size and is_stop(@searchable + rest, other.settings)
   }
 }
 
@@ -55,10 +57,15 @@ pub spec fn Search.is_not_misled(self, other: OtherStream) -> Bool {
   }
 }
 
-// Whether `latest` is the end of `held`, after as many zeros as it takes.
-spec fn is_window(latest: [u8], held: [u8]) -> Bool {
+// Whether `latest` is the end of `searchable`, after as many zeros as it takes.
+spec fn is_window(latest: [u8], searchable: [u8]) -> Bool {
   every at in 0..latest.size {
-    latest[at] == if at + held.size < latest.size { 0 } else { held[at + held.size - latest.size] }
+    latest[at]
+      == if at + searchable.size < latest.size {
+        0
+      } else {
+        searchable[at + searchable.size - latest.size]
+      }
   }
 }
 
