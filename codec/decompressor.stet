@@ -12,16 +12,16 @@ import ./settings { BlockSize, Settings }
 // A number of bytes that have been taken from the input.
 internal type Progress = Size where it > 0
 
-// The receiving end of one stream. The part of a frame or a restart point that has arrived is in
-// buffer[..filled].
+// The receiving end of one stream.
 pub type Decompressor {
   internal readonly settings: Settings,
   coder: Unpacker,
-  buffer: List<u8>,
-  internal readonly filled: Size = 0,
   checksum: u32?,
   opening_taken: Size = 0,
-  end_mark_taken: Size = 0,
+
+  // What has arrived of the latest frame, restart point or end mark is in buffer[..filled].
+  buffer: List<u8>,
+  internal readonly filled: Size = 0,
 
   // How much text has come, in the eight bytes that a restart point has for it.
   internal readonly count: u64 = 0,
@@ -33,7 +33,7 @@ pub type Decompressor {
 }
   claim @buffer.size == frame.buffer_size(@settings)
   claim @coder.first_model() == first_state(@settings).coder
-  claim @filled + @end_mark_taken <= @buffer.size
+  claim @filled <= @buffer.size
   claim if @is_in_step { @is_ready() }
 
 // It refuses a stream unless these are the sender's settings too.
@@ -112,7 +112,8 @@ pub fn Decompressor.finish(self) fails Damaged | OutOfStep {
   claim if @is_in_step and fails { fails Damaged.truncated }
 
   if not @is_in_step { fail OutOfStep {} }
-  if @end_mark_taken < frame.end_mark_size(@checksum) { fail Damaged.truncated }
+  has_whole_mark = @filled == frame.end_mark_size(@checksum) and @buffer[0] == frame.end_byte
+  if not has_whole_mark { fail Damaged.truncated }
 }
 
 // Takes some of the input, from just one part of the stream. Returns how many bytes it took, and
@@ -121,11 +122,7 @@ internal fn Decompressor.step(edit self, input: [u8]) -> (Progress, BlockSize?) 
   proved require @is_in_step and input.size > 0
   claim @is_in_step == succeeds and @settings == old @settings
   claim if succeeds { result.0 <= input.size } else { 0 <= @filled - old @filled <= input.size }
-  claim if succeeds {
-    @part_so_far().size <= (old self).part_so_far().size + result.0
-  } else {
-    @end_mark_taken == old @end_mark_taken
-  }
+  claim if succeeds { @filled <= old @filled + result.0 }
 
   claim if succeeds and result.1 is some(size) {
     @has_latest(size)
@@ -172,8 +169,7 @@ internal fn Decompressor.step(edit self, input: [u8]) -> (Progress, BlockSize?) 
   (taken, block_size) = if @opening_taken < frame.opening_size {
     (@take_opening(input), none)
   } else if @is_in_end_mark(input[0]) {
-    @take_end_mark(input)
-    (input.size, none)
+    (@take_end_mark(input), none)
   } else if @is_in_restart_point(input[0]) {
     (@take_restart_point(input), none)
   } else {
@@ -193,7 +189,7 @@ internal fn Decompressor.latest(self, size: BlockSize) -> [u8] {
 }
 
 // What it has taken of the frame, restart point or end mark that it's in, or has just refused.
-internal fn Decompressor.part_so_far(self) -> [u8] { @buffer[..@filled + @end_mark_taken] }
+internal fn Decompressor.part_so_far(self) -> [u8] { @buffer[..@filled] }
 
 // After a step has failed, this starts a search just before `part_so_far`.
 internal fn Decompressor.search_from_here(self) -> Search {
@@ -218,10 +214,9 @@ internal fn Decompressor.put_back(edit self, backlog: Size) -> Size {
   claim @part_so_far() == [] and result == (old self).part_so_far().size + backlog
   claim @backlog(result) == (old self).part_so_far() + (old self).backlog(backlog)
 
-  size = @part_so_far().size
+  size = @filled
   @buffer.copy_items(0, @buffer.size - backlog - size, size)
   @filled = 0
-  @end_mark_taken = 0
   size + backlog
 }
 
@@ -245,7 +240,6 @@ internal fn Decompressor.resume(edit self, count: u64) {
 
   @count = count
   @opening_taken = frame.opening_size
-  @end_mark_taken = 0
   @restart()
   @is_in_step = true
 }
@@ -281,19 +275,22 @@ fn Decompressor.take_opening(edit self, input: [u8]) -> Progress fails Damaged {
   arrived.size
 }
 
-// Whether the stream's next byte comes after the last of its frames.
-fn Decompressor.is_in_end_mark(self, byte: u8) -> Bool {
-  @end_mark_taken > 0 or (@filled == 0 and byte == frame.end_byte)
+// The first byte of the part that the stream's next byte belongs to.
+fn Decompressor.first_of_part(self, next: u8) -> u8 {
+  if @filled == 0 { next } else { @buffer[0] }
 }
 
-// Takes all of the input, which has to go on with the end mark that the sender would have written.
-fn Decompressor.take_end_mark(edit self, input: [u8]) fails Damaged {
+// Whether the stream's next byte comes after the last of its frames.
+fn Decompressor.is_in_end_mark(self, byte: u8) -> Bool { @first_of_part(byte) == frame.end_byte }
+
+// Takes all of the input, which has to go on with the end mark that the sender would have written,
+// and returns its size.
+fn Decompressor.take_end_mark(edit self, input: [u8]) -> Progress fails Damaged {
   proved require not @is_in_step and @is_ready() and @is_open()
   proved require input.size > 0 and @is_in_end_mark(input[0])
-  claim succeeds == input.is_prefix_of(frame.end_mark(@checksum)[old @end_mark_taken..])
-  claim if succeeds {
-    @is_ready() and @end_mark_taken == old @end_mark_taken + input.size
-  }
+  claim succeeds == input.is_prefix_of(frame.end_mark(@checksum)[old @filled..])
+  claim if succeeds { @is_ready() and result == input.size }
+  claim @filled == old @filled + if succeeds { result } else { 0 }
 
   claim every blocks: Blocks {
     if (old self).expects(input, blocks.items) {
@@ -303,17 +300,17 @@ fn Decompressor.take_end_mark(edit self, input: [u8]) fails Damaged {
     next_part_is_arriving(old self, blocks.items, input)
   }
 
-  frame.write_end_mark(@checksum, edit @buffer)
-  missing = @buffer[@end_mark_taken..frame.end_mark_size(@checksum)]
+  var mark = [u8(0); 1 + frame.checksum_size]
+  frame.write_end_mark(@checksum, edit mark)
+  missing = mark[@filled..frame.end_mark_size(@checksum)]
   if not missing.starts_with(input.first_items(missing.size)) { fail :wrong_checksum }
   if input.size > missing.size { fail :after_end }
-  @end_mark_taken += input.size
+  @keep(input)
 }
 
 // Whether the stream's next byte belongs to a restart point.
 fn Decompressor.is_in_restart_point(self, byte: u8) -> Bool {
-  first = if @filled == 0 { byte } else { @buffer[0] }
-  first == frame.restart_byte and @settings.has_checksums
+  @first_of_part(byte) == frame.restart_byte and @settings.has_checksums
 }
 
 // Takes as much of a restart point as there is, and returns its size. It has to be the one that the
@@ -346,8 +343,7 @@ fn Decompressor.take_restart_point(edit self, input: [u8]) -> Progress fails Dam
 }
 
 fn Decompressor.restart(edit self) {
-  proved require not @is_in_step and @settings.has_checksums
-  proved require @is_open() and @end_mark_taken == 0
+  proved require not @is_in_step and @settings.has_checksums and @is_open()
   claim @is_ready() and @filled == 0 and @model() == (old self).model().after([])
 
   @coder.forget()
@@ -396,8 +392,8 @@ fn Decompressor.take_frame(edit self, input: [u8]) -> (Progress, BlockSize?) fai
 // it took, and the size of the block if they complete one.
 fn Decompressor.advance(edit self, input: [u8]) -> (Progress, BlockSize?) fails Damaged {
   spec before = (old self).model()
-  proved require not @is_in_step and @is_ready() and input.size > 0 and @end_mark_taken == 0
-  proved require not @is_in_restart_point(input[0])
+  proved require not @is_in_step and @is_ready() and input.size > 0
+  proved require not @is_in_end_mark(input[0]) and not @is_in_restart_point(input[0])
   claim if succeeds {
     result.0 <= input.size and @is_ready()
   } else {
@@ -458,7 +454,7 @@ fn Decompressor.advance(edit self, input: [u8]) -> (Progress, BlockSize?) fails 
 fn Decompressor.keep(edit self, bytes: [u8]) -> Progress {
   // A whole frame never stays in the buffer, so there's always more to take.
   require bytes.size > 0
-  proved require not @is_in_step and @end_mark_taken == 0 and @filled + bytes.size <= @buffer.size
+  proved require not @is_in_step and @filled + bytes.size <= @buffer.size
   claim result == bytes.size
     and @filled == old @filled + result
     and @pending() == (old self).pending() + bytes

@@ -5,19 +5,17 @@ internal spec fn Decompressor.model(self) -> StreamModel {
   StreamModel { settings: @settings, coder: @coder.model(), checksum: @checksum, count: @count }
 }
 
-spec fn Decompressor.pending(self) -> [u8] { @buffer[..min(@filled, @buffer.size)] }
+spec fn Decompressor.pending(self) -> [u8] { @buffer[..@filled] }
 
 // Whether it can take any more input, damaged or not.
 spec fn Decompressor.is_ready(self) -> Bool {
   @coder.is_sound()
     and @coder.model().block_size() == @settings.block_size()
-    and @filled <= @buffer.size
     and is_unfinished(@pending(), frame.checksum_bytes(@checksum).size)
     and (@checksum is not none) == @settings.has_checksums
     and (@filled < frame.restart_point_size or not @is_in_restart_point(0))
     and @opening_taken <= frame.opening_size
-    and @end_mark_taken <= frame.end_mark(@checksum).size
-    and (@end_mark_taken == 0 or @filled == 0)
+    and (@pending().is_prefix_of(frame.end_mark(@checksum)) or not @is_in_end_mark(0))
 }
 
 internal spec fn Decompressor.has_latest(self, size: Int) -> Bool {
@@ -42,15 +40,13 @@ internal spec fn Decompressor.taken(self) -> [u8] {
   frame.opening(@settings).first_items(@opening_taken)
     + first_state(@settings).frames_for(@received)
     + @pending()
-    + frame.end_mark(@checksum).first_items(@end_mark_taken)
 }
 
 // Whether it has restored a stream's first blocks, and has taken only a part of what comes next.
 internal spec fn Decompressor.follows_model(self, settings: Settings, blocks: [[u8]]) -> Bool {
   @settings == settings
     and is_following(first_state(settings), blocks, @received, @model(), @pending())
-    and (@is_open() or (@received == [] and @filled == 0 and @end_mark_taken == 0))
-    and (@end_mark_taken == 0 or @received == blocks)
+    and (@is_open() or (@received == [] and @filled == 0))
 }
 
 spec fn Decompressor.is_open(self) -> Bool { @opening_taken == frame.opening_size }
@@ -94,8 +90,9 @@ spec fn is_following(
 ) -> Bool {
   done.is_prefix_of(blocks)
     and now == first.after_all(done)
-    and (pending.size == 0
-      or (done.size < blocks.size and pending.size < now.frame_for(blocks[done.size]).size))
+    and if pending.size > 0 and done.size < blocks.size {
+      pending[0] != frame.end_byte and pending.size < now.frame_for(blocks[done.size]).size
+    }
 }
 
 proof fn frames_are_in_order(first: StreamModel, blocks: [[u8]], done: Int) {
@@ -128,7 +125,7 @@ proof fn next_part_is_arriving(receiver: Decompressor, blocks: [[u8]], input: [u
   require receiver.is_ready(), receiver.is_open(), input.size > 0, receiver.expects(input, blocks)
 
   claim if receiver.is_in_end_mark(input[0]) {
-    receiver.received == blocks and input.is_prefix_of(mark[receiver.end_mark_taken..])
+    receiver.received == blocks and input.is_prefix_of(mark[receiver.filled..])
   } else if receiver.is_in_restart_point(input[0]) {
     done < blocks.size
       and blocks[done] == []
@@ -205,9 +202,7 @@ proof fn blocks_are_in_order(blocks: [[u8]], done: Int) {
   if done < blocks.size { blocks_are_in_order(blocks[..blocks.size - 1], done) }
 }
 
-internal spec fn Decompressor.has_ended(self) -> Bool {
-  @end_mark_taken == frame.end_mark(@checksum).size
-}
+internal spec fn Decompressor.has_ended(self) -> Bool { @pending() == frame.end_mark(@checksum) }
 
 // Whether it has kept up with a stream of these blocks so far, and `input` goes on with it.
 internal spec fn Decompressor.expects(self, input: [u8], blocks: [[u8]]) -> Bool {
