@@ -12,6 +12,9 @@ import ./settings { BlockSize, Settings }
 // A number of bytes that have been taken from the input.
 internal type Progress = Size where it > 0
 
+// What some input led to.
+internal type Answer = needs_more | block(BlockSize) | refused(Damaged)
+
 // The receiving end of one stream.
 pub type Decompressor {
   internal readonly settings: Settings,
@@ -19,9 +22,12 @@ pub type Decompressor {
   checksum: u32?,
   opening_taken: Size = 0,
 
-  // What has arrived of the latest frame, restart point or end mark is in buffer[..filled].
+  // The buffer has two jobs. Its first `filled` bytes are what has arrived of the latest frame,
+  // restart point or end mark. Its last `backlog_size` bytes are refused input that a recovering
+  // receiver has put back, to take again. An ordinary receiver never has a backlog.
   buffer: List<u8>,
-  internal readonly filled: Size = 0,
+  filled: Size = 0,
+  internal readonly backlog_size: Size = 0,
 
   // How much text has come, in the eight bytes that a restart point has for it.
   internal readonly count: u64 = 0,
@@ -33,13 +39,14 @@ pub type Decompressor {
 }
   claim @buffer.size == frame.buffer_size(@settings)
   claim @coder.first_model() == first_state(@settings).coder
-  claim @filled <= @buffer.size
+  claim @filled <= @buffer.size and @backlog_size <= @buffer.size
   claim if @is_in_step { @is_ready() }
 
 // It refuses a stream unless these are the sender's settings too.
 pub fn Decompressor.new(settings: Settings) -> Decompressor {
   claim result.coder.heap_size() + result.buffer.size <= settings.memory_needed()
   claim result.is_in_step and result.received == [] and result.taken() == []
+  claim result.held() == 0
   claim result.missing_opening() == frame.opening(settings) and result.opening_so_far() == []
   claim every blocks: Blocks { result.follows_model(settings, blocks.items) }
 
@@ -188,6 +195,20 @@ internal fn Decompressor.latest(self, size: BlockSize) -> [u8] {
   @coder.latest(size)
 }
 
+// Takes a step for a recovering receiver, which has to know how many bytes were taken, even if
+// refused. A frame or a restart point is refused once it has been taken, and anything else before.
+internal inline fn Decompressor.offer(edit self, input: [u8]) -> (Size, Answer) {
+  proved require @is_in_step and input.size > 0
+
+  filled = @filled
+  (taken, block_size) = @step(input) catch problem { return (@filled - filled, :refused(problem)) }
+  size = block_size else return (taken, :needs_more)
+  (taken, :block(size))
+}
+
+// How many bytes of input are in the buffer, at both of its ends.
+internal fn Decompressor.held(self) -> Int { @filled + @backlog_size }
+
 // What it has taken of the frame, restart point or end mark that it's in, or has just refused.
 internal fn Decompressor.part_so_far(self) -> [u8] { @buffer[..@filled] }
 
@@ -206,26 +227,30 @@ internal fn Decompressor.search_from_here(self) -> Search {
   Search()
 }
 
-// Moves the part that was refused to just before the buffer's last `backlog` bytes, and returns the
-// size of both together. They can safely be taken again from there, since parts fill the buffer
-// from the front, and only as fast as their bytes are taken.
-internal fn Decompressor.put_back(edit self, backlog: Size) -> Size {
-  proved require not @is_in_step and @part_so_far().size + backlog <= frame.buffer_size(@settings)
-  claim @part_so_far() == [] and result == (old self).part_so_far().size + backlog
-  claim @backlog(result) == (old self).part_so_far() + (old self).backlog(backlog)
+// Moves the part that was refused to the start of the backlog. It can safely be taken again from
+// there, since parts fill the buffer from the front, and only as fast as their bytes are taken.
+internal fn Decompressor.put_back(edit self) {
+  proved require not @is_in_step and @held() <= frame.buffer_size(@settings)
+  claim @filled == 0 and @backlog_size == (old self).held()
+  claim @backlog() == (old self).part_so_far() + (old self).backlog()
 
-  size = @filled
-  @buffer.copy_items(0, @buffer.size - backlog - size, size)
+  @buffer.copy_items(0, @buffer.size - @held(), @filled)
+  @backlog_size += @filled
   @filled = 0
-  size + backlog
 }
 
-// The bytes that have been put back, given how many are left.
-internal fn Decompressor.backlog(self, size: Size) -> [u8] {
-  proved require size <= frame.buffer_size(@settings)
-  claim result.size == size
+internal fn Decompressor.backlog(self) -> [u8] {
+  claim result.size == @backlog_size
 
-  @buffer[@buffer.size - size..]
+  @buffer[@buffer.size - @backlog_size..]
+}
+
+// Drops the backlog's first bytes, once they've been taken again.
+internal fn Decompressor.drop_from_backlog(edit self, size: Size) {
+  proved require size <= @backlog_size
+  claim @backlog_size == old @backlog_size - size
+
+  @backlog_size -= size
 }
 
 // Goes on from just after the restart point that has this count, whatever came before.

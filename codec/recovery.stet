@@ -23,10 +23,6 @@ type Found = block(BlockSize) | gap(Gap)
 pub type RecoveringDecompressor {
   internal readonly receiver: Decompressor,
   search: Search? = none,
-
-  // How many refused bytes have to be taken again, ahead of any more input. They wait in the
-  // receiver's own buffer.
-  backlog: Size = 0,
   internal readonly has_gaps: Bool = false,
 
   // A forged count can bring the text to 2^64 bytes, after which every count is too low.
@@ -34,7 +30,7 @@ pub type RecoveringDecompressor {
   internal readonly is_in_step: Bool = true,
 }
   claim @receiver.settings.has_checksums
-  claim if @is_in_step { @is_ready() and @backlog == 0 }
+  claim if @is_in_step { @is_ready() and @receiver.backlog_size == 0 }
 
 pub fn RecoveringDecompressor.new(settings: Settings) -> RecoveringDecompressor
     fails NeedsChecksums {
@@ -42,7 +38,7 @@ pub fn RecoveringDecompressor.new(settings: Settings) -> RecoveringDecompressor
   claim if succeeds {
     result.is_in_step
       and result.passed() == []
-      and result.held() == 0
+      and result.receiver.held() == 0
       and not result.has_gaps
       and result.receiver.is_in_step
       and result.receiver.count == 0
@@ -94,13 +90,17 @@ pub fn RecoveringDecompressor.decompress<E>(edit self, input: [u8], receive: fn(
 
   @is_in_step = false
   var at: Int = 0
-  while at < input.size or (at == input.size and @backlog > 0) {
-    decreases (input.size - at + @held(), Int(@search is none), input.size - at + @backlog)
+  while at < input.size or (at == input.size and @receiver.backlog_size > 0) {
+    decreases (
+      input.size - at + @receiver.held(),
+      Int(@search is none),
+      input.size - at + @receiver.backlog_size,
+    )
     invariant 0 <= at <= input.size and not @is_in_step and @is_ready()
     invariant every blocks: Blocks {
       if start.is_in_step and start.expects(input, blocks.items) {
         @receiver.is_in_step
-          and @backlog == 0
+          and @receiver.backlog_size == 0
           and @receiver.has_kept_up(start, input[..at], blocks.items)
           and @has_gaps == old @has_gaps
       }
@@ -151,19 +151,19 @@ pub fn RecoveringDecompressor.finish(self) fails Damaged | OutOfStep {
 // Takes some of the backlog, or else of the input. Returns how many bytes of the input it took, and
 // what it found.
 fn RecoveringDecompressor.step(edit self, input: [u8]) -> (Size, Found?) fails Damaged {
-  proved require not @is_in_step and @is_ready() and (input.size > 0 or @backlog > 0)
+  proved require not @is_in_step and @is_ready() and (input.size > 0 or @receiver.backlog_size > 0)
   claim if succeeds {
     result.0 <= input.size and @is_ready() and @has_advanced(old self, result.0)
   }
 
   claim @has_added(old self, if succeeds { result.1 } else { none })
   claim every blocks: Blocks {
-    if old @backlog == 0
+    if old @receiver.backlog_size == 0
         and old @receiver.is_in_step
         and (old @receiver).expects(input, blocks.items) {
       succeeds
         and @receiver.is_in_step
-        and @backlog == 0
+        and @receiver.backlog_size == 0
         and @receiver.has_kept_up(old @receiver, input[..result.0], blocks.items)
         and @has_gaps == old @has_gaps
     }
@@ -181,19 +181,19 @@ fn RecoveringDecompressor.step(edit self, input: [u8]) -> (Size, Found?) fails D
     }
   }
 
-  (taken, found) = if @backlog > 0 { (0, @take_backlog()) } else { @take_from(input) }
+  (taken, found) = if @receiver.backlog_size > 0 { (0, @take_backlog()) } else { @take_from(input) }
   if @has_refused() { @start_search() }
   (taken, found)
 }
 
 fn RecoveringDecompressor.take_backlog(edit self) -> Found? fails Damaged {
-  proved require not @is_in_step and @is_ready() and @backlog > 0
+  proved require not @is_in_step and @is_ready() and @receiver.backlog_size > 0
 
   var piece = [u8(0); piece_size]
-  size = min(@backlog, piece_size)
-  piece[..size].copy_from(@receiver.backlog(@backlog)[..size])
+  size = min(@receiver.backlog_size, piece_size)
+  piece[..size].copy_from(@receiver.backlog()[..size])
   (taken, found) = @take_from(piece[..size])
-  @backlog -= taken
+  @receiver.drop_from_backlog(taken)
   found
 }
 
@@ -204,15 +204,10 @@ inline fn RecoveringDecompressor.take_from(edit self, bytes: [u8]) -> (Size, Fou
 
   if @search is not none { return @skip(bytes) }
 
-  filled = @receiver.filled
-  (taken, block_size) = @receiver.step(bytes) catch problem {
-    if problem is :after_end { fail problem }
+  (taken, answer) = @receiver.offer(bytes)
+  if answer is :refused(:after_end) { fail :after_end }
 
-    // A frame or a restart point is refused once it has been taken, and anything else before.
-    return (@receiver.filled - filled, none)
-  }
-
-  size = block_size else return (taken, none)
+  :block(size) = answer else return (taken, none)
   if @receiver.count < u64(size) { @is_past_all_counts = true }
   (taken, :block(size))
 }
@@ -222,7 +217,7 @@ fn RecoveringDecompressor.has_refused(self) -> Bool { not @receiver.is_in_step a
 
 fn RecoveringDecompressor.start_search(edit self) fails Damaged {
   proved require not @is_in_step and @has_refused()
-  proved require @held() <= frame.buffer_size(@receiver.settings)
+  proved require @receiver.held() <= frame.buffer_size(@receiver.settings)
 
   // An opening also reads as the start of a frame, so it's only known for one once that's refused.
   refused = @receiver.part_so_far()
@@ -230,7 +225,7 @@ fn RecoveringDecompressor.start_search(edit self) fails Damaged {
   if is_past_start and frame.opens_stream(refused, @receiver.settings) { fail :went_back }
 
   @search = @receiver.search_from_here()
-  @backlog = @receiver.put_back(@backlog)
+  @receiver.put_back()
 }
 
 fn RecoveringDecompressor.skip(edit self, input: [u8]) -> (Progress, Found?) fails Damaged {

@@ -1,14 +1,11 @@
 // The terms in which a recovering receiver's claims are stated.
 part of recovery
 
-// How many bytes of its input are in the receiver's buffer.
-spec fn RecoveringDecompressor.held(self) -> Int { @receiver.part_so_far().size + @backlog }
-
 // Whether it's either receiving or searching, with room for all that it holds.
 spec fn RecoveringDecompressor.is_ready(self) -> Bool {
   (@search is none) == @receiver.is_in_step
-    and (@search is none or @held() == @backlog)
-    and @held() <= frame.buffer_size(@receiver.settings)
+    and (@search is none or @receiver.held() == @receiver.backlog_size)
+    and @receiver.held() <= frame.buffer_size(@receiver.settings)
 }
 
 // Whether it has got further since it was `earlier`, with `taken` more bytes of input. A refusal
@@ -18,8 +15,9 @@ spec fn RecoveringDecompressor.has_advanced(
   earlier: RecoveringDecompressor,
   taken: Int,
 ) -> Bool {
-  if earlier.search is not none { return @held() < earlier.held() + taken }
-  @held() <= earlier.held() + taken and (@search is not none or @backlog < earlier.backlog + taken)
+  if earlier.search is not none { return @receiver.held() < earlier.receiver.held() + taken }
+  @receiver.held() <= earlier.receiver.held() + taken
+    and (@search is not none or @receiver.backlog_size < earlier.receiver.backlog_size + taken)
 }
 
 // Whether `found` is all that has been added to the text since it was `earlier`.
@@ -52,7 +50,7 @@ internal spec fn RecoveringDecompressor.passed(self) -> [u8] {
 // Whether it's passing over an undamaged stream that has other settings, and `input` comes next.
 internal spec fn RecoveringDecompressor.is_passing(self, other: OtherStream, input: [u8]) -> Bool {
   other.settings != @receiver.settings
-    and @held() == 0
+    and @receiver.held() == 0
     and (@passed() + input).is_prefix_of(other.bytes)
     and if @search is some(search) { search.is_passing(other) } else { @receiver.is_opening(other) }
 }
