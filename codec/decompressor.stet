@@ -349,6 +349,7 @@ fn Decompressor.take_restart_point(edit self, input: [u8]) -> Progress fails Dam
     0 <= @filled - old @filled <= input.size
   }
 
+  claim if succeeds { @filled <= old @filled + result }
   claim joined(@received) == joined(old @received)
   claim every blocks: Blocks {
     if (old self).expects(input, blocks.items) {
@@ -386,6 +387,7 @@ fn Decompressor.take_frame(edit self, input: [u8]) -> (Progress, BlockSize?) fai
     0 <= @filled - old @filled <= input.size
   }
 
+  claim if succeeds { @filled <= old @filled + result.0 }
   claim @count
     == if succeeds and result.1 is some(size) { old @count +% u64(size) } else { old @count }
   claim if succeeds and result.1 is some(size) {
@@ -425,6 +427,7 @@ fn Decompressor.advance(edit self, input: [u8]) -> (Progress, BlockSize?) fails 
     0 <= @filled - old @filled <= input.size
   }
 
+  claim if succeeds { @filled <= old @filled + result.0 }
   claim @count
     == if succeeds and result.1 is some(size) { old @count +% u64(size) } else { old @count }
   claim if succeeds and result.1 is some(size) { @has_latest(size) }

@@ -90,7 +90,16 @@ pub fn RecoveringDecompressor.decompress<E>(edit self, input: [u8], receive: fn(
 
   @is_in_step = false
   var at: Int = 0
-  while at < input.size or (at == input.size and @receiver.backlog_size > 0) {
+
+  // What a refusal puts back is taken again in the same call, even once the input has run out.
+  while at < input.size or @receiver.backlog_size > 0 {
+    // A step needn't take any input, but it lowers one of these without raising those before it:
+    //   1. the bytes that are unread or held, of which a search drops at least one for good
+    //   2. whether it's receiving, which a refusal ends, though it puts bytes back
+    //   3. the bytes that are still to be taken, while it goes on receiving
+    //
+    // An importer's `must terminate` has to see this from short claims about sizes alone. So each
+    // function under `step` has one, or is inline. slow/importer.sh checks that they're enough.
     decreases (
       input.size - at + @receiver.held(),
       Int(@search is none),
@@ -186,7 +195,7 @@ fn RecoveringDecompressor.step(edit self, input: [u8]) -> (Size, Found?) fails D
   (taken, found)
 }
 
-fn RecoveringDecompressor.take_backlog(edit self) -> Found? fails Damaged {
+inline fn RecoveringDecompressor.take_backlog(edit self) -> Found? fails Damaged {
   proved require not @is_in_step and @is_ready() and @receiver.backlog_size > 0
 
   var piece = [u8(0); piece_size]
@@ -215,7 +224,7 @@ inline fn RecoveringDecompressor.take_from(edit self, bytes: [u8]) -> (Size, Fou
 // Whether the receiver has just refused a part.
 fn RecoveringDecompressor.has_refused(self) -> Bool { not @receiver.is_in_step and @search is none }
 
-fn RecoveringDecompressor.start_search(edit self) fails Damaged {
+inline fn RecoveringDecompressor.start_search(edit self) fails Damaged {
   proved require not @is_in_step and @has_refused()
   proved require @receiver.held() <= frame.buffer_size(@receiver.settings)
 
@@ -232,6 +241,7 @@ fn RecoveringDecompressor.skip(edit self, input: [u8]) -> (Progress, Found?) fai
   require @search is not none, input.size > 0
   proved require not @is_in_step and @is_ready()
   claim if succeeds { result.0 <= input.size and @is_ready() }
+  claim @receiver.held() <= old @receiver.held()
   claim @has_added(old self, if succeeds { result.1 } else { none })
 
   claim every other: OtherStream {
@@ -255,6 +265,7 @@ fn RecoveringDecompressor.skip(edit self, input: [u8]) -> (Progress, Found?) fai
 fn RecoveringDecompressor.resume_if_found(edit self) -> Found? fails Damaged {
   proved require not @is_in_step and @is_ready()
   claim @is_ready() and @has_added(old self, if succeeds { result } else { none })
+  claim @receiver.held() <= old @receiver.held()
   claim every other: OtherStream {
     if old @search is some(search)
         and search.is_not_misled(other)
