@@ -37,9 +37,11 @@ pub type Decompressor {
   // that came in its turn.
   internal readonly received: ProofOnly<List<List<u8>>> = proof_only([]),
 }
+  // As a claim, this would leave a guard on each read of the buffer.
+  where filled <= buffer.size, buffer.size > 0
   claim @buffer.size == frame.buffer_size(@settings)
   claim @coder.first_model() == first_state(@settings).coder
-  claim @filled <= @buffer.size and @backlog_size <= @buffer.size
+  claim @backlog_size <= @buffer.size
   claim if @is_in_step { @is_ready() }
 
 // It refuses a stream unless these are the sender's settings too.
