@@ -372,7 +372,8 @@ fn Decompressor.take_restart_point(edit self, input: [u8]) -> Progress fails Dam
 
 fn Decompressor.restart(edit self) {
   proved require not @is_in_step and @settings.has_checksums and @is_open()
-  claim @is_ready() and @filled == 0 and @model() == (old self).model().after([])
+  claim @filled == 0
+  claim @is_ready() and @model() == (old self).model().after([])
 
   @coder.forget()
   @checksum = frame.restart_checksum(@settings, @count)
@@ -485,9 +486,8 @@ fn Decompressor.keep(edit self, bytes: [u8]) -> Progress {
   // A whole frame never stays in the buffer, so there's always more to take.
   require bytes.size > 0
   proved require not @is_in_step and @filled + bytes.size <= @buffer.size
-  claim result == bytes.size
-    and @filled == old @filled + result
-    and @pending() == (old self).pending() + bytes
+  claim result == bytes.size and @filled == old @filled + result
+  claim @pending() == (old self).pending() + bytes
 
   @buffer[@filled..@filled + bytes.size].copy_from(bytes)
   @filled += bytes.size

@@ -91,15 +91,17 @@ pub fn RecoveringDecompressor.decompress<E>(edit self, input: [u8], receive: fn(
   @is_in_step = false
   var at: Int = 0
 
-  // What a refusal puts back is taken again in the same call, even once the input has run out.
-  while at < input.size or @receiver.backlog_size > 0 {
+  // What a refusal puts back is taken again in the same call, even once the input has run out. The
+  // `==` is always true there, but `stet add` needs it to prove that `input[at..]` is in range.
+  while at < input.size or (at == input.size and @receiver.backlog_size > 0) {
     // A step needn't take any input, but it lowers one of these without raising those before it:
     //   1. the bytes that are unread or held, of which a search drops at least one for good
     //   2. whether it's receiving, which a refusal ends, though it puts bytes back
     //   3. the bytes that are still to be taken, while it goes on receiving
     //
-    // An importer's `must terminate` has to see this from short claims about sizes alone. So each
-    // function under `step` has one, or is inline. slow/importer.sh checks that they're enough.
+    // An importer that says `must terminate` only sees short claims that name no spec function. So
+    // `step` and what it calls either state their sizes in such a claim, or are inline. Only
+    // test/importer.sh notices if one is lost.
     decreases (
       input.size - at + @receiver.held(),
       Int(@search is none),
@@ -161,10 +163,19 @@ pub fn RecoveringDecompressor.finish(self) fails Damaged | OutOfStep {
 // what it found.
 fn RecoveringDecompressor.step(edit self, input: [u8]) -> (Size, Found?) fails Damaged {
   proved require not @is_in_step and @is_ready() and (input.size > 0 or @receiver.backlog_size > 0)
-  claim if succeeds {
-    result.0 <= input.size and @is_ready() and @has_advanced(old self, result.0)
+  claim if succeeds { result.0 <= input.size }
+
+  // It gets further, by the measure of the loop in `decompress`.
+  claim if succeeds and old @search is not none {
+    @receiver.held() < old @receiver.held() + result.0
   }
 
+  claim if succeeds and old @search is none {
+    @receiver.held() <= old @receiver.held() + result.0
+      and (@search is not none or @receiver.backlog_size < old @receiver.backlog_size + result.0)
+  }
+
+  claim if succeeds { @is_ready() }
   claim @has_added(old self, if succeeds { result.1 } else { none })
   claim every blocks: Blocks {
     if old @receiver.backlog_size == 0

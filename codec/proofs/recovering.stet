@@ -8,18 +8,6 @@ spec fn RecoveringDecompressor.is_ready(self) -> Bool {
     and @receiver.held() <= frame.buffer_size(@receiver.settings)
 }
 
-// Whether it has got further since it was `earlier`, with `taken` more bytes of input. A refusal
-// puts bytes back, but the search then drops at least one of them for good.
-spec fn RecoveringDecompressor.has_advanced(
-  self,
-  earlier: RecoveringDecompressor,
-  taken: Int,
-) -> Bool {
-  if earlier.search is not none { return @receiver.held() < earlier.receiver.held() + taken }
-  @receiver.held() <= earlier.receiver.held() + taken
-    and (@search is not none or @receiver.backlog_size < earlier.receiver.backlog_size + taken)
-}
-
 // Whether `found` is all that has been added to the text since it was `earlier`.
 spec fn RecoveringDecompressor.has_added(
   self,

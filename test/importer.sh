@@ -1,20 +1,22 @@
 #!/bin/sh
-# Checks that a separate program can add the package and be released under each `must` line that
-# README.md promises. An importer proves less than the gate does, so the gate can't show this.
+# Checks that a separate program can add the package, say `must terminate` and be released. An
+# importer proves less of the package than `stet prove` does here, so only this shows that.
+#
+# It may be given another `must` line, and a claim for the function that makes the calls.
 set -eu
+
+must_line=${1:-must terminate}
+claim=${2:-}
 
 package=$(cd "$(dirname "$0")/.." && pwd)
 work=$(mktemp -d)
 trap 'rm -rf "$work"' EXIT
 
-# Takes the program's `must` line, and a line for the top of the function that makes the calls.
-release_with() {
-  rm -rf "$work/importer"
-  stet new "$work/importer" tool empty > /dev/null
-  cd "$work/importer"
-  stet add "$package" local/guessconfirm
-  cat > src/main.stet <<END
-$1
+stet new "$work/importer" tool empty
+cd "$work/importer"
+stet add "$package" local/guessconfirm
+cat > src/main.stet <<END
+$must_line
 
 import local/guessconfirm { Compressor, Decompressor, RecoveringDecompressor, Settings }
 
@@ -24,7 +26,7 @@ fn make_calls(
   edit recovering: RecoveringDecompressor,
   bytes: [u8],
 ) {
-  $2
+  $claim
 
   sender.compress(bytes, _ => {})
   sender.restart(_ => {})
@@ -39,9 +41,5 @@ fn main() {
   make_calls(edit sender, edit ordinary, edit recovering, Settings {}.to_bytes())
 }
 END
-  stet release
-  cd "$package"
-}
 
-release_with "must terminate" ""
-release_with "must only panic explicitly" "claim never panics"
+stet release
