@@ -269,7 +269,7 @@ If your `send` never fails, and the stream arrives unchanged from its first byte
 
 If your `send` fails in `compress` or `restart`, and you have checksums:
 
-- **The sender stays usable, however often that happens.** A later message goes out whole, as long as `send` takes every part that it's given in that call. That doesn't promise that a [busy link](#a-busy-link-has-to-make-room) ever takes one.
+- **The sender stays usable, however often that happens.** A later message goes out whole, as long as `send` takes every part that it's given in that call. That doesn't promise that your link catches up: one that keeps taking the restart point and refusing the frame after it gets no text.
 - **A message sent straight after the failure starts with a restart point,** which counts all your text so far, including what was given up.
 
 With any input, even a damaged stream:

@@ -87,7 +87,7 @@ test "a stream that ends while a damaged header keeps the receiver waiting is cu
   expect not receiver.is_skipping()
 }
 
-test "a frame that has lost a last byte of 01 takes the next restart point's first, and damages it" {
+test "a frame that has lost a last byte of 01 takes it from the next restart point" {
   cut_abq = from_hex("066162715ae091")
   rest = concat([point_3, two, six, point_9, ten, end_mark])
   expect recovering(concat([opening, cut_abq, [1], rest])) == :whole(text("abqtwosixten"))
