@@ -57,15 +57,10 @@ pub spec fn Search.is_not_misled(self, other: OtherStream) -> Bool {
   }
 }
 
-// Whether `latest` is the end of `searchable`, after as many zeros as it takes.
-spec fn is_window(latest: [u8], searchable: [u8]) -> Bool {
+// Whether `latest` is the end of `all`, after as many zeros as it takes.
+spec fn is_window(latest: [u8], all: [u8]) -> Bool {
   every at in 0..latest.size {
-    latest[at]
-      == if at + searchable.size < latest.size {
-        0
-      } else {
-        searchable[at + searchable.size - latest.size]
-      }
+    latest[at] == if at + all.size < latest.size { 0 } else { all[at + all.size - latest.size] }
   }
 }
 
