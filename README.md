@@ -318,5 +318,5 @@ A change has to pass `stet prove --thorough`, and then `stet test --thorough --s
 | proved.stet, codec/proofs/laws/ | They have the main claims, which are about whole calls of the two ends. |
 | proofs/found/ | It has the proofs that `stet prove` saved after a long search. |
 | guessconfirm.tests, tests/ | They test the package through its public calls, with a file for each rule. `stet test` runs them, and their shared helpers are in tests/helpers/. |
-| test/ | It has scripts, which are whole programs. They run very large inputs through optimized code, or release an importer. Only `stet test --scripts` runs them. |
-| slow/ | It has a script that takes over a minute. Run it by hand after you change either end. |
+| test/ | It has scripts, which are whole programs. They run very large inputs through optimized code. Only `stet test --scripts` runs them. |
+| slow/ | It has a script that releases a program which imports the package. That takes a few minutes, so run it by hand after you change either end. |

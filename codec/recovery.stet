@@ -101,7 +101,7 @@ pub fn RecoveringDecompressor.decompress<E>(edit self, input: [u8], receive: fn(
     //
     // An importer that says `must terminate` only sees short claims that name no spec function. So
     // `step` and what it calls either state their sizes in such a claim, or are inline. Only
-    // test/importer.sh notices if one is lost.
+    // slow/importer.sh notices if one is lost.
     decreases (
       input.size - at + @receiver.held(),
       Int(@search is none),

@@ -1,12 +1,8 @@
 #!/bin/sh
-# Checks that a separate program can add the package, say `must terminate` and be released. An
-# importer proves less of the package than `stet prove` does here, so only this shows that.
-#
-# It may be given another `must` line, and a claim for the function that makes the calls.
+# Checks that a separate program can add the package and be released under each `must` line that
+# README.md allows. An importer proves less of the package than the gate does, and only this
+# shows that it's enough.
 set -eu
-
-must_line=${1:-must terminate}
-claim=${2:-}
 
 package=$(cd "$(dirname "$0")/.." && pwd)
 work=$(mktemp -d)
@@ -15,8 +11,11 @@ trap 'rm -rf "$work"' EXIT
 stet new "$work/importer" tool empty
 cd "$work/importer"
 stet add "$package" local/guessconfirm
-cat > src/main.stet <<END
-$must_line
+
+# Takes the program's `must` line, and a claim for the function that makes the calls.
+release_with() {
+  cat > src/main.stet <<END
+$1
 
 import local/guessconfirm { Compressor, Decompressor, RecoveringDecompressor, Settings }
 
@@ -26,7 +25,7 @@ fn make_calls(
   edit recovering: RecoveringDecompressor,
   bytes: [u8],
 ) {
-  $claim
+  $2
 
   sender.compress(bytes, _ => {})
   sender.restart(_ => {})
@@ -42,4 +41,8 @@ fn main() {
 }
 END
 
-stet release
+  stet release
+}
+
+release_with "must terminate" ""
+release_with "must only panic explicitly" "claim never panics"
